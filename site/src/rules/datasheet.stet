@@ -1,0 +1,71 @@
+// What the maker promises of every unit. The figures are made up, but are like a real pump's.
+import ./energy { Hundredths, divide_rounded }
+import ./readings { Tenths, readings_per_hour }
+
+pub type Rating = Hundredths where 100 <= it <= 900
+
+// Efficiency at every ten degrees. The rows are for outdoor air from -25 to 15 °C, and the columns
+// are for water from 25 to 65 °C.
+pub data Curve { grid: [[Rating; 5]; 5] }
+
+pub data Datasheet { rooms: Curve, hot_water: Curve }
+
+const first_outdoor = -250
+const first_water = 250
+const grid_step = 100
+
+pub const supplied = Datasheet {
+  rooms: Curve {
+    grid: [
+      [235, 195, 165, 140, 115],
+      [300, 250, 205, 170, 140],
+      [400, 320, 260, 210, 170],
+      [560, 440, 345, 270, 215],
+      [760, 590, 455, 350, 270],
+    ],
+  },
+  hot_water: Curve {
+    grid: [
+      [210, 175, 150, 125, 105],
+      [265, 220, 185, 155, 125],
+      [345, 280, 230, 190, 155],
+      [470, 380, 300, 240, 195],
+      [620, 495, 390, 305, 240],
+    ],
+  },
+}
+
+// Reads between the grid's points in straight lines. Past its edge, the edge's value holds.
+pub fn Curve.at(self, outdoor: Tenths, water: Tenths) -> Rating {
+  (row, down) = locate(outdoor - first_outdoor)
+  (column, across) = locate(water - first_water)
+  colder = blend(@grid[row][column], @grid[row][column + 1], across)
+  warmer = blend(@grid[row + 1][column], @grid[row + 1][column + 1], across)
+  blend(colder, warmer, down)
+}
+
+// Which of the grid's four gaps a temperature is in, and how far into it.
+fn locate(from_edge: Tenths) -> (Int, Tenths) {
+  on_grid = from_edge.clamp(0, 4 * grid_step)
+  gap = min(on_grid / grid_step, 3)
+  (gap, on_grid - gap * grid_step)
+}
+
+fn blend(from: Rating, to: Rating, along: Tenths) -> Rating {
+  require 0 <= along <= grid_step
+
+  from + divide_rounded((to - from) * along, grid_step)
+}
+
+// The electricity that it takes to make this much heat at this efficiency.
+pub fn electricity_for(heat: Int, rating: Rating) -> Int {
+  claim 2 * (result * rating - 100 * heat).abs() <= rating
+
+  divide_rounded(100 * heat, rating)
+}
+
+// The heat that the compressor is sure to manage in one reading. It's 7.5 kW at 0 °C, and 130 W
+// less for each degree of frost.
+pub fn rated_output(outdoor: Tenths) -> Size {
+  (7500 + 13 * outdoor.clamp(-300, 100)) / readings_per_hour
+}
