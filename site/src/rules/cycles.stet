@@ -1,0 +1,129 @@
+// Divides a day's readings into operating cycles, and sums up each one.
+import ./datasheet { rated_output }
+import ./energy { Energy, divide_rounded }
+import ./readings { Defrost, Job, Reading, Tenths, minutes_per_reading }
+
+pub const short_run_minutes = 20
+
+// The readings from `start` up to `end`, which isn't included.
+pub data Span { start: Size, end: Size } where start < end
+
+pub fn Span.minutes(self) -> Int { (@end - @start) * minutes_per_reading }
+
+// An unbroken stretch of one job. The pauses between runs are cycles too, whose job is standby, so
+// that no metered electricity is left out.
+pub data Cycle {
+  job: Job,
+  span: Span,
+  outdoor: Tenths,
+  water: Tenths,
+  is_short_run: Bool = false,
+  total: Energy,
+
+  // These are parts of the total. The rest of it is the compressor's ordinary work.
+  spare_backup: Int = 0,
+  needed_backup: Int = 0,
+  needless_defrost: Energy = Energy {},
+  frost_defrost: Energy = Energy {},
+}
+
+pub fn divide(readings: [Reading]) -> List<Cycle> {
+  // Every watt-hour that was metered is in the cycles.
+  claim result.sum(cycle => cycle.total.electricity) == readings.sum(electricity_of)
+  claim result.sum(cycle => cycle.total.heat) == readings.sum(heat_of)
+
+  // The cycles follow each other from the first reading to the last, and end where the job changes.
+  claim (result.last()?.span.end else 0) == readings.size
+  claim (result.first()?.span.start else 0) == 0
+  claim every i in 1..result.size {
+    result[i - 1].span.end == result[i].span.start and result[i - 1].job != result[i].job
+  }
+
+  // So a reading of hot water is never in a cycle of room heating.
+  claim every cycle in result { is_one_job(readings, cycle.span, cycle.job) }
+
+  var cycles = List<Cycle>(), start: Size = 0
+  while start < readings.size {
+    span = span_from(readings, start)
+    cycles.push(summarize(readings, span))
+    start = span.end
+  }
+
+  cycles
+}
+
+spec fn is_one_job(readings: [Reading], span: Span, job: Job) -> Bool {
+  span.end <= readings.size and every i in span.start..span.end { readings[i].job == job }
+}
+
+fn span_from(readings: [Reading], start: Size) -> Span {
+  require start < readings.size
+  claim result.start == start and is_one_job(readings, result, readings[start].job)
+  claim result.end == readings.size or readings[result.end].job != readings[start].job
+
+  var end = start + 1
+  while end < readings.size and readings[end].job == readings[start].job { end += 1 }
+  Span { start, end }
+}
+
+fn summarize(day: [Reading], span: Span) -> Cycle {
+  require span.end <= day.size
+  claim result.span == span and result.job == day[span.start].job
+  claim result.total.electricity == day[span.start..span.end].sum(electricity_of)
+  claim result.total.heat == day[span.start..span.end].sum(heat_of)
+
+  readings = day[span.start..span.end]
+  spare_backup = readings.sum(spare_backup_of)
+  Cycle {
+    job: day[span.start].job,
+    span,
+    outdoor: divide_rounded(readings.sum(reading => reading.outdoor), readings.size),
+    water: working_water(readings),
+    is_short_run: is_short_run(day, span),
+    total: Energy { heat: readings.sum(heat_of), electricity: readings.sum(electricity_of) },
+    spare_backup,
+    needed_backup: readings.sum(reading => Int(reading.backup)) - spare_backup,
+    needless_defrost: spent_defrosting(readings, :clear_coil),
+    frost_defrost: spent_defrosting(readings, :iced_coil),
+  }
+}
+
+fn electricity_of(reading: Reading) -> Int { reading.total().electricity }
+
+fn heat_of(reading: Reading) -> Int { reading.total().heat }
+
+// The backup heat that the compressor had room to make itself. It has none while it defrosts.
+fn spare_backup_of(reading: Reading) -> Int {
+  claim 0 <= result <= reading.backup
+  claim if reading.pump.heat >= rated_output(reading.outdoor) { result == 0 }
+
+  if reading.backup == 0 or reading.defrost != :off { return 0 }
+  (rated_output(reading.outdoor) - reading.pump.heat).clamp(0, reading.backup)
+}
+
+fn spent_defrosting(readings: [Reading], kind: Defrost) -> Energy {
+  var spent = Energy {}
+  for reading in readings {
+    if reading.defrost == kind { spent = spent.plus(reading.pump) }
+  }
+
+  spent
+}
+
+// The mean water temperature. A defrost chills the water, which would hide that it's set too hot,
+// so those readings are left out unless there are no others.
+fn working_water(readings: [Reading]) -> Tenths {
+  require readings.size > 0
+
+  working = readings.count(reading => reading.defrost == :off)
+  if working == 0 { return readings[0].water }
+  total = readings.sum(reading => if reading.defrost == :off { reading.water } else { 0 })
+  divide_rounded(total, working)
+}
+
+// A run only counts as short if it started from rest and stopped by itself. One that was cut off by
+// midnight or by a call for hot water says nothing about the settings.
+fn is_short_run(day: [Reading], span: Span) -> Bool {
+  is_brief = day[span.start].job == :rooms and span.minutes() < short_run_minutes
+  is_brief and day.get(span.start - 1)?.job == :standby and day.get(span.end)?.job == :standby
+}

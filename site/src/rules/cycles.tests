@@ -1,0 +1,54 @@
+const pause = Reading { job: :standby, outdoor: 0, water: 300, pump: Energy { electricity: 2 } }
+
+const run = Reading {
+  ..pause,
+  job: :rooms,
+  water: 400,
+  pump: Energy { heat: 300, electricity: 90 },
+}
+
+const tank = Reading { ..run, job: :hot_water, water: 520 }
+
+fn short_runs(day: [Reading]) -> Int { divide(day).count(cycle => cycle.is_short_run) }
+
+test "a cycle ends where the job changes" {
+  cycles = divide([pause, run, run, tank, tank, tank, run])
+  expect cycles.map(cycle => cycle.job) == [:standby, :rooms, :hot_water, :rooms]
+  expect cycles.map(cycle => cycle.span.minutes()) == [5, 10, 15, 5]
+  expect cycles.map(cycle => cycle.total.electricity) == [2, 180, 270, 90]
+  expect cycles.map(cycle => cycle.water) == [300, 400, 520, 400]
+}
+
+expect divide([]).is_empty()
+
+test "a defrost stays in its run, and doesn't cool its water" {
+  melt = Energy { heat: -200, electricity: 100 }
+  iced = Reading { ..run, outdoor: -40, water: 250, pump: melt, defrost: :iced_coil }
+  clear = Reading { ..iced, defrost: :clear_coil }
+
+  [cycle] = divide([run, iced, clear, clear, run]) else panic("there should be one cycle")
+  expect cycle.water == 400 and cycle.outdoor == -24
+  expect cycle.frost_defrost == melt
+  expect cycle.needless_defrost == Energy { heat: -400, electricity: 200 }
+  expect cycle.total == Energy { heat: 0, electricity: 480 }
+  expect divide([iced])[0].water == 250
+}
+
+test "backup heat is only needed beyond what the compressor can make" {
+  // The compressor is rated at 625 Wh a reading at 0 °C, so at 300 it has 325 to spare.
+  helped = Reading { ..run, backup: 400 }
+  flat_out = Reading { ..helped, pump: Energy { heat: 640, electricity: 200 } }
+  defrosting = Reading { ..helped, defrost: :iced_coil }
+
+  expect divide([helped]).map(it => (it.spare_backup, it.needed_backup)) == [(325, 75)]
+  expect divide([flat_out]).map(it => (it.spare_backup, it.needed_backup)) == [(0, 400)]
+  expect divide([defrosting]).map(it => (it.spare_backup, it.needed_backup)) == [(0, 400)]
+}
+
+test "a short run is under 20 minutes, from rest to rest" {
+  expect short_runs([pause, run, run, run, pause]) == 1
+  expect short_runs([pause, run, run, run, run, pause]) == 0
+  expect short_runs([run, pause, run]) == 0
+  expect short_runs([pause, run, tank, run, pause]) == 0
+  expect short_runs([pause, tank, pause]) == 0
+}
