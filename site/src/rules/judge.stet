@@ -1,0 +1,102 @@
+// Compares a cycle with the maker's curve, and names the differences.
+import ./cycles { Cycle }
+import ./datasheet { Curve, Datasheet, Rating, electricity_for }
+import ./energy { Energy }
+import ./houses { House }
+import ./ledger { Ledger, Part }
+import ./readings { Tenths, heater_energy }
+
+pub fn judge(cycle: Cycle, house: House, sheet: Datasheet) -> Ledger {
+  claim result.metered == cycle.total
+
+  // Each job's expected use is its heat over its own curve's efficiency.
+  claim result.amount(:expected_rooms)
+    == if cycle.job != :rooms {
+      0
+    } else {
+      water = min(cycle.water, house.water_needed(cycle.outdoor))
+      electricity_for(cycle.total.heat, sheet.rooms.at(cycle.outdoor, water))
+    }
+
+  claim result.amount(:expected_tank)
+    == if cycle.job != :hot_water {
+      0
+    } else {
+      electricity_for(cycle.total.heat, sheet.hot_water.at(cycle.outdoor, cycle.water))
+    }
+
+  // Nobody is blamed for hot radiators unless they're hotter than the weather calls for.
+  claim if cycle.job != :rooms or cycle.water <= house.water_needed(cycle.outdoor) {
+    result.amount(:overheated_water) == 0
+  }
+
+  // Nor is a setting blamed for anything else that didn't happen.
+  claim if cycle.spare_backup == 0 {
+    result.amount(:early_backup) == 0 and result.amount(:tank_boost) == 0
+  }
+
+  claim if cycle.needless_defrost == Energy {} { result.amount(:needless_defrost) == 0 }
+  claim if cycle.job != :rooms or not cycle.is_short_run { result.amount(:short_runs) == 0 }
+
+  var ledger = Ledger(cycle.total)
+  match cycle.job {
+    :standby => ledger.explain(:standby, cycle.total.electricity)
+    :rooms => judge_rooms(edit ledger, cycle, house, sheet.rooms)
+    :hot_water => judge_hot_water(edit ledger, cycle, sheet.hot_water)
+  }
+
+  ledger
+}
+
+// Whatever the curve for room heating says, and whatever the radiators need, a hot water cycle is
+// judged the same.
+pub proof fn hot_water_ignores_rooms(
+  cycle: Cycle,
+  sheet: Datasheet,
+  other: Curve,
+  a: House,
+  b: House,
+) {
+  require cycle.job == :hot_water
+  claim judge(cycle, a, sheet) == judge(cycle, b, Datasheet { ..sheet, rooms: other })
+}
+
+// The water temperature at which a cycle of room heating is expected to have run.
+fn fair_water(cycle: Cycle, house: House) -> Tenths {
+  min(cycle.water, house.water_needed(cycle.outdoor))
+}
+
+fn judge_rooms(edit ledger: Ledger, cycle: Cycle, house: House, curve: Curve) {
+  rating = curve.at(cycle.outdoor, cycle.water)
+  expected = electricity_for(cycle.total.heat, curve.at(cycle.outdoor, fair_water(cycle, house)))
+  ledger.explain(:expected_rooms, expected)
+  ledger.explain(:overheated_water, electricity_for(cycle.total.heat, rating) - expected)
+  judge_extras(edit ledger, cycle, rating, :early_backup)
+
+  // What's left is how far the compressor itself fell short. In a short run, that's because it
+  // never warmed up.
+  if cycle.is_short_run {
+    ledger.explain(:short_runs, max(0, ledger.amount(:unexplained)))
+  }
+}
+
+fn judge_hot_water(edit ledger: Ledger, cycle: Cycle, curve: Curve) {
+  rating = curve.at(cycle.outdoor, cycle.water)
+  ledger.explain(:expected_tank, electricity_for(cycle.total.heat, rating))
+  judge_extras(edit ledger, cycle, rating, :tank_boost)
+}
+
+// These are priced at the water's real temperature, so that what overheating costs is only counted
+// once.
+fn judge_extras(edit ledger: Ledger, cycle: Cycle, rating: Rating, spare_backup_part: Part) {
+  ledger.explain(spare_backup_part, beyond_curve(heater_energy(cycle.spare_backup), rating))
+  ledger.explain(:cold_backup, beyond_curve(heater_energy(cycle.needed_backup), rating))
+  ledger.explain(:needless_defrost, beyond_curve(cycle.needless_defrost, rating))
+  ledger.explain(:frost_defrost, beyond_curve(cycle.frost_defrost, rating))
+}
+
+// The electricity that was used, less what the curve needs for the same heat. A defrost's heat is
+// negative, so this includes the cost of making that heat again.
+fn beyond_curve(energy: Energy, rating: Rating) -> Int {
+  energy.electricity - electricity_for(energy.heat, rating)
+}

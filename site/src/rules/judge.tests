@@ -1,0 +1,62 @@
+import ./cycles { Span }
+import ./datasheet { supplied }
+
+// At -5 °C a low-energy house needs 33.2 °C water. The room curve gives 3.34 there, and 2.60 at 45
+// °C.
+const hot_run = Cycle {
+  job: :rooms,
+  span: Span { start: 0, end: 24 },
+  outdoor: -50,
+  water: 450,
+  total: Energy { heat: 13_000, electricity: 7000 },
+  spare_backup: 1300,
+  needed_backup: 650,
+  needless_defrost: Energy { heat: -520, electricity: 220 },
+  frost_defrost: Energy { heat: -260, electricity: 110 },
+}
+
+fn named_amounts(cycle: Cycle, house: House) -> List<(Part, Int)> {
+  ledger = judge(cycle, house, supplied)
+  Part.all.map(part => (part, ledger.amount(part))).filter(((_, amount)) => amount != 0)
+}
+
+test "a run of room heating is split as it is by hand" {
+  expect named_amounts(hot_run, :modern) == [
+    (:overheated_water, 5000 - 3892),
+    (:early_backup, 1300 - 500),
+    (:needless_defrost, 220 + 200),
+    (:cold_backup, 650 - 250),
+    (:frost_defrost, 110 + 100),
+    (:unexplained, 170),
+    (:expected_rooms, 3892),
+  ]
+}
+
+test "the same readings for hot water are held to the hot water curve, which gives 2.30" {
+  expect named_amounts(Cycle { ..hot_run, job: :hot_water }, :modern) == [
+    (:tank_boost, 1300 - 565),
+    (:needless_defrost, 220 + 226),
+    (:cold_backup, 650 - 283),
+    (:frost_defrost, 110 + 113),
+    (:unexplained, -423),
+    (:expected_tank, 5652),
+  ]
+}
+
+test "a short run is charged with its shortfall, and gets no credit for beating the curve" {
+  total = Energy { heat: 640, electricity: 260 }
+  span = Span { start: 5, end: 7 }
+  brief = Cycle { job: :rooms, span, outdoor: -50, water: 350, is_short_run: true, total }
+  expect named_amounts(brief, :timber) == [(:short_runs, 60), (:expected_rooms, 200)]
+
+  lucky = Cycle { ..brief, total: Energy { heat: 640, electricity: 190 } }
+  expect named_amounts(lucky, :timber) == [(:unexplained, -10), (:expected_rooms, 200)]
+
+  ordinary = Cycle { ..brief, is_short_run: false }
+  expect named_amounts(ordinary, :timber) == [(:unexplained, 60), (:expected_rooms, 200)]
+}
+
+test "a pause is all standby" {
+  pause = Cycle { ..hot_run, job: :standby, total: Energy { electricity: 48 } }
+  expect named_amounts(pause, :brick) == [(:standby, 48)]
+}

@@ -1,0 +1,81 @@
+// An account of where metered electricity went.
+import ./energy { Energy }
+
+pub type Group = settings | weather | other | expected
+
+pub table Part     | group: Group | label: Str {
+  overheated_water | :settings    | "Overheated radiator water"
+  early_backup     | :settings    | "Backup heater, started early"
+  tank_boost       | :settings    | "Backup heater, boosting hot water"
+  needless_defrost | :settings    | "Defrosting a clear coil"
+  short_runs       | :settings    | "Short runs"
+  cold_backup      | :weather     | "Backup heater, in real cold"
+  frost_defrost    | :weather     | "Defrosting real frost"
+  standby          | :other       | "Standby"
+  unexplained      | :other       | "Unexplained"
+  expected_rooms   | :expected    | "Room heating"
+  expected_tank    | :expected    | "Hot water"
+}
+
+pub const part_count = 11
+
+expect Part.all.size == part_count
+
+pub fn Group.parts(self) -> List<Part> { Part.all.filter(part => part.group == self) }
+
+// Expected use and the named differences add up exactly to metered use. No code can make a Ledger
+// in which they don't.
+pub type Ledger { pub readonly metered: Energy, pub readonly amounts: [Int; part_count] }
+  claim @amounts.sum() == @metered.electricity
+
+// Starts with all of the electricity unexplained.
+pub fn Ledger.new(metered: Energy = Energy {}) -> Ledger {
+  var amounts = [0; part_count]
+  amounts[Int(Part.unexplained)] = metered.electricity
+  Ledger { metered, amounts }
+}
+
+pub fn Ledger.amount(self, part: Part) -> Int { @amounts[Int(part)] }
+
+// Gives a name to some of what was unexplained.
+pub fn Ledger.explain(edit self, part: Part, amount: Int) {
+  @amounts[Int(part)] += amount
+  @amounts[Int(Part.unexplained)] -= amount
+}
+
+pub fn Ledger.add(edit self, other: Ledger) {
+  claim @metered == (old @metered).plus(other.metered)
+  claim every part: Part {
+    @amount(part) == (old self).amount(part) + other.amount(part)
+  }
+
+  @metered = @metered.plus(other.metered)
+  for i in 0..part_count { @amounts[i] += other.amounts[i] }
+}
+
+pub fn Ledger.subtotal(self, group: Group) -> Int {
+  Part.all.sum(part => if part.group == group { @amount(part) } else { 0 })
+}
+
+// Everything that was used beyond what the curves expect.
+pub fn Ledger.excess(self) -> Int { @metered.electricity - @subtotal(:expected) }
+
+// The same heat, without the electricity that was lost to settings.
+pub fn Ledger.with_good_settings(self) -> Energy {
+  Energy { heat: @metered.heat, electricity: @metered.electricity - @subtotal(:settings) }
+}
+
+test "ledgers add up part by part" {
+  var first = Ledger(Energy { heat: 900, electricity: 400 })
+  first.explain(:expected_rooms, 250)
+  first.explain(:short_runs, 100)
+
+  var both = Ledger(Energy { heat: 300, electricity: 200 })
+  both.explain(:expected_tank, 120)
+  both.explain(:cold_backup, 90)
+  both.add(first)
+
+  expect Group.all.map(group => both.subtotal(group)) == [100, 90, 40, 370]
+  expect both.excess() == 230
+  expect both.metered.efficiency() == 200 and both.with_good_settings().efficiency() == 240
+}
