@@ -1,3 +1,5 @@
+import ../rules/advice { Setting, setting_to_check }
+import ../rules/ledger { Ledger }
 import ../rules/readings { readings_per_day }
 
 test "every home has an address of its own" {
@@ -18,5 +20,34 @@ test "each home's cycles hold all that its meters counted" {
     }
 
     expect log.cycles.sum(it => it.ledger.amounts.sum()) == metered
+  }
+}
+
+// The analysis never sees these settings, so this shows that it can find them from readings alone.
+fn is_set_badly(settings: Settings, setting: Setting) -> Bool {
+  match setting {
+    :heating_curve => settings.extra_water > 10
+    :backup_start => settings.backup_below is not none
+    :tank_boost => settings.boosts_tank
+    :defrost_timer => settings.defrost_every is not none
+    :start_gap => settings.start_gap < Settings {}.start_gap
+  }
+}
+
+test "the advice names a setting that's really wrong, and spares every home that has none" {
+  for log in judged_fleet() {
+    var ledger = Ledger()
+    for judged in log.cycles { ledger.add(judged.ledger) }
+
+    settings = site_of(log.home.id).settings
+    faults = Setting.all.filter(it => is_set_badly(settings, it))
+    match setting_to_check(ledger) {
+      some(setting) => expect faults.has(setting)
+      none => expect faults.is_empty()
+    }
+
+    for sound in Setting.all.filter(it => not faults.has(it)) {
+      expect 100 * ledger.amount(sound.part) < 2 * ledger.metered.electricity
+    }
   }
 }
