@@ -1,0 +1,56 @@
+// What someone has chosen to look at: a stretch of weather, and some of the homes.
+import ./homes { Home, Installer }
+import ./houses { House }
+import ./readings { Tenths }
+
+// Outdoor temperatures are brushed in bands of two degrees, from -22 to 16 °C.
+pub const band_count = 19
+pub const band_degrees = 2
+pub const coldest_degrees = -22
+
+pub type Band = Int where 0 <= it < band_count
+
+// The bands at the ends also take whatever is beyond them, so no cycle is ever out of reach.
+pub fn band_of(outdoor: Tenths) -> Band {
+  claim result == 0 or 10 * band_edge(result) <= outdoor
+  claim result == band_count - 1 or outdoor < 10 * band_edge(result + 1)
+
+  (outdoor - 10 * coldest_degrees).floor_div(10 * band_degrees).clamp(0, band_count - 1)
+}
+
+// The temperature in whole degrees at which a band starts.
+pub fn band_edge(band: Int) -> Int { coldest_degrees + band * band_degrees }
+
+// The bands from `first` to `last`, including both.
+pub data Bands { first: Band, last: Band } where first <= last
+
+pub const all_weather = Bands { first: 0, last: band_count - 1 }
+
+pub fn Bands.between(a: Band, b: Band) -> Bands { Bands { first: min(a, b), last: max(a, b) } }
+
+pub fn Bands.has(self, band: Band) -> Bool { @first <= band <= @last }
+
+pub fn Bands.covers(self, outdoor: Tenths) -> Bool {
+  claim if self == all_weather { result }
+
+  @has(band_of(outdoor))
+}
+
+// An empty list means that nothing is left out.
+pub data Choice { installers: List<Installer> = [], houses: List<House> = [] }
+
+pub fn Choice.includes(self, home: Home) -> Bool {
+  (@installers.is_empty() or @installers.has(home.installer))
+    and (@houses.is_empty() or @houses.has(home.house))
+}
+
+pub data Brush { weather: Bands = all_weather, choice: Choice = Choice {} }
+
+pub fn toggle<T: Equal + Copy + Owned>(edit chosen: List<T>, item: T) {
+  if chosen.has(item) { chosen.retain(other => other != item) } else { chosen.push(item) }
+}
+
+test "a band includes its colder edge" {
+  expect [-400, -201, -200, -1, 0, 19, 20, 400].map(it => band_of(it))
+    == [0, 0, 1, 10, 11, 11, 12, 18]
+}

@@ -1,0 +1,53 @@
+import ./brush { Band, all_weather }
+import ./cycles { Cycle, Span }
+import ./energy { Energy }
+import ./homes { Installer }
+import ./houses { House }
+
+fn run(outdoor: Tenths, readings: Size, part: Part, electricity: Int) -> Judged {
+  total = Energy { heat: 3 * electricity, electricity }
+  var ledger = Ledger(total)
+  ledger.explain(part, electricity)
+  span = Span { start: 0, end: readings }
+  Judged { day: 0, cycle: Cycle { job: :rooms, span, outdoor, water: 400, total }, ledger }
+}
+
+fn log(id: Size, installer: Installer, house: House, take cycles: List<Judged>) -> HomeLog {
+  HomeLog { home: Home { id, address: "", town: "", installer, house }, cycles }
+}
+
+fn three_homes() -> List<HomeLog> {
+  [
+    log(0, :snosparv, :timber, [run(-150, 30, :cold_backup, 900), run(10, 10, :short_runs, 5)]),
+    log(1, :lingon, :modern, [run(0, 2, :short_runs, 40), run(80, 2, :short_runs, 30)]),
+    log(2, :lingon, :timber, [run(19, 9, :overheated_water, 60)]),
+  ]
+}
+
+fn ranked_ids(weather: Bands, choice: Choice) -> List<Size> {
+  rank(home_totals(three_homes(), weather), choice).map(it => it.home.id)
+}
+
+const just_above_zero = Bands { first: 11, last: 11 }
+
+test "homes are ranked by what their settings cost in the chosen weather" {
+  expect ranked_ids(all_weather, Choice {}) == [1, 2, 0]
+  expect ranked_ids(just_above_zero, Choice {}) == [2, 1, 0]
+  expect ranked_ids(Bands { first: 0, last: 10 }, Choice {}) == [0]
+}
+
+test "a home has to match both the installers and the houses" {
+  expect ranked_ids(all_weather, Choice { installers: [:lingon] }) == [1, 2]
+  expect ranked_ids(all_weather, Choice { installers: [:lingon], houses: [:timber] }) == [2]
+  expect ranked_ids(all_weather, Choice { houses: [:timber, :modern] }) == [1, 2, 0]
+  expect ranked_ids(all_weather, Choice { installers: [:kotte] }).is_empty()
+}
+
+test "the mean temperature goes by time, and not by cycles" {
+  expect home_totals(three_homes(), all_weather).map(it => it.outdoor) == [-110, 40, 19]
+}
+
+test "each band has what brushing just that band would show" (band: Band, choice: Choice) {
+  totals = home_totals(three_homes(), Bands { first: band, last: band })
+  expect by_band(three_homes(), choice)[band] == combine(rank(totals, choice))
+}
