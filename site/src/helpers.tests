@@ -1,0 +1,83 @@
+// Works out what the page should show, with plain loops that share nothing with its totals.
+import test_tabs { BrowserTab, css }
+
+import ./rules/homes { Home, Judged }
+import ./rules/ledger { Part }
+import ./sample/fleet
+
+// The cycles of the chosen homes, from `low` up to `high` degrees outside.
+pub fn cycles_where(is_chosen: fn(Home) -> Bool, low: Int = -99, high: Int = 99) -> List<Judged> {
+  var found = List<Judged>()
+  for log in fleet.judged_fleet() {
+    if not is_chosen(log.home) { continue }
+    found.append(log.cycles.filter(it => 10 * low <= it.cycle.outdoor < 10 * high))
+  }
+
+  found
+}
+
+pub fn kwh_of(cycles: [Judged], parts: [Part]) -> F64 {
+  F64(cycles.sum(it => parts.sum(part => it.ledger.amount(part)))) / 1000.0
+}
+
+pub fn metered_kwh(cycles: [Judged]) -> F64 {
+  F64(cycles.sum(it => it.cycle.total.electricity)) / 1000.0
+}
+
+pub fn heat_kwh(cycles: [Judged]) -> F64 { F64(cycles.sum(it => it.cycle.total.heat)) / 1000.0 }
+
+pub const setting_parts = [
+  Part.overheated_water,
+  :early_backup,
+  :tank_boost,
+  :needless_defrost,
+  :short_runs,
+]
+
+pub const weather_parts = [Part.cold_backup, :frost_defrost]
+
+// Reads a figure such as "−1,234 kWh" or "12%".
+pub fn number_in(text: Str) -> F64 {
+  (figure, _) = text.replace("\u{a0}", " ").trim().cut(' ')
+  figure.replace(",", "").replace("−", "-").replace("%", "").to_float()
+    else panic("{text} isn't a number")
+}
+
+pub fn numbers(tab: BrowserTab, selector: Str) -> List<F64> {
+  tab.texts(css(selector)).map(text => number_in(text))
+}
+
+// A percentage in an element's style, such as its width.
+pub fn style_of(tab: BrowserTab, selector: Str, property: Str) -> F64 {
+  style = tab.attribute(css(selector), "style") else panic("{selector} has no style")
+  for rule in style.split(';') {
+    (name, value) = rule.cut(':')
+    if name.trim() == property { return number_in(value else "") }
+  }
+
+  panic("{selector} has no {property}")
+}
+
+// Checks the sum and the waterfall in one part of the page against these cycles.
+pub fn expect_breakdown(tab: BrowserTab, within: Str, cycles: [Judged]) {
+  [expected, settings, weather, other, metered] =
+    numbers(tab, "{within} .term dd") else panic("the sum has five terms")
+  expect metered == metered_kwh(cycles).round()
+  expect expected + settings + weather + other == metered
+  expect settings == kwh_of(cycles, setting_parts).round()
+  expect weather.is_near(kwh_of(cycles, weather_parts), 1.0)
+  expect expected.is_near(kwh_of(cycles, [:expected_rooms, :expected_tank]), 1.0)
+
+  expect numbers(tab, "{within} .waterfall h3 .amount") == [settings, weather, other]
+  expect numbers(tab, "{within} li.step .amount").sum() == metered - expected
+  expect numbers(tab, "{within} .step.total .amount") == [metered - expected]
+  for part in Part.all.filter(it => it.group != :expected) {
+    shown = numbers(tab, "{within} .step.part-{part.name} .amount")[0]
+    expect shown.is_near(kwh_of(cycles, [part]), 1.0)
+  }
+
+  [measured, possible] = numbers(tab, "{within} .efficiencies dd") else panic("there are two")
+  expect measured == (heat_kwh(cycles) / metered_kwh(cycles)).round_to(2)
+  well_set = metered_kwh(cycles) - kwh_of(cycles, setting_parts)
+  expect possible == (heat_kwh(cycles) / well_set).round_to(2)
+}

@@ -1,0 +1,43 @@
+// How figures are written.
+import ../rules/energy { Energy, divide_rounded }
+import ../rules/readings { Tenths }
+
+// A logged day stands for its whole week, and electricity is taken to cost this much.
+pub const kronor_per_kwh = 2
+const days_per_logged_day = 7
+
+pub fn whole(number: Int) -> Text { "{sign(number)}{number.abs().with_commas()}" }
+
+pub fn efficiency(energy: Energy) -> Text {
+  hundredths = energy.efficiency() else return "–"
+  rating(hundredths)
+}
+
+pub fn rating(hundredths: Int) -> Text {
+  "{sign(hundredths)}{hundredths.abs() / 100}.{(hundredths.abs() % 100).zero_pad(2)}"
+}
+
+pub fn percent(part: Int, total: Int) -> Text {
+  if total <= 0 { return "–" }
+  "{whole(divide_rounded(100 * part, total))}%"
+}
+
+// The space doesn't break, so that the unit stays with its number.
+pub fn degrees(tenths: Tenths) -> Text { "{whole(divide_rounded(tenths, 10))}\u{a0}°C" }
+
+// What this much electricity on the logged days comes to over a season, to the nearest 10 kr.
+pub fn kronor_a_season(watt_hours: Int) -> Text {
+  tens = divide_rounded(watt_hours * days_per_logged_day * kronor_per_kwh, 10_000)
+  "{whole(10 * tens)}\u{a0}kr"
+}
+
+fn sign(number: Int) -> Str {
+  if number < 0 { "−" } else { "" }
+}
+
+expect whole(-12_345) == "−12,345"
+expect rating(305) == "3.05" and rating(-7) == "−0.07"
+expect efficiency(Energy {}) == "–"
+expect percent(2, 3) == "67%" and percent(0, 0) == "–"
+expect degrees(-4) == "0\u{a0}°C" and degrees(-56) == "−6\u{a0}°C"
+expect kronor_a_season(101_000) == "1,410\u{a0}kr"

@@ -1,0 +1,32 @@
+// The finding, in a sentence and a sum.
+import ../rules/ledger { Ledger }
+import ./breakdown { Equation }
+import ./format
+
+pub view Summary(ledger: Ledger, home_count: Int) {
+  lost = ledger.subtotal(:settings)
+  metered = ledger.metered.electricity
+
+  <section class="panel summary" aria-label="Summary">
+    <header>
+      <p class="finding">
+        "In {home_count.with_noun("home", "homes")}, bad settings wasted "
+        <strong class="group-settings">{format.percent(lost, metered)}</strong>
+        " of the electricity, or about {format.kronor_a_season(lost)} a season. Frost and cold took "
+        <strong class="group-weather">{format.percent(ledger.subtotal(:weather), metered)}</strong>
+        "."
+      </p>
+      <Efficiencies ledger={ledger}/>
+    </header>
+    <Equation ledger={ledger}/>
+  </section>
+}
+
+pub view Efficiencies(ledger: Ledger) {
+  <dl class="efficiencies">
+    <div><dt>"Efficiency"</dt><dd>{format.efficiency(ledger.metered)}</dd></div>
+    <div>
+      <dt>"With good settings"</dt><dd>{format.efficiency(ledger.with_good_settings())}</dd>
+    </div>
+  </dl>
+}
