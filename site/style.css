@@ -16,7 +16,7 @@
   :root { --glide: 0s; }
 }
 
-body { background: var(--page); }
+html, body { background: var(--page); }
 
 /* Everywhere on the page, warm colors are settings and blues are weather. */
 .part-overheated_water { --fill: light-dark(#bd3a2a, #e0584a); }
@@ -33,12 +33,15 @@ body { background: var(--page); }
 
 .page {
   display: grid;
+  grid-template-columns: 22rem minmax(0, 1fr);
+  align-items: start;
   gap: 1rem;
   max-width: 92rem;
   margin-inline: auto;
   padding: 1.25rem 1.5rem 3rem;
 }
 
+.masthead { grid-column: 1 / -1; }
 .masthead h1 { margin: 0; font-size: 2.2rem; line-height: 1.15; letter-spacing: -0.01em; }
 .masthead p { margin: 0.2rem 0 0; color: var(--muted-foreground); }
 
@@ -54,8 +57,12 @@ body { background: var(--page); }
   border-radius: 10px;
   background: var(--panel);
 }
-.panel h2 { margin: 0; font-size: 1.2rem; }
+.panel h2 { margin: 0; font: 700 1.25rem / 1.3 var(--font-heading); }
 .panel hgroup p { margin: 0; font-size: 0.85rem; color: var(--muted-foreground); }
+
+@media (max-width: 62rem) {
+  .page { grid-template-columns: minmax(0, 1fr); }
+}
 
 @media (max-width: 40rem) {
   .page { padding: 1rem 0.75rem 2rem; }

@@ -1,7 +1,10 @@
+import widgets/tooltips
+
 import ./dashboard
 import ./sample/fleet { home_count }
 import ./sample/weather { days_logged }
 import ./views/breakdown { Waterfall }
+import ./views/brushes { Brushes }
 import ./views/summary { Summary }
 
 view Page() {
@@ -13,6 +16,7 @@ view Page() {
         "These are made-up readings from {days_logged} days of one winter, a day in each week."
       </p>
     </header>
+    <Brushes/>
     <main class="results">
       <Summary ledger={dashboard.ledger} home_count={dashboard.ranking.size}/>
       <section class="panel">
@@ -23,5 +27,6 @@ view Page() {
         <Waterfall ledger={dashboard.ledger}/>
       </section>
     </main>
+    <tooltips.Tooltips/>
   </div>
 }

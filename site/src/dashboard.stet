@@ -1,5 +1,7 @@
 // The page's state, and what follows from it.
-import ./rules/brush { Brush }
+import ./rules/brush { Bands, Brush, toggle }
+import ./rules/homes { Installer }
+import ./rules/houses { House }
 import ./rules/totals
 import ./sample/fleet
 
@@ -14,3 +16,13 @@ pub live choice = @current.choice
 pub live home_totals = totals.home_totals(@logs, @weather)
 pub live ranking = totals.rank(@home_totals, @choice)
 pub live ledger = totals.combine(@ranking)
+pub live band_ledgers = totals.by_band(@logs, @choice)
+pub live is_brushed = @current != Brush {}
+
+pub fn brush_weather(bands: Bands) { @current.weather = bands }
+
+pub fn toggle_installer(installer: Installer) { toggle(edit @current.choice.installers, installer) }
+
+pub fn toggle_house(house: House) { toggle(edit @current.choice.houses, house) }
+
+pub fn clear_brush() { @current = Brush {} }

@@ -28,7 +28,17 @@ pub const all_weather = Bands { first: 0, last: band_count - 1 }
 
 pub fn Bands.between(a: Band, b: Band) -> Bands { Bands { first: min(a, b), last: max(a, b) } }
 
-pub fn Bands.has(self, band: Band) -> Bool { @first <= band <= @last }
+// The bands from `low` up to `high` degrees. There's always at least one.
+pub fn Bands.from_degrees(low: Int, high: Int) -> Bands {
+  first = band_of(10 * low)
+  Bands { first, last: max(first, band_of(10 * high - 1)) }
+}
+
+pub fn Bands.low_degrees(self) -> Int { band_edge(@first) }
+
+pub fn Bands.high_degrees(self) -> Int { band_edge(@last + 1) }
+
+pub fn Bands.has(self, band: Int) -> Bool { @first <= band <= @last }
 
 pub fn Bands.covers(self, outdoor: Tenths) -> Bool {
   claim if self == all_weather { result }
@@ -54,3 +64,10 @@ test "a band includes its colder edge" {
   expect [-400, -201, -200, -1, 0, 19, 20, 400].map(it => band_of(it))
     == [0, 0, 1, 10, 11, 11, 12, 18]
 }
+
+test "bands are found again from their degrees" (bands: Bands) {
+  expect Bands.from_degrees(bands.low_degrees(), bands.high_degrees()) == bands
+}
+
+expect Bands.from_degrees(0, 0) == Bands { first: 11, last: 11 }
+expect Bands.from_degrees(16, 16) == Bands { first: 18, last: 18 }

@@ -6,7 +6,7 @@ pub type Group = settings | weather | other | expected
 pub table Part     | group: Group | label: Str {
   overheated_water | :settings    | "Overheated radiator water"
   early_backup     | :settings    | "Backup heater, started early"
-  tank_boost       | :settings    | "Backup heater, boosting hot water"
+  tank_boost       | :settings    | "Backup heater, for hot water"
   needless_defrost | :settings    | "Defrosting a clear coil"
   short_runs       | :settings    | "Short runs"
   cold_backup      | :weather     | "Backup heater, in real cold"

@@ -40,7 +40,8 @@ pub view Equation(ledger: Ledger) {
     </div>
     <p class="muted">
       "Expected is {format.whole(@statement.amount(:expected_rooms))} kWh for room heating and "
-      "{format.whole(@statement.amount(:expected_tank))} for hot water, each by its own curve."
+      "{format.whole(@statement.amount(:expected_tank))} for hot water, each by its own curve. "
+      "The curves already allow for cold air."
     </p>
   </div>
 }

@@ -1,4 +1,5 @@
 // How figures are written.
+import ../rules/brush { Bands, all_weather }
 import ../rules/energy { Energy, divide_rounded }
 import ../rules/readings { Tenths }
 
@@ -24,6 +25,11 @@ pub fn percent(part: Int, total: Int) -> Text {
 
 // The space doesn't break, so that the unit stays with its number.
 pub fn degrees(tenths: Tenths) -> Text { "{whole(divide_rounded(tenths, 10))}\u{a0}°C" }
+
+pub fn weather(bands: Bands) -> Text {
+  if bands == all_weather { return "All weather" }
+  "{whole(bands.low_degrees())} to {degrees(10 * bands.high_degrees())}"
+}
 
 // What this much electricity on the logged days comes to over a season, to the nearest 10 kr.
 pub fn kronor_a_season(watt_hours: Int) -> Text {
