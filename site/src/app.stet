@@ -18,15 +18,27 @@ view Page() {
     </header>
     <Brushes/>
     <main class="results">
-      <Summary ledger={dashboard.ledger} home_count={dashboard.ranking.size}/>
-      <section class="panel">
-        <hgroup>
-          <h2>"Where the excess went"</h2>
-          <p>"Electricity beyond what the maker's curves expect for the same heat."</p>
-        </hgroup>
-        <Waterfall ledger={dashboard.ledger}/>
-      </section>
+      if dashboard.ranking.is_empty() { <NoHomes/> } else { <Results/> }
     </main>
     <tooltips.Tooltips/>
   </div>
+}
+
+view Results() {
+  <Summary ledger={dashboard.ledger} home_count={dashboard.ranking.size}/>
+  <section class="panel">
+    <hgroup>
+      <h2>"Where the excess went"</h2>
+      <p>"Electricity beyond what the maker's curves expect for the same heat."</p>
+    </hgroup>
+    <Waterfall ledger={dashboard.ledger}/>
+  </section>
+}
+
+view NoHomes() {
+  <section class="panel empty">
+    <h2>"No cycles match"</h2>
+    <p>"None of the chosen homes ran in that weather. Widen the weather, or choose more homes."</p>
+    <button on.click={dashboard.clear_brush()}>"Show the whole fleet"</button>
+  </section>
 }

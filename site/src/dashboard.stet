@@ -17,6 +17,8 @@ pub live home_totals = totals.home_totals(@logs, @weather)
 pub live ranking = totals.rank(@home_totals, @choice)
 pub live ledger = totals.combine(@ranking)
 pub live band_ledgers = totals.by_band(@logs, @choice)
+pub live installer_ledgers = Installer.all.map(it => totals.of_installer(@home_totals, @choice, it))
+pub live house_ledgers = House.all.map(it => totals.of_house(@home_totals, @choice, it))
 pub live is_brushed = @current != Brush {}
 
 pub fn brush_weather(bands: Bands) { @current.weather = bands }

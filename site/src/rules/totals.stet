@@ -1,7 +1,8 @@
 // Adds up the cycles that a brush selects, and ranks the homes.
 import ./brush { Bands, Choice, band_count, band_of }
 import ./energy { divide_rounded }
-import ./homes { Home, HomeLog, Judged }
+import ./homes { Home, HomeLog, Installer, Judged }
+import ./houses { House }
 import ./ledger { Ledger, Part }
 import ./readings { Tenths }
 
@@ -72,6 +73,15 @@ pub fn combine(totals: [HomeTotal]) -> Ledger {
   var sum = Ledger()
   for total in totals { sum.add(total.ledger) }
   sum
+}
+
+// What would be shown if just this installer were chosen. The choice of houses still applies.
+pub fn of_installer(totals: [HomeTotal], choice: Choice, installer: Installer) -> Ledger {
+  combine(rank(totals, Choice { installers: [installer], houses: choice.houses }))
+}
+
+pub fn of_house(totals: [HomeTotal], choice: Choice, house: House) -> Ledger {
+  combine(rank(totals, Choice { installers: choice.installers, houses: [house] }))
 }
 
 // A ledger for each band of weather, from the coldest.

@@ -1,8 +1,6 @@
 import ./brush { Band, all_weather }
 import ./cycles { Cycle, Span }
 import ./energy { Energy }
-import ./homes { Installer }
-import ./houses { House }
 
 fn run(outdoor: Tenths, readings: Size, part: Part, electricity: Int) -> Judged {
   total = Energy { heat: 3 * electricity, electricity }
