@@ -6,8 +6,7 @@
 :root {
   --font-size: 15px;
   --font-heading: "Iowan Old Style", Charter, Georgia, "Liberation Serif", serif;
-  --page: light-dark(#f5f1ea, #171513);
-  --panel: light-dark(#fffefc, #221f1c);
+  --page: light-dark(#f1ece3, #080706);
   --good: light-dark(#26734d, #72c99c);
   --glide: 180ms ease-out;
 }
@@ -30,6 +29,16 @@ html, body { background: var(--page); }
 .group-expected { --fill: light-dark(#dcd5c8, #4a453e); }
 .group-settings { --fill: light-dark(#cf5233, #e8714f); --ink: light-dark(#b23f22, #f38f70); }
 .group-weather { --fill: light-dark(#3f7cbb, #5b9bdb); --ink: light-dark(#28629f, #86b9ec); }
+
+.swatch::before {
+  content: "";
+  display: inline-block;
+  width: 0.6rem;
+  height: 0.6rem;
+  margin-inline-end: 0.4rem;
+  border-radius: 2px;
+  background: var(--fill);
+}
 
 .page {
   display: grid;
@@ -55,7 +64,7 @@ html, body { background: var(--page); }
   padding: 1rem 1.25rem;
   border: 1px solid var(--border);
   border-radius: 10px;
-  background: var(--panel);
+  background: var(--background);
 }
 .panel h2 { margin: 0; font: 700 1.25rem / 1.3 var(--font-heading); }
 .panel hgroup p { margin: 0; font-size: 0.85rem; color: var(--muted-foreground); }

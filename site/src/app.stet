@@ -5,6 +5,7 @@ import ./sample/fleet { home_count }
 import ./sample/weather { days_logged }
 import ./views/breakdown { Waterfall }
 import ./views/brushes { Brushes }
+import ./views/ranking { Ranking }
 import ./views/summary { Summary }
 
 view Page() {
@@ -33,6 +34,7 @@ view Results() {
     </hgroup>
     <Waterfall ledger={dashboard.ledger}/>
   </section>
+  <Ranking ranking={dashboard.ranking}/>
 }
 
 view NoHomes() {

@@ -14,15 +14,6 @@
 .term.total { flex-grow: 0; padding-inline-end: 0; }
 .term.total::before { content: "="; }
 .term dt { font-size: 0.8rem; color: var(--muted-foreground); white-space: nowrap; }
-.term:not(.total) dt::before {
-  content: "";
-  display: inline-block;
-  width: 0.6rem;
-  height: 0.6rem;
-  margin-inline-end: 0.35rem;
-  border-radius: 2px;
-  background: var(--fill);
-}
 .term dd { margin: 0; font-size: 1.6rem; font-weight: 650; font-variant-numeric: tabular-nums; }
 .term small { font-size: 0.85rem; font-weight: 400; color: var(--muted-foreground); }
 

@@ -21,7 +21,7 @@ pub view Equation(ledger: Ledger) {
     <dl>
       for group in order_of_sum {
         <div class="term group-{group.name}">
-          <dt>{title_of(group)}</dt>
+          <dt class="swatch">{title_of(group)}</dt>
           <dd>{format.whole(@statement.subtotal(group))}</dd>
         </div>
       }

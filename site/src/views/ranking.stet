@@ -1,0 +1,115 @@
+// The homes, in order of what their settings cost.
+import fields
+import extra/data_table { Query, column }
+
+import ../rules/advice { setting_to_check }
+import ../rules/statement { Statement }
+import ../rules/totals { HomeTotal }
+import ./format
+import ./stack { Stack }
+
+// What the table sorts and searches by. Its cells are drawn from the HomeTotal at `rank`.
+data Row {
+  id: Size,
+  rank: Int,
+  address: Text,
+  town: Text,
+  installer: Text,
+  house: Text,
+  efficiency: Int?,
+  lost: Int,
+  check: Text?,
+}
+
+Row is fields.Fields
+
+fn row_for(total: HomeTotal, rank: Int) -> Row {
+  Row {
+    id: total.home.id,
+    rank,
+    address: total.home.address,
+    town: total.home.town,
+    installer: total.home.installer.label,
+    house: total.home.house.label,
+    efficiency: total.ledger.metered.efficiency(),
+    lost: total.ledger.subtotal(:settings),
+    check: setting_to_check(total.ledger).map(setting => Text(setting.label)),
+  }
+}
+
+pub view Ranking(ranking: List<HomeTotal>) {
+  var query = Query { page_size: 10 }
+  live columns = [
+    column("rank", "Rank", width: 72, cell_class: "card-top", searchable: false),
+    column("address", "Home", cell_class: "card-top", also_shows: ["town", "house"]),
+    column("installer", "Installer"),
+    column("efficiency", "Efficiency", searchable: false),
+    column("lost", "kWh lost to settings", searchable: false),
+    column("check", "Check first"),
+  ]
+  live rows = List.filled_by(ranking.size, i => row_for(ranking[i], i + 1))
+  live table = data_table.table(
+    @rows,
+    row => "{row.id}",
+    @columns,
+    @query,
+    default_sort: "rank",
+    on.query: @query = value,
+  )
+  live longest_bar =
+    ranking.map(it => it.ledger.subtotal(:settings) + it.ledger.subtotal(:weather)).max() else 0
+
+  // A new brush makes a new ranking, which is read from its top.
+  task return_to_top {
+    restart on ranking
+
+    @query.page = 1
+  }
+
+  <section class="panel ranking">
+    <header>
+      <hgroup>
+        <h2>"Homes to visit first"</h2>
+        <p>
+          "Ranked by what their settings cost. The blue part of a bar is weather, which no visit can fix."
+        </p>
+      </hgroup>
+      <data_table.Search table={@table} label="Find a home"/>
+    </header>
+    <data_table.Table table={@table} label="Ranking of homes">
+      view cell(row, field) {
+        total = ranking.get(row.rank - 1) else return
+        match field {
+          "address" => <HomeCell total={total}/>
+          "efficiency" => <span class="efficiency">{format.efficiency(total.ledger.metered)}</span>
+          "lost" => <LostCell total={total} longest_bar={@longest_bar}/>
+          "check" => <CheckCell total={total}/>
+          else => "{@table.cell_text(row, field)}"
+        }
+      }
+    </data_table.Table>
+    <data_table.Footer table={@table}/>
+  </section>
+}
+
+view HomeCell(total: HomeTotal) {
+  <span class="home">
+    <strong class="address">{total.home.address}</strong>
+    <small>"{total.home.town} · {total.home.house.label}"</small>
+  </span>
+}
+
+view LostCell(total: HomeTotal, longest_bar: Int) {
+  <span class="lost">
+    <span class="amount">{format.whole(Statement(total.ledger).subtotal(:settings))}</span>
+    <Stack ledger={total.ledger} full={longest_bar}/>
+  </span>
+}
+
+view CheckCell(total: HomeTotal) {
+  if setting_to_check(total.ledger) is some(setting) {
+    <span class="check swatch part-{setting.part.name}">{setting.label}</span>
+  } else {
+    <span class="check muted">"Nothing stands out"</span>
+  }
+}

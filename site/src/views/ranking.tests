@@ -1,0 +1,67 @@
+import test_tabs { BrowserTab, css, open_tab, wait }
+
+import ../helpers { heat_kwh, kwh_of, metered_kwh, numbers, setting_parts, style_of }
+import ../sample/fleet
+
+with test_tabs
+
+fn addresses(tab: BrowserTab) -> List<Text> { tab.texts(css(".ranking .address")) }
+
+test "the ranking starts with the ten homes whose settings cost most" {
+  tab = open_tab("/")
+  expect addresses(tab).size == 10
+  expect addresses(tab)[..3] == ["Åkervägen 15", "Sjövägen 20", "Tallbacken 12"]
+  expect numbers(tab, ".ranking .amount")[..3] == [319.0, 252.0, 207.0]
+  expect tab.texts(css(".ranking .check"))[..2] == ["Backup heater start", "Heating curve"]
+  expect tab.texts(css(".ranking .home small"))[0] == "Umeå · 1970s brick"
+
+  // The first home has the longest bar, and the third lost its 207 kWh to overheated water.
+  first = ["overheated_water", "early_backup", "tank_boost"].sum(name => {
+    style_of(tab, "tbody tr:nth-child(1) .lost .part-{name}", "flex-basis")
+  })
+
+  third = style_of(tab, "tbody tr:nth-child(3) .lost .part-overheated_water", "flex-basis")
+  expect (third / first).is_near(207.0 / 319.0, 0.005)
+}
+
+test "brushing reorders the ranking, and changes each home's figures" {
+  tab = open_tab("/")
+  tab.click("Terraced")
+  tab.type("Coldest", "4")
+
+  var logs = fleet.judged_fleet().filter(log => log.home.house == :terraced)
+  for edit log in logs { log.cycles.retain(it => it.cycle.outdoor >= 40) }
+  logs.retain(log => not log.cycles.is_empty())
+  logs.sort_by(log => -kwh_of(log.cycles, setting_parts))
+  logs.truncate(10)
+
+  expect addresses(tab) == logs.map(log => log.home.address)
+  expect numbers(tab, ".ranking .amount")
+    == logs.map(log => kwh_of(log.cycles, setting_parts).round())
+  expect numbers(tab, ".ranking .efficiency")
+    == logs.map(log => (heat_kwh(log.cycles) / metered_kwh(log.cycles)).round_to(2))
+}
+
+test "the least efficient homes include one whose only trouble is the cold" {
+  tab = open_tab("/")
+  tab.click("Efficiency")
+  expect numbers(tab, ".ranking .efficiency")[..3] == [1.98, 2.05, 2.1]
+  expect tab.texts(css(".ranking .home small"))[1] == "Kiruna · 1920s timber"
+  expect tab.texts(css(".ranking .check"))[1] == "Nothing stands out"
+}
+
+test "a search finds a town, and keeps each home's rank" {
+  tab = open_tab("/")
+  tab.type("Find a home", "umea")
+  wait(1s)
+  expect numbers(tab, "tbody td:first-child")[..3] == [1.0, 3.0, 5.0]
+  expect addresses(tab).size == 8
+}
+
+test "a new brush goes back to the first page" {
+  tab = open_tab("/")
+  tab.click("Next page")
+  expect numbers(tab, "tbody td:first-child")[0] == 11.0
+  tab.type("Warmest", "4")
+  expect numbers(tab, "tbody td:first-child")[0] == 1.0
+}
