@@ -16,6 +16,7 @@
 }
 
 html, body { background: var(--page); }
+:root:has(:modal) { overflow: hidden; }
 
 /* Everywhere on the page, warm colors are settings and blues are weather. */
 .part-overheated_water { --fill: light-dark(#bd3a2a, #e0584a); }
@@ -66,7 +67,7 @@ html, body { background: var(--page); }
   border-radius: 10px;
   background: var(--background);
 }
-.panel h2 { margin: 0; font: 700 1.25rem / 1.3 var(--font-heading); }
+.panel h2, .panel > h3, .panel hgroup h3 { margin: 0; font: 700 1.25rem / 1.3 var(--font-heading); }
 .panel hgroup p { margin: 0; font-size: 0.85rem; color: var(--muted-foreground); }
 
 @media (max-width: 62rem) {

@@ -5,6 +5,7 @@ import ./sample/fleet { home_count }
 import ./sample/weather { days_logged }
 import ./views/breakdown { Waterfall }
 import ./views/brushes { Brushes }
+import ./views/home { HomeSheet }
 import ./views/ranking { Ranking }
 import ./views/summary { Summary }
 
@@ -21,6 +22,14 @@ view Page() {
     <main class="results">
       if dashboard.ranking.is_empty() { <NoHomes/> } else { <Results/> }
     </main>
+    if dashboard.open_id is some(id) {
+      <HomeSheet
+        key={id}
+        log={dashboard.logs[id]}
+        weather={dashboard.weather}
+        on.close={dashboard.close_home()}
+      />
+    }
     <tooltips.Tooltips/>
   </div>
 }
@@ -34,7 +43,7 @@ view Results() {
     </hgroup>
     <Waterfall ledger={dashboard.ledger}/>
   </section>
-  <Ranking ranking={dashboard.ranking}/>
+  <Ranking ranking={dashboard.ranking} on.open={dashboard.open_home(value)}/>
 }
 
 view NoHomes() {

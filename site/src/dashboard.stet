@@ -8,6 +8,7 @@ import ./sample/fleet
 pub live logs = fleet.judged_fleet()
 
 var current = Brush {}
+pub var open_id: Size? = none
 
 // These are apart so that changing one doesn't add up again what only depends on the other.
 pub live weather = @current.weather
@@ -28,3 +29,7 @@ pub fn toggle_installer(installer: Installer) { toggle(edit @current.choice.inst
 pub fn toggle_house(house: House) { toggle(edit @current.choice.houses, house) }
 
 pub fn clear_brush() { @current = Brush {} }
+
+pub fn open_home(id: Size) { @open_id = id }
+
+pub fn close_home() { @open_id = none }

@@ -7,6 +7,7 @@
 }
 
 .home { display: grid; line-height: 1.25; }
+.address { font-weight: 650; text-align: start; }
 .home small { color: var(--muted-foreground); font-weight: 400; }
 
 .lost { display: grid; grid-template-columns: 2.2em minmax(9rem, 1fr); align-items: center; gap: 0.6rem; }

@@ -37,7 +37,7 @@ fn row_for(total: HomeTotal, rank: Int) -> Row {
   }
 }
 
-pub view Ranking(ranking: List<HomeTotal>) {
+pub view Ranking(ranking: List<HomeTotal>, on.open: Size) {
   var query = Query { page_size: 10 }
   live columns = [
     column("rank", "Rank", width: 72, cell_class: "card-top", searchable: false),
@@ -71,7 +71,7 @@ pub view Ranking(ranking: List<HomeTotal>) {
       <hgroup>
         <h2>"Homes to visit first"</h2>
         <p>
-          "Ranked by what their settings cost. The blue part of a bar is weather, which no visit can fix."
+          "Ranked by what their settings cost. Blue is weather, which no visit can fix. Click a home to see why."
         </p>
       </hgroup>
       <data_table.Search table={@table} label="Find a home"/>
@@ -80,7 +80,7 @@ pub view Ranking(ranking: List<HomeTotal>) {
       view cell(row, field) {
         total = ranking.get(row.rank - 1) else return
         match field {
-          "address" => <HomeCell total={total}/>
+          "address" => <HomeCell total={total} on.open={on.open(row.id)}/>
           "efficiency" => <span class="efficiency">{format.efficiency(total.ledger.metered)}</span>
           "lost" => <LostCell total={total} longest_bar={@longest_bar}/>
           "check" => <CheckCell total={total}/>
@@ -92,9 +92,9 @@ pub view Ranking(ranking: List<HomeTotal>) {
   </section>
 }
 
-view HomeCell(total: HomeTotal) {
+view HomeCell(total: HomeTotal, on.open) {
   <span class="home">
-    <strong class="address">{total.home.address}</strong>
+    <button class="plain row-link address" on.click={on.open()}>{total.home.address}</button>
     <small>"{total.home.town} · {total.home.house.label}"</small>
   </span>
 }

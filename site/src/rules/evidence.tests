@@ -1,0 +1,37 @@
+import ./cycles { Span }
+import ./energy { Energy }
+
+test "the tank's hot water and its heater aren't held against the radiators" {
+  long = Cycle {
+    job: :rooms,
+    span: Span { start: 0, end: 6 },
+    outdoor: -200,
+    water: 500,
+    total: Energy {},
+    spare_backup: 70,
+    needless_defrost: Energy { electricity: 30 },
+    frost_defrost: Energy { electricity: 10 },
+  }
+
+  brief = Cycle {
+    ..long,
+    span: Span { start: 0, end: 2 },
+    outdoor: 150,
+    water: 300,
+    is_short_run: true,
+  }
+
+  tank = Cycle { job: :hot_water, span: long.span, outdoor: 0, water: 600, total: Energy {} }
+
+  expect Evidence([long, brief, tank, Cycle { ..tank, spare_backup: 900 }], :terraced) == Evidence {
+    water: 450,
+    water_needed: 405,
+    heating_runs: 2,
+    short_runs: 1,
+    spare_backup: 140,
+    tank_runs: 2,
+    boosted_tank_runs: 1,
+    defrost_electricity: 80,
+    needless_defrost_electricity: 60,
+  }
+}

@@ -1,0 +1,42 @@
+// One home, in a sheet over the dashboard. It shows the same weather that's brushed there.
+import icons { Icon }
+import widgets/dialog
+
+import ../rules/brush { Bands }
+import ../rules/evidence { Evidence }
+import ../rules/homes { HomeLog }
+import ../rules/totals { tally }
+import ./breakdown { Equation, Waterfall }
+import ./format
+import ./summary { Efficiencies }
+import ./verdict { Verdict }
+
+pub view HomeSheet(log: HomeLog, weather: Bands, on.close) {
+  live cycles = log.cycles.filter(it => weather.covers(it.cycle.outdoor))
+  live ledger = tally(log.cycles, weather)
+  live evidence = Evidence(@cycles.map(it => it.cycle), log.home.house)
+  home = log.home
+
+  <dialog.Sheet side={:right} class="home" aria-label={home.address} on.close={on.close()}>
+    <div class="contents">
+      <header>
+        <hgroup>
+          <h2>"{home.address}, {home.town}"</h2>
+          <p>
+            "{home.house.label} house · Installed by {home.installer.label} · {format.weather(weather)}"
+          </p>
+        </hgroup>
+        <Efficiencies ledger={@ledger}/>
+        <button class="ghost icon" aria-label="Close" on.click={on.close()}>
+          <Icon name={icons.x}/>
+        </button>
+      </header>
+      <Verdict ledger={@ledger} evidence={@evidence}/>
+      <section class="panel">
+        <h3>"Where its electricity went"</h3>
+        <Equation ledger={@ledger}/>
+        <Waterfall ledger={@ledger}/>
+      </section>
+    </div>
+  </dialog.Sheet>
+}

@@ -1,0 +1,76 @@
+import test_tabs { BrowserTab, css, open_tab, wait }
+
+import ../helpers { cycles_where, expect_breakdown }
+
+with test_tabs
+
+fn open_home(tab: BrowserTab, address: Str) {
+  tab.type("Find a home", address)
+  wait(1s)
+  tab.click(css("button.address", text: address))
+}
+
+fn verdict(tab: BrowserTab) -> List<Text> {
+  tab.texts(css(".verdict h3, .verdict .reason, .cost > *")).map(it => it.replace("\u{a0}", " "))
+}
+
+test "a home opens with its own breakdown, for the weather that's brushed" {
+  tab = open_tab("/")
+  tab.type("Warmest", "-4")
+  tab.click("Åkervägen 15")
+  expect tab.texts(css("dialog h2")) == ["Åkervägen 15, Umeå"]
+  expect tab.has_text(css("dialog header"), "Installed by Kottes VVS · −22 to −4")
+  expect_breakdown(tab, "dialog", cycles_where(it => it.address == "Åkervägen 15", high: -4))
+
+  tab.click("Close")
+  expect tab.count(css("dialog")) == 0 and tab.is_focused("Åkervägen 15")
+  tab.click("Sjövägen 20")
+  expect tab.texts(css("dialog h2")) == ["Sjövägen 20, Uppsala"]
+  tab.press("escape")
+  expect tab.count(css("dialog")) == 0
+}
+
+test "the advice changes with the weather" {
+  tab = open_tab("/")
+  open_home(tab, "Åkervägen 15")
+  expect verdict(tab)[0] == "Check first: Backup heater start"
+  tab.click("Close")
+  tab.type("Coldest", "-2")
+  open_home(tab, "Åkervägen 15")
+  expect verdict(tab)[0] == "Check first: Heating curve"
+}
+
+fn verdict_of(address: Str) -> List<Text> {
+  tab = open_tab("/")
+  open_home(tab, address)
+  verdict(tab)
+}
+
+// Lärkgatan 22 was made up with its water 12.3 degrees too hot.
+test "overheated water is shown against what the house needs" {
+  expect verdict_of("Lärkgatan 22") == [
+    "Check first: Heating curve",
+    "The radiator water averaged 49 °C, where 37 °C would have kept this house warm. "
+      + "Lower the curve a step at a time, with the radiator valves open.",
+    "171 kWh",
+    "20% of the bill",
+    "about 2,390 kr a season",
+  ]
+}
+
+test "each of the other settings comes with its own evidence" {
+  expect verdict_of("Ekstigen 4")[1].starts_with("The backup heater made 165 kWh of heat")
+  expect verdict_of("Granstigen 1")[1].contains("79% went on a coil with no ice")
+  expect verdict_of("Björkvägen 26")[1].contains("under 20 minutes in 1,240 of 1,357 heating runs")
+
+  // The tank is heated twice a day. This home's other slip isn't in the cost.
+  boosted = verdict_of("Björkvägen 30")
+  expect boosted[1].contains("in 56 of 56 hot water runs") and boosted[2] == "52 kWh"
+}
+
+test "a home that's only cold gets no visit" {
+  expect verdict_of("Ringvägen 23") == [
+    "No setting stands out",
+    "None cost as much as 3% of the bill. Frost and cold took 13%, which a visit wouldn't change.",
+  ]
+}

@@ -1,0 +1,73 @@
+// The setting that's most worth checking at a home, and why.
+import icons { Icon }
+
+import ../rules/advice { Setting, setting_to_check, worth_checking_percent }
+import ../rules/cycles { short_run_minutes }
+import ../rules/evidence { Evidence }
+import ../rules/ledger { Ledger }
+import ../rules/statement { Statement, kilowatt_hours }
+import ./format
+
+pub view Verdict(ledger: Ledger, evidence: Evidence) {
+  if setting_to_check(ledger) is some(setting) {
+    cost = ledger.amount(setting.part)
+
+    <section class="verdict part-{setting.part.name}">
+      <Icon name={icons.wrench}/>
+      <div>
+        <h3>"Check first: {setting.label}"</h3>
+        <p class="reason">"{reason_for(setting, evidence)} {remedy_for(setting)}"</p>
+      </div>
+      <p class="cost">
+        <strong>"{format.whole(Statement(ledger).amount(setting.part))} kWh"</strong>
+        <span>"{format.percent(cost, ledger.metered.electricity)} of the bill"</span>
+        <span>"about {format.kronor_a_season(cost)} a season"</span>
+      </p>
+    </section>
+  } else {
+    <section class="verdict group-weather">
+      <Icon name={icons.snowflake}/>
+      <div>
+        <h3>"No setting stands out"</h3>
+        <p class="reason">
+          "None cost as much as {worth_checking_percent}% of the bill. Frost and cold took "
+          "{format.percent(ledger.subtotal(:weather), ledger.metered.electricity)}, "
+          "which a visit wouldn't change."
+        </p>
+      </div>
+    </section>
+  }
+}
+
+fn reason_for(setting: Setting, evidence: Evidence) -> Text {
+  match setting {
+    :heating_curve => {
+      (water, needed) = (format.degrees(evidence.water), format.degrees(evidence.water_needed))
+      "The radiator water averaged {water}, where {needed} would have kept this house warm."
+    }
+    :backup_start => {
+      heat = format.whole(kilowatt_hours(evidence.spare_backup))
+      "The backup heater made {heat} kWh of heat that the compressor had room to make."
+    }
+    :tank_boost => {
+      runs = evidence.tank_runs.with_noun("hot water run", "hot water runs")
+      "The backup heater took over in {evidence.boosted_tank_runs} of {runs}."
+    }
+    :defrost_timer => {
+      share = format.percent(evidence.needless_defrost_electricity, evidence.defrost_electricity)
+      "Of the electricity spent on defrosting, {share} went on a coil with no ice."
+    }
+    :start_gap => {
+      runs = evidence.heating_runs.with_noun("heating run", "heating runs")
+      "The compressor stopped in under {short_run_minutes} minutes in {format.whole(evidence.short_runs)} of {runs}."
+    }
+  }
+}
+
+table remedy_for(setting: Setting) -> Str {
+  :heating_curve => "Lower the curve a step at a time, with the radiator valves open."
+  :backup_start  => "Lower the outdoor temperature at which it may start."
+  :tank_boost    => "Turn the boost off, apart from the weekly disinfection."
+  :defrost_timer => "Switch from the timer to defrosting on demand."
+  :start_gap     => "Widen the gap between starting and stopping."
+}
