@@ -19,6 +19,7 @@ html, body { background: var(--page); }
 :root:has(:modal) { overflow: hidden; }
 
 /* Everywhere on the page, warm colors are settings and blues are weather. */
+.compressor { --fill: light-dark(#c4bcae, #6b645a); }
 .part-overheated_water { --fill: light-dark(#bd3a2a, #e0584a); }
 .part-early_backup { --fill: #ea8428; }
 .part-tank_boost { --fill: #f1c04e; }
@@ -40,6 +41,26 @@ html, body { background: var(--page); }
   border-radius: 2px;
   background: var(--fill);
 }
+
+.legend {
+  display: flex;
+  flex-wrap: wrap;
+  gap: 0 0.9rem;
+  margin: 0;
+  font-size: 0.78rem;
+  color: var(--muted-foreground);
+}
+.legend strong { color: var(--foreground); }
+
+.line-key::before {
+  content: "";
+  display: inline-block;
+  width: 1.1rem;
+  margin-inline-end: 0.4rem;
+  border-top: 2px solid var(--foreground);
+  vertical-align: middle;
+}
+.line-key.dashed::before { border-top-style: dashed; }
 
 .page {
   display: grid;

@@ -1,5 +1,5 @@
 // Works out what the page should show, with plain loops that share nothing with its totals.
-import test_tabs { BrowserTab, css }
+import test_tabs { BrowserTab, css, wait }
 
 import ./rules/homes { Home, Judged }
 import ./rules/ledger { Part }
@@ -56,6 +56,24 @@ pub fn style_of(tab: BrowserTab, selector: Str, property: Str) -> F64 {
   }
 
   panic("{selector} has no {property}")
+}
+
+pub fn open_home(tab: BrowserTab, address: Str) {
+  tab.type("Find a home", address)
+  wait(1s)
+  tab.click(css("button.address", text: address))
+}
+
+// A number in an attribute of an SVG's shape.
+pub fn shape_number(tab: BrowserTab, selector: Str, name: Str) -> F64 {
+  number_in(tab.attribute(css(selector), name) else panic("{selector} has no {name}"))
+}
+
+// Turns a distance from the top of a plot, in percent, back into what its labels say it means.
+pub fn read_off(tab: BrowserTab, plot: Str, down: F64) -> F64 {
+  labels = numbers(tab, "{plot} .up")
+  (bottom, top) = (labels[0], labels[labels.size - 1])
+  top - (top - bottom) * down / 100.0
 }
 
 // Checks the sum and the waterfall in one part of the page against these cycles.

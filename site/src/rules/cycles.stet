@@ -93,7 +93,7 @@ fn electricity_of(reading: Reading) -> Int { reading.total().electricity }
 fn heat_of(reading: Reading) -> Int { reading.total().heat }
 
 // The backup heat that the compressor had room to make itself. It has none while it defrosts.
-fn spare_backup_of(reading: Reading) -> Int {
+pub fn spare_backup_of(reading: Reading) -> Int {
   claim 0 <= result <= reading.backup
   claim if reading.pump.heat >= rated_output(reading.outdoor) { result == 0 }
 

@@ -1,7 +1,9 @@
 // How figures are written.
+import time
+
 import ../rules/brush { Bands, all_weather }
 import ../rules/energy { Energy, divide_rounded }
-import ../rules/readings { Tenths }
+import ../rules/readings { Tenths, minutes_per_reading }
 
 // A logged day stands for its whole week, and electricity is taken to cost this much.
 pub const kronor_per_kwh = 2
@@ -31,6 +33,18 @@ pub fn weather(bands: Bands) -> Text {
   "{whole(bands.low_degrees())} to {degrees(10 * bands.high_degrees())}"
 }
 
+pub fn kilowatts(watts: Int) -> Text { "{(F64(watts) / 1000.0).to_fixed(1)}\u{a0}kW" }
+
+// The time of day at which a reading starts.
+pub fn clock(reading: Int) -> Text {
+  minutes = reading * minutes_per_reading
+  "{(minutes / 60).zero_pad(2)}:{(minutes % 60).zero_pad(2)}"
+}
+
+const months = ["Jan", "Feb", "Mar", "Apr", "May", "Jun", "Jul", "Aug", "Sep", "Oct", "Nov", "Dec"]
+
+pub fn date(day: time.Date) -> Text { "{day.day} {months[day.month - 1]} {day.year}" }
+
 // What this much electricity on the logged days comes to over a season, to the nearest 10 kr.
 pub fn kronor_a_season(watt_hours: Int) -> Text {
   tens = divide_rounded(watt_hours * days_per_logged_day * kronor_per_kwh, 10_000)
@@ -47,3 +61,4 @@ expect efficiency(Energy {}) == "–"
 expect percent(2, 3) == "67%" and percent(0, 0) == "–"
 expect degrees(-4) == "0\u{a0}°C" and degrees(-56) == "−6\u{a0}°C"
 expect kronor_a_season(101_000) == "1,410\u{a0}kr"
+expect clock(97) == "08:05" and clock(288) == "24:00"

@@ -2,19 +2,24 @@
 import icons { Icon }
 import widgets/dialog
 
+import ../rules/advice { setting_to_check }
 import ../rules/brush { Bands }
 import ../rules/evidence { Evidence }
 import ../rules/homes { HomeLog }
 import ../rules/totals { tally }
+import ../rules/typical { Kind, most_telling }
 import ./breakdown { Equation, Waterfall }
 import ./format
 import ./summary { Efficiencies }
+import ./typical_cycles { TypicalCycles }
 import ./verdict { Verdict }
 
 pub view HomeSheet(log: HomeLog, weather: Bands, on.close) {
+  var chosen_kind: Kind? = none
   live cycles = log.cycles.filter(it => weather.covers(it.cycle.outdoor))
   live ledger = tally(log.cycles, weather)
   live evidence = Evidence(@cycles.map(it => it.cycle), log.home.house)
+  live kind = @chosen_kind else most_telling(@cycles, setting_to_check(@ledger))
   home = log.home
 
   <dialog.Sheet side={:right} class="home" aria-label={home.address} on.close={on.close()}>
@@ -32,6 +37,17 @@ pub view HomeSheet(log: HomeLog, weather: Bands, on.close) {
         </button>
       </header>
       <Verdict ledger={@ledger} evidence={@evidence}/>
+      <section class="panel">
+        <hgroup>
+          <h3>"Typical cycles"</h3>
+          <p>"Of all its runs of each kind, this is the one whose efficiency is in the middle."</p>
+        </hgroup>
+        if @kind is some(shown) {
+          <TypicalCycles log={log} cycles={@cycles} kind={shown} on.select={@chosen_kind = value}/>
+        } else {
+          <p>"The pump never ran in this weather."</p>
+        }
+      </section>
       <section class="panel">
         <h3>"Where its electricity went"</h3>
         <Equation ledger={@ledger}/>

@@ -1,14 +1,8 @@
-import test_tabs { BrowserTab, css, open_tab, wait }
+import test_tabs { BrowserTab, css, open_tab }
 
-import ../helpers { cycles_where, expect_breakdown }
+import ../helpers { cycles_where, expect_breakdown, open_home }
 
 with test_tabs
-
-fn open_home(tab: BrowserTab, address: Str) {
-  tab.type("Find a home", address)
-  wait(1s)
-  tab.click(css("button.address", text: address))
-}
 
 fn verdict(tab: BrowserTab) -> List<Text> {
   tab.texts(css(".verdict h3, .verdict .reason, .cost > *")).map(it => it.replace("\u{a0}", " "))

@@ -1,0 +1,102 @@
+import test_tabs { BrowserTab, css, open_tab }
+
+import ../helpers { cycles_where, number_in, numbers, open_home, read_off, shape_number, style_of }
+
+with test_tabs
+
+const akervagen = 33
+
+fn home_tab(address: Str) -> BrowserTab {
+  tab = open_tab("/")
+  open_home(tab, address)
+  tab
+}
+
+fn selected_kind(tab: BrowserTab) -> Text { tab.texts(css("[role=tab][aria-selected=true]"))[0] }
+
+// The heights of a line's points, in the units of its plot.
+fn line_values(tab: BrowserTab, plot: Str, line: Str) -> List<F64> {
+  places = tab.attribute(css("{plot} {line}"), "points") else panic("there's no {line}")
+  places.split(' ').list().map(place => read_off(tab, plot, number_in(place.cut(',').1 else "")))
+}
+
+test "a home opens at the kind of cycle that shows its fault" {
+  expect selected_kind(home_tab("Åkervägen 15")) == "With backup heat 38"
+  expect selected_kind(home_tab("Björkvägen 26")) == "Short runs 1,240"
+  expect selected_kind(home_tab("Björkvägen 30")) == "Hot water 56"
+}
+
+test "every run is of one kind, and each kind's typical cycle adds up" {
+  tab = home_tab("Åkervägen 15")
+  runs = cycles_where(it => it.id == akervagen).count(it => it.cycle.job != :standby)
+  expect numbers(tab, "[role=tab] small").sum() == F64(runs)
+
+  for kind in tab.texts(css("[role=tab]")) {
+    tab.click(kind)
+    lines = numbers(tab, ".account dd")
+    expect lines[..lines.size - 1].sum() == lines.last()
+  }
+}
+
+test "a cycle's account and its place in the day match its readings" {
+  tab = home_tab("Åkervägen 15")
+  expect tab.texts(css(".cycle .legend strong"))[0] == "11 Feb 2026"
+  expect tab.texts(css(".account h4")) == ["08:50 to 21:15"]
+
+  // That's the nineteenth logged day, from its 106th reading up to its 255th.
+  readings = fleet.readings_of(akervagen, 18)[106..255].list()
+  electricity = readings.sum(it => it.pump.electricity + it.backup)
+  heat = readings.sum(it => it.pump.heat + it.backup)
+  expect numbers(tab, ".account .total dd") == [F64(electricity)]
+  efficiency = (F64(heat) / F64(electricity)).to_fixed(2)
+  expect tab.has_text(
+    css(".account"),
+    "{heat.with_commas()} Wh of heat at an efficiency of {efficiency}.",
+  )
+  expect style_of(tab, ".day .this", "left") == 36.81
+    and style_of(tab, ".day .this", "width") == 51.74
+  expect tab.count(css(".day span")) == 5 and tab.count(css(".day .hot-water")) == 2
+}
+
+test "the charts draw that cycle's readings, and a quarter of an hour on each side" {
+  tab = home_tab("Åkervägen 15")
+  shown = fleet.readings_of(akervagen, 18)[103..258].list()
+
+  water = line_values(tab, ".water-chart", ".water")
+  expect water.size == shown.size
+  for i, reading in shown { expect water[i].is_near(F64(reading.water) / 10.0, 0.01) }
+
+  // A brick house needs 27 °C water when it's 15 °C outside, and 49 °C when it's -20 °C.
+  needed = line_values(tab, ".water-chart", ".needed")
+  expect needed.size == 149
+  expect needed[0].is_near(27.0 + 22.0 * (15.0 - F64(shown[3].outdoor) / 10.0) / 35.0, 0.11)
+
+  // The first bar is the tank's 6 kW heater, and the line is 25,320 Wh over 12 hours and 25
+  // minutes.
+  first_bar = ".power-chart rect:first-of-type"
+  expect tab.count(css("{first_bar}.part-tank_boost")) == 1
+  expect read_off(tab, ".power-chart", shape_number(tab, first_bar, "y")) == 6.0
+  expect numbers(tab, ".account dd")[0] == 25_320.0
+  expect read_off(tab, ".power-chart", shape_number(tab, "line.expected", "y1"))
+    .is_near(2.039, 0.002)
+  expect tab.count(css(".block.part-frost_defrost")) == shown.count(it => it.defrost == :iced_coil)
+  expect tab.texts(css(".power-chart .across")) == ["09:00", "12:00", "15:00", "18:00", "21:00"]
+}
+
+test "a hot water cycle isn't shown against what the radiators need" {
+  tab = home_tab("Åkervägen 15")
+  expect tab.is_visible("Expected for room heating") and tab.count(css(".needed")) == 1
+  expect tab.has_text(css(".account"), "Overheated radiator water")
+
+  tab.click("Hot water 56")
+  expect tab.is_visible("Expected for hot water") and tab.count(css(".needed")) == 0
+  expect not tab.has_text(css(".account"), "Overheated radiator water")
+}
+
+test "the next home doesn't keep the last one's tab" {
+  tab = home_tab("Björkvägen 26")
+  tab.click("Hot water 56")
+  tab.click("Close")
+  open_home(tab, "Åkervägen 15")
+  expect selected_kind(tab) == "With backup heat 38"
+}
