@@ -78,6 +78,8 @@ html, body { background: var(--page); }
 
 .results { display: grid; gap: 1rem; min-width: 0; align-content: start; }
 
+.pair { display: grid; grid-template-columns: repeat(auto-fit, minmax(min(26rem, 100%), 1fr)); gap: 1rem; }
+
 .panel {
   display: flex;
   flex-direction: column;

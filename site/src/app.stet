@@ -5,6 +5,7 @@ import ./sample/fleet { home_count }
 import ./sample/weather { days_logged }
 import ./views/breakdown { Waterfall }
 import ./views/brushes { Brushes }
+import ./views/fleet_chart { FleetChart }
 import ./views/home { HomeSheet }
 import ./views/ranking { Ranking }
 import ./views/summary { Summary }
@@ -36,13 +37,22 @@ view Page() {
 
 view Results() {
   <Summary ledger={dashboard.ledger} home_count={dashboard.ranking.size}/>
-  <section class="panel">
-    <hgroup>
-      <h2>"Where the excess went"</h2>
-      <p>"Electricity beyond what the maker's curves expect for the same heat."</p>
-    </hgroup>
-    <Waterfall ledger={dashboard.ledger}/>
-  </section>
+  <div class="pair">
+    <section class="panel">
+      <hgroup>
+        <h2>"Where the excess went"</h2>
+        <p>"What was used beyond the maker's curves, for the same heat."</p>
+      </hgroup>
+      <Waterfall ledger={dashboard.ledger}/>
+    </section>
+    <section class="panel">
+      <hgroup>
+        <h2>"Cold, or badly set?"</h2>
+        <p>"Each home's efficiency, by its mean outdoor temperature in °C."</p>
+      </hgroup>
+      <FleetChart totals={dashboard.ranking} on.open={dashboard.open_home(value)}/>
+    </section>
+  </div>
   <Ranking ranking={dashboard.ranking} on.open={dashboard.open_home(value)}/>
 }
 

@@ -26,7 +26,9 @@ pub fn percent(part: Int, total: Int) -> Text {
 }
 
 // The space doesn't break, so that the unit stays with its number.
-pub fn degrees(tenths: Tenths) -> Text { "{whole(divide_rounded(tenths, 10))}\u{a0}°C" }
+pub fn degrees(tenths: Tenths) -> Text { "{bare_degrees(tenths)}\u{a0}°C" }
+
+pub fn bare_degrees(tenths: Tenths) -> Text { whole(divide_rounded(tenths, 10)) }
 
 pub fn weather(bands: Bands) -> Text {
   if bands == all_weather { return "All weather" }
