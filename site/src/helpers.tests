@@ -76,6 +76,12 @@ pub fn read_off(tab: BrowserTab, plot: Str, down: F64) -> F64 {
   top - (top - bottom) * down / 100.0
 }
 
+// The same for a distance from its left.
+pub fn read_across(tab: BrowserTab, plot: Str, across: F64) -> F64 {
+  labels = numbers(tab, "{plot} .across")
+  labels[0] + (labels[labels.size - 1] - labels[0]) * across / 100.0
+}
+
 // Checks the sum and the waterfall in one part of the page against these cycles.
 pub fn expect_breakdown(tab: BrowserTab, within: Str, cycles: [Judged]) {
   [expected, settings, weather, other, metered] =

@@ -1,7 +1,7 @@
 import test_tabs { css, open_tab }
 
 import ../helpers {
-  cycles_where, heat_kwh, kwh_of, metered_kwh, numbers, read_off, setting_parts, style_of,
+  cycles_where, heat_kwh, kwh_of, metered_kwh, read_across, read_off, setting_parts, style_of,
 }
 
 with test_tabs
@@ -24,9 +24,7 @@ test "a home hangs from what it could reach to what it did, at its mean temperat
 
   degree_minutes = cycles.sum(it => it.cycle.outdoor * it.cycle.span.minutes())
   mean = F64(degree_minutes) / F64(10 * cycles.sum(it => it.cycle.span.minutes()))
-  labels = numbers(tab, ".fleet-chart .across")
-  across = labels[0] + (labels[labels.size - 1] - labels[0]) * style_of(tab, drop, "left") / 100.0
-  expect across.is_near(mean, 0.06)
+  expect read_across(tab, ".fleet-chart", style_of(tab, drop, "left")).is_near(mean, 0.06)
 }
 
 test "a dot has its setting's color, and opens its home" {

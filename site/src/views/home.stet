@@ -9,6 +9,7 @@ import ../rules/homes { HomeLog }
 import ../rules/totals { tally }
 import ../rules/typical { Kind, most_telling }
 import ./breakdown { Equation, Waterfall }
+import ./curve_chart { CurveCharts }
 import ./format
 import ./summary { Efficiencies }
 import ./typical_cycles { TypicalCycles }
@@ -48,11 +49,20 @@ pub view HomeSheet(log: HomeLog, weather: Bands, on.close) {
           <p>"The pump never ran in this weather."</p>
         }
       </section>
-      <section class="panel">
-        <h3>"Where its electricity went"</h3>
-        <Equation ledger={@ledger}/>
-        <Waterfall ledger={@ledger}/>
-      </section>
+      <section class="panel"><Equation ledger={@ledger}/></section>
+      <div class="pair">
+        <section class="panel">
+          <h3>"Where its excess went"</h3>
+          <Waterfall ledger={@ledger}/>
+        </section>
+        <section class="panel">
+          <hgroup>
+            <h3>"Every run against its curve"</h3>
+            <p>"Efficiency by outdoor °C. A dot's color is its largest loss."</p>
+          </hgroup>
+          <CurveCharts cycles={@cycles} house={home.house}/>
+        </section>
+      </div>
     </div>
   </dialog.Sheet>
 }
