@@ -5,7 +5,8 @@ import widgets/dialog
 import ../rules/advice { setting_to_check }
 import ../rules/brush { Bands }
 import ../rules/evidence { Evidence }
-import ../rules/homes { HomeLog }
+import ../rules/homes { HomeLog, Judged }
+import ../rules/ledger { Ledger }
 import ../rules/totals { tally }
 import ../rules/typical { Kind, most_telling }
 import ./breakdown { Equation, Waterfall }
@@ -16,11 +17,8 @@ import ./typical_cycles { TypicalCycles }
 import ./verdict { Verdict }
 
 pub view HomeSheet(log: HomeLog, weather: Bands, on.close) {
-  var chosen_kind: Kind? = none
   live cycles = log.cycles.filter(it => weather.covers(it.cycle.outdoor))
   live ledger = tally(log.cycles, weather)
-  live evidence = Evidence(@cycles.map(it => it.cycle), log.home.house)
-  live kind = @chosen_kind else most_telling(@cycles, setting_to_check(@ledger))
   home = log.home
 
   <dialog.Sheet side={:right} class="home" aria-label={home.address} on.close={on.close()}>
@@ -37,32 +35,44 @@ pub view HomeSheet(log: HomeLog, weather: Bands, on.close) {
           <Icon name={icons.x}/>
         </button>
       </header>
-      <Verdict ledger={@ledger} evidence={@evidence}/>
-      <section class="panel">
-        <hgroup>
-          <h3>"Typical cycles"</h3>
-          <p>"Of all its runs of each kind, this is the one whose efficiency is in the middle."</p>
-        </hgroup>
-        if @kind is some(shown) {
-          <TypicalCycles log={log} cycles={@cycles} kind={shown} on.select={@chosen_kind = value}/>
-        } else {
-          <p>"The pump never ran in this weather."</p>
-        }
-      </section>
-      <section class="panel"><Equation ledger={@ledger}/></section>
-      <div class="pair">
-        <section class="panel">
-          <h3>"Where its excess went"</h3>
-          <Waterfall ledger={@ledger}/>
-        </section>
-        <section class="panel">
-          <hgroup>
-            <h3>"Every run against its curve"</h3>
-            <p>"Efficiency by outdoor °C. A dot's color is its largest loss."</p>
-          </hgroup>
-          <CurveCharts cycles={@cycles} house={home.house}/>
-        </section>
-      </div>
+      if @cycles.is_empty() {
+        <p class="panel empty">"This home never had such weather."</p>
+      } else {
+        <Findings log={log} cycles={@cycles} ledger={@ledger}/>
+      }
     </div>
   </dialog.Sheet>
+}
+
+view Findings(log: HomeLog, cycles: List<Judged>, ledger: Ledger) {
+  var chosen_kind: Kind? = none
+  live evidence = Evidence(cycles.map(it => it.cycle), log.home.house)
+  live kind = @chosen_kind else most_telling(cycles, setting_to_check(ledger))
+
+  <Verdict ledger={ledger} evidence={@evidence}/>
+  <section class="panel">
+    <hgroup>
+      <h3>"Typical cycles"</h3>
+      <p>"Of all its runs of each kind, this is the one whose efficiency is in the middle."</p>
+    </hgroup>
+    if @kind is some(shown) {
+      <TypicalCycles log={log} cycles={cycles} kind={shown} on.select={@chosen_kind = value}/>
+    } else {
+      <p>"The pump never ran in this weather."</p>
+    }
+  </section>
+  <section class="panel"><Equation ledger={ledger}/></section>
+  <div class="pair">
+    <section class="panel">
+      <h3>"Where its excess went"</h3>
+      <Waterfall ledger={ledger}/>
+    </section>
+    <section class="panel">
+      <hgroup>
+        <h3>"Every run against its curve"</h3>
+        <p>"Efficiency by outdoor °C. A dot's color is its largest loss."</p>
+      </hgroup>
+      <CurveCharts cycles={cycles} house={log.home.house}/>
+    </section>
+  </div>
 }
