@@ -78,7 +78,7 @@ html, body { background: var(--page); }
 
 .results { display: grid; gap: 1rem; min-width: 0; align-content: start; }
 
-.pair { display: grid; grid-template-columns: repeat(auto-fit, minmax(min(26rem, 100%), 1fr)); gap: 1rem; }
+.pair { display: grid; grid-template-columns: repeat(auto-fit, minmax(min(24rem, 100%), 1fr)); gap: 1rem; }
 
 .panel {
   display: flex;

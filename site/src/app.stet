@@ -7,6 +7,7 @@ import ./views/breakdown { Waterfall }
 import ./views/brushes { Brushes }
 import ./views/fleet_chart { FleetChart }
 import ./views/home { HomeSheet }
+import ./views/method { Method }
 import ./views/ranking { Ranking }
 import ./views/summary { Summary }
 
@@ -22,6 +23,7 @@ view Page() {
     <Brushes/>
     <main class="results">
       if dashboard.ranking.is_empty() { <NoHomes/> } else { <Results/> }
+      <Method/>
     </main>
     if dashboard.open_id is some(id) {
       <HomeSheet

@@ -1,0 +1,73 @@
+// How the figures are worked out, and the curves that they're held to.
+import ../rules/cycles { short_run_minutes }
+import ../rules/datasheet { Curve, supplied }
+import ../rules/readings { minutes_per_reading }
+import ./format
+import ./plot { Drawing, Plot, points, ticks_of }
+import ./scale { Scale }
+
+const outdoor_axis = Scale { low: -250, high: 150, step: 100 }
+const efficiency_axis = Scale { low: 100, high: 600, step: 100 }
+
+pub view Method() {
+  <section class="panel method">
+    <h2>"How the split is made"</h2>
+    <div class="pair">
+      <dl>
+        <Note title="Cycles">
+          "Each pump logs a reading every {minutes_per_reading} minutes. An unbroken stretch of room heating "
+          "or of hot water is one cycle, and the weather brush goes by its mean outdoor temperature."
+        </Note>
+        <Note title="Efficiency and expected use">
+          "Efficiency is total heat over total electricity, with the backup heater in both. Expected use "
+          "is a cycle's heat over what the curve for its job promises."
+        </Note>
+        <Note title="Settings or weather">
+          "Water is overheated when it's hotter than the house needs that day. Backup heat is a setting's "
+          "fault as far as the compressor had room to make it, and a defrost is if the coil had no ice. "
+          "A run is short if it goes from rest to rest in under {short_run_minutes} minutes."
+        </Note>
+        <Note title="Kronor">
+          "The kWh are for the logged days. A season's cost takes each of them for a week, at "
+          "{format.kronor_per_kwh} kr a kWh."
+        </Note>
+      </dl>
+      <div class="curves">
+        <SuppliedCurve class="rooms-sheet" title="Room heating" curve={supplied.rooms}/>
+        <SuppliedCurve class="tank-sheet" title="Hot water" curve={supplied.hot_water}/>
+        <p class="legend">
+          "The maker's curves: efficiency by outdoor °C, for three water temperatures."
+        </p>
+      </div>
+    </div>
+  </section>
+}
+
+view Note(title: Str, children: view()) {
+  <dt>{title}</dt>
+  <dd>children()</dd>
+}
+
+view SuppliedCurve(title: Str, curve: Curve, ...div) {
+  <div ...>
+    <p class="legend"><strong>{title}</strong></p>
+    <Plot
+      class="sheet-chart"
+      across={ticks_of(outdoor_axis, format.bare_degrees)}
+      up={ticks_of(efficiency_axis, format.rating)}
+    >
+      for water in [350, 450, 550] {
+        <Drawing label="{title} with {format.degrees(water)} water">
+          <polyline points={points(line_of(curve, water))}/>
+        </Drawing>
+        <span class="water" style.top="{efficiency_axis.down(curve.at(outdoor_axis.high, water))}%">
+          {format.degrees(water)}
+        </span>
+      }
+    </Plot>
+  </div>
+}
+
+fn line_of(curve: Curve, water: Int) -> List<(F64, F64)> {
+  outdoor_axis.ticks().map(it => (outdoor_axis.at(it), efficiency_axis.down(curve.at(it, water))))
+}
