@@ -64,7 +64,7 @@ html, body { background: var(--page); }
 
 .page {
   display: grid;
-  grid-template-columns: 22rem minmax(0, 1fr);
+  grid-template-columns: 21rem minmax(0, 1fr);
   align-items: start;
   gap: 1rem;
   max-width: 92rem;
@@ -93,8 +93,11 @@ html, body { background: var(--page); }
 .panel h2, .panel > h3, .panel hgroup h3 { margin: 0; font: 700 1.25rem / 1.3 var(--font-heading); }
 .panel hgroup p { margin: 0; font-size: 0.85rem; color: var(--muted-foreground); }
 
-@media (max-width: 62rem) {
+/* In one column, the finding comes first, and the brushes are between it and the breakdown. */
+@media (max-width: 68rem) {
   .page { grid-template-columns: minmax(0, 1fr); }
+  .results { display: contents; }
+  .masthead, .results > :first-child { order: -1; }
 }
 
 @media (max-width: 40rem) {

@@ -33,3 +33,16 @@ test "each bar is as long as its figure, and starts where the last one ended" {
   expect style_of(tab, "main .meter .group-settings", "width") == 9.41
   expect style_of(tab, "main .meter .group-weather", "width") == 5.53
 }
+
+test "nothing is cut off, from a phone to a wide screen" {
+  tab = open_tab("/")
+  for width in [360, 660, 1000, 1100, 1280, 1600] {
+    tab.resize(width, 800)
+    expect not tab.overflows_horizontally(css("html"))
+    expect not tab.overflows_horizontally(css(".homes"))
+
+    tab.click("Åkervägen 15")
+    expect not tab.overflows_horizontally(css("dialog"))
+    tab.press("escape")
+  }
+}

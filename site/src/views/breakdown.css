@@ -33,7 +33,7 @@
 
 .step {
   display: grid;
-  grid-template-columns: minmax(0, 14.5em) minmax(3rem, 1fr) 3.2em;
+  grid-template-columns: minmax(0, 13.8em) minmax(3rem, 1fr) 3.2em;
   align-items: center;
   gap: 0.5rem;
   min-height: 1.65rem;

@@ -29,6 +29,11 @@ section:has(:checked) .option:not(:has(:checked)) :global(.stacked) { opacity: 0
 .share { text-align: end; font-variant-numeric: tabular-nums; }
 
 /* The brushes stay in sight beside the results, and scroll by themselves in a low window. */
-@media (min-width: 62.01rem) {
+@media (min-width: 68.01rem) {
   .brushes { position: sticky; top: 1rem; max-height: calc(100dvh - 2rem); overflow-y: auto; }
+}
+
+@media (min-width: 44rem) and (max-width: 68rem) {
+  .brushes { display: grid; grid-template-columns: 1fr 1fr; gap: 0.75rem 2rem; }
+  .brushes > header, .brushes > section:first-of-type { grid-column: 1 / -1; }
 }

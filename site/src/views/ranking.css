@@ -1,3 +1,5 @@
+.ranking { container-type: inline-size; font-size: 0.92rem; }
+.ranking hgroup { flex: 1 1 18rem; }
 .ranking > header {
   display: flex;
   flex-wrap: wrap;
@@ -10,5 +12,20 @@
 .address { font-weight: 650; text-align: start; }
 .home small { color: var(--muted-foreground); font-weight: 400; }
 
-.lost { display: grid; grid-template-columns: 2.2em minmax(9rem, 1fr); align-items: center; gap: 0.6rem; }
+.lost { display: grid; grid-template-columns: 2.2em clamp(5rem, 17cqw, 14rem); align-items: center; gap: 0.6rem; }
 .amount { font-weight: 650; text-align: end; }
+
+/* The table's own padding and font would push its last column out of sight. */
+@media (min-width: 40.01rem) {
+  .homes :global(:is(th, td)) { padding-inline: 0.45rem; font-size: 0.9rem; }
+
+  @container (max-width: 50rem) {
+    .homes :global(:is(th, td):nth-child(3)) { display: none; }
+  }
+}
+
+/* On a phone each row is a card, whose first column would otherwise take the whole top line. */
+@media (max-width: 40rem) {
+  .homes :global(td:first-child) { flex: 0 0 1.4rem; }
+  .homes :global(td:nth-child(2)) { flex: 1 0 calc(100% - 3rem); }
+}

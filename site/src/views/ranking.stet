@@ -40,9 +40,9 @@ fn row_for(total: HomeTotal, rank: Int) -> Row {
 pub view Ranking(ranking: List<HomeTotal>, on.open: Size) {
   var query = Query { page_size: 10 }
   live columns = [
-    column("rank", "Rank", width: 72, cell_class: "card-top", searchable: false),
+    column("rank", "Rank", cell_class: "card-top", searchable: false),
     column("address", "Home", cell_class: "card-top", also_shows: ["town", "house"]),
-    column("installer", "Installer"),
+    column("installer", "Installer", cell_class: "wide-only"),
     column("efficiency", "Efficiency", searchable: false),
     column("lost", "kWh lost to settings", searchable: false),
     column("check", "Check first"),
@@ -71,12 +71,12 @@ pub view Ranking(ranking: List<HomeTotal>, on.open: Size) {
       <hgroup>
         <h2>"Homes to visit first"</h2>
         <p>
-          "Ranked by what their settings cost. Blue is weather, which no visit can fix. Click a home to see why."
+          "Ranked by what their settings cost. Blue is weather. Click a home to see why."
         </p>
       </hgroup>
       <data_table.Search table={@table} label="Find a home"/>
     </header>
-    <data_table.Table table={@table} label="Ranking of homes">
+    <data_table.Table table={@table} label="Ranking of homes" class="homes">
       view cell(row, field) {
         total = ranking.get(row.rank - 1) else return
         match field {
