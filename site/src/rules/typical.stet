@@ -29,12 +29,22 @@ pub fn of_kind(cycles: [Judged], kind: Kind) -> List<Judged> {
   cycles.filter(it => kind_of(it.cycle) == kind)
 }
 
-// The cycle whose efficiency is in the middle. It's a real one, and not an average of several.
+// A real cycle whose efficiency is in the middle: no more than half of the electricity went on
+// worse ones, and no more than half on better ones. Counting cycles instead would favor the scraps
+// of runs that midnight and hot water leave.
 pub fn typical(cycles: [Judged]) -> Judged? {
   claim (result is none) == cycles.is_empty()
   claim if result is some(chosen) { cycles.has(chosen) }
 
-  cycles.sorted_by(it => it.cycle.total.efficiency() else 0).get(cycles.size / 2)
+  in_order = cycles.sorted_by(it => it.cycle.total.efficiency() else 0)
+  total = cycles.sum(it => it.cycle.total.electricity)
+  var so_far = 0
+  for judged in in_order {
+    so_far += judged.cycle.total.electricity
+    if 2 * so_far >= total { return judged }
+  }
+
+  in_order.last()
 }
 
 // The kind of run in which a setting's fault shows best. With no fault, it's the kind that used the

@@ -25,14 +25,25 @@ test "a run with both backup heat and defrosts is counted once" {
   expect kind_of(Cycle { ..steady, job: :hot_water, spare_backup: 500 }) == :hot_water
 }
 
-test "the typical cycle has the middle efficiency, and not the middle size" {
-  totals = [(900, 100), (600, 300), (9000, 3000), (100, 100), (2000, 500)]
-  cycles = totals.map(((heat, electricity)) => judged(Cycle {
-    ..steady,
-    total: Energy { heat, electricity },
-  }))
+fn run_using(heat: Int, electricity: Int) -> Judged {
+  judged(Cycle { ..steady, total: Energy { heat, electricity } })
+}
 
-  expect typical(cycles)?.cycle.total.heat == 9000
+test "a few scraps of runs aren't taken for typical" {
+  scraps = [run_using(100, 100), run_using(120, 100), run_using(140, 100)]
+  runs = [run_using(9000, 3000), run_using(2000, 1000), run_using(10_000, 4000)]
+  expect typical(scraps[..] + runs)?.cycle.total.heat == 10_000
+}
+
+test "at most half of the electricity is on each side of the typical cycle" (
+  uses: List<(u16, u8)>,
+) {
+  cycles = uses.map(((heat, electricity)) => run_using(heat, Int(electricity) + 1))
+  middle = typical(cycles)?.cycle.total.efficiency() else return
+  totals = cycles.map(it => it.cycle.total)
+  worse = totals.filter(it => (it.efficiency() else 0) < middle).sum(it => it.electricity)
+  better = totals.filter(it => (it.efficiency() else 0) > middle).sum(it => it.electricity)
+  expect 2 * max(worse, better) <= totals.sum(it => it.electricity)
 }
 
 test "the most telling kind is where the fault shows, however little it ran" {

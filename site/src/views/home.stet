@@ -53,7 +53,9 @@ view Findings(log: HomeLog, cycles: List<Judged>, ledger: Ledger) {
   <section class="panel">
     <hgroup>
       <h3>"Typical cycles"</h3>
-      <p>"Of all its runs of each kind, this is the one whose efficiency is in the middle."</p>
+      <p>
+        "One run of each kind, with the middle efficiency when runs are weighed by their electricity."
+      </p>
     </hgroup>
     if @kind is some(shown) {
       <TypicalCycles log={log} cycles={cycles} kind={shown} on.select={@chosen_kind = value}/>

@@ -70,9 +70,7 @@ pub view Ranking(ranking: List<HomeTotal>, on.open: Size) {
     <header>
       <hgroup>
         <h2>"Homes to visit first"</h2>
-        <p>
-          "Ranked by what their settings cost. Blue is weather. Click a home to see why."
-        </p>
+        <p>"Ranked by what their settings cost. Blue is weather. Click a home to see why."</p>
       </hgroup>
       <data_table.Search table={@table} label="Find a home"/>
     </header>

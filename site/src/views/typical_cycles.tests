@@ -40,11 +40,11 @@ test "every run is of one kind, and each kind's typical cycle adds up" {
 
 test "a cycle's account and its place in the day match its readings" {
   tab = home_tab("Åkervägen 15")
-  expect tab.texts(css(".cycle .legend strong"))[0] == "11 Feb 2026"
-  expect tab.texts(css(".account h4")) == ["08:50 to 21:15"]
+  expect tab.texts(css(".cycle .legend strong"))[0] == "12 Nov 2025"
+  expect tab.texts(css(".account h4")) == ["00:05 to 06:15"]
 
-  // That's the nineteenth logged day, from its 106th reading up to its 255th.
-  readings = fleet.readings_of(akervagen, 18)[106..255].list()
+  // That's the sixth logged day, from reading 1 up to reading 75.
+  readings = fleet.readings_of(akervagen, 5)[1..75].list()
   electricity = readings.sum(it => it.pump.electricity + it.backup)
   heat = readings.sum(it => it.pump.heat + it.backup)
   expect numbers(tab, ".account .total dd") == [F64(electricity)]
@@ -53,14 +53,14 @@ test "a cycle's account and its place in the day match its readings" {
     css(".account"),
     "{heat.with_commas()} Wh of heat at an efficiency of {efficiency}.",
   )
-  expect style_of(tab, ".day .this", "left") == 36.81
-    and style_of(tab, ".day .this", "width") == 51.74
-  expect tab.count(css(".day span")) == 5 and tab.count(css(".day .hot-water")) == 2
+  expect style_of(tab, ".day .this", "left") == 0.35
+    and style_of(tab, ".day .this", "width") == 25.69
+  expect tab.count(css(".day span")) == 6 and tab.count(css(".day .hot-water")) == 2
 }
 
-test "the charts draw that cycle's readings, and a quarter of an hour on each side" {
+test "the charts draw that cycle's readings, from midnight to a quarter of an hour after it" {
   tab = home_tab("Åkervägen 15")
-  shown = fleet.readings_of(akervagen, 18)[103..258].list()
+  shown = fleet.readings_of(akervagen, 5)[0..78].list()
 
   water = line_values(tab, ".water-chart", ".water")
   expect water.size == shown.size
@@ -68,19 +68,21 @@ test "the charts draw that cycle's readings, and a quarter of an hour on each si
 
   // A brick house needs 27 °C water when it's 15 °C outside, and 49 °C when it's -20 °C.
   needed = line_values(tab, ".water-chart", ".needed")
-  expect needed.size == 149
-  expect needed[0].is_near(27.0 + 22.0 * (15.0 - F64(shown[3].outdoor) / 10.0) / 35.0, 0.11)
+  expect needed.size == 74
+  expect needed[0].is_near(27.0 + 22.0 * (15.0 - F64(shown[1].outdoor) / 10.0) / 35.0, 0.11)
 
-  // The first bar is the tank's 6 kW heater, and the line is 25,320 Wh over 12 hours and 25
-  // minutes.
-  first_bar = ".power-chart rect:first-of-type"
-  expect tab.count(css("{first_bar}.part-tank_boost")) == 1
-  expect read_off(tab, ".power-chart", shape_number(tab, first_bar, "y")) == 6.0
-  expect numbers(tab, ".account dd")[0] == 25_320.0
+  // The eighth block tops the first reading with backup heat, after five with one block each.
+  top_block = ".power-chart rect:nth-of-type(8)"
+  kilowatts = 0.012 * F64(shown[5].pump.electricity + shown[5].backup)
+  expect tab.count(css("{top_block}.part-cold_backup")) == 1
+  expect read_off(tab, ".power-chart", shape_number(tab, top_block, "y")).is_near(kilowatts, 0.001)
+
+  // The line is 13,552 Wh over 6 hours and 10 minutes.
+  expect numbers(tab, ".account dd")[0] == 13_552.0
   expect read_off(tab, ".power-chart", shape_number(tab, "line.expected", "y1"))
-    .is_near(2.039, 0.002)
+    .is_near(2.198, 0.002)
   expect tab.count(css(".block.part-frost_defrost")) == shown.count(it => it.defrost == :iced_coil)
-  expect tab.texts(css(".power-chart .across")) == ["09:00", "12:00", "15:00", "18:00", "21:00"]
+  expect tab.texts(css(".power-chart .across")) == ["00:00", "02:00", "04:00", "06:00"]
 }
 
 test "a hot water cycle isn't shown against what the radiators need" {
