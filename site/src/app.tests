@@ -46,3 +46,28 @@ test "nothing is cut off, from a phone to a wide screen" {
     tab.press("escape")
   }
 }
+
+// A narrow band leaves some homes with a single run, or with nothing but standby.
+test "every band of weather can be shown, with the last home in its ranking" {
+  set_time_limit(120s)
+  tab = open_tab("/")
+  for low in -22..16 by 2 {
+    tab.type("Warmest", "{low + 2}")
+    tab.type("Coldest", "{low}")
+    [expected, settings, weather, other, metered] =
+      numbers(tab, "main .term dd") else panic("no sum")
+    expect expected + settings + weather + other == metered
+
+    tab.click("Rank")
+    tab.click(tab.texts(css("button.address"))[0])
+    expect tab.count(css(".verdict")) == 1
+    expect tab.count(css(".account")) == 1 or tab.is_visible("The pump never ran in this weather.")
+    tab.click("Close")
+    tab.click("Rank")
+  }
+}
+
+test "the page stands up to random use" {
+  set_time_limit(120s)
+  open_tab("/").run_random_steps(40)
+}

@@ -26,5 +26,15 @@ pub fn judge_day(day: Size, readings: [Reading], house: House) -> List<Judged> {
     == readings.sum(it => it.total().electricity)
   claim result.sum(it => it.ledger.metered.heat) == readings.sum(it => it.total().heat)
 
-  divide(readings).map(cycle => Judged { day, cycle, ledger: judge(cycle, house, supplied) })
+  cycles = divide(readings)
+  var judged = List<Judged>()
+  for i, cycle in cycles {
+    invariant judged.sum(it => it.ledger.metered.heat) == cycles[..i].sum(it => it.total.heat)
+    invariant judged.sum(it => it.ledger.metered.electricity)
+      == cycles[..i].sum(it => it.total.electricity)
+
+    judged.push(Judged { day, cycle, ledger: judge(cycle, house, supplied) })
+  }
+
+  judged
 }

@@ -38,6 +38,18 @@ pub fn judge(cycle: Cycle, house: House, sheet: Datasheet) -> Ledger {
   claim if cycle.needless_defrost == Energy {} { result.amount(:needless_defrost) == 0 }
   claim if cycle.job != :rooms or not cycle.is_short_run { result.amount(:short_runs) == 0 }
 
+  // The sum isn't made to come out by hiding something in what's unexplained. That's only how far
+  // the compressor's ordinary work was from its curve, give or take some rounding.
+  claim if cycle.job != :standby and not cycle.is_short_run {
+    curve = if cycle.job == :rooms { sheet.rooms } else { sheet.hot_water }
+    rating = curve.at(cycle.outdoor, cycle.water)
+    backup = cycle.spare_backup + cycle.needed_backup
+    heat = cycle.total.heat - backup - cycle.needless_defrost.heat - cycle.frost_defrost.heat
+    defrosts = cycle.needless_defrost.electricity + cycle.frost_defrost.electricity
+    by_curve = cycle.total.electricity - backup - defrosts - result.amount(:unexplained)
+    2 * (by_curve * rating - 100 * heat).abs() <= 5 * rating
+  }
+
   var ledger = Ledger(cycle.total)
   match cycle.job {
     :standby => ledger.explain(:standby, cycle.total.electricity)
