@@ -30,6 +30,7 @@ test "each bar is as long as its figure, and starts where the last one ended" {
     expect style_of(tab, bar, "width").is_near(100.0 * amounts[i] / 6049.0, 0.03)
   }
 
+  expect style_of(tab, "main .step.total .bar", "width") == 100.0
   expect style_of(tab, "main .meter .group-settings", "width") == 9.41
   expect style_of(tab, "main .meter .group-weather", "width") == 5.53
 }

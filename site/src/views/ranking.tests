@@ -50,6 +50,12 @@ test "the least efficient homes include one whose only trouble is the cold" {
   expect tab.texts(css(".ranking .check"))[1] == "Nothing stands out"
 }
 
+test "sorting by the loss to settings leaves the weather out" {
+  tab = open_tab("/")
+  tab.click("kWh lost to settings")
+  expect numbers(tab, "tbody td:first-child") == List.filled_by(10, i => F64(48 - i))
+}
+
 test "a search finds a town, and keeps each home's rank" {
   tab = open_tab("/")
   tab.type("Find a home", "umea")

@@ -53,6 +53,11 @@ test "a cycle's account and its place in the day match its readings" {
     css(".account"),
     "{heat.with_commas()} Wh of heat at an efficiency of {efficiency}.",
   )
+  air = (F64(readings.sum(it => it.outdoor)) / 740.0).abs().to_fixed(0)
+  water = (F64(readings.sum(it => it.water)) / 740.0).to_fixed(0)
+  expect tab.texts(css(".account p"))[0]
+    .replace("\u{a0}", " ")
+    .starts_with("With −{air} °C air and {water} °C water")
   expect style_of(tab, ".day .this", "left") == 0.35
     and style_of(tab, ".day .this", "width") == 25.69
   expect tab.count(css(".day span")) == 6 and tab.count(css(".day .hot-water")) == 2
@@ -71,6 +76,14 @@ test "the charts draw that cycle's readings, from midnight to a quarter of an ho
   expect needed.size == 74
   expect needed[0].is_near(27.0 + 22.0 * (15.0 - F64(shown[1].outdoor) / 10.0) / 35.0, 0.11)
 
+  // The shaded area runs along the water, and back along what's needed.
+  expect line_values(tab, ".water-chart", ".too-hot")
+    == List.filled_by(74, i => max(water[i + 1], needed[i])) + needed.reversed()
+
+  // One reading of the 78 is faded before the cycle, and three after it.
+  expect shape_number(tab, ".water-chart rect:first-of-type", "width") == 1.28
+  expect shape_number(tab, ".water-chart rect:last-of-type", "x") == 96.15
+
   // The eighth block tops the first reading with backup heat, after five with one block each.
   top_block = ".power-chart rect:nth-of-type(8)"
   kilowatts = 0.012 * F64(shown[5].pump.electricity + shown[5].backup)
@@ -83,6 +96,12 @@ test "the charts draw that cycle's readings, from midnight to a quarter of an ho
     .is_near(2.198, 0.002)
   expect tab.count(css(".block.part-frost_defrost")) == shown.count(it => it.defrost == :iced_coil)
   expect tab.texts(css(".power-chart .across")) == ["00:00", "02:00", "04:00", "06:00"]
+}
+
+test "only the runs in the brushed weather are counted" {
+  tab = open_tab("/?from=-2&to=2&home={akervagen}")
+  cycles = cycles_where(it => it.id == akervagen, low: -2, high: 2)
+  expect numbers(tab, "[role=tab] small").sum() == F64(cycles.count(it => it.cycle.job != :standby))
 }
 
 test "a hot water cycle isn't shown against what the radiators need" {
