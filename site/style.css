@@ -91,6 +91,7 @@ html, body { background: var(--page); }
   background: var(--background);
 }
 .panel h2, .panel > h3, .panel hgroup h3 { margin: 0; font: 700 1.25rem / 1.3 var(--font-heading); }
+.panel.empty { align-items: center; max-width: none; padding-block: 3rem; }
 .panel hgroup p { margin: 0; font-size: 0.85rem; color: var(--muted-foreground); }
 
 /* In one column, the finding comes first, and the brushes are between it and the breakdown. */
