@@ -54,6 +54,16 @@ pub fn Ledger.add(edit self, other: Ledger) {
 }
 
 pub fn Ledger.subtotal(self, group: Group) -> Int {
+  // Homes are ranked by this one, so no weather may get into it.
+  claim if group == :settings {
+    result
+      == @amount(:overheated_water)
+        + @amount(:early_backup)
+        + @amount(:tank_boost)
+        + @amount(:needless_defrost)
+        + @amount(:short_runs)
+  }
+
   Part.all.sum(part => if part.group == group { @amount(part) } else { 0 })
 }
 
