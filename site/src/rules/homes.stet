@@ -17,7 +17,30 @@ pub table Installer | label: Str {
 pub data Home { key id: Size, address: Text, town: Text, installer: Installer, house: House }
 
 // `day` counts the logged days from 0.
-pub data Judged { day: Size, cycle: Cycle, ledger: Ledger }
+pub type Judged { pub readonly day: Size, pub readonly cycle: Cycle, pub readonly ledger: Ledger }
+  claim @ledger.metered == @cycle.total
+
+  // The page only adds up and shows cycles of this type, so these two cover all the code that feeds
+  // it. A ledger is always what `judge` makes of the maker's own datasheet.
+  claim any house: House { @ledger == judge(@cycle, house, supplied) }
+
+  // Hot water is held to the maker's curve for hot water, and to nothing that's meant for rooms.
+  claim if @cycle.job == :hot_water { is_held_to_hot_water_curve(@cycle, @ledger) }
+
+pub fn Judged.new(day: Size, cycle: Cycle, house: House) -> Judged {
+  claim result.day == day and result.cycle == cycle
+  claim result.ledger == judge(cycle, house, supplied)
+
+  Judged { day, cycle, ledger: judge(cycle, house, supplied) }
+}
+
+spec fn is_held_to_hot_water_curve(cycle: Cycle, ledger: Ledger) -> Bool {
+  rating = supplied.hot_water.at(cycle.outdoor, cycle.water)
+  2 * (ledger.amount(:expected_tank) * rating - 100 * cycle.total.heat).abs() <= rating
+    and ledger.amount(:expected_rooms) == 0
+    and ledger.amount(:overheated_water) == 0
+    and ledger.amount(:short_runs) == 0
+}
 
 pub data HomeLog { home: Home, cycles: List<Judged> }
 
@@ -26,6 +49,12 @@ pub fn judge_day(day: Size, readings: [Reading], house: House) -> List<Judged> {
     == readings.sum(it => it.total().electricity)
   claim result.sum(it => it.ledger.metered.heat) == readings.sum(it => it.total().heat)
 
+  // These are the day's own cycles, each judged for this house by the maker's own datasheet.
+  claim result.map(it => it.cycle) == divide(readings)
+  claim every it in result {
+    it.day == day and it.ledger == judge(it.cycle, house, supplied)
+  }
+
   cycles = divide(readings)
   var judged = List<Judged>()
   for i, cycle in cycles {
@@ -33,7 +62,7 @@ pub fn judge_day(day: Size, readings: [Reading], house: House) -> List<Judged> {
     invariant judged.sum(it => it.ledger.metered.electricity)
       == cycles[..i].sum(it => it.total.electricity)
 
-    judged.push(Judged { day, cycle, ledger: judge(cycle, house, supplied) })
+    judged.push(Judged(day, cycle, house))
   }
 
   judged

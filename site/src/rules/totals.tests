@@ -2,12 +2,20 @@ import ./brush { Band, all_weather }
 import ./cycles { Cycle, Span }
 import ./energy { Energy }
 
-fn run(outdoor: Tenths, readings: Size, part: Part, electricity: Int) -> Judged {
-  total = Energy { heat: 3 * electricity, electricity }
-  var ledger = Ledger(total)
-  ledger.explain(part, electricity)
-  span = Span { start: 0, end: readings }
-  Judged { day: 0, cycle: Cycle { job: :rooms, span, outdoor, water: 400, total }, ledger }
+// A run whose only losses are these watt-hours, which it spent on defrosting.
+fn run(outdoor: Tenths, readings: Size, to_settings: Int, to_weather: Int = 0) -> Judged {
+  electricity = to_settings + to_weather
+  cycle = Cycle {
+    job: :rooms,
+    span: Span { start: 0, end: readings },
+    outdoor,
+    water: 250,
+    total: Energy { heat: 3 * electricity, electricity },
+    needless_defrost: Energy { electricity: to_settings },
+    frost_defrost: Energy { electricity: to_weather },
+  }
+
+  Judged(0, cycle, :timber)
 }
 
 fn log(id: Size, installer: Installer, house: House, take cycles: List<Judged>) -> HomeLog {
@@ -16,9 +24,9 @@ fn log(id: Size, installer: Installer, house: House, take cycles: List<Judged>) 
 
 fn three_homes() -> List<HomeLog> {
   [
-    log(0, :snosparv, :timber, [run(-150, 30, :cold_backup, 900), run(10, 10, :short_runs, 5)]),
-    log(1, :lingon, :modern, [run(0, 2, :short_runs, 40), run(80, 2, :short_runs, 30)]),
-    log(2, :lingon, :timber, [run(19, 9, :overheated_water, 60)]),
+    log(0, :snosparv, :timber, [run(-150, 30, 0, to_weather: 900), run(10, 10, 5)]),
+    log(1, :lingon, :modern, [run(0, 2, 40), run(80, 2, 30)]),
+    log(2, :lingon, :timber, [run(19, 9, 60)]),
   ]
 }
 

@@ -1,6 +1,4 @@
 import ./cycles { Span }
-import ./datasheet { supplied }
-import ./judge { judge }
 
 const span = Span { start: 0, end: 9 }
 
@@ -14,9 +12,7 @@ const steady = Cycle {
 
 const melt = Energy { heat: -100, electricity: 50 }
 
-fn judged(cycle: Cycle) -> Judged {
-  Judged { day: 0, cycle, ledger: judge(cycle, :timber, supplied) }
-}
+fn judged(cycle: Cycle) -> Judged { Judged(0, cycle, :timber) }
 
 test "a run with both backup heat and defrosts is counted once" {
   expect kind_of(steady) == :steady
