@@ -15,7 +15,7 @@ pub fn band_of(outdoor: Tenths) -> Band {
   claim result == 0 or 10 * band_edge(result) <= outdoor
   claim result == band_count - 1 or outdoor < 10 * band_edge(result + 1)
 
-  (outdoor - 10 * coldest_degrees).floor_div(10 * band_degrees).clamp(0, band_count - 1)
+  (outdoor.floor_div(10) - coldest_degrees).floor_div(band_degrees).clamp(0, band_count - 1)
 }
 
 // The temperature in whole degrees at which a band starts.

@@ -37,6 +37,17 @@ pub fn Ledger.new(metered: Energy = Energy {}) -> Ledger {
 
 pub fn Ledger.amount(self, part: Part) -> Int { @amounts[Int(part)] }
 
+// Any one of a ledger's numbers, so that a claim can speak of them all.
+pub type Figure = heat | electricity | amount(Part)
+
+pub spec fn Ledger.figure(self, figure: Figure) -> Int {
+  match figure {
+    :heat => @metered.heat
+    :electricity => @metered.electricity
+    :amount(part) => @amount(part)
+  }
+}
+
 // Gives a name to some of what was unexplained.
 pub fn Ledger.explain(edit self, part: Part, amount: Int) {
   @amounts[Int(part)] += amount
@@ -44,10 +55,7 @@ pub fn Ledger.explain(edit self, part: Part, amount: Int) {
 }
 
 pub fn Ledger.add(edit self, other: Ledger) {
-  claim @metered == (old @metered).plus(other.metered)
-  claim every part: Part {
-    @amount(part) == (old self).amount(part) + other.amount(part)
-  }
+  claim every it: Figure { @figure(it) == (old self).figure(it) + other.figure(it) }
 
   @metered = @metered.plus(other.metered)
   for i in 0..part_count { @amounts[i] += other.amounts[i] }

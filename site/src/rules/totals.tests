@@ -1,4 +1,4 @@
-import ./brush { Band, all_weather }
+import ./brush { all_weather }
 import ./cycles { Cycle, Span }
 import ./energy { Energy }
 
