@@ -43,6 +43,11 @@ pub fn Bands.has(self, band: Int) -> Bool { @first <= band <= @last }
 pub fn Bands.covers(self, outdoor: Tenths) -> Bool {
   claim if self == all_weather { result }
 
+  // It goes by the degrees that the page shows, and an end of the scale takes all that's beyond it.
+  spec is_warm_enough = @low_degrees() == -22 or outdoor >= 10 * @low_degrees()
+  spec is_cold_enough = @high_degrees() == 16 or outdoor < 10 * @high_degrees()
+  claim result == (is_warm_enough and is_cold_enough)
+
   @has(band_of(outdoor))
 }
 
@@ -50,6 +55,12 @@ pub fn Bands.covers(self, outdoor: Tenths) -> Bool {
 pub data Choice { installers: List<Installer> = [], houses: List<House> = [] }
 
 pub fn Choice.includes(self, home: Home) -> Bool {
+  // A home is only left out by a list in which something is ticked, and nothing that fits it.
+  spec is_wrong_installer = @installers.size > 0
+    and every it in @installers { it != home.installer }
+  spec is_wrong_house = @houses.size > 0 and every it in @houses { it != home.house }
+  claim result != (is_wrong_installer or is_wrong_house)
+
   (@installers.is_empty() or @installers.has(home.installer))
     and (@houses.is_empty() or @houses.has(home.house))
 }
@@ -57,6 +68,11 @@ pub fn Choice.includes(self, home: Home) -> Bool {
 pub data Brush { weather: Bands = all_weather, choice: Choice = Choice {} }
 
 pub fn toggle<T: Equal + Copy + Owned>(edit chosen: List<T>, item: T) {
+  claim chosen.has(item) != (old chosen).has(item)
+  claim every other: T {
+    other == item or chosen.has(other) == (old chosen).has(other)
+  }
+
   if chosen.has(item) { chosen.retain(other => other != item) } else { chosen.push(item) }
 }
 
