@@ -1,6 +1,6 @@
 // Divides a day's readings into operating cycles, and sums up each one.
 import ./datasheet { rated_output }
-import ./energy { Energy, divide_rounded }
+import ./energy { Energy, divide_rounded, is_nearest }
 import ./readings { Defrost, Job, Reading, Tenths, minutes_per_reading }
 
 pub const short_run_minutes = 20
@@ -42,6 +42,9 @@ pub fn divide(readings: [Reading]) -> List<Cycle> {
   // So a reading of hot water is never in a cycle of room heating.
   claim every cycle in result { is_one_job(readings, cycle.span, cycle.job) }
 
+  // All that a cycle says comes from its own readings.
+  claim every cycle in result { is_summary_of(readings, cycle) }
+
   var cycles = List<Cycle>(), start: Size = 0
   while start < readings.size {
     span = span_from(readings, start)
@@ -54,6 +57,62 @@ pub fn divide(readings: [Reading]) -> List<Cycle> {
 
 spec fn is_one_job(readings: [Reading], span: Span, job: Job) -> Bool {
   span.end <= readings.size and every i in span.start..span.end { readings[i].job == job }
+}
+
+spec fn is_summary_of(day: [Reading], cycle: Cycle) -> Bool {
+  if cycle.span.end > day.size { return false }
+  own = day[cycle.span.start..cycle.span.end]
+  has_energy_of(own, cycle)
+    and has_temperatures_of(own, cycle)
+    and has_backup_of(own, cycle)
+    and is_pump_energy_of(own.filter(it => it.defrost == :clear_coil), cycle.needless_defrost)
+    and is_pump_energy_of(own.filter(it => it.defrost == :iced_coil), cycle.frost_defrost)
+    and cycle.is_short_run == is_brief_and_between_rests(day, cycle)
+}
+
+spec fn has_energy_of(readings: [Reading], cycle: Cycle) -> Bool {
+  cycle.total.heat == readings.sum(it => it.pump.heat + it.backup)
+    and cycle.total.electricity == readings.sum(it => it.pump.electricity + it.backup)
+}
+
+spec fn has_temperatures_of(readings: [Reading], cycle: Cycle) -> Bool {
+  is_nearest(cycle.outdoor, readings.sum(it => it.outdoor), readings.size)
+    and is_mean_water(readings, cycle.water)
+}
+
+spec fn is_mean_water(readings: [Reading], water: Tenths) -> Bool {
+  working = readings.filter(it => it.defrost == :off)
+  counted = if working.is_empty() { readings } else { working }
+  is_nearest(water, counted.sum(it => it.water), counted.size)
+}
+
+spec fn has_backup_of(readings: [Reading], cycle: Cycle) -> Bool {
+  cycle.spare_backup == readings.sum(it => min(it.backup, room_to_spare(it)))
+    and cycle.spare_backup + cycle.needed_backup == readings.sum(it => Int(it.backup))
+}
+
+spec fn room_to_spare(reading: Reading) -> Int {
+  if reading.defrost == :off {
+    max(0, rated_output(reading.outdoor) - reading.pump.heat)
+  } else {
+    0
+  }
+}
+
+spec fn is_pump_energy_of(readings: [Reading], energy: Energy) -> Bool {
+  energy.heat == readings.sum(it => it.pump.heat)
+    and energy.electricity == readings.sum(it => it.pump.electricity)
+}
+
+// Room heating for under 20 minutes, with standby in the readings just before and just after it.
+spec fn is_brief_and_between_rests(day: [Reading], cycle: Cycle) -> Bool {
+  Span { start, end } = cycle.span
+  cycle.job == :rooms
+    and 5 * (end - start) < 20
+    and 0 < start
+    and end < day.size
+    and day[start - 1].job == :standby
+    and day[end].job == :standby
 }
 
 fn span_from(readings: [Reading], start: Size) -> Span {
@@ -71,6 +130,10 @@ fn summarize(day: [Reading], span: Span) -> Cycle {
   claim result.span == span and result.job == day[span.start].job
   claim result.total.electricity == day[span.start..span.end].sum(electricity_of)
   claim result.total.heat == day[span.start..span.end].sum(heat_of)
+  claim has_energy_of(day[span.start..span.end], result)
+  claim has_temperatures_of(day[span.start..span.end], result)
+  claim has_backup_of(day[span.start..span.end], result)
+  claim is_summary_of(day, result)
 
   readings = day[span.start..span.end]
   spare_backup = readings.sum(spare_backup_of)
@@ -95,6 +158,7 @@ fn heat_of(reading: Reading) -> Int { reading.total().heat }
 // The backup heat that the compressor had room to make itself. It has none while it defrosts.
 pub fn spare_backup_of(reading: Reading) -> Int {
   claim 0 <= result <= reading.backup
+  claim result == min(reading.backup, room_to_spare(reading))
   claim if reading.pump.heat >= rated_output(reading.outdoor) { result == 0 }
 
   if reading.backup == 0 or reading.defrost != :off { return 0 }
@@ -102,6 +166,8 @@ pub fn spare_backup_of(reading: Reading) -> Int {
 }
 
 fn spent_defrosting(readings: [Reading], kind: Defrost) -> Energy {
+  claim is_pump_energy_of(readings.filter(it => it.defrost == kind), result)
+
   var spent = Energy {}
   for reading in readings {
     if reading.defrost == kind { spent = spent.plus(reading.pump) }
@@ -114,9 +180,13 @@ fn spent_defrosting(readings: [Reading], kind: Defrost) -> Energy {
 // so those readings are left out unless there are no others.
 fn working_water(readings: [Reading]) -> Tenths {
   require readings.size > 0
+  claim is_mean_water(readings, result)
 
   working = readings.count(reading => reading.defrost == :off)
-  if working == 0 { return readings[0].water }
+  if working == 0 {
+    return divide_rounded(readings.sum(reading => reading.water), readings.size)
+  }
+
   total = readings.sum(reading => if reading.defrost == :off { reading.water } else { 0 })
   divide_rounded(total, working)
 }

@@ -34,6 +34,11 @@ test "a defrost stays in its run, and doesn't cool its water" {
   expect divide([iced])[0].water == 250
 }
 
+test "a run that's all defrost has the mean of its water, and not its first reading" {
+  iced = Reading { ..run, water: 300, defrost: :iced_coil }
+  expect divide([iced, Reading { ..iced, water: 240 }]).map(it => it.water) == [270]
+}
+
 test "backup heat is only needed beyond what the compressor can make" {
   // The compressor is rated at 625 Wh a reading at 0 °C, so at 300 it has 325 to spare.
   helped = Reading { ..run, backup: 400 }

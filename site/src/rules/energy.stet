@@ -31,6 +31,11 @@ pub fn divide_rounded(amount: Int, divisor: Int) -> Int {
   (2 * amount + divisor).floor_div(2 * divisor)
 }
 
+// No whole number is nearer to `amount / divisor`.
+pub spec fn is_nearest(quotient: Int, amount: Int, divisor: Int) -> Bool {
+  2 * (quotient * divisor - amount).abs() <= divisor
+}
+
 test "efficiency weighs each run by its electricity" {
   brief = Energy { heat: 500, electricity: 100 }
   long = Energy { heat: 1800, electricity: 900 }
