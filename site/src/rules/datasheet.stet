@@ -60,8 +60,16 @@ fn blend(from: Rating, to: Rating, along: Tenths) -> Rating {
 // The electricity that it takes to make this much heat at this efficiency.
 pub fn electricity_for(heat: Int, rating: Rating) -> Int {
   claim 2 * (result * rating - 100 * heat).abs() <= rating
+  claim result == curve_needs(heat, rating)
 
   divide_rounded(100 * heat, rating)
+}
+
+// The same for claims, where it can't overflow.
+pub spec fn curve_needs(heat: Int, rating: Rating) -> Int {
+  claim 2 * (result * rating - 100 * heat).abs() <= rating
+
+  (200 * heat + rating).floor_div(2 * rating)
 }
 
 // The heat that the compressor is sure to manage in one reading. It's 7.5 kW at 0 °C, and 130 W

@@ -1,10 +1,12 @@
 // Compares a cycle with the maker's curve, and names the differences.
 import ./cycles { Cycle }
-import ./datasheet { Curve, Datasheet, Rating, electricity_for }
+import ./datasheet { Curve, Datasheet, Rating, curve_needs, electricity_for }
 import ./energy { Energy }
 import ./houses { House }
 import ./ledger { Ledger, Part }
 import ./readings { Tenths, heater_energy }
+
+part lemmas/judge
 
 pub fn judge(cycle: Cycle, house: House, sheet: Datasheet) -> Ledger {
   claim result.metered == cycle.total
@@ -38,16 +40,21 @@ pub fn judge(cycle: Cycle, house: House, sheet: Datasheet) -> Ledger {
   claim if cycle.needless_defrost == Energy {} { result.amount(:needless_defrost) == 0 }
   claim if cycle.job != :rooms or not cycle.is_short_run { result.amount(:short_runs) == 0 }
 
-  // The sum isn't made to come out by hiding something in what's unexplained. That's only how far
-  // the compressor's ordinary work was from its curve, give or take some rounding.
-  claim if cycle.job != :standby and not cycle.is_short_run {
-    curve = if cycle.job == :rooms { sheet.rooms } else { sheet.hot_water }
-    rating = curve.at(cycle.outdoor, cycle.water)
-    backup = cycle.spare_backup + cycle.needed_backup
-    heat = cycle.total.heat - backup - cycle.needless_defrost.heat - cycle.frost_defrost.heat
-    defrosts = cycle.needless_defrost.electricity + cycle.frost_defrost.electricity
-    by_curve = cycle.total.electricity - backup - defrosts - result.amount(:unexplained)
-    2 * (by_curve * rating - 100 * heat).abs() <= 5 * rating
+  // A pause is all standby, and no part of a run is.
+  claim result.amount(:standby) == if cycle.job == :standby { cycle.total.electricity } else { 0 }
+  claim if cycle.job == :standby {
+    every part: Part { part == :standby or result.amount(part) == 0 }
+  }
+
+  claim if cycle.job != :standby { has_true_costs(result, cycle, own_rating(cycle, sheet)) }
+
+  // The sum isn't made to come out by hiding something in what's unexplained, or in short runs.
+  claim if cycle.job != :standby { has_true_shortfall(result, cycle, own_rating(cycle, sheet)) }
+
+  // A short run is charged with all of its shortfall, and any gain on the curve stays unexplained.
+  claim if cycle.job == :rooms and cycle.is_short_run {
+    shortfall = result.amount(:short_runs) + result.amount(:unexplained)
+    result.amount(:short_runs) == max(0, shortfall)
   }
 
   var ledger = Ledger(cycle.total)
@@ -57,7 +64,45 @@ pub fn judge(cycle: Cycle, house: House, sheet: Datasheet) -> Ledger {
     :hot_water => judge_hot_water(edit ledger, cycle, sheet.hot_water)
   }
 
+  prove if cycle.job != :standby {
+    has_true_shortfall(ledger, cycle, own_rating(cycle, sheet))
+  } by {
+    shortfall_is_what_is_left(ledger, cycle, own_rating(cycle, sheet))
+  }
+
   ledger
+}
+
+spec fn own_rating(cycle: Cycle, sheet: Datasheet) -> Rating {
+  curve = if cycle.job == :rooms { sheet.rooms } else { sheet.hot_water }
+  curve.at(cycle.outdoor, cycle.water)
+}
+
+// Overheating costs what the curve needs at the water's real temperature, beyond expected use.
+// Backup heat and defrosts cost what they used, beyond what the curve needs for the same heat.
+spec fn has_true_costs(ledger: Ledger, cycle: Cycle, rating: Rating) -> Bool {
+  expected = ledger.amount(:expected_rooms) + ledger.amount(:expected_tank)
+  spare = cycle.spare_backup - curve_needs(cycle.spare_backup, rating)
+  needed = cycle.needed_backup - curve_needs(cycle.needed_backup, rating)
+  (needless, frost) = (cycle.needless_defrost, cycle.frost_defrost)
+  ledger.amount(:overheated_water) == curve_needs(cycle.total.heat, rating) - expected
+    and ledger.amount(:early_backup) == (if cycle.job == :rooms { spare } else { 0 })
+    and ledger.amount(:tank_boost) == (if cycle.job == :hot_water { spare } else { 0 })
+    and ledger.amount(:cold_backup) == needed
+    and ledger.amount(:needless_defrost)
+      == needless.electricity - curve_needs(needless.heat, rating)
+    and ledger.amount(:frost_defrost) == frost.electricity - curve_needs(frost.heat, rating)
+}
+
+// What's unexplained and what's charged to a short run come to how far the compressor's ordinary
+// work was from its curve. Five roundings of half a watt-hour go into that.
+spec fn has_true_shortfall(ledger: Ledger, cycle: Cycle, rating: Rating) -> Bool {
+  backup = cycle.spare_backup + cycle.needed_backup
+  heat = cycle.total.heat - backup - cycle.needless_defrost.heat - cycle.frost_defrost.heat
+  defrosts = cycle.needless_defrost.electricity + cycle.frost_defrost.electricity
+  shortfall = ledger.amount(:unexplained) + ledger.amount(:short_runs)
+  by_curve = cycle.total.electricity - backup - defrosts - shortfall
+  2 * (by_curve * rating - 100 * heat).abs() <= 5 * rating
 }
 
 // Whatever the curve for room heating says, and whatever the radiators need, a hot water cycle is

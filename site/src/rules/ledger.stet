@@ -50,6 +50,13 @@ pub spec fn Ledger.figure(self, figure: Figure) -> Int {
 
 // Gives a name to some of what was unexplained.
 pub fn Ledger.explain(edit self, part: Part, amount: Int) {
+  claim @metered == old @metered
+  claim every it: Part {
+    gained = if it == part { amount } else { 0 }
+    lost = if it == :unexplained { amount } else { 0 }
+    @amount(it) == (old self).amount(it) + gained - lost
+  }
+
   @amounts[Int(part)] += amount
   @amounts[Int(Part.unexplained)] -= amount
 }
