@@ -2,6 +2,8 @@
 import ./energy { Hundredths, divide_rounded }
 import ./readings { Tenths, readings_per_hour }
 
+part lemmas/datasheet
+
 pub type Rating = Hundredths where 100 <= it <= 900
 
 // Efficiency at every ten degrees. The rows are for outdoor air from -25 to 15 °C, and the columns
@@ -37,12 +39,31 @@ pub const supplied = Datasheet {
 
 // Reads between the grid's points in straight lines. Past its edge, the edge's value holds.
 pub fn Curve.at(self, outdoor: Tenths, water: Tenths) -> Rating {
+  // It's within a hundredth of the weighted mean of the four points around it.
+  claim (10_000 * result - weighted_corners(self, outdoor, water)).abs() <= 10_000
+
   (row, down) = locate(outdoor - first_outdoor)
   (column, across) = locate(water - first_water)
   colder = blend(@grid[row][column], @grid[row][column + 1], across)
   warmer = blend(@grid[row + 1][column], @grid[row + 1][column + 1], across)
-  blend(colder, warmer, down)
+  rating = blend(colder, warmer, down)
+  spec exact_colder = weighted(@grid[row][column], @grid[row][column + 1], across)
+  spec exact_warmer = weighted(@grid[row + 1][column], @grid[row + 1][column + 1], across)
+  proof two_roundings(rating, colder, warmer, exact_colder, exact_warmer, down)
+  rating
 }
+
+spec fn weighted_corners(curve: Curve, outdoor: Int, water: Int) -> Int {
+  (from_top, from_left) = (outdoor.clamp(-250, 150) + 250, water.clamp(250, 650) - 250)
+  (row, column) = (min(from_top / 100, 3), min(from_left / 100, 3))
+  (down, across) = (from_top - 100 * row, from_left - 100 * column)
+  colder = weighted(curve.grid[row][column], curve.grid[row][column + 1], across)
+  warmer = weighted(curve.grid[row + 1][column], curve.grid[row + 1][column + 1], across)
+  weighted(colder, warmer, down)
+}
+
+// A hundred times the value that's this many percent of the way between two others.
+spec fn weighted(from: Int, to: Int, percent: Int) -> Int { (100 - percent) * from + percent * to }
 
 // Which of the grid's four gaps a temperature is in, and how far into it.
 fn locate(from_edge: Tenths) -> (Int, Tenths) {
@@ -53,6 +74,7 @@ fn locate(from_edge: Tenths) -> (Int, Tenths) {
 
 fn blend(from: Rating, to: Rating, along: Tenths) -> Rating {
   require 0 <= along <= grid_step
+  claim (100 * result - weighted(from, to, along)).abs() <= 50
 
   from + divide_rounded((to - from) * along, grid_step)
 }
@@ -75,5 +97,9 @@ pub spec fn curve_needs(heat: Int, rating: Rating) -> Int {
 // The heat that the compressor is sure to manage in one reading. It's 7.5 kW at 0 °C, and 130 W
 // less for each degree of frost.
 pub fn rated_output(outdoor: Tenths) -> Size {
+  // It's rounded down, and stops changing at -30 and 10 °C.
+  spec watts = 7500 + 130 * outdoor.clamp(-300, 100) / 10
+  claim 12 * result <= watts < 12 * (result + 1)
+
   (7500 + 13 * outdoor.clamp(-300, 100)) / readings_per_hour
 }

@@ -20,7 +20,7 @@ test "a curve holds its edge's value beyond the grid" {
 
 test "hotter water and colder air never raise efficiency" {
   for curve in [supplied.rooms, supplied.hot_water] {
-    for outdoor in -260..160 by 3 {
+    for outdoor in -260..160 {
       for water in 240..660 {
         expect curve.at(outdoor, water + 1) <= curve.at(outdoor, water)
         expect curve.at(outdoor - 1, water) <= curve.at(outdoor, water)

@@ -14,6 +14,13 @@ const mildest_water = 270
 // The coolest water that keeps the rooms warm. It rises in a straight line as the weather cools
 // from 15 °C, so a cold day is never mistaken for a bad setting.
 pub fn House.water_needed(self, outdoor: Tenths) -> Tenths {
+  claim if outdoor >= 150 { result == 270 }
+
+  // It's on the line from there to the design temperature, rounded down.
+  claim if outdoor < 150 {
+    0 <= 270 * (outdoor + 200) + @design_water * (150 - outdoor) - 350 * result < 350
+  }
+
   mildest_water + (@design_water - mildest_water) * max(0, 150 - outdoor) / 350
 }
 
