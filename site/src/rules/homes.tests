@@ -1,44 +1,98 @@
-// Checks the whole analysis against a plain model, which goes a reading at a time in floating
-// point, and has no cycles and no ledgers.
+// Checks the whole analysis, from readings to ledgers, against the plain model.
 import ../sample/fleet
 import ../sample/weather { days_logged }
-import ./datasheet { rated_output }
+import ./energy { Energy }
 import ./ledger { Part }
+import ./model { Account }
+import ./readings { Defrost, Job }
 
-fn model_rating(reading: Reading, water: Int) -> F64 {
-  curve = if reading.job == :hot_water { supplied.hot_water } else { supplied.rooms }
-  F64(curve.at(reading.outdoor, water)) / 100.0
+fn account_of(judged: Judged) -> Account {
+  Account {
+    start: judged.cycle.span.start,
+    end: judged.cycle.span.end,
+    outdoor: judged.cycle.outdoor,
+    water: judged.cycle.water,
+    heat: judged.ledger.metered.heat,
+    electricity: judged.ledger.metered.electricity,
+    parts: Part.all.map(part => (part, judged.ledger.amount(part))).filter(it => it.1 != 0),
+  }
 }
 
-fn is_in_short_run(day: [Reading], at: Int) -> Bool {
-  var before = at, after = at
-  while day.get(before)?.job == :rooms { before -= 1 }
-  while day.get(after)?.job == :rooms { after += 1 }
-  0 < after - before - 1 < 4
-    and day.get(before)?.job == :standby
-    and day.get(after)?.job == :standby
+test "every cycle of the fleet has the model's figures, to the watt-hour" {
+  for log in fleet.judged_fleet() {
+    expect log.cycles.all(it => it.day < days_logged)
+    for day in 0..days_logged {
+      expect log.cycles.filter(it => it.day == day).map(account_of)
+        == model.accounts(fleet.readings_of(log.home.id, day), log.home.house)
+    }
+  }
 }
 
+// The fleet's pumps never defrost during hot water, run a heater on standby or leave the curves'
+// grid. These do, and the temperatures reach past every limit in the datasheet.
+type Outdoor = Int where -400 <= it <= 300
+type Water = Int where 100 <= it <= 800
+
+data Sample {
+  outdoor: Outdoor,
+  water: Water,
+  heat: i16,
+  electricity: u8,
+  backup: u8,
+  defrost: Defrost,
+}
+
+// Each stretch has one job, so that cycles of several readings are common.
+fn day_of(stretches: [(Job, List<Sample>)]) -> List<Reading> {
+  stretches.flat_map(((job, samples)) => samples.map(it => Reading {
+    job,
+    outdoor: it.outdoor,
+    water: it.water,
+    pump: Energy { heat: it.heat, electricity: it.electricity },
+    backup: it.backup,
+    defrost: it.defrost,
+  }))
+}
+
+test "any day has the model's figures, to the watt-hour" (
+  stretches: List<(Job, List<Sample>)>,
+  house: House,
+) {
+  day = day_of(stretches)
+  expect judge_day(0, day, house).map(account_of) == model.accounts(day, house)
+}
+
+test "so has each day of up to seven readings, whatever the order of its jobs" {
+  pump = Energy { heat: 300, electricity: 150 }
+  for size in 0..=7 {
+    for order in 0..3.pow(size) {
+      day = List.filled_by(size, i => Reading {
+        job: Job.all[order / 3.pow(i) % 3],
+        outdoor: 0,
+        water: 400,
+        pump,
+      })
+
+      expect judge_day(0, day, :brick).map(account_of) == model.accounts(day, :brick)
+    }
+  }
+}
+
+// Judges one reading at its own temperatures, in floating point, with no cycles and no ledgers.
 fn model_parts(day: [Reading], at: Int, house: House) -> List<(Part, F64)> {
   reading = day[at]
   if reading.job == :standby { return [(:standby, F64(reading.pump.electricity))] }
 
   is_rooms = reading.job == :rooms
-  rating = model_rating(reading, reading.water)
-  fair_water = if is_rooms {
-    min(reading.water, house.water_needed(reading.outdoor))
-  } else {
-    reading.water
-  }
-
+  rating = F64(model.rating(reading.job, reading.outdoor, reading.water)) / 100.0
+  fair_water = model.fair_water(reading.job, house, reading.outdoor, reading.water)
   heat = F64(reading.pump.heat + reading.backup)
-  expected = heat / model_rating(reading, fair_water)
-  room_to_spare = max(0, rated_output(reading.outdoor) - reading.pump.heat)
-  spare = F64(min(reading.backup, room_to_spare))
+  expected = 100.0 * heat / F64(model.rating(reading.job, reading.outdoor, fair_water))
+  spare = F64(model.spare_backup(reading))
   pump_part: Part = match reading.defrost {
     :iced_coil => :frost_defrost
     :clear_coil => :needless_defrost
-    :off => if is_in_short_run(day, at) { :short_runs } else { :unexplained }
+    :off => if model.is_in_short_run(day, at) { :short_runs } else { :unexplained }
   }
 
   [
@@ -50,8 +104,19 @@ fn model_parts(day: [Reading], at: Int, house: House) -> List<(Part, F64)> {
   ]
 }
 
-// The two can't agree exactly, since a cycle is judged at its mean temperatures.
-test "every home's parts are within 1% of its bill of a plain model's" {
+// How far a part may be from a reading at a time, as a share of itself. Overheating and what's
+// unexplained are small differences of large sums, so they're only held to a share of the bill.
+table leeway(part: Part) -> F64? {
+  :standby                          => 0.0
+  :early_backup or :short_runs      => 0.01
+  :expected_rooms or :expected_tank => 0.02
+  :tank_boost or :needless_defrost or :cold_backup or :frost_defrost => 0.08
+  :overheated_water or :unexplained => none
+}
+
+// This shows what's lost by judging a cycle at its mean temperatures, so the two can't agree
+// exactly.
+test "judging a reading at a time would give every home much the same parts" {
   for log in fleet.judged_fleet() {
     var modeled = Map<Part, F64>()
     for day in 0..days_logged {
@@ -66,7 +131,11 @@ test "every home's parts are within 1% of its bill of a plain model's" {
     bill = F64(log.cycles.sum(it => it.cycle.total.electricity))
     for part in Part.all {
       judged = F64(log.cycles.sum(it => it.ledger.amount(part)))
-      expect judged.is_near(modeled.get(part) else 0.0, 0.01 * bill)
+      by_reading = modeled.get(part) else 0.0
+      expect judged.is_near(by_reading, 0.01 * bill)
+
+      // Some parts are only a few watt-hours, and each cycle's are rounded to whole ones.
+      if leeway(part) is some(share) { expect judged.is_near(by_reading, share * by_reading + 5.0) }
     }
   }
 }

@@ -1,0 +1,138 @@
+// The README's rules, worked out plainly. This has its own copy of every figure, and calls none of
+// the analysis, so that one slip can't be in both.
+import ./houses { House }
+import ./ledger { Part }
+import ./readings { Job, Reading }
+
+const outdoor_points = [-250, -150, -50, 50, 150]
+const water_points = [250, 350, 450, 550, 650]
+
+// Each row is for one of the outdoor points, and each column for one of the water's.
+const room_curve = [
+  [235, 195, 165, 140, 115],
+  [300, 250, 205, 170, 140],
+  [400, 320, 260, 210, 170],
+  [560, 440, 345, 270, 215],
+  [760, 590, 455, 350, 270],
+]
+
+const tank_curve = [
+  [210, 175, 150, 125, 105],
+  [265, 220, 185, 155, 125],
+  [345, 280, 230, 190, 155],
+  [470, 380, 300, 240, 195],
+  [620, 495, 390, 305, 240],
+]
+
+fn nearest(amount: Int, divisor: Int) -> Int {
+  (F64(amount) / F64(divisor)).round_half_ceiling().to_int() else panic("it divides by zero")
+}
+
+fn read_line(points: [Int], values: [Int], at: Int) -> Int {
+  if at <= points[0] { return values[0] }
+  for i in 1..points.size {
+    if at > points[i] { continue }
+    between = values[i - 1] * (points[i] - at) + values[i] * (at - points[i - 1])
+    return nearest(between, points[i] - points[i - 1])
+  }
+
+  values[values.size - 1]
+}
+
+// In hundredths.
+pub fn rating(job: Job, outdoor: Int, water: Int) -> Int {
+  curve = if job == :hot_water { tank_curve } else { room_curve }
+  read_line(outdoor_points, curve.map(row => read_line(water_points, row, water)), outdoor)
+}
+
+table water_at_minus_20(house: House) -> Int {
+  :timber   => 530
+  :brick    => 490
+  :terraced => 450
+  :modern   => 380
+}
+
+// The water that a reading or a cycle is expected to have had.
+pub fn fair_water(job: Job, house: House, outdoor: Int, water: Int) -> Int {
+  if job == :hot_water { return water }
+  if outdoor >= 150 { return min(water, 270) }
+  min(water, (270 * (outdoor + 200) + water_at_minus_20(house) * (150 - outdoor)) / 350)
+}
+
+pub fn spare_backup(reading: Reading) -> Int {
+  if reading.defrost != :off { return 0 }
+  watts = 3600 + 13 * (min(max(reading.outdoor, -300), 100) + 300)
+  min(reading.backup, max(0, watts / 12 - reading.pump.heat))
+}
+
+pub fn is_in_short_run(day: [Reading], at: Int) -> Bool {
+  var before = at, after = at
+  while day.get(before)?.job == :rooms { before -= 1 }
+  while day.get(after)?.job == :rooms { after += 1 }
+  0 < after - before - 1 < 4
+    and day.get(before)?.job == :standby
+    and day.get(after)?.job == :standby
+}
+
+// A cycle's place in its day, what's shown of it, and its parts that aren't zero.
+pub data Account {
+  start: Int,
+  end: Int,
+  outdoor: Int,
+  water: Int,
+  heat: Int,
+  electricity: Int,
+  parts: List<(Part, Int)>,
+}
+
+pub fn accounts(day: [Reading], house: House) -> List<Account> {
+  var found = List<Account>(), start = 0
+  for i, reading in day {
+    if day.get(i + 1)?.job == reading.job { continue }
+    found.push(account(day, start, i + 1, house))
+    start = i + 1
+  }
+
+  found
+}
+
+fn account(day: [Reading], start: Int, end: Int, house: House) -> Account {
+  readings = day[start..end]
+  job = day[start].job
+  heat = readings.sum(it => it.pump.heat + it.backup)
+  electricity = readings.sum(it => it.pump.electricity + it.backup)
+  outdoor = nearest(readings.sum(it => it.outdoor), readings.size)
+  is_all_defrost = readings.all(it => it.defrost != :off)
+  waters = readings.filter(it => is_all_defrost or it.defrost == :off).map(it => it.water)
+  water = nearest(waters.sum(), waters.size)
+
+  var amounts = Map<Part, Int>()
+  if job == :standby {
+    amounts[:standby] = electricity
+  } else {
+    real = rating(job, outdoor, water)
+    expected = nearest(100 * heat, rating(job, outdoor, fair_water(job, house, outdoor, water)))
+    amounts[if job == :rooms { :expected_rooms } else { :expected_tank }] = expected
+    amounts[:overheated_water] = nearest(100 * heat, real) - expected
+
+    spare = readings.sum(spare_backup)
+    needed = readings.sum(it => Int(it.backup)) - spare
+    amounts[if job == :rooms { :early_backup } else { :tank_boost }] =
+      spare - nearest(100 * spare, real)
+    amounts[:cold_backup] = needed - nearest(100 * needed, real)
+    amounts[:needless_defrost] =
+      defrost_cost(readings.filter(it => it.defrost == :clear_coil), real)
+    amounts[:frost_defrost] = defrost_cost(readings.filter(it => it.defrost == :iced_coil), real)
+
+    left = electricity - amounts.values().sum()
+    amounts[if left > 0 and is_in_short_run(day, start) { :short_runs } else { :unexplained }] =
+      left
+  }
+
+  parts = Part.all.map(part => (part, amounts.get(part) else 0)).filter(it => it.1 != 0)
+  Account { start, end, outdoor, water, heat, electricity, parts }
+}
+
+fn defrost_cost(readings: [Reading], real: Int) -> Int {
+  readings.sum(it => it.pump.electricity) - nearest(100 * readings.sum(it => it.pump.heat), real)
+}
