@@ -24,8 +24,7 @@ pub fn setting_to_check(ledger: Ledger) -> Setting? {
   }
 
   claim (result is none) == every it: Setting {
-    ledger.amount(it.part) <= 0
-      or 100 * ledger.amount(it.part) < worth_checking_percent * ledger.metered.electricity
+    ledger.amount(it.part) <= 0 or 100 * ledger.amount(it.part) < 3 * ledger.metered.electricity
   }
 
   // Nobody is sent out to change a setting that has cost nothing.

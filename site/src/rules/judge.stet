@@ -118,6 +118,15 @@ pub proof fn hot_water_ignores_rooms(
   claim judge(cycle, a, sheet) == judge(cycle, b, Datasheet { ..sheet, rooms: other })
 }
 
+// A heater, a defrost or a short run never shows as a saving, which would hide another loss.
+pub proof fn losses_are_not_gains(cycle: Cycle, house: House, sheet: Datasheet, part: Part) {
+  require cycle.spare_backup >= 0 and cycle.needed_backup >= 0
+  require cycle.needless_defrost.heat <= 0 <= cycle.needless_defrost.electricity
+  require cycle.frost_defrost.heat <= 0 <= cycle.frost_defrost.electricity
+  require part.group is :settings | :weather and part != :overheated_water
+  claim if judge(cycle, house, sheet) returns ledger { ledger.amount(part) >= 0 }
+}
+
 // The water temperature at which a cycle of room heating is expected to have run.
 fn fair_water(cycle: Cycle, house: House) -> Tenths {
   min(cycle.water, house.water_needed(cycle.outdoor))

@@ -79,14 +79,27 @@ pub fn Ledger.subtotal(self, group: Group) -> Int {
         + @amount(:short_runs)
   }
 
+  // Nor may a setting get into the weather's, or a loss into what's expected.
+  claim if group == :weather { result == @amount(:cold_backup) + @amount(:frost_defrost) }
+  claim if group == :expected { result == @amount(:expected_rooms) + @amount(:expected_tank) }
+  claim if group == :other { result == @amount(:standby) + @amount(:unexplained) }
+
   Part.all.sum(part => if part.group == group { @amount(part) } else { 0 })
 }
 
 // Everything that was used beyond what the curves expect.
-pub fn Ledger.excess(self) -> Int { @metered.electricity - @subtotal(:expected) }
+pub fn Ledger.excess(self) -> Int {
+  claim result == Part.all.sum(part => if part.group == :expected { 0 } else { @amount(part) })
+
+  @metered.electricity - @subtotal(:expected)
+}
 
 // The same heat, without the electricity that was lost to settings.
 pub fn Ledger.with_good_settings(self) -> Energy {
+  claim result.heat == @metered.heat
+  claim result.electricity
+    == Part.all.sum(part => if part.group == :settings { 0 } else { @amount(part) })
+
   Energy { heat: @metered.heat, electricity: @metered.electricity - @subtotal(:settings) }
 }
 

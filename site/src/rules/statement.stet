@@ -1,5 +1,5 @@
 // A ledger in whole kilowatt-hours, as it's shown.
-import ./energy { divide_rounded }
+import ./energy { divide_rounded, is_nearest }
 import ./ledger { Group, Ledger, Part, part_count }
 
 // The figures that a reader sees add up exactly too.
@@ -36,4 +36,8 @@ pub fn Statement.excess(self) -> Int {
   @subtotal(:settings) + @subtotal(:weather) + @subtotal(:other)
 }
 
-pub fn kilowatt_hours(watt_hours: Int) -> Int { divide_rounded(watt_hours, 1000) }
+pub fn kilowatt_hours(watt_hours: Int) -> Int {
+  claim is_nearest(result, watt_hours, 1000)
+
+  divide_rounded(watt_hours, 1000)
+}

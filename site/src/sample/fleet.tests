@@ -1,6 +1,8 @@
 import ../rules/advice { Setting, setting_to_check }
+import ../rules/brush { Bands, band_count }
 import ../rules/ledger { Ledger }
 import ../rules/readings { readings_per_day }
+import ../rules/totals { tally }
 
 test "every home has an address of its own" {
   expect Set.of(List.filled_by(home_count, id => home_of(id).address)).size == home_count
@@ -48,6 +50,18 @@ test "the advice names a setting that's really wrong, and spares every home that
 
     for sound in Setting.all.filter(it => not faults.has(it)) {
       expect 100 * ledger.amount(sound.part) < 2 * ledger.metered.electricity
+    }
+  }
+}
+
+test "no brush of the weather gets a sound setting blamed, in any home" {
+  for log in judged_fleet() {
+    settings = site_of(log.home.id).settings
+    for first in 0..band_count {
+      for last in first..band_count {
+        advice = setting_to_check(tally(log.cycles, Bands { first, last }))
+        if advice is some(setting) { expect is_set_badly(settings, setting) }
+      }
     }
   }
 }
