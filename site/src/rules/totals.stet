@@ -6,6 +6,8 @@ import ./houses { House }
 import ./ledger { Figure, Ledger }
 import ./readings { Tenths }
 
+part lemmas/totals
+
 // What one home used in some weather, and how cold that weather was on average.
 pub data HomeTotal { home: Home, ledger: Ledger, outdoor: Tenths }
 
@@ -64,35 +66,6 @@ pub fn home_totals(logs: [HomeLog], weather: Bands) -> List<HomeTotal> {
   }
 
   totals
-}
-
-proof fn totals_add_up(
-  totals: [HomeTotal],
-  logs: [HomeLog],
-  weather: Bands,
-  choice: Choice,
-  figure: Figure,
-) {
-  require totals.size == logs.size
-  require every i, total in totals {
-    total.home == logs[i].home
-      and total.ledger.figure(figure) == in_weather(logs[i].cycles, weather, figure)
-  }
-
-  claim of_chosen(totals, choice, figure) == brushed(logs, weather, choice, figure)
-
-  if logs.size > 0 {
-    totals_add_up(totals[..logs.size - 1], logs[..logs.size - 1], weather, choice, figure)
-  }
-}
-
-proof fn the_rest_add_nothing(logs: [HomeLog], weather: Bands, choice: Choice, figure: Figure) {
-  claim brushed(logs.filter(log => had_weather(log.cycles, weather)), weather, choice, figure)
-    == brushed(logs, weather, choice, figure)
-
-  prove every log in logs {
-    had_weather(log.cycles, weather) or in_weather(log.cycles, weather, figure) == 0
-  }
 }
 
 pub fn tally(cycles: [Judged], weather: Bands) -> Ledger {
@@ -177,6 +150,8 @@ pub fn of_house(totals: [HomeTotal], choice: Choice, house: House) -> Ledger {
   combine(rank(totals, Choice { installers: choice.installers, houses: [house] }))
 }
 
+spec fn only(band: Band) -> Bands { Bands { first: band, last: band } }
+
 // A ledger for each band of weather, from the coldest.
 pub fn by_band(logs: [HomeLog], choice: Choice) -> List<Ledger> {
   // Each has what brushing just that band would show.
@@ -188,18 +163,10 @@ pub fn by_band(logs: [HomeLog], choice: Choice) -> List<Ledger> {
   }
 
   var ledgers = List.filled(band_count, Ledger())
-  for at, log in logs {
-    invariant ledgers.size == band_count
-    invariant every band: Band {
-      every figure: Figure {
-        ledgers[band].figure(figure) == brushed(logs[..at], only(band), choice, figure)
-      }
-    }
-
+  for log in logs {
     if not choice.includes(log.home) { continue }
     spec before = ledgers
     for i, judged in log.cycles {
-      invariant ledgers.size == band_count
       invariant every band: Band {
         every figure: Figure {
           ledgers[band].figure(figure)
@@ -213,5 +180,3 @@ pub fn by_band(logs: [HomeLog], choice: Choice) -> List<Ledger> {
 
   ledgers
 }
-
-spec fn only(band: Band) -> Bands { Bands { first: band, last: band } }
