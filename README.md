@@ -31,34 +31,54 @@ The brief leaves the rest open, so these are choices:
 | Short runs | Under 20 minutes, from rest to rest | Never |
 
 - A cycle is an unbroken stretch of room heating or of hot water, and is judged and brushed by its mean temperatures. Midnight ends it, since one day a week is logged.
+- Its mean water leaves out defrosts, unless it has nothing else.
+- A short run is charged with how far the compressor fell short of its curve. If it beat the curve, that's unexplained.
 - Hot water has a curve of its own.
-- Standby has its own line. So does what's unexplained, which is negative when a unit beats its curve.
+- Standby has its own line, which takes all that's used in a pause. What's unexplained has one too, and is negative when a unit beats its curve.
 - Homes are ranked by kWh lost to settings. A setting is only advised if it cost at least 3% of the bill.
 - A season's cost takes each logged day for a week, at 2 kr a kWh.
 - Each breakdown is rounded to kWh so that it adds up. Several homes' rounded figures may differ from the fleet's by a few.
 
 ## What's proved
 
-These claims are in site/src/rules/, and hold for any readings whose sums don't overflow.
+These claims are in site/src/rules/, and hold for any readings whose sums don't overflow. They run from a day's readings to the ledgers that the page is given.
 
-- **Efficiency** is heat over electricity, to the nearest hundredth. The heat and the electricity both include the backup heater, and none of either is lost in making cycles, judging them, or adding up the cycles and homes that are selected.
+**The three rules**
+
+- **Efficiency** is heat over electricity, to the nearest hundredth. The heat and the electricity both include the backup heater, and none of either is lost in making cycles, judging them or adding them up.
 - **Every ledger adds up** to its metered electricity, to the watt-hour. So does its rounded form, in which each line is within 1 kWh of the truth.
-- **Nothing hides in "Unexplained".** In a run that isn't short, it's how far the compressor's ordinary work was from its curve, to within 3 Wh.
-- **Hot water** readings are never in a cycle of room heating. A hot water cycle's ledger is the same whatever the room curve and the house type are, and has nothing under overheated water or short runs.
-- **Expected use** is a cycle's heat over the efficiency that's read from its own job's curve. Reading the curve is only tested.
-- **No setting is blamed** in a cycle where its fault wasn't found. Finding the faults, and what each one cost, is only tested.
+- **Hot water** readings are never in a cycle of room heating. A hot water cycle's ledger is the same whatever the room curve and the house type are, and has nothing under overheated water or short runs. No code can make a judged cycle of hot water that's held to anything but the supplied curve for hot water.
+
+**From readings to causes**
+
+- **A cycle is a true summary** of its own readings: their mean temperatures to the nearest tenth of a degree, their two kinds of defrost, and the backup heat that the compressor had room for and the rest.
+- **A run is short** just when it's room heating for under 20 minutes, with standby on both sides.
+- **Expected use** is a cycle's heat over its own curve's efficiency, with radiator water no hotter than the house needs. A curve is read to within a hundredth of the straight lines between its points, and the water that's needed and the rated output are on their lines too.
+- **Each cause has its cost.** Overheating costs what the curve needs at the real water temperature, beyond expected use. Backup heat and defrosts cost what they used, beyond what the curve needs for their heat. A pause is all standby.
+- **Nothing hides in "Unexplained" or "Short runs".** In every run they come to how far the compressor's ordinary work was from its curve, to within 3 Wh. A short run is charged with all of that if it's a loss, and no other run with any.
+- **No setting is blamed** in a cycle that doesn't have its fault. Nor does a heater or a short run ever show as a saving, or a defrost that used electricity and gave no heat.
+
+**From cycles to the dashboard**
+
+- **A brush's totals** have each selected cycle once and no other, in heat, in electricity and in every part. That goes for a home, the breakdown, the weather chart, and the figures beside each installer and house type.
+- **A brush selects** the cycles whose mean outdoor temperature is within its degrees, in the homes that match what's ticked. Each end of the scale also takes whatever is beyond it.
+- **The ranking** has each chosen home with any cycle in that weather, once, in order of its loss to settings. No weather is in that loss, and "With good settings" takes off just that loss.
 - **The advice** is the setting that cost most, never the weather, and is given just when one cost at least 3% of the bill.
-- **The ranking** has each chosen home once, in order of its loss to settings. Which homes and cycles a brush selects is only tested.
 
 ## What's only tested
 
-- What each cause cost is checked against cycles worked out by hand, and against a plain model that goes a reading at a time.
-- The analysis never sees the settings that the readings were made with. A test checks that its advice names a real fault in every faulty home, and none in the others.
-- The weather chart's totals, the evidence for the advice, the choice of typical cycles, and the address.
-- All that's drawn. Page tests read back the figures, bars and lines, interrupt drags, and check six widths from a phone's up.
+- **The figures themselves:** the points of the two curves, and each house type's water. The claims take those as given. rules/model.tests has a second copy, in a plain model that calls none of the analysis. Every cycle has to match that model to the watt-hour, in the whole fleet and in generated days.
+- **Joining a home's days into its log,** with the right house type. The same comparison covers that.
+- **That hotter water never raises efficiency,** which is tried at every tenth of a degree. So overheating never shows as a saving, except in a scrap of a run whose defrosts took more heat than it made. The fleet has no such saving.
+- **That mean temperatures are good enough.** Judging a reading at a time gives each home the same parts to within 1% of its bill. Apart from overheating and what's unexplained, they're also within 8% of themselves and 5 Wh.
+- **That the advice is right.** The analysis never sees the settings that the readings were made with. Its advice names a real fault in every faulty home, and no weather brush makes it name a sound setting. The made-up pumps follow the same curves, so this says nothing about real ones.
+- A home's mean temperature, the evidence for the advice, the choice of typical cycles, kronor, and the address.
+- **All that's drawn,** and that the page passes the brush to the proved functions. Page tests read back the figures, bars and lines, check that hot water is drawn against its own curve, interrupt drags, and check six widths from a phone's up.
+
+No rule relies on a check at run time. A sum that overflowed would panic, and wouldn't give a wrong figure.
 
 ## The code
 
-site/src/rules/ is the analysis, which knows nothing of the page. sample/ makes up the fleet, dashboard.stet has the state, and views/ draws it.
+site/src/rules/ is the analysis, which knows nothing of the page, and its lemmas/ has the steps of the longer proofs. sample/ makes up the fleet, dashboard.stet has the state, and views/ draws it.
 
 It uses Stet's look, data table, dialog, tabs, tooltips, range slider and icons. There's no part for charts, so those are drawn here. The waterfall and a cycle's account don't use the data table, since they're sums whose lines must stay in order and be seen whole.
