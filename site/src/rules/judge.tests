@@ -60,3 +60,33 @@ test "a pause is all standby" {
   pause = Cycle { ..hot_run, job: :standby, total: Energy { electricity: 48 } }
   expect named_amounts(pause, :brick) == [(:standby, 48)]
 }
+
+// The heater uses the same whatever the water is, so a lower curve would save nothing here.
+test "a heater that runs in real cold isn't charged to the heating curve" {
+  total = Energy { heat: 2600, electricity: 2600 }
+  heater_only = Cycle {
+    job: :rooms,
+    span: hot_run.span,
+    outdoor: -50,
+    water: 450,
+    total,
+    needed_backup: 2600,
+  }
+
+  expect named_amounts(heater_only, :modern) == [(:cold_backup, 2600 - 778), (:expected_rooms, 778)]
+}
+
+// The compressor made 260 Wh, for 100 Wh where 78 would have done. Then a defrost took 520 back.
+test "hot radiators are still a loss in a run whose defrost took more heat than it made" {
+  scrap = Cycle {
+    job: :rooms,
+    span: Span { start: 0, end: 2 },
+    outdoor: -50,
+    water: 450,
+    total: Energy { heat: -260, electricity: 200 },
+    frost_defrost: Energy { heat: -520, electricity: 100 },
+  }
+
+  expect named_amounts(scrap, :modern)
+    == [(:overheated_water, 100 - 78), (:frost_defrost, 100 + 156), (:expected_rooms, -78)]
+}
