@@ -118,6 +118,43 @@ pub proof fn hot_water_ignores_rooms(
   claim judge(cycle, a, sheet) == judge(cycle, b, Datasheet { ..sheet, rooms: other })
 }
 
+// Once the water is hot enough, turning it up further can't change what's put down to the weather.
+pub proof fn weather_ignores_overheating(
+  cycle: Cycle,
+  hotter: Tenths,
+  house: House,
+  sheet: Datasheet,
+) {
+  require cycle.job == :rooms and house.water_needed(cycle.outdoor) <= cycle.water <= hotter
+  claim if judge(cycle, house, sheet) returns before
+      and judge(Cycle { ..cycle, water: hotter }, house, sheet) returns after {
+    after.amount(:cold_backup) == before.amount(:cold_backup)
+      and after.amount(:frost_defrost) == before.amount(:frost_defrost)
+  }
+}
+
+// Nor can the heater that real cold calls for, or real frost, change what's put down to
+// overheating.
+pub proof fn overheating_ignores_weather(
+  mild: Cycle,
+  harsh: Cycle,
+  house: House,
+  sheet: Datasheet,
+) {
+  require harsh == Cycle {
+    ..mild,
+    total: harsh.total,
+    needed_backup: harsh.needed_backup,
+    frost_defrost: harsh.frost_defrost,
+  }
+
+  require harsh.total.heat - harsh.needed_backup - harsh.frost_defrost.heat
+    == mild.total.heat - mild.needed_backup - mild.frost_defrost.heat
+  claim if judge(mild, house, sheet) returns before and judge(harsh, house, sheet) returns after {
+    after.amount(:overheated_water) == before.amount(:overheated_water)
+  }
+}
+
 // A heater, a defrost or a short run never shows as a saving, which would hide another loss.
 pub proof fn losses_are_not_gains(cycle: Cycle, house: House, sheet: Datasheet, part: Part) {
   require cycle.spare_backup >= 0 and cycle.needed_backup >= 0
