@@ -54,7 +54,8 @@ These claims are in site/src/rules/, and hold for any readings whose sums don't 
 - **A cycle is a true summary** of its own readings: their mean temperatures to the nearest tenth of a degree, their two kinds of defrost, and the backup heat that the compressor had room for and the rest.
 - **A run is short** just when it's room heating for under 20 minutes, with standby on both sides.
 - **Expected use** is a cycle's heat over its own curve's efficiency, with radiator water no hotter than the house needs. A curve is read to within a hundredth of the straight lines between its points, and the water that's needed and the rated output are on their lines too.
-- **Each cause has its cost.** Overheating costs what the curve needs at the real water temperature, beyond expected use. Backup heat and defrosts cost what they used, beyond what the curve needs for their heat. A pause is all standby.
+- **Each cause has its cost.** Overheating costs what the curve needs for the compressor's ordinary heat at the real water temperature, beyond what it needs at the fair one. Backup heat and defrosts cost what they used, beyond what the curve needs for their heat at the fair one. A pause is all standby.
+- **Overheating and the weather don't move each other's cost.** Turning the water further up leaves a cycle's weather lines alone, and more cold backup or frost leaves its overheating alone.
 - **Nothing hides in "Unexplained" or "Short runs".** In every run they come to how far the compressor's ordinary work was from its curve, to within 3 Wh. A short run is charged with all of that if it's a loss, and no other run with any.
 - **No setting is blamed** in a cycle that doesn't have its fault. Nor does a heater or a short run ever show as a saving, or a defrost that used electricity and gave no heat.
 
@@ -69,7 +70,7 @@ These claims are in site/src/rules/, and hold for any readings whose sums don't 
 
 - **The figures themselves:** the points of the two curves, and each house type's water. The claims take those as given. rules/model.tests has a second copy, in a plain model that calls none of the analysis. Every cycle has to match that model to the watt-hour, in the whole fleet and in generated days.
 - **Joining a home's days into its log,** with the right house type. The same comparison covers that.
-- **That hotter water never raises efficiency,** which is tried at every tenth of a degree. So overheating never shows as a saving, except in a scrap of a run whose defrosts took more heat than it made. The fleet has no such saving.
+- **That hotter water never raises efficiency,** which is tried at every tenth of a degree. So overheating never shows as a saving.
 - **That mean temperatures are good enough.** Judging a reading at a time gives each home the same parts to within 1% of its bill. Apart from overheating and what's unexplained, they're also within 8% of themselves and 5 Wh.
 - **That the advice is right.** The analysis never sees the settings that the readings were made with. Its advice names a real fault in every faulty home, and no weather brush makes it name a sound setting. The made-up pumps follow the same curves, so this says nothing about real ones.
 - A home's mean temperature, the evidence for the advice, the choice of typical cycles, kronor, and the address.

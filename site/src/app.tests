@@ -7,11 +7,11 @@ with test_tabs
 test "the first screen accounts for the whole fleet" {
   tab = open_tab("/")
   expect_breakdown(tab, "main", cycles_where(_ => true))
-  expect numbers(tab, "main .term dd") == [33_061.0, 3678.0, 2163.0, 208.0, 39_110.0]
+  expect numbers(tab, "main .term dd") == [33_061.0, 3680.0, 2161.0, 208.0, 39_110.0]
 
-  // 3,678 kWh on one day in seven, at 2 kr each, is 51,492 kr.
+  // 3,680 kWh on one day in seven, at 2 kr each, is 51,520 kr.
   expect tab.texts(css(".finding")) == [
-    "In 48 homes, bad settings wasted 9% of the electricity, or about 51,500 kr a season. "
+    "In 48 homes, bad settings wasted 9% of the electricity, or about 51,520 kr a season. "
       + "Frost and cold took 6%.",
   ]
   expect tab.has_text(css("main .equation"), "29,495 kWh for room heating and 3,566 for hot water")
@@ -32,7 +32,7 @@ test "each bar is as long as its figure, and starts where the last one ended" {
 
   expect style_of(tab, "main .step.total .bar", "width") == 100.0
   expect style_of(tab, "main .meter .group-settings", "width") == 9.41
-  expect style_of(tab, "main .meter .group-weather", "width") == 5.53
+  expect style_of(tab, "main .meter .group-weather", "width") == 5.52
 }
 
 test "nothing is cut off, from a phone to a wide screen" {

@@ -1,7 +1,7 @@
 // Divides a day's readings into operating cycles, and sums up each one.
 import ./datasheet { rated_output }
 import ./energy { Energy, divide_rounded, is_nearest }
-import ./readings { Defrost, Job, Reading, Tenths, minutes_per_reading }
+import ./readings { Defrost, Job, Reading, Tenths, heater_energy, minutes_per_reading }
 
 pub const short_run_minutes = 20
 
@@ -25,6 +25,12 @@ pub data Cycle {
   needed_backup: Int = 0,
   needless_defrost: Energy = Energy {},
   frost_defrost: Energy = Energy {},
+}
+
+pub fn Cycle.ordinary_work(self) -> Energy {
+  backup = heater_energy(@spare_backup + @needed_backup)
+  extras = backup.plus(@needless_defrost).plus(@frost_defrost)
+  Energy { heat: @total.heat - extras.heat, electricity: @total.electricity - extras.electricity }
 }
 
 pub fn divide(readings: [Reading]) -> List<Cycle> {

@@ -89,7 +89,7 @@ pub fn electricity_for(heat: Int, rating: Rating) -> Int {
 
 // The same for claims, where it can't overflow.
 pub spec fn curve_needs(heat: Int, rating: Rating) -> Int {
-  claim 2 * (result * rating - 100 * heat).abs() <= rating
+  claim -rating < 2 * (result * rating - 100 * heat) <= rating
   claim result <= max(heat, 0)
 
   (200 * heat + rating).floor_div(2 * rating)

@@ -86,8 +86,10 @@ fn model_parts(day: [Reading], at: Int, house: House) -> List<(Part, F64)> {
   is_rooms = reading.job == :rooms
   rating = F64(model.rating(reading.job, reading.outdoor, reading.water)) / 100.0
   fair_water = model.fair_water(reading.job, house, reading.outdoor, reading.water)
+  fair = F64(model.rating(reading.job, reading.outdoor, fair_water)) / 100.0
   heat = F64(reading.pump.heat + reading.backup)
-  expected = 100.0 * heat / F64(model.rating(reading.job, reading.outdoor, fair_water))
+  made = if reading.defrost == :off { F64(reading.pump.heat) } else { 0.0 }
+  overheating = made / rating - made / fair
   spare = F64(model.spare_backup(reading))
   pump_part: Part = match reading.defrost {
     :iced_coil => :frost_defrost
@@ -96,11 +98,11 @@ fn model_parts(day: [Reading], at: Int, house: House) -> List<(Part, F64)> {
   }
 
   [
-    (if is_rooms { :expected_rooms } else { :expected_tank }, expected),
-    (:overheated_water, heat / rating - expected),
-    (if is_rooms { :early_backup } else { :tank_boost }, spare - spare / rating),
-    (:cold_backup, (F64(reading.backup) - spare) * (1.0 - 1.0 / rating)),
-    (pump_part, F64(reading.pump.electricity) - F64(reading.pump.heat) / rating),
+    (if is_rooms { :expected_rooms } else { :expected_tank }, heat / fair),
+    (:overheated_water, overheating),
+    (if is_rooms { :early_backup } else { :tank_boost }, spare - spare / fair),
+    (:cold_backup, (F64(reading.backup) - spare) * (1.0 - 1.0 / fair)),
+    (pump_part, F64(reading.pump.electricity) - F64(reading.pump.heat) / fair - overheating),
   ]
 }
 

@@ -46,10 +46,11 @@ pub fn judge(cycle: Cycle, house: House, sheet: Datasheet) -> Ledger {
     every part: Part { part == :standby or result.amount(part) == 0 }
   }
 
-  claim if cycle.job != :standby { has_true_costs(result, cycle, own_rating(cycle, sheet)) }
+  spec ratings = ratings_of(cycle, house, sheet)
+  claim if cycle.job != :standby { has_true_costs(result, cycle, ratings) }
 
   // The sum isn't made to come out by hiding something in what's unexplained, or in short runs.
-  claim if cycle.job != :standby { has_true_shortfall(result, cycle, own_rating(cycle, sheet)) }
+  claim if cycle.job != :standby { has_true_shortfall(result, cycle, ratings) }
 
   // A short run is charged with all of its shortfall, and any gain on the curve stays unexplained.
   claim if cycle.job == :rooms and cycle.is_short_run {
@@ -64,45 +65,66 @@ pub fn judge(cycle: Cycle, house: House, sheet: Datasheet) -> Ledger {
     :hot_water => judge_hot_water(edit ledger, cycle, sheet.hot_water)
   }
 
-  prove if cycle.job != :standby {
-    has_true_shortfall(ledger, cycle, own_rating(cycle, sheet))
-  } by {
-    shortfall_is_what_is_left(ledger, cycle, own_rating(cycle, sheet))
+  prove if cycle.job != :standby { has_true_shortfall(ledger, cycle, ratings) } by {
+    shortfall_is_what_is_left(ledger, cycle, ratings)
   }
 
   ledger
 }
 
-spec fn own_rating(cycle: Cycle, sheet: Datasheet) -> Rating {
-  curve = if cycle.job == :rooms { sheet.rooms } else { sheet.hot_water }
-  curve.at(cycle.outdoor, cycle.water)
+// A cycle's curve, with water no hotter than is needed, and as its compressor really ran.
+data Ratings { fair: Rating, real: Rating }
+
+spec fn ratings_of(cycle: Cycle, house: House, sheet: Datasheet) -> Ratings {
+  if cycle.job != :rooms {
+    own = sheet.hot_water.at(cycle.outdoor, cycle.water)
+    return Ratings { fair: own, real: own }
+  }
+
+  water = if cycle.water > house.water_needed(cycle.outdoor) {
+    house.water_needed(cycle.outdoor)
+  } else {
+    cycle.water
+  }
+
+  fair = sheet.rooms.at(cycle.outdoor, water)
+  real = sheet.rooms.at(cycle.outdoor, cycle.water)
+  Ratings { fair, real: if ordinary_heat(cycle) > 0 { real } else { fair } }
 }
 
-// Overheating costs what the curve needs at the water's real temperature, beyond expected use.
-// Backup heat and defrosts cost what they used, beyond what the curve needs for the same heat.
-spec fn has_true_costs(ledger: Ledger, cycle: Cycle, rating: Rating) -> Bool {
-  expected = ledger.amount(:expected_rooms) + ledger.amount(:expected_tank)
-  spare = cycle.spare_backup - curve_needs(cycle.spare_backup, rating)
-  needed = cycle.needed_backup - curve_needs(cycle.needed_backup, rating)
+spec fn ordinary_heat(cycle: Cycle) -> Int {
+  backup = cycle.spare_backup + cycle.needed_backup
+  cycle.total.heat - backup - cycle.needless_defrost.heat - cycle.frost_defrost.heat
+}
+
+spec fn ordinary_electricity(cycle: Cycle) -> Int {
+  backup = cycle.spare_backup + cycle.needed_backup
+  defrosts = cycle.needless_defrost.electricity + cycle.frost_defrost.electricity
+  cycle.total.electricity - backup - defrosts
+}
+
+// Overheating costs what the compressor's ordinary work needs at the water's real temperature,
+// beyond what it would with fair water. Backup heat and defrosts cost what they used, beyond what
+// the curve needs for the same heat with fair water.
+spec fn has_true_costs(ledger: Ledger, cycle: Cycle, ratings: Ratings) -> Bool {
+  Ratings { fair, real } = ratings
+  heat = ordinary_heat(cycle)
+  spare = cycle.spare_backup - curve_needs(cycle.spare_backup, fair)
+  needed = cycle.needed_backup - curve_needs(cycle.needed_backup, fair)
   (needless, frost) = (cycle.needless_defrost, cycle.frost_defrost)
-  ledger.amount(:overheated_water) == curve_needs(cycle.total.heat, rating) - expected
+  ledger.amount(:overheated_water) == curve_needs(heat, real) - curve_needs(heat, fair)
     and ledger.amount(:early_backup) == (if cycle.job == :rooms { spare } else { 0 })
     and ledger.amount(:tank_boost) == (if cycle.job == :hot_water { spare } else { 0 })
     and ledger.amount(:cold_backup) == needed
-    and ledger.amount(:needless_defrost)
-      == needless.electricity - curve_needs(needless.heat, rating)
-    and ledger.amount(:frost_defrost) == frost.electricity - curve_needs(frost.heat, rating)
+    and ledger.amount(:needless_defrost) == needless.electricity - curve_needs(needless.heat, fair)
+    and ledger.amount(:frost_defrost) == frost.electricity - curve_needs(frost.heat, fair)
 }
 
 // What's unexplained and what's charged to a short run come to how far the compressor's ordinary
-// work was from its curve. Five roundings of half a watt-hour go into that.
-spec fn has_true_shortfall(ledger: Ledger, cycle: Cycle, rating: Rating) -> Bool {
-  backup = cycle.spare_backup + cycle.needed_backup
-  heat = cycle.total.heat - backup - cycle.needless_defrost.heat - cycle.frost_defrost.heat
-  defrosts = cycle.needless_defrost.electricity + cycle.frost_defrost.electricity
-  shortfall = ledger.amount(:unexplained) + ledger.amount(:short_runs)
-  by_curve = cycle.total.electricity - backup - defrosts - shortfall
-  2 * (by_curve * rating - 100 * heat).abs() <= 5 * rating
+// work was from its curve. Rounding the other lines leaves that up to 2 Wh off.
+spec fn has_true_shortfall(ledger: Ledger, cycle: Cycle, ratings: Ratings) -> Bool {
+  shortfall = ordinary_electricity(cycle) - curve_needs(ordinary_heat(cycle), ratings.real)
+  (ledger.amount(:unexplained) + ledger.amount(:short_runs) - shortfall).abs() <= 2
 }
 
 // Whatever the curve for room heating says, and whatever the radiators need, a hot water cycle is
@@ -170,11 +192,14 @@ fn fair_water(cycle: Cycle, house: House) -> Tenths {
 }
 
 fn judge_rooms(edit ledger: Ledger, cycle: Cycle, house: House, curve: Curve) {
-  rating = curve.at(cycle.outdoor, cycle.water)
-  expected = electricity_for(cycle.total.heat, curve.at(cycle.outdoor, fair_water(cycle, house)))
-  ledger.explain(:expected_rooms, expected)
-  ledger.explain(:overheated_water, electricity_for(cycle.total.heat, rating) - expected)
-  judge_extras(edit ledger, cycle, rating, :early_backup)
+  fair = curve.at(cycle.outdoor, fair_water(cycle, house))
+  ledger.explain(:expected_rooms, electricity_for(cycle.total.heat, fair))
+  judge_extras(edit ledger, cycle, fair, :early_backup)
+
+  // Only the heat that the compressor made costs more for hotter water. A heater's doesn't.
+  made = max(0, cycle.ordinary_work().heat)
+  real = curve.at(cycle.outdoor, cycle.water)
+  ledger.explain(:overheated_water, electricity_for(made, real) - electricity_for(made, fair))
 
   // What's left is how far the compressor itself fell short. In a short run, that's because it
   // never warmed up.
@@ -189,8 +214,8 @@ fn judge_hot_water(edit ledger: Ledger, cycle: Cycle, curve: Curve) {
   judge_extras(edit ledger, cycle, rating, :tank_boost)
 }
 
-// These are priced at the water's real temperature, so that what overheating costs is only counted
-// once.
+// These are priced at the rating that expected use has, so they cost the same however far the
+// radiators are overheated.
 fn judge_extras(edit ledger: Ledger, cycle: Cycle, rating: Rating, spare_backup_part: Part) {
   ledger.explain(spare_backup_part, beyond_curve(heater_energy(cycle.spare_backup), rating))
   ledger.explain(:cold_backup, beyond_curve(heater_energy(cycle.needed_backup), rating))

@@ -20,13 +20,14 @@ fn named_amounts(cycle: Cycle, house: House) -> List<(Part, Int)> {
   Part.all.map(part => (part, ledger.amount(part))).filter(((_, amount)) => amount != 0)
 }
 
+// The compressor's ordinary work was 11,830 Wh of heat.
 test "a run of room heating is split as it is by hand" {
   expect named_amounts(hot_run, :modern) == [
-    (:overheated_water, 5000 - 3892),
-    (:early_backup, 1300 - 500),
-    (:needless_defrost, 220 + 200),
-    (:cold_backup, 650 - 250),
-    (:frost_defrost, 110 + 100),
+    (:overheated_water, 4550 - 3542),
+    (:early_backup, 1300 - 389),
+    (:needless_defrost, 220 + 156),
+    (:cold_backup, 650 - 195),
+    (:frost_defrost, 110 + 78),
     (:unexplained, 170),
     (:expected_rooms, 3892),
   ]

@@ -110,19 +110,23 @@ fn account(day: [Reading], start: Int, end: Int, house: House) -> Account {
   if job == :standby {
     amounts[:standby] = electricity
   } else {
-    real = rating(job, outdoor, water)
-    expected = nearest(100 * heat, rating(job, outdoor, fair_water(job, house, outdoor, water)))
-    amounts[if job == :rooms { :expected_rooms } else { :expected_tank }] = expected
-    amounts[:overheated_water] = nearest(100 * heat, real) - expected
+    fair = rating(job, outdoor, fair_water(job, house, outdoor, water))
+    amounts[if job == :rooms { :expected_rooms } else { :expected_tank }] =
+      nearest(100 * heat, fair)
+    made = readings.filter(it => it.defrost == :off).sum(it => it.pump.heat)
+    if made > 0 {
+      amounts[:overheated_water] =
+        nearest(100 * made, rating(job, outdoor, water)) - nearest(100 * made, fair)
+    }
 
     spare = readings.sum(spare_backup)
     needed = readings.sum(it => Int(it.backup)) - spare
     amounts[if job == :rooms { :early_backup } else { :tank_boost }] =
-      spare - nearest(100 * spare, real)
-    amounts[:cold_backup] = needed - nearest(100 * needed, real)
+      spare - nearest(100 * spare, fair)
+    amounts[:cold_backup] = needed - nearest(100 * needed, fair)
     amounts[:needless_defrost] =
-      defrost_cost(readings.filter(it => it.defrost == :clear_coil), real)
-    amounts[:frost_defrost] = defrost_cost(readings.filter(it => it.defrost == :iced_coil), real)
+      defrost_cost(readings.filter(it => it.defrost == :clear_coil), fair)
+    amounts[:frost_defrost] = defrost_cost(readings.filter(it => it.defrost == :iced_coil), fair)
 
     left = electricity - amounts.values().sum()
     amounts[if left > 0 and is_in_short_run(day, start) { :short_runs } else { :unexplained }] =
@@ -133,6 +137,6 @@ fn account(day: [Reading], start: Int, end: Int, house: House) -> Account {
   Account { start, end, outdoor, water, heat, electricity, parts }
 }
 
-fn defrost_cost(readings: [Reading], real: Int) -> Int {
-  readings.sum(it => it.pump.electricity) - nearest(100 * readings.sum(it => it.pump.heat), real)
+fn defrost_cost(readings: [Reading], fair: Int) -> Int {
+  readings.sum(it => it.pump.electricity) - nearest(100 * readings.sum(it => it.pump.heat), fair)
 }

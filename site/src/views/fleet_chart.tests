@@ -31,7 +31,7 @@ test "a dot has its setting's color, and opens its home" {
   tab = open_tab("/")
   expect tab.count(css("{drop}.part-overheated_water")) == 1
   expect tab.attribute(css(drop), "data-tip")
-    == "Sjövägen 20, Uppsala: 2.16, and 3.17 with good settings"
+    == "Sjövägen 20, Uppsala: 2.16, and 3.18 with good settings"
   tab.click("Sjövägen 20 in the chart")
   expect tab.texts(css("dialog h2")) == ["Sjövägen 20, Uppsala"]
 }

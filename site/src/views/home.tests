@@ -46,9 +46,9 @@ test "overheated water is shown against what the house needs" {
     "Check first: Heating curve",
     "The radiator water averaged 49 °C, where 37 °C would have kept this house warm. "
       + "Lower the curve a step at a time, with the radiator valves open.",
-    "171 kWh",
+    "173 kWh",
     "20% of the bill",
-    "about 2,390 kr a season",
+    "about 2,420 kr a season",
   ]
 }
 

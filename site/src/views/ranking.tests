@@ -11,17 +11,17 @@ test "the ranking starts with the ten homes whose settings cost most" {
   tab = open_tab("/")
   expect addresses(tab).size == 10
   expect addresses(tab)[..3] == ["Åkervägen 15", "Sjövägen 20", "Tallbacken 12"]
-  expect numbers(tab, ".ranking .amount")[..3] == [319.0, 252.0, 207.0]
+  expect numbers(tab, ".ranking .amount")[..3] == [317.0, 254.0, 203.0]
   expect tab.texts(css(".ranking .check"))[..2] == ["Backup heater start", "Heating curve"]
   expect tab.texts(css(".ranking .home small"))[0] == "Umeå · 1970s brick"
 
-  // The first home has the longest bar, and the third lost its 207 kWh to overheated water.
+  // The first home has the longest bar, and the third lost its 203 kWh to overheated water.
   first = ["overheated_water", "early_backup", "tank_boost"].sum(name => {
     style_of(tab, "tbody tr:nth-child(1) .lost .part-{name}", "flex-basis")
   })
 
   third = style_of(tab, "tbody tr:nth-child(3) .lost .part-overheated_water", "flex-basis")
-  expect (third / first).is_near(207.0 / 319.0, 0.005)
+  expect (third / first).is_near(203.0 / 317.0, 0.005)
 }
 
 test "brushing reorders the ranking, and changes each home's figures" {
