@@ -91,3 +91,11 @@ test "hot radiators are still a loss in a run whose defrost took more heat than 
   expect named_amounts(scrap, :modern)
     == [(:overheated_water, 100 - 78), (:frost_defrost, 100 + 156), (:expected_rooms, -78)]
 }
+
+// A defrost that's over in a minute leaves most of its reading for heating. The curve gives 3.20.
+test "a reading with a defrost in it that beats the curve gives no credit to the setting" {
+  total = Energy { heat: 320, electricity: 90 }
+  span = Span { start: 0, end: 1 }
+  brief = Cycle { job: :rooms, span, outdoor: -50, water: 350, total, needless_defrost: total }
+  expect named_amounts(brief, :timber) == [(:unexplained, -10), (:expected_rooms, 100)]
+}
