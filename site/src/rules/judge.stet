@@ -40,6 +40,9 @@ pub fn judge(cycle: Cycle, house: House, sheet: Datasheet) -> Ledger {
   claim if cycle.needless_defrost == Energy {} { result.amount(:needless_defrost) == 0 }
   claim if cycle.job != :rooms or not cycle.is_short_run { result.amount(:short_runs) == 0 }
 
+  // No loss ever shows as a saving, which would hide another.
+  claim every part: Part { part.group is :other | :expected or result.amount(part) >= 0 }
+
   // A pause is all standby, and no part of a run is.
   claim result.amount(:standby) == if cycle.job == :standby { cycle.total.electricity } else { 0 }
   claim if cycle.job == :standby {
@@ -175,15 +178,6 @@ pub proof fn overheating_ignores_weather(
   claim if judge(mild, house, sheet) returns before and judge(harsh, house, sheet) returns after {
     after.amount(:overheated_water) == before.amount(:overheated_water)
   }
-}
-
-// A heater, a defrost or a short run never shows as a saving, which would hide another loss.
-pub proof fn losses_are_not_gains(cycle: Cycle, house: House, sheet: Datasheet, part: Part) {
-  require cycle.spare_backup >= 0 and cycle.needed_backup >= 0
-  require cycle.needless_defrost.heat <= 0 <= cycle.needless_defrost.electricity
-  require cycle.frost_defrost.heat <= 0 <= cycle.frost_defrost.electricity
-  require part.group is :settings | :weather and part != :overheated_water
-  claim if judge(cycle, house, sheet) returns ledger { ledger.amount(part) >= 0 }
 }
 
 // The water temperature at which a cycle of room heating is expected to have run.
