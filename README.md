@@ -32,7 +32,7 @@ The brief leaves the rest open, so these are choices:
 
 - A cycle is an unbroken stretch of room heating or of hot water, and is judged and brushed by its mean temperatures. Midnight ends it, since one day a week is logged.
 - Its mean water leaves out defrosts, unless it has nothing else.
-- A short run is charged with how far the compressor fell short of its curve. If it beat the curve, that's unexplained.
+- A short run is charged with how far the compressor fell short of its curve. If it beat the curve, that's unexplained, and so is a defrost's reading that did.
 - Hot water has a curve of its own.
 - Standby has its own line, which takes all that's used in a pause. What's unexplained has one too, and is negative when a unit beats its curve.
 - Homes are ranked by kWh lost to settings. A setting is only advised if it cost at least 3% of the bill.
@@ -56,8 +56,8 @@ These claims are in site/src/rules/, and hold for any readings whose sums don't 
 - **Expected use** is a cycle's heat over its own curve's efficiency, with radiator water no hotter than the house needs. A curve is read to within a hundredth of the straight lines between its points, and the water that's needed and the rated output are on their lines too.
 - **Each cause has its cost.** Overheating costs what the curve needs for the compressor's ordinary heat at the real water temperature, beyond what it needs at the fair one. Backup heat and defrosts cost what they used, beyond what the curve needs for their heat at the fair one. A pause is all standby.
 - **Overheating and the weather don't move each other's cost.** Turning the water further up leaves a cycle's weather lines alone, and more cold backup or frost leaves its overheating alone.
-- **Nothing hides in "Unexplained" or "Short runs".** In every run they come to how far the compressor's ordinary work was from its curve, to within 3 Wh. A short run is charged with all of that if it's a loss, and no other run with any.
-- **No setting is blamed** in a cycle that doesn't have its fault. Nor does a heater or a short run ever show as a saving, or a defrost that used electricity and gave no heat.
+- **Nothing hides in "Unexplained" or "Short runs".** In every run they come to how far the compressor's ordinary work was from its curve, less what any defrost beat it by, to within 3 Wh. A short run is charged with all of that if it's a loss, and no other run with any.
+- **No setting is blamed** in a cycle that doesn't have its fault. Nor does any loss, to a setting or to the weather, ever show as a saving.
 
 **From cycles to the dashboard**
 
@@ -70,7 +70,6 @@ These claims are in site/src/rules/, and hold for any readings whose sums don't 
 
 - **The figures themselves:** the points of the two curves, and each house type's water. The claims take those as given. rules/model.tests has a second copy, in a plain model that calls none of the analysis. Every cycle has to match that model to the watt-hour, in the whole fleet and in generated days.
 - **Joining a home's days into its log,** with the right house type. The same comparison covers that.
-- **That hotter water never raises efficiency,** which is tried at every tenth of a degree. So overheating never shows as a saving.
 - **That mean temperatures are good enough.** Judging a reading at a time gives each home the same parts to within 1% of its bill. Apart from overheating and what's unexplained, they're also within 8% of themselves and 5 Wh.
 - **That the advice is right.** The analysis never sees the settings that the readings were made with. Its advice names a real fault in every faulty home, and no weather brush makes it name a sound setting. The made-up pumps follow the same curves, so this says nothing about real ones.
 - A home's mean temperature, the evidence for the advice, the choice of typical cycles, kronor, and the address.

@@ -8,7 +8,11 @@ pub type Rating = Hundredths where 100 <= it <= 900
 
 // Efficiency at every ten degrees. The rows are for outdoor air from -25 to 15 °C, and the columns
 // are for water from 25 to 65 °C.
-pub data Curve { grid: [[Rating; 5]; 5] }
+pub type Curve { grid: [[Rating; 5]; 5] }
+  // Hotter water never raises efficiency.
+  claim every row in 0..5 {
+    every column in 0..4 { @grid[row][column + 1] <= @grid[row][column] }
+  }
 
 pub data Datasheet { rooms: Curve, hot_water: Curve }
 

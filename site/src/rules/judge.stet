@@ -1,6 +1,8 @@
 // Compares a cycle with the maker's curve, and names the differences.
 import ./cycles { Cycle }
-import ./datasheet { Curve, Datasheet, Rating, curve_needs, electricity_for }
+import ./datasheet {
+  Curve, Datasheet, Rating, curve_needs, electricity_for, hotter_water_costs_more,
+}
 import ./energy { Energy }
 import ./houses { House }
 import ./ledger { Ledger, Part }
@@ -112,21 +114,31 @@ spec fn ordinary_electricity(cycle: Cycle) -> Int {
 spec fn has_true_costs(ledger: Ledger, cycle: Cycle, ratings: Ratings) -> Bool {
   Ratings { fair, real } = ratings
   heat = ordinary_heat(cycle)
-  spare = cycle.spare_backup - curve_needs(cycle.spare_backup, fair)
-  needed = cycle.needed_backup - curve_needs(cycle.needed_backup, fair)
-  (needless, frost) = (cycle.needless_defrost, cycle.frost_defrost)
+  (spare, needed, needless, frost) = extras_beyond_curve(cycle, fair)
   ledger.amount(:overheated_water) == curve_needs(heat, real) - curve_needs(heat, fair)
-    and ledger.amount(:early_backup) == (if cycle.job == :rooms { spare } else { 0 })
-    and ledger.amount(:tank_boost) == (if cycle.job == :hot_water { spare } else { 0 })
-    and ledger.amount(:cold_backup) == needed
-    and ledger.amount(:needless_defrost) == needless.electricity - curve_needs(needless.heat, fair)
-    and ledger.amount(:frost_defrost) == frost.electricity - curve_needs(frost.heat, fair)
+    and ledger.amount(:early_backup) == (if cycle.job == :rooms { max(0, spare) } else { 0 })
+    and ledger.amount(:tank_boost) == (if cycle.job == :hot_water { max(0, spare) } else { 0 })
+    and ledger.amount(:cold_backup) == max(0, needed)
+    and ledger.amount(:needless_defrost) == max(0, needless)
+    and ledger.amount(:frost_defrost) == max(0, frost)
+}
+
+spec fn extras_beyond_curve(cycle: Cycle, fair: Rating) -> (Int, Int, Int, Int) {
+  (
+    cycle.spare_backup - curve_needs(cycle.spare_backup, fair),
+    cycle.needed_backup - curve_needs(cycle.needed_backup, fair),
+    cycle.needless_defrost.electricity - curve_needs(cycle.needless_defrost.heat, fair),
+    cycle.frost_defrost.electricity - curve_needs(cycle.frost_defrost.heat, fair),
+  )
 }
 
 // What's unexplained and what's charged to a short run come to how far the compressor's ordinary
-// work was from its curve. Rounding the other lines leaves that up to 2 Wh off.
+// work was from its curve, less what any defrost beat it by. Rounding the other lines leaves that
+// up to 2 Wh off.
 spec fn has_true_shortfall(ledger: Ledger, cycle: Cycle, ratings: Ratings) -> Bool {
-  shortfall = ordinary_electricity(cycle) - curve_needs(ordinary_heat(cycle), ratings.real)
+  (spare, needed, needless, frost) = extras_beyond_curve(cycle, ratings.fair)
+  gains = max(0, -spare) + max(0, -needed) + max(0, -needless) + max(0, -frost)
+  shortfall = ordinary_electricity(cycle) - curve_needs(ordinary_heat(cycle), ratings.real) - gains
   (ledger.amount(:unexplained) + ledger.amount(:short_runs) - shortfall).abs() <= 2
 }
 
@@ -193,6 +205,7 @@ fn judge_rooms(edit ledger: Ledger, cycle: Cycle, house: House, curve: Curve) {
   // Only the heat that the compressor made costs more for hotter water. A heater's doesn't.
   made = max(0, cycle.ordinary_work().heat)
   real = curve.at(cycle.outdoor, cycle.water)
+  proof hotter_water_costs_more(curve, cycle.outdoor, fair_water(cycle, house), cycle.water, made)
   ledger.explain(:overheated_water, electricity_for(made, real) - electricity_for(made, fair))
 
   // What's left is how far the compressor itself fell short. In a short run, that's because it
@@ -218,7 +231,8 @@ fn judge_extras(edit ledger: Ledger, cycle: Cycle, rating: Rating, spare_backup_
 }
 
 // The electricity that was used, less what the curve needs for the same heat. A defrost's heat is
-// negative, so this includes the cost of making that heat again.
+// negative, so this includes the cost of making that heat again. Beating the curve is no credit to
+// a defrost, and stays unexplained.
 fn beyond_curve(energy: Energy, rating: Rating) -> Int {
-  energy.electricity - electricity_for(energy.heat, rating)
+  max(0, energy.electricity - electricity_for(energy.heat, rating))
 }

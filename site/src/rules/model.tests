@@ -138,5 +138,6 @@ fn account(day: [Reading], start: Int, end: Int, house: House) -> Account {
 }
 
 fn defrost_cost(readings: [Reading], fair: Int) -> Int {
-  readings.sum(it => it.pump.electricity) - nearest(100 * readings.sum(it => it.pump.heat), fair)
+  by_curve = nearest(100 * readings.sum(it => it.pump.heat), fair)
+  max(0, readings.sum(it => it.pump.electricity) - by_curve)
 }
