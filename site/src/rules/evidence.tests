@@ -35,3 +35,9 @@ test "the tank's hot water and its heater aren't held against the radiators" {
     needless_defrost_electricity: 60,
   }
 }
+
+test "a heater that runs in a pause is evidence against its setting" {
+  span = Span { start: 0, end: 1 }
+  pause = Cycle { job: :standby, span, outdoor: 0, water: 300, total: Energy {}, spare_backup: 250 }
+  expect Evidence([pause], :terraced).spare_backup == 250
+}

@@ -99,3 +99,12 @@ test "a reading with a defrost in it that beats the curve gives no credit to the
   brief = Cycle { job: :rooms, span, outdoor: -50, water: 350, total, needless_defrost: total }
   expect named_amounts(brief, :timber) == [(:unexplained, -10), (:expected_rooms, 100)]
 }
+
+// The hot water curve gives 2.80 here, and would need 89 Wh for the heater's 250.
+test "a heater that runs in a pause is charged to the heater" {
+  total = Energy { heat: 250, electricity: 252 }
+  span = Span { start: 0, end: 1 }
+  pause = Cycle { job: :standby, span, outdoor: -50, water: 350, total, spare_backup: 250 }
+  expect named_amounts(pause, :timber)
+    == [(:early_backup, 250 - 89), (:standby, 2), (:unexplained, 89)]
+}
