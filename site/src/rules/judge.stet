@@ -45,14 +45,13 @@ pub fn judge(cycle: Cycle, house: House, sheet: Datasheet) -> Ledger {
   // No loss ever shows as a saving, which would hide another.
   claim every part: Part { part.group is :other | :expected or result.amount(part) >= 0 }
 
-  // A pause is all standby, and no part of a run is.
-  claim result.amount(:standby) == if cycle.job == :standby { cycle.total.electricity } else { 0 }
-  claim if cycle.job == :standby {
-    every part: Part { part == :standby or result.amount(part) == 0 }
-  }
+  // Standby is only ever a pause's, and never has a heater or a defrost in it.
+  claim result.amount(:standby)
+    == if cycle.job == :standby { ordinary_electricity(cycle) } else { 0 }
 
+  // Each cause has its cost, whatever the pump was doing at the time.
   spec ratings = ratings_of(cycle, house, sheet)
-  claim if cycle.job != :standby { has_true_costs(result, cycle, ratings) }
+  claim has_true_costs(result, cycle, ratings)
 
   // The sum isn't made to come out by hiding something in what's unexplained, or in short runs.
   claim if cycle.job != :standby { has_true_shortfall(result, cycle, ratings) }
@@ -116,7 +115,7 @@ spec fn has_true_costs(ledger: Ledger, cycle: Cycle, ratings: Ratings) -> Bool {
   heat = ordinary_heat(cycle)
   (spare, needed, needless, frost) = extras_beyond_curve(cycle, fair)
   ledger.amount(:overheated_water) == curve_needs(heat, real) - curve_needs(heat, fair)
-    and ledger.amount(:early_backup) == (if cycle.job == :rooms { max(0, spare) } else { 0 })
+    and ledger.amount(:early_backup) == (if cycle.job != :hot_water { max(0, spare) } else { 0 })
     and ledger.amount(:tank_boost) == (if cycle.job == :hot_water { max(0, spare) } else { 0 })
     and ledger.amount(:cold_backup) == max(0, needed)
     and ledger.amount(:needless_defrost) == max(0, needless)
