@@ -34,7 +34,8 @@ The brief leaves the rest open, so these are choices:
 - Its mean water leaves out defrosts, unless it has nothing else.
 - A short run is charged with how far the compressor fell short of its curve. If it beat the curve, that's unexplained, and so is a defrost's reading that did.
 - Hot water has a curve of its own.
-- Standby has its own line, which takes all that's used in a pause. What's unexplained has one too, and is negative when a unit beats its curve.
+- Standby has its own line, which takes what's used in a pause. What's unexplained has one too, and is negative when a unit beats its curve.
+- A heater or a defrost in a pause goes under its own cause. It's priced by the curve for hot water, since nothing says where its heat went.
 - Homes are ranked by kWh lost to settings. A setting is only advised if it cost at least 3% of the bill.
 - A season's cost takes each logged day for a week, at 2 kr a kWh.
 - Each breakdown is rounded to kWh so that it adds up. Several homes' rounded figures may differ from the fleet's by a few.
@@ -54,7 +55,7 @@ These claims are in site/src/rules/, and hold for any readings whose sums don't 
 - **A cycle is a true summary** of its own readings: their mean temperatures to the nearest tenth of a degree, their two kinds of defrost, and the backup heat that the compressor had room for and the rest.
 - **A run is short** just when it's room heating for under 20 minutes, with standby on both sides.
 - **Expected use** is a cycle's heat over its own curve's efficiency, with radiator water no hotter than the house needs. A curve is read to within a hundredth of the straight lines between its points, and the water that's needed and the rated output are on their lines too.
-- **Each cause has its cost.** Overheating costs what the curve needs for the compressor's ordinary heat at the real water temperature, beyond what it needs at the fair one. Backup heat and defrosts cost what they used, beyond what the curve needs for their heat at the fair one. A pause is all standby.
+- **Each cause has its cost.** Overheating costs what the curve needs for the compressor's ordinary heat at the real water temperature, beyond what it needs at the fair one. Backup heat and defrosts cost what they used, beyond what the curve needs for their heat at the fair one. That goes for a pause too, and the rest of a pause's electricity is standby, apart from what the curve needs for such heat.
 - **Overheating and the weather don't move each other's cost.** Turning the water further up leaves a cycle's weather lines alone, and more cold backup or frost leaves its overheating alone.
 - **Nothing hides in "Unexplained" or "Short runs".** In every run they come to how far the compressor's ordinary work was from its curve, less what any defrost beat it by, to within 3 Wh. A short run is charged with all of that if it's a loss, and no other run with any.
 - **No setting is blamed** in a cycle that doesn't have its fault. Nor does any loss, to a setting or to the weather, ever show as a saving.

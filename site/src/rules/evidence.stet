@@ -25,7 +25,7 @@ pub fn Evidence.new(cycles: [Cycle], house: House) -> Evidence {
     water_needed: mean_over_time(rooms, it => house.water_needed(it.outdoor)),
     heating_runs: rooms.size,
     short_runs: rooms.count(it => it.is_short_run),
-    spare_backup: rooms.sum(it => it.spare_backup),
+    spare_backup: cycles.filter(it => it.job != :hot_water).sum(it => it.spare_backup),
     tank_runs: tank.size,
     boosted_tank_runs: tank.count(it => it.spare_backup > 0),
     defrost_electricity: needless + cycles.sum(it => it.frost_defrost.electricity),

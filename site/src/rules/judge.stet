@@ -64,7 +64,7 @@ pub fn judge(cycle: Cycle, house: House, sheet: Datasheet) -> Ledger {
 
   var ledger = Ledger(cycle.total)
   match cycle.job {
-    :standby => ledger.explain(:standby, cycle.total.electricity)
+    :standby => judge_pause(edit ledger, cycle, sheet.hot_water)
     :rooms => judge_rooms(edit ledger, cycle, house, sheet.rooms)
     :hot_water => judge_hot_water(edit ledger, cycle, sheet.hot_water)
   }
@@ -218,6 +218,14 @@ fn judge_hot_water(edit ledger: Ledger, cycle: Cycle, curve: Curve) {
   rating = curve.at(cycle.outdoor, cycle.water)
   ledger.explain(:expected_tank, electricity_for(cycle.total.heat, rating))
   judge_extras(edit ledger, cycle, rating, :tank_boost)
+}
+
+// Nothing calls for heat in a pause, so none is expected, and what the curve would need for a
+// heater's heat stays unexplained. That heat may have gone to the tank, so it isn't priced by the
+// curve for rooms.
+fn judge_pause(edit ledger: Ledger, cycle: Cycle, curve: Curve) {
+  ledger.explain(:standby, cycle.ordinary_work().electricity)
+  judge_extras(edit ledger, cycle, curve.at(cycle.outdoor, cycle.water), :early_backup)
 }
 
 // These are priced at the rating that expected use has, so they cost the same however far the

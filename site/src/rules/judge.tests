@@ -57,8 +57,9 @@ test "a short run is charged with its shortfall, and gets no credit for beating 
   expect named_amounts(ordinary, :timber) == [(:unexplained, 60), (:expected_rooms, 200)]
 }
 
-test "a pause is all standby" {
-  pause = Cycle { ..hot_run, job: :standby, total: Energy { electricity: 48 } }
+test "a pause with no heater or defrost is all standby" {
+  total = Energy { electricity: 48 }
+  pause = Cycle { job: :standby, span: hot_run.span, outdoor: -50, water: 450, total }
   expect named_amounts(pause, :brick) == [(:standby, 48)]
 }
 

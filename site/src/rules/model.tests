@@ -41,7 +41,7 @@ fn read_line(points: [Int], values: [Int], at: Int) -> Int {
 
 // In hundredths.
 pub fn rating(job: Job, outdoor: Int, water: Int) -> Int {
-  curve = if job == :hot_water { tank_curve } else { room_curve }
+  curve = if job == :rooms { room_curve } else { tank_curve }
   read_line(outdoor_points, curve.map(row => read_line(water_points, row, water)), outdoor)
 }
 
@@ -54,7 +54,7 @@ table water_at_minus_20(house: House) -> Int {
 
 // The water that a reading or a cycle is expected to have had.
 pub fn fair_water(job: Job, house: House, outdoor: Int, water: Int) -> Int {
-  if job == :hot_water { return water }
+  if job != :rooms { return water }
   if outdoor >= 150 { return min(water, 270) }
   min(water, (270 * (outdoor + 200) + water_at_minus_20(house) * (150 - outdoor)) / 350)
 }
@@ -107,31 +107,30 @@ fn account(day: [Reading], start: Int, end: Int, house: House) -> Account {
   water = nearest(waters.sum(), waters.size)
 
   var amounts = Map<Part, Int>()
-  if job == :standby {
-    amounts[:standby] = electricity
-  } else {
-    fair = rating(job, outdoor, fair_water(job, house, outdoor, water))
-    amounts[if job == :rooms { :expected_rooms } else { :expected_tank }] =
-      nearest(100 * heat, fair)
-    made = readings.filter(it => it.defrost == :off).sum(it => it.pump.heat)
-    if made > 0 {
-      amounts[:overheated_water] =
-        nearest(100 * made, rating(job, outdoor, water)) - nearest(100 * made, fair)
-    }
-
-    spare = readings.sum(spare_backup)
-    needed = readings.sum(it => Int(it.backup)) - spare
-    amounts[if job == :rooms { :early_backup } else { :tank_boost }] =
-      spare - nearest(100 * spare, fair)
-    amounts[:cold_backup] = needed - nearest(100 * needed, fair)
-    amounts[:needless_defrost] =
-      defrost_cost(readings.filter(it => it.defrost == :clear_coil), fair)
-    amounts[:frost_defrost] = defrost_cost(readings.filter(it => it.defrost == :iced_coil), fair)
-
-    left = electricity - amounts.values().sum()
-    amounts[if left > 0 and is_in_short_run(day, start) { :short_runs } else { :unexplained }] =
-      left
+  fair = rating(job, outdoor, fair_water(job, house, outdoor, water))
+  ordinary = readings.filter(it => it.defrost == :off)
+  match job {
+    :standby => amounts[:standby] = ordinary.sum(it => it.pump.electricity)
+    :rooms => amounts[:expected_rooms] = nearest(100 * heat, fair)
+    :hot_water => amounts[:expected_tank] = nearest(100 * heat, fair)
   }
+
+  made = ordinary.sum(it => it.pump.heat)
+  if made > 0 {
+    amounts[:overheated_water] =
+      nearest(100 * made, rating(job, outdoor, water)) - nearest(100 * made, fair)
+  }
+
+  spare = readings.sum(spare_backup)
+  needed = readings.sum(it => Int(it.backup)) - spare
+  amounts[if job == :hot_water { :tank_boost } else { :early_backup }] =
+    spare - nearest(100 * spare, fair)
+  amounts[:cold_backup] = needed - nearest(100 * needed, fair)
+  amounts[:needless_defrost] = defrost_cost(readings.filter(it => it.defrost == :clear_coil), fair)
+  amounts[:frost_defrost] = defrost_cost(readings.filter(it => it.defrost == :iced_coil), fair)
+
+  left = electricity - amounts.values().sum()
+  amounts[if left > 0 and is_in_short_run(day, start) { :short_runs } else { :unexplained }] = left
 
   parts = Part.all.map(part => (part, amounts.get(part) else 0)).filter(it => it.1 != 0)
   Account { start, end, outdoor, water, heat, electricity, parts }
