@@ -148,3 +148,19 @@ test "no cycle of the fleet has a negative loss" {
     expect log.cycles.all(it => losses.all(part => it.ledger.amount(part) >= 0))
   }
 }
+
+// The curve gives 5.60 here, so it would need 27 Wh for the 150 that the house got.
+test "a heater that runs while a clear coil is defrosted is the timer's fault" {
+  pump = Energy { heat: -100, electricity: 80 }
+  reading = Reading {
+    job: :rooms,
+    outdoor: 50,
+    water: 250,
+    pump,
+    backup: 250,
+    defrost: :clear_coil,
+  }
+
+  expect judge_day(0, [reading], :brick).map(it => account_of(it).parts)
+    == [[(:needless_defrost, 330 - 27), (:expected_rooms, 27)]]
+}

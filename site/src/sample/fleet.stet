@@ -29,12 +29,14 @@ fn log_of(id: Size) -> HomeLog {
 }
 
 // A day's readings are the same each time, so they're made again when they're needed, and not kept.
-pub fn readings_of(id: Size, day: Size) -> List<Reading> {
+pub fn readings_of(id: Size, day: Size) -> List<Reading> { readings_with(site_of(id), id, day) }
+
+fn readings_with(site: Site, id: Size, day: Size) -> List<Reading> {
   var weather = weather_on(day, town_of(id))
 
   // Some homes lie in a hollow, and some by the water.
   weather.mean += F64(id * 5 % homes_per_town) * 0.3 - 1.0
-  simulate_day(site_of(id), weather, random.stream(seed + 1 + id, day))
+  simulate_day(site, weather, random.stream(seed + 1 + id, day))
 }
 
 pub fn home_of(id: Size) -> Home {

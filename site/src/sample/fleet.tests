@@ -65,3 +65,23 @@ test "no brush of the weather gets a sound setting blamed, in any home" {
     }
   }
 }
+
+// The same home in the same winter, as it would have run with these settings.
+fn season_with(id: Size, settings: Settings) -> Ledger {
+  site = Site { ..site_of(id), settings }
+  var ledger = Ledger()
+  for day in 0..days_logged {
+    for judged in judge_day(day, readings_with(site, id, day), site.house) {
+      ledger.add(judged.ledger)
+    }
+  }
+
+  ledger
+}
+
+// Granstigen 30 is in Kiruna, and stops to defrost every half hour.
+test "the heater that makes up for a defrost timer isn't put down to the cold" {
+  timed = season_with(44, site_of(44).settings)
+  well_set = season_with(44, Settings {})
+  expect (timed.amount(:cold_backup) - well_set.amount(:cold_backup)).abs() < 10_000
+}
