@@ -105,6 +105,10 @@ spec fn room_to_spare(reading: Reading) -> Int {
   }
 }
 
+spec fn is_within_compressor(reading: Reading) -> Bool {
+  reading.defrost != :iced_coil and reading.pump.heat + reading.backup <= rated_output(reading.outdoor)
+}
+
 spec fn is_pump_energy_of(readings: [Reading], energy: Energy) -> Bool {
   energy.heat == readings.sum(it => it.pump.heat)
     and energy.electricity == readings.sum(it => it.pump.electricity)
@@ -140,6 +144,9 @@ fn summarize(day: [Reading], span: Span) -> Cycle {
   claim has_temperatures_of(day[span.start..span.end], result)
   claim has_backup_of(day[span.start..span.end], result)
   claim is_summary_of(day, result)
+
+  // With no ice, and no call for more than the compressor can make, the cold needed no heater.
+  claim if day[span.start..span.end].all(is_within_compressor) { result.needed_backup == 0 }
 
   readings = day[span.start..span.end]
   spare_backup = readings.sum(spare_backup_of)

@@ -85,3 +85,33 @@ test "the heater that makes up for a defrost timer isn't put down to the cold" {
   well_set = season_with(44, Settings {})
   expect (timed.amount(:cold_backup) - well_set.amount(:cold_backup)).abs() < 10_000
 }
+
+// These reach as far as the installers' slips do.
+type HomeNumber = Int where 0 <= it < home_count
+type ExtraWater = Int where 0 <= it <= 130
+type BackupBelow = Int where -70 <= it <= 10
+type DefrostEvery = Int where 6 <= it <= 9
+type StartGap = Int where 50 <= it <= 2200
+
+// Settings also change how much heat the house is still owed at midnight, when a logged day ends.
+// So the two seasons aren't quite the same, and may differ by 2% of the bill.
+test "whatever its settings, a home's heater costs as much in real cold as with good ones" (
+  id: HomeNumber,
+  extra_water: ExtraWater,
+  backup_below: BackupBelow?,
+  boosts_tank: Bool,
+  defrost_every: DefrostEvery?,
+  start_gap: StartGap,
+) {
+  settings = Settings {
+    extra_water,
+    backup_below,
+    boosts_tank,
+    defrost_every,
+    start_gap: F64(start_gap),
+  }
+
+  (drawn, well_set) = (season_with(id, settings), season_with(id, Settings {}))
+  difference = drawn.amount(:cold_backup) - well_set.amount(:cold_backup)
+  expect 100 * difference.abs() <= 2 * well_set.metered.electricity
+}
