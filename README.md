@@ -26,12 +26,13 @@ The brief leaves the rest open, so these are choices:
 | | Put down to a setting | Put down to the weather |
 |-|-|-|
 | Radiator water | Hotter than that type of house needs at that outdoor temperature | What it does need is part of expected use |
-| Backup heater | Heat that the compressor had room to make | The rest, made while it was flat out or defrosting |
-| Defrosting | When the coil's sensor saw no ice | When it did |
+| Backup heater | Heat that the compressor had room to make | The rest, unless it made up for defrosting a clear coil |
+| Defrosting | When the coil's sensor saw no ice, with the backup heat that made up for it | When it did |
 | Short runs | Under 20 minutes, from rest to rest | Never |
 
 - A cycle is an unbroken stretch of room heating or of hot water, and is judged and brushed by its mean temperatures. Midnight ends it, since one day a week is logged.
 - Its mean water leaves out defrosts, unless it has nothing else.
+- A clear coil's defrost costs the house the compressor's rated output for those minutes, and the heat that it took back. What the heater didn't supply at once is shared equally among the cycle's working readings, and each one's backup heat is the timer's up to its share.
 - A short run is charged with how far the compressor fell short of its curve. If it beat the curve, that's unexplained, and so is a defrost's reading that did.
 - Hot water has a curve of its own.
 - Standby has its own line, which takes what's used in a pause. What's unexplained has one too, and is negative when a unit beats its curve.
@@ -52,7 +53,7 @@ These claims are in site/src/rules/, and hold for any readings whose sums don't 
 
 **From readings to causes**
 
-- **A cycle is a true summary** of its own readings: their mean temperatures to the nearest tenth of a degree, their two kinds of defrost, and the backup heat that the compressor had room for and the rest.
+- **A cycle is a true summary** of its own readings: their mean temperatures to the nearest tenth of a degree, their two kinds of defrost, and their backup heat, split into what the compressor had room for, what made up for clear coils, and the rest. A cycle with no ice, whose compressor could have made each reading's heat, has none of that rest.
 - **A run is short** just when it's room heating for under 20 minutes, with standby on both sides.
 - **Expected use** is a cycle's heat over its own curve's efficiency, with radiator water no hotter than the house needs. A curve is read to within a hundredth of the straight lines between its points, and the water that's needed and the rated output are on their lines too.
 - **Each cause has its cost.** Overheating costs what the curve needs for the compressor's ordinary heat at the real water temperature, beyond what it needs at the fair one. Backup heat and defrosts cost what they used, beyond what the curve needs for their heat at the fair one. That goes for a pause too, and the rest of a pause's electricity is standby, apart from what the curve needs for such heat.
@@ -72,6 +73,7 @@ These claims are in site/src/rules/, and hold for any readings whose sums don't 
 - **The figures themselves:** the points of the two curves, and each house type's water. The claims take those as given. rules/model.tests has a second copy, in a plain model that calls none of the analysis. Every cycle has to match that model to the watt-hour, in the whole fleet and in generated days.
 - **Joining a home's days into its log,** with the right house type. The same comparison covers that.
 - **That mean temperatures are good enough.** Judging a reading at a time gives each home the same parts to within 1% of its bill. Apart from overheating and what's unexplained, they're also within 8% of themselves and 5 Wh.
+- **That the heater's line for real cold is the weather's.** A home is run again with drawn settings and with good ones, and that line has to agree to within 2% of the bill.
 - **That the advice is right.** The analysis never sees the settings that the readings were made with. Its advice names a real fault in every faulty home, and no weather brush makes it name a sound setting. The made-up pumps follow the same curves, so this says nothing about real ones.
 - A home's mean temperature, the evidence for the advice, the choice of typical cycles, kronor, and the address.
 - **All that's drawn,** and that the page passes the brush to the proved functions. Page tests read back the figures, bars and lines, check that hot water is drawn against its own curve, interrupt drags, and check six widths from a phone's up.

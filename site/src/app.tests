@@ -7,12 +7,12 @@ with test_tabs
 test "the first screen accounts for the whole fleet" {
   tab = open_tab("/")
   expect_breakdown(tab, "main", cycles_where(_ => true))
-  expect numbers(tab, "main .term dd") == [33_061.0, 3680.0, 2161.0, 208.0, 39_110.0]
+  expect numbers(tab, "main .term dd") == [33_061.0, 3849.0, 1992.0, 208.0, 39_110.0]
 
-  // 3,680 kWh on one day in seven, at 2 kr each, is 51,520 kr.
+  // 3,849 kWh on one day in seven, at 2 kr each, is 53,886 kr.
   expect tab.texts(css(".finding")) == [
-    "In 48 homes, bad settings wasted 9% of the electricity, or about 51,520 kr a season. "
-      + "Frost and cold took 6%.",
+    "In 48 homes, bad settings wasted 10% of the electricity, or about 53,890 kr a season. "
+      + "Frost and cold took 5%.",
   ]
   expect tab.has_text(css("main .equation"), "29,495 kWh for room heating and 3,566 for hot water")
 }
@@ -31,8 +31,8 @@ test "each bar is as long as its figure, and starts where the last one ended" {
   }
 
   expect style_of(tab, "main .step.total .bar", "width") == 100.0
-  expect style_of(tab, "main .meter .group-settings", "width") == 9.41
-  expect style_of(tab, "main .meter .group-weather", "width") == 5.52
+  expect style_of(tab, "main .meter .group-settings", "width") == 9.84
+  expect style_of(tab, "main .meter .group-weather", "width") == 5.09
 }
 
 test "nothing is cut off, from a phone to a wide screen" {

@@ -22,13 +22,14 @@ pub data Cycle {
 
   // These are parts of the total. The rest of it is the compressor's ordinary work.
   spare_backup: Int = 0,
+  catch_up_backup: Int = 0,
   needed_backup: Int = 0,
   needless_defrost: Energy = Energy {},
   frost_defrost: Energy = Energy {},
 }
 
 pub fn Cycle.ordinary_work(self) -> Energy {
-  backup = heater_energy(@spare_backup + @needed_backup)
+  backup = heater_energy(@spare_backup + @catch_up_backup + @needed_backup)
   extras = backup.plus(@needless_defrost).plus(@frost_defrost)
   Energy { heat: @total.heat - extras.heat, electricity: @total.electricity - extras.electricity }
 }
@@ -94,7 +95,9 @@ spec fn is_mean_water(readings: [Reading], water: Tenths) -> Bool {
 
 spec fn has_backup_of(readings: [Reading], cycle: Cycle) -> Bool {
   cycle.spare_backup == readings.sum(it => min(it.backup, room_to_spare(it)))
-    and cycle.spare_backup + cycle.needed_backup == readings.sum(it => Int(it.backup))
+    and cycle.catch_up_backup == readings.sum(it => made_up(it, owed_by_each(readings)))
+    and cycle.spare_backup + cycle.catch_up_backup + cycle.needed_backup
+      == readings.sum(it => Int(it.backup))
 }
 
 spec fn room_to_spare(reading: Reading) -> Int {
@@ -105,8 +108,28 @@ spec fn room_to_spare(reading: Reading) -> Int {
   }
 }
 
+spec fn made_up(reading: Reading, owed: Int) -> Int {
+  room = max(0, rated_output(reading.outdoor) - reading.pump.heat)
+  match reading.defrost {
+    :clear_coil => min(reading.backup, room)
+    :off => min(max(0, reading.backup - room), owed)
+    :iced_coil => 0
+  }
+}
+
+spec fn owed_by_each(readings: [Reading]) -> Int {
+  missed = readings.sum(it => if it.defrost == :clear_coil {
+    max(0, rated_output(it.outdoor) - it.pump.heat - it.backup)
+  } else {
+    0
+  })
+
+  missed / max(1, readings.count(it => it.defrost == :off))
+}
+
 spec fn is_within_compressor(reading: Reading) -> Bool {
-  reading.defrost != :iced_coil and reading.pump.heat + reading.backup <= rated_output(reading.outdoor)
+  reading.defrost != :iced_coil
+    and reading.pump.heat + reading.backup <= rated_output(reading.outdoor)
 }
 
 spec fn is_pump_energy_of(readings: [Reading], energy: Energy) -> Bool {
@@ -148,8 +171,13 @@ fn summarize(day: [Reading], span: Span) -> Cycle {
   // With no ice, and no call for more than the compressor can make, the cold needed no heater.
   claim if day[span.start..span.end].all(is_within_compressor) { result.needed_backup == 0 }
 
+  // And a timer that never defrosted a clear coil answers for none.
+  claim if day[span.start..span.end].all(it => it.defrost != :clear_coil) {
+    result.catch_up_backup == 0
+  }
+
   readings = day[span.start..span.end]
-  spare_backup = readings.sum(spare_backup_of)
+  (spare_backup, catch_up_backup, needed_backup) = split_backup(readings)
   Cycle {
     job: day[span.start].job,
     span,
@@ -158,7 +186,8 @@ fn summarize(day: [Reading], span: Span) -> Cycle {
     is_short_run: is_short_run(day, span),
     total: Energy { heat: readings.sum(heat_of), electricity: readings.sum(electricity_of) },
     spare_backup,
-    needed_backup: readings.sum(reading => Int(reading.backup)) - spare_backup,
+    catch_up_backup,
+    needed_backup,
     needless_defrost: spent_defrosting(readings, :clear_coil),
     frost_defrost: spent_defrosting(readings, :iced_coil),
   }
@@ -168,6 +197,25 @@ fn electricity_of(reading: Reading) -> Int { reading.total().electricity }
 
 fn heat_of(reading: Reading) -> Int { reading.total().heat }
 
+// A cycle's backup heat that was spare, that made up for clear coils, and that the cold called for.
+fn split_backup(readings: [Reading]) -> (Int, Int, Int) {
+  claim result.0 == readings.sum(it => min(it.backup, room_to_spare(it)))
+  claim result.1 == readings.sum(it => made_up(it, owed_by_each(readings)))
+  claim result.0 + result.1 + result.2 == readings.sum(it => Int(it.backup))
+  claim if readings.all(is_within_compressor) { result.2 == 0 }
+  claim if readings.all(it => it.defrost != :clear_coil) { result.1 == 0 }
+
+  owed = owed_per_reading(readings)
+  var spare = 0, catch_up = 0, needed = 0
+  for reading in readings {
+    spare += spare_backup_of(reading)
+    catch_up += catch_up_backup_of(reading, owed)
+    needed += reading.backup - spare_backup_of(reading) - catch_up_backup_of(reading, owed)
+  }
+
+  (spare, catch_up, needed)
+}
+
 // The backup heat that the compressor had room to make itself. It has none while it defrosts.
 pub fn spare_backup_of(reading: Reading) -> Int {
   claim 0 <= result <= reading.backup
@@ -176,6 +224,35 @@ pub fn spare_backup_of(reading: Reading) -> Int {
 
   if reading.backup == 0 or reading.defrost != :off { return 0 }
   (rated_output(reading.outdoor) - reading.pump.heat).clamp(0, reading.backup)
+}
+
+// While a clear coil is defrosted, the house misses the heat that the compressor could have made,
+// and loses some more. Each of the cycle's working readings has an equal share of that to make up.
+pub fn owed_per_reading(readings: [Reading]) -> Int {
+  claim result == owed_by_each(readings) and result >= 0
+
+  missed = readings.sum(reading => {
+    if reading.defrost == :clear_coil {
+      max(0, rated_output(reading.outdoor) - reading.total().heat)
+    } else {
+      0
+    }
+  })
+
+  missed / max(1, readings.count(reading => reading.defrost == :off))
+}
+
+// The backup heat that only stood in for defrosting a clear coil, at the time or to make up for it.
+pub fn catch_up_backup_of(reading: Reading, owed: Int) -> Int {
+  require owed >= 0
+  claim result == made_up(reading, owed)
+  claim 0 <= result <= reading.backup - spare_backup_of(reading)
+
+  match reading.defrost {
+    :clear_coil => (rated_output(reading.outdoor) - reading.pump.heat).clamp(0, reading.backup)
+    :off => min(reading.backup - spare_backup_of(reading), owed)
+    :iced_coil => 0
+  }
 }
 
 fn spent_defrosting(readings: [Reading], kind: Defrost) -> Energy {

@@ -50,6 +50,17 @@ test "backup heat is only needed beyond what the compressor can make" {
   expect divide([defrosting]).map(it => (it.spare_backup, it.needed_backup)) == [(0, 400)]
 }
 
+test "the heat that a clear coil's defrost cost is made up in equal shares" {
+  // The house missed 625 Wh and lost 175 more, which is 400 for each of the two other readings.
+  clear = Reading { ..run, pump: Energy { heat: -175, electricity: 80 }, defrost: :clear_coil }
+  flat_out = Reading { ..run, pump: Energy { heat: 625, electricity: 200 }, backup: 500 }
+  [cycle] = divide([Reading { ..flat_out, backup: 100 }, clear, flat_out]) else panic("there's one")
+  expect (cycle.spare_backup, cycle.catch_up_backup, cycle.needed_backup) == (0, 100 + 400, 100)
+
+  iced = Reading { ..clear, defrost: :iced_coil }
+  expect divide([iced, flat_out]).map(it => (it.catch_up_backup, it.needed_backup)) == [(0, 500)]
+}
+
 test "a short run is under 20 minutes, from rest to rest" {
   expect short_runs([pause, run, run, run, pause]) == 1
   expect short_runs([pause, run, run, run, run, pause]) == 0

@@ -91,6 +91,7 @@ fn model_parts(day: [Reading], at: Int, house: House) -> List<(Part, F64)> {
   made = if reading.defrost == :off { F64(reading.pump.heat) } else { 0.0 }
   overheating = made / rating - made / fair
   spare = F64(model.spare_backup(reading))
+  catch_up = F64(model.catch_up_backup(day, at))
   pump_part: Part = match reading.defrost {
     :iced_coil => :frost_defrost
     :clear_coil => :needless_defrost
@@ -101,7 +102,8 @@ fn model_parts(day: [Reading], at: Int, house: House) -> List<(Part, F64)> {
     (if is_rooms { :expected_rooms } else { :expected_tank }, heat / fair),
     (:overheated_water, overheating),
     (if is_rooms { :early_backup } else { :tank_boost }, spare - spare / fair),
-    (:cold_backup, (F64(reading.backup) - spare) * (1.0 - 1.0 / fair)),
+    (:needless_defrost, catch_up - catch_up / fair),
+    (:cold_backup, (F64(reading.backup) - spare - catch_up) * (1.0 - 1.0 / fair)),
     (pump_part, F64(reading.pump.electricity) - F64(reading.pump.heat) / fair - overheating),
   ]
 }

@@ -39,7 +39,10 @@ pub fn judge(cycle: Cycle, house: House, sheet: Datasheet) -> Ledger {
     result.amount(:early_backup) == 0 and result.amount(:tank_boost) == 0
   }
 
-  claim if cycle.needless_defrost == Energy {} { result.amount(:needless_defrost) == 0 }
+  claim if cycle.needless_defrost == Energy {} and cycle.catch_up_backup == 0 {
+    result.amount(:needless_defrost) == 0
+  }
+
   claim if cycle.job != :rooms or not cycle.is_short_run { result.amount(:short_runs) == 0 }
 
   // No loss ever shows as a saving, which would hide another.
@@ -97,12 +100,12 @@ spec fn ratings_of(cycle: Cycle, house: House, sheet: Datasheet) -> Ratings {
 }
 
 spec fn ordinary_heat(cycle: Cycle) -> Int {
-  backup = cycle.spare_backup + cycle.needed_backup
+  backup = cycle.spare_backup + cycle.catch_up_backup + cycle.needed_backup
   cycle.total.heat - backup - cycle.needless_defrost.heat - cycle.frost_defrost.heat
 }
 
 spec fn ordinary_electricity(cycle: Cycle) -> Int {
-  backup = cycle.spare_backup + cycle.needed_backup
+  backup = cycle.spare_backup + cycle.catch_up_backup + cycle.needed_backup
   defrosts = cycle.needless_defrost.electricity + cycle.frost_defrost.electricity
   cycle.total.electricity - backup - defrosts
 }
@@ -126,7 +129,9 @@ spec fn extras_beyond_curve(cycle: Cycle, fair: Rating) -> (Int, Int, Int, Int) 
   (
     cycle.spare_backup - curve_needs(cycle.spare_backup, fair),
     cycle.needed_backup - curve_needs(cycle.needed_backup, fair),
-    cycle.needless_defrost.electricity - curve_needs(cycle.needless_defrost.heat, fair),
+    cycle.needless_defrost.electricity
+      + cycle.catch_up_backup
+      - curve_needs(cycle.needless_defrost.heat + cycle.catch_up_backup, fair),
     cycle.frost_defrost.electricity - curve_needs(cycle.frost_defrost.heat, fair),
   )
 }
@@ -233,7 +238,8 @@ fn judge_pause(edit ledger: Ledger, cycle: Cycle, curve: Curve) {
 fn judge_extras(edit ledger: Ledger, cycle: Cycle, rating: Rating, spare_backup_part: Part) {
   ledger.explain(spare_backup_part, beyond_curve(heater_energy(cycle.spare_backup), rating))
   ledger.explain(:cold_backup, beyond_curve(heater_energy(cycle.needed_backup), rating))
-  ledger.explain(:needless_defrost, beyond_curve(cycle.needless_defrost, rating))
+  needless = cycle.needless_defrost.plus(heater_energy(cycle.catch_up_backup))
+  ledger.explain(:needless_defrost, beyond_curve(needless, rating))
   ledger.explain(:frost_defrost, beyond_curve(cycle.frost_defrost, rating))
 }
 

@@ -59,10 +59,31 @@ pub fn fair_water(job: Job, house: House, outdoor: Int, water: Int) -> Int {
   min(water, (270 * (outdoor + 200) + water_at_minus_20(house) * (150 - outdoor)) / 350)
 }
 
+fn room_for(reading: Reading) -> Int {
+  watts = 3600 + 13 * (min(max(reading.outdoor, -300), 100) + 300)
+  max(0, watts / 12 - reading.pump.heat)
+}
+
 pub fn spare_backup(reading: Reading) -> Int {
   if reading.defrost != :off { return 0 }
-  watts = 3600 + 13 * (min(max(reading.outdoor, -300), 100) + 300)
-  min(reading.backup, max(0, watts / 12 - reading.pump.heat))
+  min(reading.backup, room_for(reading))
+}
+
+// The part of one reading's backup heat that's down to the clear-coil defrosts in its cycle.
+pub fn catch_up_backup(day: [Reading], at: Int) -> Int {
+  reading = day[at]
+  if reading.backup == 0 or reading.defrost == :iced_coil { return 0 }
+  if reading.defrost == :clear_coil { return min(reading.backup, room_for(reading)) }
+
+  var next = at, missed = 0, working = 0
+  while day.get(next - 1)?.job == reading.job { next -= 1 }
+  while day.get(next) is some(other) and other.job == reading.job {
+    if other.defrost == :off { working += 1 }
+    if other.defrost == :clear_coil { missed += max(0, room_for(other) - other.backup) }
+    next += 1
+  }
+
+  min(reading.backup - spare_backup(reading), missed / working)
 }
 
 pub fn is_in_short_run(day: [Reading], at: Int) -> Bool {
@@ -122,12 +143,14 @@ fn account(day: [Reading], start: Int, end: Int, house: House) -> Account {
   }
 
   spare = readings.sum(spare_backup)
-  needed = readings.sum(it => Int(it.backup)) - spare
+  catch_up = List.filled_by(end - start, i => catch_up_backup(day, start + i)).sum()
+  needed = readings.sum(it => Int(it.backup)) - spare - catch_up
   amounts[if job == :hot_water { :tank_boost } else { :early_backup }] =
     spare - nearest(100 * spare, fair)
   amounts[:cold_backup] = needed - nearest(100 * needed, fair)
-  amounts[:needless_defrost] = defrost_cost(readings.filter(it => it.defrost == :clear_coil), fair)
-  amounts[:frost_defrost] = defrost_cost(readings.filter(it => it.defrost == :iced_coil), fair)
+  amounts[:needless_defrost] =
+    defrost_cost(readings.filter(it => it.defrost == :clear_coil), catch_up, fair)
+  amounts[:frost_defrost] = defrost_cost(readings.filter(it => it.defrost == :iced_coil), 0, fair)
 
   left = electricity - amounts.values().sum()
   amounts[if left > 0 and is_in_short_run(day, start) { :short_runs } else { :unexplained }] = left
@@ -136,7 +159,7 @@ fn account(day: [Reading], start: Int, end: Int, house: House) -> Account {
   Account { start, end, outdoor, water, heat, electricity, parts }
 }
 
-fn defrost_cost(readings: [Reading], fair: Int) -> Int {
-  by_curve = nearest(100 * readings.sum(it => it.pump.heat), fair)
-  max(0, readings.sum(it => it.pump.electricity) - by_curve)
+fn defrost_cost(readings: [Reading], heater: Int, fair: Int) -> Int {
+  by_curve = nearest(100 * (readings.sum(it => it.pump.heat) + heater), fair)
+  max(0, readings.sum(it => it.pump.electricity) + heater - by_curve)
 }

@@ -20,7 +20,7 @@ pub fn kind_of(cycle: Cycle) -> Kind? {
   if cycle.job == :standby { return none }
   if cycle.job == :hot_water { return :hot_water }
   if cycle.is_short_run { return :short }
-  if cycle.spare_backup > 0 or cycle.needed_backup > 0 { return :backed_up }
+  if cycle.spare_backup + cycle.catch_up_backup + cycle.needed_backup > 0 { return :backed_up }
   has_defrost = cycle.needless_defrost != Energy {} or cycle.frost_defrost != Energy {}
   if has_defrost { :defrosting } else { :steady }
 }

@@ -1,5 +1,5 @@
 // A cycle's readings, with a little of what came before and after it.
-import ../rules/cycles { Span, spare_backup_of }
+import ../rules/cycles { Span, catch_up_backup_of, divide, owed_per_reading, spare_backup_of }
 import ../rules/homes { Judged }
 import ../rules/houses { House }
 import ../rules/ledger { Part }
@@ -73,7 +73,10 @@ view PowerChart(judged: Judged, day: List<Reading>, window: Scale) {
   expected = judged.ledger.subtotal(:expected) * readings_per_hour / (span.end - span.start)
   draws = shown.map(it => it.total().electricity * readings_per_hour)
   watts = Scale.around(draws + [0, expected], gaps: 4, least_step: 500)
-  parts = Part.all.filter(part => shown.any(it => blocks_of(it).any(block => block.part == part)))
+  bars = bars_of(day)
+  parts = Part.all.filter(
+    part => bars[window.low..window.high].any(bar => bar.any(block => block.part == part))
+  )
 
   <p class="legend">
     <strong>"Electricity"</strong>
@@ -84,7 +87,7 @@ view PowerChart(judged: Judged, day: List<Reading>, window: Scale) {
   <Plot class="power-chart" across={clock_ticks(window)} up={ticks_of(watts, format.kilowatts)}>
     <Drawing label="Electricity drawn through the cycle">
       for i in window.low..window.high {
-        for layer, block in blocks_of(day[i]) key layer {
+        for layer, block in bars[i] key layer {
           <rect
             class="block compressor part-{block.part?.name else "none"}"
             x={window.at(i)}
@@ -109,7 +112,16 @@ view PowerChart(judged: Judged, day: List<Reading>, window: Scale) {
 // A piece of a reading's bar, in watt-hours. The compressor's ordinary work has no part.
 data Block { part: Part?, bottom: Int, top: Int }
 
-fn blocks_of(reading: Reading) -> List<Block> {
+// A bar for each reading of the day. Its heater is split as its own cycle's account splits it.
+fn bars_of(day: [Reading]) -> List<List<Block>> {
+  divide(day).flat_map(cycle => {
+    readings = day[cycle.span.start..cycle.span.end]
+    owed = owed_per_reading(readings)
+    readings.map(it => blocks_of(it, owed))
+  })
+}
+
+fn blocks_of(reading: Reading, owed: Int) -> List<Block> {
   pump_part: Part? = match reading.defrost {
     :off => none
     :iced_coil => :frost_defrost
@@ -120,10 +132,12 @@ fn blocks_of(reading: Reading) -> List<Block> {
 
   pump = reading.pump.electricity
   spare = pump + spare_backup_of(reading)
+  catch_up = spare + catch_up_backup_of(reading, owed)
   blocks = [
     Block { part: pump_part, bottom: 0, top: pump },
     Block { part: spare_part, bottom: pump, top: spare },
-    Block { part: :cold_backup, bottom: spare, top: reading.total().electricity },
+    Block { part: :needless_defrost, bottom: spare, top: catch_up },
+    Block { part: :cold_backup, bottom: catch_up, top: reading.total().electricity },
   ]
   blocks.filter(block => block.top > block.bottom)
 }

@@ -25,6 +25,7 @@ pub view Method() {
         <Note title="Settings or weather">
           "Water is overheated when it's hotter than the house needs that day. Backup heat is a setting's "
           "fault as far as the compressor had room to make it, and a defrost is if the coil had no ice. "
+          "Backup heat that makes up for such a defrost is charged to it. "
           "A run is short if it goes from rest to rest in under {short_run_minutes} minutes."
         </Note>
         <Note title="Kronor">

@@ -10,18 +10,18 @@ fn addresses(tab: BrowserTab) -> List<Text> { tab.texts(css(".ranking .address")
 test "the ranking starts with the ten homes whose settings cost most" {
   tab = open_tab("/")
   expect addresses(tab).size == 10
-  expect addresses(tab)[..3] == ["Åkervägen 15", "Sjövägen 20", "Tallbacken 12"]
-  expect numbers(tab, ".ranking .amount")[..3] == [317.0, 254.0, 203.0]
+  expect addresses(tab)[..4] == ["Åkervägen 15", "Sjövägen 20", "Granstigen 30", "Tallbacken 12"]
+  expect numbers(tab, ".ranking .amount")[..4] == [317.0, 254.0, 222.0, 203.0]
   expect tab.texts(css(".ranking .check"))[..2] == ["Backup heater start", "Heating curve"]
   expect tab.texts(css(".ranking .home small"))[0] == "Umeå · 1970s brick"
 
-  // The first home has the longest bar, and the third lost its 203 kWh to overheated water.
+  // The first home has the longest bar, and the fourth lost its 203 kWh to overheated water.
   first = ["overheated_water", "early_backup", "tank_boost"].sum(name => {
     style_of(tab, "tbody tr:nth-child(1) .lost .part-{name}", "flex-basis")
   })
 
-  third = style_of(tab, "tbody tr:nth-child(3) .lost .part-overheated_water", "flex-basis")
-  expect (third / first).is_near(203.0 / 317.0, 0.005)
+  fourth = style_of(tab, "tbody tr:nth-child(4) .lost .part-overheated_water", "flex-basis")
+  expect (fourth / first).is_near(203.0 / 317.0, 0.005)
 }
 
 test "brushing reorders the ranking, and changes each home's figures" {
@@ -60,7 +60,7 @@ test "a search finds a town, and keeps each home's rank" {
   tab = open_tab("/")
   tab.type("Find a home", "umea")
   wait(1s)
-  expect numbers(tab, "tbody td:first-child")[..3] == [1.0, 3.0, 5.0]
+  expect numbers(tab, "tbody td:first-child")[..3] == [1.0, 4.0, 6.0]
   expect addresses(tab).size == 8
 }
 

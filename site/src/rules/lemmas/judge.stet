@@ -10,7 +10,11 @@ proof fn shortfall_is_what_is_left(ledger: Ledger, cycle: Cycle, ratings: Rating
 
   (needless, frost) = (cycle.needless_defrost, cycle.frost_defrost)
   six_roundings(
-    cycle.total.heat, cycle.spare_backup, cycle.needed_backup, needless.heat, frost.heat,
+    cycle.total.heat,
+    cycle.spare_backup,
+    cycle.needed_backup,
+    needless.heat + cycle.catch_up_backup,
+    frost.heat,
     ratings.fair,
   )
 }
