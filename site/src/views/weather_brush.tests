@@ -67,6 +67,17 @@ test "a touch that turns into a scroll leaves the brush as it was" {
   expect brushed_weather(tab) == "All weather"
 }
 
+test "Back isn't used up on a drag that was called off" {
+  tab = open_tab("/")
+  tab.click("Kottes VVS")
+  point_at_degrees(tab, 4)
+  tab.pointer_down()
+  tab.press("escape")
+  tab.pointer_up()
+  tab.back()
+  expect tab.address() == "/"
+}
+
 test "the slider brushes too, and always keeps one band" {
   tab = open_tab("/")
   tab.type("Coldest", "6")
