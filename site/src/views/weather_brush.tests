@@ -78,6 +78,30 @@ test "Back isn't used up on a drag that was called off" {
   expect tab.address() == "/"
 }
 
+// The last of these drags wanders off, and comes back to the bands that it began with.
+test "one Back undoes the last thing that changed the page, however a drag went" {
+  set_time_limit(120s)
+  tab = open_tab("/")
+  tab.type("Coldest", "4")
+  tab.type("Warmest", "8")
+  tab.click("Kottes VVS")
+  for (from, via, to) in [(-9, -9, -9), (-9, 1, 11), (4, 13, 7)] {
+    for is_called_off in [false, true] {
+      point_at_degrees(tab, from)
+      tab.pointer_down()
+      point_at_degrees(tab, via)
+      point_at_degrees(tab, to)
+      if is_called_off { tab.press("escape") }
+      tab.pointer_up()
+      if brushed_weather(tab) != "4 to 8 °C" { tab.back() }
+      expect tab.address() == "/?from=4&to=8&installers=kotte"
+      tab.back()
+      expect tab.address() == "/?from=4&to=8"
+      tab.forward()
+    }
+  }
+}
+
 test "the slider brushes too, and always keeps one band" {
   tab = open_tab("/")
   tab.type("Coldest", "6")
