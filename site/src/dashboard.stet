@@ -13,11 +13,14 @@ pub live logs = fleet.judged_fleet()
 
 live current = Place.read(name => router.query(name))
 
+// A drag only reaches the address when it ends, so one that's called off leaves no step for Back.
+var dragged: Bands? = none
+
 pub live open_id = @current.home
 pub live is_brushed = @current.brush != Brush {}
 
 // These are apart so that changing one doesn't add up again what only depends on the other.
-pub live weather = @current.brush.weather
+pub live weather = @dragged else @current.brush.weather
 pub live choice = @current.brush.choice
 
 pub live home_totals = totals.home_totals(@logs, @weather)
@@ -27,9 +30,12 @@ pub live band_ledgers = totals.by_band(@logs, @choice)
 pub live installer_ledgers = Installer.all.map(it => totals.of_installer(@home_totals, @choice, it))
 pub live house_ledgers = House.all.map(it => totals.of_house(@home_totals, @choice, it))
 
-// The whole of a drag is one step of the history.
+pub fn preview_weather(bands: Bands?) { @dragged = bands }
+
+// The whole of a slider's move is one step of the history.
 pub fn brush_weather(bands: Bands) {
-  if bands == @weather { return }
+  @dragged = none
+  if bands == @current.brush.weather { return }
   router.step(
     address_of(Place { brush: Brush { weather: bands, choice: @choice } }),
     name: "weather",

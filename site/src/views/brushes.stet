@@ -29,6 +29,7 @@ pub view Brushes() {
       <WeatherBrush
         weather={dashboard.weather}
         ledgers={dashboard.band_ledgers}
+        on.preview={dashboard.preview_weather(value)}
         on.brush={dashboard.brush_weather(value)}
       />
     </section>

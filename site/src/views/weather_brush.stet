@@ -7,33 +7,40 @@ import ./format
 import ./scale { Scale }
 import ./stack { Stack, loss_per_mille }
 
-// `before` is what to go back to if the drag is called off.
-data Drag { pointer: Int, anchor: Band, before: Bands, has_moved: Bool = false }
+// It runs from `anchor` to `reach`, and `before` is what was brushed when it began.
+data Drag { pointer: Int, anchor: Band, reach: Band, before: Bands, has_moved: Bool = false }
 
-pub view WeatherBrush(weather: Bands, ledgers: List<Ledger>, on.brush: Bands) {
+// on.preview hears the bands of a drag that isn't over yet, and none if it's called off.
+pub view WeatherBrush(weather: Bands, ledgers: List<Ledger>, on.preview: Bands?, on.brush: Bands) {
   <div class="weather">
-    <Chart weather={weather} ledgers={ledgers} on.brush={on.brush(value)}/>
+    <Chart
+      weather={weather}
+      ledgers={ledgers}
+      on.preview={on.preview(value)}
+      on.brush={on.brush(value)}
+    />
     <Axis/>
     <Thumbs weather={weather} on.brush={on.brush(value)}/>
   </div>
 }
 
-view Chart(weather: Bands, ledgers: List<Ledger>, on.brush: Bands) {
+view Chart(weather: Bands, ledgers: List<Ledger>, on.preview: Bands?, on.brush: Bands) {
   var drag: Drag? = none
   live scale = Scale.around(ledgers.map(loss_per_mille) + [0], gaps: 4, least_step: 50)
 
   fn start(event: PointerEvent) {
     if event.button != 0 or @drag is not none { return }
     band = band_under(event)
-    @drag = Drag { pointer: event.id, anchor: band, before: weather }
-    on.brush(Bands.between(band, band))
+    @drag = Drag { pointer: event.id, anchor: band, reach: band, before: weather }
+    on.preview(Bands.between(band, band))
   }
 
   fn extend(event: PointerEvent) {
     if edit @drag is some(held) and held.pointer == event.id {
       band = band_under(event)
+      held.reach = band
       held.has_moved = held.has_moved or band != held.anchor
-      on.brush(Bands.between(held.anchor, band))
+      on.preview(Bands.between(held.anchor, band))
     }
   }
 
@@ -43,13 +50,18 @@ view Chart(weather: Bands, ledgers: List<Ledger>, on.brush: Bands) {
     if held.pointer != event.id { return }
     @drag = none
     is_same_band = held.before == Bands.between(held.anchor, held.anchor)
-    if is_same_band and not held.has_moved { on.brush(all_weather) }
+    on.brush(
+      if is_same_band and not held.has_moved {
+        all_weather
+      } else {
+        Bands.between(held.anchor, held.reach)
+      }
+    )
   }
 
   fn call_off() {
-    held = @drag else return
     @drag = none
-    on.brush(held.before)
+    on.preview(none)
   }
 
   <div
