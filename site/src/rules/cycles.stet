@@ -22,7 +22,7 @@ pub data Cycle {
 
   // These are parts of the total. The rest of it is the compressor's ordinary work.
   spare_backup: Int = 0,
-  catch_up_backup: Int = 0,
+  catch_up_backup: Int = 0,  // This made up for defrosting a clear coil.
   needed_backup: Int = 0,
   needless_defrost: Energy = Energy {},
   frost_defrost: Energy = Energy {},

@@ -79,7 +79,8 @@ pub fn judge(cycle: Cycle, house: House, sheet: Datasheet) -> Ledger {
   ledger
 }
 
-// A cycle's curve, with water no hotter than is needed, and as its compressor really ran.
+// What a cycle's curve gives with water no hotter than is needed, and with the water that it had.
+// They only differ where a compressor made heat for radiators.
 data Ratings { fair: Rating, real: Rating }
 
 spec fn ratings_of(cycle: Cycle, house: House, sheet: Datasheet) -> Ratings {
@@ -88,12 +89,7 @@ spec fn ratings_of(cycle: Cycle, house: House, sheet: Datasheet) -> Ratings {
     return Ratings { fair: own, real: own }
   }
 
-  water = if cycle.water > house.water_needed(cycle.outdoor) {
-    house.water_needed(cycle.outdoor)
-  } else {
-    cycle.water
-  }
-
+  water = min(cycle.water, house.water_needed(cycle.outdoor))
   fair = sheet.rooms.at(cycle.outdoor, water)
   real = sheet.rooms.at(cycle.outdoor, cycle.water)
   Ratings { fair, real: if ordinary_heat(cycle) > 0 { real } else { fair } }

@@ -40,7 +40,6 @@ pub proof fn hotter_water_costs_more(
       down,
     )
     prove worse <= better
-    lower_rating_needs_more(heat, worse, better)
   }
 }
 
@@ -57,9 +56,4 @@ proof fn row_falls(curve: Curve, row: Int, cool: Tenths, hot: Tenths) {
 proof fn blend_keeps_order(a: Rating, b: Rating, c: Rating, d: Rating, along: Tenths) {
   require a <= c and b <= d and 0 <= along <= grid_step
   claim blend(a, b, along) <= blend(c, d, along)
-}
-
-proof fn lower_rating_needs_more(heat: Int, worse: Rating, better: Rating) {
-  require heat >= 0 and worse <= better
-  claim curve_needs(heat, better) <= curve_needs(heat, worse)
 }
