@@ -15,6 +15,13 @@ The readings, the curves, the homes and the installers are all made up. The page
     stet prove
     stet release        # writes the site to site/dist
 
+## Questions for the owner
+
+- **Should a narrow brush show tenths of a kWh?** At 14 to 16 °C, settings waste 16% but show as 0 kWh, and a home can be advised over "0 kWh". Finer figures would mend that, or a least cost for advice.
+- **What should happen off the edge of the maker's curves?** The edge's value holds, so what water costs above 65 °C is unexplained, and isn't overheating. The fleet stays within them. The curves could be extended.
+- **Can a tank be too hot?** Hot water is judged at the temperature that it had, so a high set point is never a loss. Blaming it would take a temperature that's needed, as the radiators have.
+- **Should searching for "Nothing stands out" find those homes?** It finds none, though a setting's name finds its homes. As plain text it would also sort among the settings.
+
 ## The rules
 
 1. Efficiency is always total heat divided by total electricity, with backup heaters included.
@@ -33,7 +40,7 @@ The brief leaves the rest open, so these are choices:
 - A cycle is an unbroken stretch of room heating or of hot water, and is judged and brushed by its mean temperatures. Midnight ends it, since one day a week is logged.
 - Its mean water leaves out defrosts, unless it has nothing else.
 - A clear coil's defrost costs the house the compressor's rated output for those minutes, and the heat that it took back. What the heater didn't supply at once is shared equally among the cycle's working readings, and each one's backup heat is the timer's up to its share.
-- A short run is charged with how far the compressor fell short of its curve. If it beat the curve, that's unexplained, and so is a defrost's reading that did.
+- A short run is charged with how far the compressor fell short of its curve. If it beat the curve, that's unexplained, and the same goes for a cycle's defrosts.
 - Hot water has a curve of its own.
 - Standby has its own line, which takes what's used in a pause. What's unexplained has one too, and is negative when a unit beats its curve.
 - A heater or a defrost in a pause goes under its own cause. It's priced by the curve for hot water, since nothing says where its heat went.
@@ -56,8 +63,8 @@ These claims are in site/src/rules/, and hold for any readings whose sums don't 
 - **A cycle is a true summary** of its own readings: their mean temperatures to the nearest tenth of a degree, their two kinds of defrost, and their backup heat, split into what the compressor had room for, what made up for clear coils, and the rest. A cycle with no ice, whose compressor could have made each reading's heat, has none of that rest.
 - **A run is short** just when it's room heating for under 20 minutes, with standby on both sides.
 - **Expected use** is a cycle's heat over its own curve's efficiency, with radiator water no hotter than the house needs. A curve is read to within a hundredth of the straight lines between its points, and the water that's needed and the rated output are on their lines too.
-- **Each cause has its cost.** Overheating costs what the curve needs for the compressor's ordinary heat at the real water temperature, beyond what it needs at the fair one. Backup heat and defrosts cost what they used, beyond what the curve needs for their heat at the fair one. That goes for a pause too, and the rest of a pause's electricity is standby, apart from what the curve needs for such heat.
-- **Overheating and the weather don't move each other's cost.** Turning the water further up leaves a cycle's weather lines alone, and more cold backup or frost leaves its overheating alone.
+- **Each cause has its cost,** in a run or a pause. Overheating costs what the curve needs for the compressor's ordinary heat with the real water, beyond what it would with water no hotter than the house needs. Backup heat and defrosts cost what they used, beyond what the curve needs for their heat with that cooler water. Standby is a pause's electricity without its heater and defrosts.
+- **Overheating and the weather don't move each other's cost.** Turning overheated water further up leaves a cycle's weather lines alone, and more cold backup or frost leaves its overheating alone.
 - **Nothing hides in "Unexplained" or "Short runs".** In every run they come to how far the compressor's ordinary work was from its curve, less what any defrost beat it by, to within 3 Wh. A short run is charged with all of that if it's a loss, and no other run with any.
 - **No setting is blamed** in a cycle that doesn't have its fault. Nor does any loss, to a setting or to the weather, ever show as a saving.
 
@@ -65,7 +72,7 @@ These claims are in site/src/rules/, and hold for any readings whose sums don't 
 
 - **A brush's totals** have each selected cycle once and no other, in heat, in electricity and in every part. That goes for a home, the breakdown, the weather chart, and the figures beside each installer and house type.
 - **A brush selects** the cycles whose mean outdoor temperature is within its degrees, in the homes that match what's ticked. Each end of the scale also takes whatever is beyond it.
-- **The ranking** has each chosen home with any cycle in that weather, once, in order of its loss to settings. No weather is in that loss, and "With good settings" takes off just that loss.
+- **The ranking** has each chosen home with any cycle in that weather, once, in order of its loss to settings. Neither of the weather's lines is in that loss, and "With good settings" takes off just that loss.
 - **The advice** is the setting that cost most, never the weather, and is given just when one cost at least 3% of the bill.
 
 ## What's only tested
@@ -73,7 +80,7 @@ These claims are in site/src/rules/, and hold for any readings whose sums don't 
 - **The figures themselves:** the points of the two curves, and each house type's water. The claims take those as given. rules/model.tests has a second copy, in a plain model that calls none of the analysis. Every cycle has to match that model to the watt-hour, in the whole fleet and in generated days.
 - **Joining a home's days into its log,** with the right house type. The same comparison covers that.
 - **That mean temperatures are good enough.** Judging a reading at a time gives each home the same parts to within 1% of its bill. Apart from overheating and what's unexplained, they're also within 8% of themselves and 5 Wh.
-- **That the heater's line for real cold is the weather's.** A home is run again with drawn settings and with good ones, and that line has to agree to within 2% of the bill.
+- **That the heater's line for real cold is the weather's.** The share that goes to a defrost timer is an estimate. A home is run again with drawn settings and with good ones, and that line has to agree to within 2% of the bill.
 - **That the advice is right.** The analysis never sees the settings that the readings were made with. Its advice names a real fault in every faulty home, and no weather brush makes it name a sound setting. The made-up pumps follow the same curves, so this says nothing about real ones.
 - A home's mean temperature, the evidence for the advice, the choice of typical cycles, kronor, and the address.
 - **All that's drawn,** and that the page passes the brush to the proved functions. Page tests read back the figures, bars and lines, check that hot water is drawn against its own curve, interrupt drags, and check six widths from a phone's up.
