@@ -15,13 +15,6 @@ The readings, the curves, the homes and the installers are all made up. The page
     stet prove
     stet release        # writes the site to site/dist
 
-## Questions for the owner
-
-- **Should a narrow brush show tenths of a kWh?** At 14 to 16 °C, settings waste 16% but show as 0 kWh, and a home can be advised over "0 kWh". Finer figures would mend that, or a least cost for advice.
-- **What should happen off the edge of the maker's curves?** The edge's value holds, so what water costs above 65 °C is unexplained, and isn't overheating. The fleet stays within them. The curves could be extended.
-- **Can a tank be too hot?** Hot water is judged at the temperature that it had, so a high set point is never a loss. Blaming it would take a temperature that's needed, as the radiators have.
-- **Should searching for "Nothing stands out" find those homes?** It finds none, though a setting's name finds its homes. As plain text it would also sort among the settings.
-
 ## The rules
 
 1. Efficiency is always total heat divided by total electricity, with backup heaters included.
@@ -47,6 +40,11 @@ The brief leaves the rest open, so these are choices:
 - Homes are ranked by kWh lost to settings. A setting is only advised if it cost at least 3% of the bill.
 - A season's cost takes each logged day for a week, at 2 kr a kWh.
 - Each breakdown is rounded to kWh so that it adds up. Several homes' rounded figures may differ from the fleet's by a few.
+
+The analysis has two limits:
+
+- **Off the edge of a curve, the edge's value holds,** since the maker promises nothing beyond it. So what water costs above 65 °C is unexplained, and isn't overheating. The fleet stays within the curves.
+- **A tank's temperature is never a loss,** since it's a matter of hygiene. Hot water is judged at the temperature that it had.
 
 ## What's proved
 
