@@ -1,4 +1,5 @@
 // A ledger in whole kilowatt-hours, as it's shown.
+import ./advice { setting_to_check }
 import ./energy { divide_rounded, is_nearest }
 import ./ledger { Group, Ledger, Part, part_count }
 
@@ -13,6 +14,9 @@ pub fn Statement.new(ledger: Ledger) -> Statement {
   claim every part: Part {
     (1000 * result.amount(part) - ledger.amount(part)).abs() < 1000
   }
+
+  // No setting is ever advised beside a cost that shows as zero.
+  claim if setting_to_check(ledger) is some(setting) { result.amount(setting.part) > 0 }
 
   var amounts = [0; part_count], running = 0
   for i in 0..part_count {
