@@ -39,7 +39,8 @@ The brief leaves the rest open, so these are choices:
 - A heater or a defrost in a pause goes under its own cause. It's priced by the curve for hot water, since nothing says where its heat went.
 - Homes are ranked by kWh lost to settings. A setting is only advised if it cost at least 3% of the bill.
 - A season's cost takes each logged day for a week, at 2 kr a kWh.
-- Each breakdown is rounded to kWh so that it adds up. Several homes' rounded figures may differ from the fleet's by a few.
+- A breakdown goes by its own metered use, before rounding: whole kWh from 100 kWh up, one decimal from 10, two from 1, and three below that. In a home's sheet, so do the advice's cost and evidence.
+- Each breakdown is rounded so that it adds up. Several homes' rounded figures may not add up to the fleet's.
 
 The analysis has two limits:
 

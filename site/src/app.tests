@@ -1,6 +1,6 @@
 import test_tabs { css, open_tab }
 
-import ./helpers { cycles_where, expect_breakdown, numbers, style_of }
+import ./helpers { cycles_where, expect_breakdown, numbers, style_of, watt_hours }
 
 with test_tabs
 
@@ -56,7 +56,7 @@ test "every band of weather can be shown, with the last home in its ranking" {
     tab.type("Warmest", "{low + 2}")
     tab.type("Coldest", "{low}")
     [expected, settings, weather, other, metered] =
-      numbers(tab, "main .term dd") else panic("no sum")
+      watt_hours(tab, "main .term dd") else panic("no sum")
     expect expected + settings + weather + other == metered
 
     tab.click("Rank")

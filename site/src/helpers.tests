@@ -16,9 +16,13 @@ pub fn cycles_where(is_chosen: fn(Home) -> Bool, low: Int = -99, high: Int = 99)
   found
 }
 
-pub fn kwh_of(cycles: [Judged], parts: [Part]) -> F64 {
-  F64(cycles.sum(it => parts.sum(part => it.ledger.amount(part)))) / 1000.0
+pub fn watt_hours_of(cycles: [Judged], parts: [Part]) -> Int {
+  cycles.sum(it => parts.sum(part => it.ledger.amount(part)))
 }
+
+pub fn kwh_of(cycles: [Judged], parts: [Part]) -> F64 { F64(watt_hours_of(cycles, parts)) / 1000.0 }
+
+fn nearest(amount: Int, step: Int) -> Int { (amount + step / 2) / step * step }
 
 pub fn metered_kwh(cycles: [Judged]) -> F64 {
   F64(cycles.sum(it => it.cycle.total.electricity)) / 1000.0
@@ -45,6 +49,11 @@ pub fn number_in(text: Str) -> F64 {
 
 pub fn numbers(tab: BrowserTab, selector: Str) -> List<F64> {
   tab.texts(css(selector)).map(text => number_in(text))
+}
+
+// Reads figures in kWh as whole watt-hours, so that they can be added up exactly.
+pub fn watt_hours(tab: BrowserTab, selector: Str) -> List<Int> {
+  numbers(tab, selector).map(kwh => (1000.0 * kwh).round().to_int() else panic("it's too large"))
 }
 
 // A percentage in an element's style, such as its width.
@@ -84,20 +93,31 @@ pub fn read_across(tab: BrowserTab, plot: Str, across: F64) -> F64 {
 
 // Checks the sum and the waterfall in one part of the page against these cycles.
 pub fn expect_breakdown(tab: BrowserTab, within: Str, cycles: [Judged]) {
-  [expected, settings, weather, other, metered] =
-    numbers(tab, "{within} .term dd") else panic("the sum has five terms")
-  expect metered == metered_kwh(cycles).round()
-  expect expected + settings + weather + other == metered
-  expect settings == kwh_of(cycles, setting_parts).round()
-  expect weather.is_near(kwh_of(cycles, weather_parts), 1.0)
-  expect expected.is_near(kwh_of(cycles, [:expected_rooms, :expected_tank]), 1.0)
+  decimals = match metered_kwh(cycles).floor().to_int() else panic("it's a number") {
+    0 => 3
+    1..=9 => 2
+    10..=99 => 1
+    else => 0
+  }
 
-  expect numbers(tab, "{within} .waterfall h3 .amount") == [settings, weather, other]
-  expect numbers(tab, "{within} li.step .amount").sum() == metered - expected
-  expect numbers(tab, "{within} .step.total .amount") == [metered - expected]
+  step = 10.pow(3 - decimals)
+  figures = tab.texts(css("{within} .term dd, {within} .waterfall .amount"))
+  expect figures.all(it => (it.replace(" kWh", "").cut('.').1 else "").size == decimals)
+
+  [expected, settings, weather, other, metered] =
+    watt_hours(tab, "{within} .term dd") else panic("the sum has five terms")
+  expect metered == nearest(cycles.sum(it => it.cycle.total.electricity), step)
+  expect expected + settings + weather + other == metered
+  expect settings == nearest(watt_hours_of(cycles, setting_parts), step)
+  expect (weather - watt_hours_of(cycles, weather_parts)).abs() < step
+  expect (expected - watt_hours_of(cycles, [:expected_rooms, :expected_tank])).abs() < step
+
+  expect watt_hours(tab, "{within} .waterfall h3 .amount") == [settings, weather, other]
+  expect watt_hours(tab, "{within} li.step .amount").sum() == metered - expected
+  expect watt_hours(tab, "{within} .step.total .amount") == [metered - expected]
   for part in Part.all.filter(it => it.group != :expected) {
-    shown = numbers(tab, "{within} .step.part-{part.name} .amount")[0]
-    expect shown.is_near(kwh_of(cycles, [part]), 1.0)
+    shown = watt_hours(tab, "{within} .step.part-{part.name} .amount")[0]
+    expect (shown - watt_hours_of(cycles, [part])).abs() < step
   }
 
   [measured, possible] = numbers(tab, "{within} .efficiencies dd") else panic("there are two")

@@ -1,18 +1,27 @@
 import ./energy { Energy }
 
-test "lines that would each round down still add up" {
-  var ledger = Ledger(Energy { electricity: 4200 })
-  for part in [Part.overheated_water, :cold_backup, :expected_rooms] { ledger.explain(part, 1400) }
+test "lines that would each round down still add up, at any number of decimals" {
+  for precision in [Precision.whole, :tenths, :hundredths] {
+    line = 1004 * precision.step / 10
+    var ledger = Ledger(Energy { electricity: 3 * line })
+    for part in [Part.overheated_water, :cold_backup, :expected_rooms] {
+      ledger.explain(part, line)
+    }
 
-  statement = Statement(ledger)
-  expect Group.all.map(group => statement.subtotal(group)) == [1, 2, 0, 1]
-  expect statement.excess() == 3 and statement.metered == 4
+    statement = Statement(ledger)
+    expect statement.precision == precision
+    expect Group.all.map(group => statement.subtotal(group)) == [100, 101, 0, 100]
+    expect statement.excess() == 201 and statement.metered == 301
+  }
 }
 
-test "the loss to settings and the excess are each the nearest kWh" (amounts: [i16; part_count]) {
+test "the loss to settings and the excess are each the nearest figure" (
+  amounts: [i16; part_count],
+) {
   var ledger = Ledger(Energy { electricity: amounts.sum(it => Int(it)) })
   for i, part in Part.all { ledger.explain(part, amounts[i]) }
 
-  expect Statement(ledger).subtotal(:settings) == kilowatt_hours(ledger.subtotal(:settings))
-  expect Statement(ledger).excess() == kilowatt_hours(ledger.excess())
+  statement = Statement(ledger)
+  expect statement.subtotal(:settings) == statement.precision.round(ledger.subtotal(:settings))
+  expect statement.excess() == statement.precision.round(ledger.excess())
 }

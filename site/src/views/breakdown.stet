@@ -16,18 +16,19 @@ const excess_groups = [Group.settings, :weather, :other]
 
 pub view Equation(ledger: Ledger) {
   live statement = Statement(ledger)
+  live precision = @statement.precision
 
   <div class="equation">
     <dl>
       for group in order_of_sum {
         <div class="term group-{group.name}">
           <dt class="swatch">{title_of(group)}</dt>
-          <dd>{format.whole(@statement.subtotal(group))}</dd>
+          <dd>{format.kwh(@statement.subtotal(group), @precision)}</dd>
         </div>
       }
       <div class="term total">
         <dt>"Metered"</dt>
-        <dd>"{format.whole(@statement.metered)} " <small>"kWh"</small></dd>
+        <dd>"{format.kwh(@statement.metered, @precision)} " <small>"kWh"</small></dd>
       </div>
     </dl>
     <div class="meter" aria-hidden="true">
@@ -39,9 +40,9 @@ pub view Equation(ledger: Ledger) {
       }
     </div>
     <p class="muted">
-      "Expected is {format.whole(@statement.amount(:expected_rooms))} kWh for room heating and "
-      "{format.whole(@statement.amount(:expected_tank))} for hot water, each by its own curve. "
-      "The curves already allow for cold air."
+      "Expected is {format.kwh(@statement.amount(:expected_rooms), @precision)} kWh for room "
+      "heating and {format.kwh(@statement.amount(:expected_tank), @precision)} for hot water, "
+      "each by its own curve. The curves already allow for cold air."
     </p>
   </div>
 }
@@ -49,13 +50,14 @@ pub view Equation(ledger: Ledger) {
 // Each bar starts where the one above it ended.
 pub view Waterfall(ledger: Ledger) {
   live statement = Statement(ledger)
+  live precision = @statement.precision
   live scale = waterfall_scale(ledger)
 
   <div class="waterfall">
     for group in excess_groups {
       <h3 class="group-{group.name}">
         <span>{title_of(group)}</span>
-        <span class="amount">{format.whole(@statement.subtotal(group))}</span>
+        <span class="amount">{format.kwh(@statement.subtotal(group), @precision)}</span>
       </h3>
       <ul>
         for part in group.parts() {
@@ -63,7 +65,7 @@ pub view Waterfall(ledger: Ledger) {
           <li class="step part-{part.name}">
             <span class="name">{part.label}</span>
             <Bar scale={@scale} from={start} to={start + ledger.amount(part)}/>
-            <span class="amount">{format.whole(@statement.amount(part))}</span>
+            <span class="amount">{format.kwh(@statement.amount(part), @precision)}</span>
           </li>
         }
       </ul>
@@ -71,7 +73,7 @@ pub view Waterfall(ledger: Ledger) {
     <p class="step total">
       <span class="name">"Excess, in kWh"</span>
       <Bar scale={@scale} from={0} to={ledger.excess()}/>
-      <span class="amount">{format.whole(@statement.excess())}</span>
+      <span class="amount">{format.kwh(@statement.excess(), @precision)}</span>
     </p>
   </div>
 }

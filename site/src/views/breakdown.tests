@@ -1,5 +1,7 @@
 import test_tabs { BrowserTab, css, open_tab }
 
+import ../helpers { cycles_where, expect_breakdown, open_home }
+
 with test_tabs
 
 fn sum_in(tab: BrowserTab, within: Str) -> List<Text> { tab.texts(css("{within} .term dd")) }
@@ -22,4 +24,26 @@ test "a home's sheet goes by its own use, and its advice does too" {
   tab.click("Ekstigen 8")
   expect sum_in(tab, "dialog") == ["0.369", "0.110", "0.000", "0.036", "0.515 kWh"]
   expect tab.texts(css(".verdict h3, .cost strong")) == ["Check first: Heating curve", "0.110 kWh"]
+}
+
+// Its heater made 48,391 Wh that the compressor had room for.
+test "the advice's evidence has the decimals of its sheet" {
+  tab = open_tab("/?from=-8&to=-6")
+  open_home(tab, "Ekstigen 4")
+  expect tab.has_text(css(".verdict .reason"), "The backup heater made 48.4 kWh of heat")
+}
+
+// Between them, the fleet and its first home are shown to each number of decimals.
+test "every line is true to its last digit, as the weather narrows" {
+  set_time_limit(120s)
+  tab = open_tab("/")
+  for low in [10, 12, 14] {
+    tab.type("Coldest", "{low}")
+    expect_breakdown(tab, "main", cycles_where(_ => true, low: low))
+
+    address = tab.texts(css("button.address"))[0]
+    tab.click(address)
+    expect_breakdown(tab, "dialog", cycles_where(it => it.address == address, low: low))
+    tab.click("Close")
+  }
 }

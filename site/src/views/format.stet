@@ -3,6 +3,7 @@ import time
 
 import ../rules/brush { Bands, all_weather }
 import ../rules/energy { Energy, divide_rounded }
+import ../rules/precision { Precision }
 import ../rules/readings { Tenths, minutes_per_reading }
 
 // A logged day stands for its whole week, and electricity is taken to cost this much.
@@ -11,14 +12,15 @@ const days_per_logged_day = 7
 
 pub fn whole(number: Int) -> Text { "{sign(number)}{number.abs().with_commas()}" }
 
+// Kilowatt-hours that are already rounded. Trailing zeros stay, so that a column lines up.
+pub fn kwh(steps: Int, precision: Precision) -> Text { with_decimals(steps, precision.decimals) }
+
 pub fn efficiency(energy: Energy) -> Text {
   hundredths = energy.efficiency() else return "–"
   rating(hundredths)
 }
 
-pub fn rating(hundredths: Int) -> Text {
-  "{sign(hundredths)}{hundredths.abs() / 100}.{(hundredths.abs() % 100).zero_pad(2)}"
-}
+pub fn rating(hundredths: Int) -> Text { with_decimals(hundredths, 2) }
 
 pub fn percent(part: Int, total: Int) -> Text {
   if total <= 0 { return "–" }
@@ -53,11 +55,19 @@ pub fn kronor_a_season(watt_hours: Int) -> Text {
   "{whole(10 * tens)}\u{a0}kr"
 }
 
+fn with_decimals(digits: Int, decimals: Size) -> Text {
+  if decimals == 0 { return whole(digits) }
+  one = 10.pow(decimals)
+  "{sign(digits)}{whole(digits.abs() / one)}.{(digits.abs() % one).zero_pad(decimals)}"
+}
+
 fn sign(number: Int) -> Str {
   if number < 0 { "−" } else { "" }
 }
 
 expect whole(-12_345) == "−12,345"
+expect Precision.all.map(it => kwh(1230, it)) == ["1,230", "123.0", "12.30", "1.230"]
+expect Precision.all.map(it => kwh(-7, it)) == ["−7", "−0.7", "−0.07", "−0.007"]
 expect rating(305) == "3.05" and rating(-7) == "−0.07"
 expect efficiency(Energy {}) == "–"
 expect percent(2, 3) == "67%" and percent(0, 0) == "–"

@@ -3,7 +3,7 @@ import fields
 import extra/data_table { Query, column }
 
 import ../rules/advice { setting_to_check }
-import ../rules/statement { Statement }
+import ../rules/precision { Precision }
 import ../rules/totals { HomeTotal }
 import ./format
 import ./stack { Stack }
@@ -99,7 +99,9 @@ view HomeCell(total: HomeTotal, on.open) {
 
 view LostCell(total: HomeTotal, longest_bar: Int) {
   <span class="lost">
-    <span class="amount">{format.whole(Statement(total.ledger).subtotal(:settings))}</span>
+    <span class="amount">
+      {format.whole(Precision.whole.round(total.ledger.subtotal(:settings)))}
+    </span>
     <Stack ledger={total.ledger} full={longest_bar}/>
   </span>
 }

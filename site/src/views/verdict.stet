@@ -5,21 +5,25 @@ import ../rules/advice { Setting, setting_to_check, worth_checking_percent }
 import ../rules/cycles { short_run_minutes }
 import ../rules/evidence { Evidence }
 import ../rules/ledger { Ledger }
-import ../rules/statement { Statement, kilowatt_hours }
+import ../rules/precision { Precision }
+import ../rules/statement { Statement }
 import ./format
 
 pub view Verdict(ledger: Ledger, evidence: Evidence) {
   if setting_to_check(ledger) is some(setting) {
     cost = ledger.amount(setting.part)
+    statement = Statement(ledger)
 
     <section class="verdict part-{setting.part.name}">
       <Icon name={icons.wrench}/>
       <div>
         <h3>"Check first: {setting.label}"</h3>
-        <p class="reason">"{reason_for(setting, evidence)} {remedy_for(setting)}"</p>
+        <p class="reason">
+          "{reason_for(setting, evidence, statement.precision)} {remedy_for(setting)}"
+        </p>
       </div>
       <p class="cost">
-        <strong>"{format.whole(Statement(ledger).amount(setting.part))} kWh"</strong>
+        <strong>"{format.kwh(statement.amount(setting.part), statement.precision)} kWh"</strong>
         <span>"{format.percent(cost, ledger.metered.electricity)} of the bill"</span>
         <span>"about {format.kronor_a_season(cost)} a season"</span>
       </p>
@@ -39,14 +43,14 @@ pub view Verdict(ledger: Ledger, evidence: Evidence) {
   }
 }
 
-fn reason_for(setting: Setting, evidence: Evidence) -> Text {
+fn reason_for(setting: Setting, evidence: Evidence, precision: Precision) -> Text {
   match setting {
     :heating_curve => {
       (water, needed) = (format.degrees(evidence.water), format.degrees(evidence.water_needed))
       "The radiator water averaged {water}, where {needed} would have kept this house warm."
     }
     :backup_start => {
-      heat = format.whole(kilowatt_hours(evidence.spare_backup))
+      heat = format.kwh(precision.round(evidence.spare_backup), precision)
       "The backup heater made {heat} kWh of heat that the compressor had room to make."
     }
     :tank_boost => {

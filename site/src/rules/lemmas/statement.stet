@@ -1,0 +1,19 @@
+part of statement
+
+// The running total of the first `end` lines is the true one, rounded.
+spec fn is_rounded_up_to(end: Int, amounts: [Int], ledger: Ledger, precision: Precision) -> Bool {
+  error = amounts[..end].sum() * precision.step - ledger.amounts[..end].sum()
+  -precision.step < 2 * error <= precision.step
+}
+
+// A group's lines are next to each other, so it's the difference between two running totals.
+proof fn groups_are_within_a_step(statement: Statement, ledger: Ledger) {
+  // These are where the groups end.
+  require every end in [5, 7, 9, 11] {
+    is_rounded_up_to(end, statement.amounts, ledger, statement.precision)
+  }
+
+  claim every group: Group {
+    is_within_a_step(statement.subtotal(group), ledger.subtotal(group), statement.precision)
+  }
+}
