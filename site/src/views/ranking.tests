@@ -1,6 +1,6 @@
 import test_tabs { BrowserTab, css, open_tab, wait }
 
-import ../helpers { heat_kwh, kwh_of, metered_kwh, numbers, setting_parts, style_of }
+import ../helpers { heat_kwh, kwh_of, metered_kwh, numbers, setting_parts, style_of, watt_hours_of }
 import ../sample/fleet
 
 with test_tabs
@@ -100,4 +100,47 @@ test "a few watt-hours don't show as nothing, on any page or in any order" {
   tab.click("kWh lost to settings")
   tab.click("Page 1")
   expect addresses(tab)[0] == "Hagvägen 29" and losses(tab)[0] == "<1"
+}
+
+// What the column should read for these losses, which are in watt-hours.
+fn column_for(lost: [Int]) -> List<Text> {
+  (decimals, step, trace) = match lost.max() else 0 {
+    0..=99 => (3, 1, "")
+    100..=999 => (2, 10, "<0.01")
+    1000..=9999 => (1, 100, "<0.1")
+    else => (0, 1000, "<1")
+  }
+
+  lost.map(it => {
+    if it == 0 { return "0" }
+    if 2 * it < step { return trace }
+    (F64((it + step / 2) / step * step) / 1000.0).to_fixed(decimals)
+  })
+}
+
+// Ticking an installer leaves out the home that lost most, in some bands.
+test "in every band of weather each loss is true to its last digit, and only none is zero" {
+  set_time_limit(120s)
+  logs = fleet.judged_fleet()
+  for is_ticked in [false, true] {
+    tab = open_tab(if is_ticked { "/?installers=lingon" } else { "/" })
+    tab.type("Rows per page", "50")
+    for low in -22..16 by 2 {
+      tab.type("Warmest", "{low + 2}")
+      tab.type("Coldest", "{low}")
+
+      var lost = List<Int>()
+      for log in logs {
+        if is_ticked and log.home.installer != :lingon { continue }
+        cycles = log.cycles.filter(it => (it.cycle.outdoor.clamp(-220, 159) - 10 * low) is 0..=19)
+        if not cycles.is_empty() { lost.push(watt_hours_of(cycles, setting_parts)) }
+      }
+
+      shown = losses(tab)
+      expect shown == column_for(lost.sorted().reversed())
+      for i, check in tab.texts(css(".ranking .check")) {
+        expect check == "Nothing stands out" or shown[i].to_float() != 0.0
+      }
+    }
+  }
 }
