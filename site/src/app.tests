@@ -48,6 +48,21 @@ test "nothing is cut off, from a phone to a wide screen" {
   }
 }
 
+test "figures with three decimals fit their columns" {
+  tab = open_tab("/?from=14&to=16&installers=lingon")
+  for width in [360, 660, 1100, 1600] {
+    tab.resize(width, 800)
+    expect not tab.overflows_horizontally(css("html"))
+    expect not tab.overflows_horizontally(css(".homes"))
+    expect not tab.overflows_horizontally(css("tbody tr:first-child .amount", text: "0.087"))
+
+    tab.click("Sjövägen 22")
+    expect not tab.overflows_horizontally(css("dialog"))
+    expect not tab.overflows_horizontally(css("dialog .part-unexplained .amount"))
+    tab.press("escape")
+  }
+}
+
 // A narrow band leaves some homes with a single run, or with nothing but standby.
 test "every band of weather can be shown, with the last home in its ranking" {
   set_time_limit(120s)

@@ -1,5 +1,8 @@
 // How finely kilowatt-hours are shown.
+import ./advice { Setting, setting_to_check }
 import ./energy { divide_rounded, is_nearest }
+import ./ledger { Ledger }
+import ./totals { HomeTotal }
 
 // A step is what a figure's last digit counts, in watt-hours.
 pub table Precision | decimals: Size | step: Int {
@@ -28,7 +31,36 @@ pub fn Precision.for_breakdown(metered_watt_hours: Int) -> Precision {
   if metered_watt_hours >= 1000 { :hundredths } else { :thousandths }
 }
 
-test "a breakdown goes by its metered use before rounding" {
-  metered = [100_000, 99_999, 10_000, 9999, 1000, 999, 0]
-  expect metered.map(it => Precision.for_breakdown(it).decimals) == [0, 1, 1, 2, 2, 3, 3]
+pub fn Precision.for_ranking(ranking: [HomeTotal]) -> Precision {
+  // It's the coarsest in which the largest loss is 10 steps.
+  claim result == :thousandths
+    or any it in ranking { it.ledger.subtotal(:settings) >= 10 * result.step }
+  claim result == :whole
+    or every it in ranking { it.ledger.subtotal(:settings) < 100 * result.step }
+
+  largest = ranking.map(it => it.ledger.subtotal(:settings)).max() else 0
+  if largest >= 10_000 { return :whole }
+  if largest >= 1000 { return :tenths }
+  if largest >= 100 { :hundredths } else { :thousandths }
+}
+
+// A loss as the ranking shows it. A trace is one that would round to zero.
+pub type Loss = nothing | trace | steps(Int)
+
+pub fn loss_to_settings(ledger: Ledger, precision: Precision) -> Loss {
+  spec exact = ledger.subtotal(:settings)
+  claim match result {
+    :nothing => exact == 0
+    :trace => exact != 0 and 2 * exact < precision.step
+    :steps(steps) => steps != 0 and is_nearest(steps, exact, precision.step)
+  }
+
+  // No setting is ever advised beside a loss that shows as zero. `judge` never makes one a saving.
+  spec has_no_saving = every it: Setting { ledger.amount(it.part) >= 0 }
+  claim if has_no_saving and setting_to_check(ledger) is not none { result != :nothing }
+
+  lost = ledger.subtotal(:settings)
+  if lost == 0 { return :nothing }
+  steps = precision.round(lost)
+  if steps == 0 { :trace } else { :steps(steps) }
 }

@@ -3,7 +3,7 @@ import time
 
 import ../rules/brush { Bands, all_weather }
 import ../rules/energy { Energy, divide_rounded }
-import ../rules/precision { Precision }
+import ../rules/precision { Loss, Precision }
 import ../rules/readings { Tenths, minutes_per_reading }
 
 // A logged day stands for its whole week, and electricity is taken to cost this much.
@@ -14,6 +14,14 @@ pub fn whole(number: Int) -> Text { "{sign(number)}{number.abs().with_commas()}"
 
 // Kilowatt-hours that are already rounded. Trailing zeros stay, so that a column lines up.
 pub fn kwh(steps: Int, precision: Precision) -> Text { with_decimals(steps, precision.decimals) }
+
+pub fn loss(lost: Loss, precision: Precision) -> Text {
+  match lost {
+    :nothing => "0"
+    :trace => "<{kwh(1, precision)}"
+    :steps(steps) => kwh(steps, precision)
+  }
+}
 
 pub fn efficiency(energy: Energy) -> Text {
   hundredths = energy.efficiency() else return "–"
@@ -68,6 +76,11 @@ fn sign(number: Int) -> Str {
 expect whole(-12_345) == "−12,345"
 expect Precision.all.map(it => kwh(1230, it)) == ["1,230", "123.0", "12.30", "1.230"]
 expect Precision.all.map(it => kwh(-7, it)) == ["−7", "−0.7", "−0.07", "−0.007"]
+
+expect [Precision.whole, :tenths, :hundredths].map(it => loss(:trace, it))
+  == ["<1", "<0.1", "<0.01"]
+
+expect Precision.all.all(it => loss(:nothing, it) == "0")
 expect rating(305) == "3.05" and rating(-7) == "−0.07"
 expect efficiency(Energy {}) == "–"
 expect percent(2, 3) == "67%" and percent(0, 0) == "–"

@@ -3,7 +3,7 @@ import fields
 import extra/data_table { Query, column }
 
 import ../rules/advice { setting_to_check }
-import ../rules/precision { Precision }
+import ../rules/precision { Precision, loss_to_settings }
 import ../rules/totals { HomeTotal }
 import ./format
 import ./stack { Stack }
@@ -56,6 +56,7 @@ pub view Ranking(ranking: List<HomeTotal>, on.open: Size) {
     default_sort: "rank",
     on.query: @query = value,
   )
+  live precision = Precision.for_ranking(ranking)
   live longest_bar =
     ranking.map(it => it.ledger.subtotal(:settings) + it.ledger.subtotal(:weather)).max() else 0
 
@@ -80,7 +81,7 @@ pub view Ranking(ranking: List<HomeTotal>, on.open: Size) {
         match field {
           "address" => <HomeCell total={total} on.open={on.open(row.id)}/>
           "efficiency" => <span class="efficiency">{format.efficiency(total.ledger.metered)}</span>
-          "lost" => <LostCell total={total} longest_bar={@longest_bar}/>
+          "lost" => <LostCell total={total} precision={@precision} longest_bar={@longest_bar}/>
           "check" => <CheckCell total={total}/>
           else => "{@table.cell_text(row, field)}"
         }
@@ -97,11 +98,9 @@ view HomeCell(total: HomeTotal, on.open) {
   </span>
 }
 
-view LostCell(total: HomeTotal, longest_bar: Int) {
+view LostCell(total: HomeTotal, precision: Precision, longest_bar: Int) {
   <span class="lost">
-    <span class="amount">
-      {format.whole(Precision.whole.round(total.ledger.subtotal(:settings)))}
-    </span>
+    <span class="amount">{format.loss(loss_to_settings(total.ledger, precision), precision)}</span>
     <Stack ledger={total.ledger} full={longest_bar}/>
   </span>
 }

@@ -9,6 +9,22 @@ fn addresses(tab: BrowserTab) -> List<Text> { tab.texts(css(".ranking .address")
 
 fn losses(tab: BrowserTab) -> List<Text> { tab.texts(css(".ranking .amount")) }
 
+// What the column should read for these losses, which are in watt-hours.
+fn column_for(lost: [Int]) -> List<Text> {
+  (decimals, step, trace) = match lost.max() else 0 {
+    0..=99 => (3, 1, "")
+    100..=999 => (2, 10, "<0.01")
+    1000..=9999 => (1, 100, "<0.1")
+    else => (0, 1000, "<1")
+  }
+
+  lost.map(it => {
+    if it == 0 { return "0" }
+    if 2 * it < step { return trace }
+    (F64((it + step / 2) / step * step) / 1000.0).to_fixed(decimals)
+  })
+}
+
 fn search(tab: BrowserTab, words: Str) {
   tab.type("Find a home", words)
   wait(1s)
@@ -43,8 +59,7 @@ test "brushing reorders the ranking, and changes each home's figures" {
   logs.truncate(10)
 
   expect addresses(tab) == logs.map(log => log.home.address)
-  expect numbers(tab, ".ranking .amount")
-    == logs.map(log => kwh_of(log.cycles, setting_parts).round())
+  expect losses(tab) == column_for(logs.map(log => watt_hours_of(log.cycles, setting_parts)))
   expect numbers(tab, ".ranking .efficiency")
     == logs.map(log => (heat_kwh(log.cycles) / metered_kwh(log.cycles)).round_to(2))
 }
@@ -100,22 +115,6 @@ test "a few watt-hours don't show as nothing, on any page or in any order" {
   tab.click("kWh lost to settings")
   tab.click("Page 1")
   expect addresses(tab)[0] == "Hagvägen 29" and losses(tab)[0] == "<1"
-}
-
-// What the column should read for these losses, which are in watt-hours.
-fn column_for(lost: [Int]) -> List<Text> {
-  (decimals, step, trace) = match lost.max() else 0 {
-    0..=99 => (3, 1, "")
-    100..=999 => (2, 10, "<0.01")
-    1000..=9999 => (1, 100, "<0.1")
-    else => (0, 1000, "<1")
-  }
-
-  lost.map(it => {
-    if it == 0 { return "0" }
-    if 2 * it < step { return trace }
-    (F64((it + step / 2) / step * step) / 1000.0).to_fixed(decimals)
-  })
 }
 
 // Ticking an installer leaves out the home that lost most, in some bands.
