@@ -47,3 +47,14 @@ test "every line is true to its last digit, as the weather narrows" {
     tab.click("Close")
   }
 }
+
+// These are 110 and 144 Wh, which come to about 2 kr.
+test "a small cost is under 10 kr, in the advice and in the finding" {
+  tab = open_tab("/?from=14&to=16")
+  tab.click("Ekstigen 8")
+  expect tab.texts(css(".cost span")).last() == "under 10 kr a season"
+
+  tab.click("Close")
+  tab.click("Lingon Värme")
+  expect tab.has_text(css(".finding"), "14% of the electricity, or under 10 kr a season.")
+}
