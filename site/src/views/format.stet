@@ -87,3 +87,9 @@ expect percent(2, 3) == "67%" and percent(0, 0) == "–"
 expect degrees(-4) == "0\u{a0}°C" and degrees(-56) == "−6\u{a0}°C"
 expect kronor_a_season(101_000) == "1,410\u{a0}kr"
 expect clock(97) == "08:05" and clock(288) == "24:00"
+
+test "no cost above zero reads as 0 kr" (drawn: u32) {
+  for watt_hours in [Int(drawn) + 1, Int(drawn) % 1000 + 1] {
+    expect not kronor_a_season(watt_hours).replace("\u{a0}", " ").words().list().has("0")
+  }
+}
