@@ -56,5 +56,8 @@ test "a small cost is under 10 kr, in the advice and in the finding" {
 
   tab.click("Close")
   tab.click("Lingon Värme")
-  expect tab.has_text(css(".finding"), "14% of the electricity, or under 10 kr a season.")
+  expect tab.texts(css(".finding")) == [
+    "In 3 homes, bad settings wasted 14% of the electricity, or under 10 kr a season. "
+      + "Frost and cold took 0%.",
+  ]
 }

@@ -60,7 +60,8 @@ pub fn date(day: time.Date) -> Text { "{day.day} {months[day.month - 1]} {day.ye
 // What this much electricity on the logged days comes to over a season, to the nearest 10 kr.
 pub fn kronor_a_season(watt_hours: Int) -> Text {
   tens = divide_rounded(watt_hours * days_per_logged_day * kronor_per_kwh, 10_000)
-  "{whole(10 * tens)}\u{a0}kr"
+  if tens == 0 and watt_hours > 0 { return "under 10\u{a0}kr" }
+  "about {whole(10 * tens)}\u{a0}kr"
 }
 
 fn with_decimals(digits: Int, decimals: Size) -> Text {
@@ -85,7 +86,8 @@ expect rating(305) == "3.05" and rating(-7) == "−0.07"
 expect efficiency(Energy {}) == "–"
 expect percent(2, 3) == "67%" and percent(0, 0) == "–"
 expect degrees(-4) == "0\u{a0}°C" and degrees(-56) == "−6\u{a0}°C"
-expect kronor_a_season(101_000) == "1,410\u{a0}kr"
+expect kronor_a_season(101_000) == "about 1,410\u{a0}kr" and kronor_a_season(0) == "about 0\u{a0}kr"
+expect kronor_a_season(357) == "under 10\u{a0}kr" and kronor_a_season(358) == "about 10\u{a0}kr"
 expect clock(97) == "08:05" and clock(288) == "24:00"
 
 test "no cost above zero reads as 0 kr" (drawn: u32) {

@@ -12,7 +12,7 @@ pub view Summary(ledger: Ledger, home_count: Int) {
       <p class="finding">
         "In {home_count.with_noun("home", "homes")}, bad settings wasted "
         <strong class="group-settings">{format.percent(lost, metered)}</strong>
-        " of the electricity, or about {format.kronor_a_season(lost)} a season. Frost and cold took "
+        " of the electricity, or {format.kronor_a_season(lost)} a season. Frost and cold took "
         <strong class="group-weather">{format.percent(ledger.subtotal(:weather), metered)}</strong>
         "."
       </p>

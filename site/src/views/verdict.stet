@@ -25,7 +25,7 @@ pub view Verdict(ledger: Ledger, evidence: Evidence) {
       <p class="cost">
         <strong>"{format.kwh(statement.amount(setting.part), statement.precision)} kWh"</strong>
         <span>"{format.percent(cost, ledger.metered.electricity)} of the bill"</span>
-        <span>"about {format.kronor_a_season(cost)} a season"</span>
+        <span>"{format.kronor_a_season(cost)} a season"</span>
       </p>
     </section>
   } else {
