@@ -38,18 +38,18 @@ pub view HomeSheet(log: HomeLog, weather: Bands, on.close) {
       if @cycles.is_empty() {
         <p class="panel empty">"This home never had such weather."</p>
       } else {
-        <Findings log={log} cycles={@cycles} ledger={@ledger}/>
+        <Findings log={log} cycles={@cycles} ledger={@ledger} weather={weather}/>
       }
     </div>
   </dialog.Sheet>
 }
 
-view Findings(log: HomeLog, cycles: List<Judged>, ledger: Ledger) {
+view Findings(log: HomeLog, cycles: List<Judged>, ledger: Ledger, weather: Bands) {
   var chosen_kind: Kind? = none
   live evidence = Evidence(cycles.map(it => it.cycle), log.home.house)
   live kind = @chosen_kind else most_telling(cycles, setting_to_check(ledger))
 
-  <Verdict ledger={ledger} evidence={@evidence}/>
+  <Verdict ledger={ledger} evidence={@evidence} weather={weather}/>
   <section class="panel">
     <hgroup>
       <h3>"Typical cycles"</h3>

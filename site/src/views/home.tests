@@ -47,13 +47,16 @@ test "overheated water is shown against what the house needs" {
     "The radiator water averaged 49 °C, where 37 °C would have kept this house warm. "
       + "Lower the curve a step at a time, with the radiator valves open.",
     "173 kWh",
+    "on the logged days",
     "20% of the bill",
     "about 2,420 kr a season",
   ]
 }
 
 test "each of the other settings comes with its own evidence" {
-  expect verdict_of("Ekstigen 4")[1].starts_with("The backup heater made 165 kWh of heat")
+  expect verdict_of("Ekstigen 4")[1].starts_with(
+    "The backup heater made 165 kWh of heat that the compressor had room to make, on the logged days."
+  )
   expect verdict_of("Granstigen 1")[1].contains("79% went on a coil with no ice")
   expect verdict_of("Björkvägen 26")[1].contains("under 20 minutes in 1,240 of 1,357 heating runs")
 
@@ -67,4 +70,25 @@ test "a home that's only cold gets no visit" {
     "No setting stands out",
     "None cost as much as 3% of the bill. Frost and cold took 13%, which a visit wouldn't change.",
   ]
+}
+
+test "under a weather brush, a share is of the bill in that weather" {
+  tab = open_tab("/?from=14&to=16")
+  tab.click("Ekstigen 8")
+  expect verdict(tab)[2..] == [
+    "0.110 kWh",
+    "on the logged days",
+    "21% of the bill in this weather",
+    "under 10 kr a season",
+  ]
+
+  tab.visit("/?to=-10")
+  open_home(tab, "Ringvägen 23")
+  expect verdict(tab)[1].starts_with("None cost as much as 3% of the bill in this weather. ")
+}
+
+test "ticking an installer or a house type leaves a home's whole bill" {
+  tab = open_tab("/?installers=tjader&houses=terraced")
+  tab.click("Lärkgatan 22")
+  expect verdict(tab)[4] == "20% of the bill"
 }

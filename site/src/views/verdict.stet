@@ -2,6 +2,7 @@
 import icons { Icon }
 
 import ../rules/advice { Setting, setting_to_check, worth_checking_percent }
+import ../rules/brush { Bands, all_weather }
 import ../rules/cycles { short_run_minutes }
 import ../rules/evidence { Evidence }
 import ../rules/ledger { Ledger }
@@ -9,7 +10,9 @@ import ../rules/precision { Precision }
 import ../rules/statement { Statement }
 import ./format
 
-pub view Verdict(ledger: Ledger, evidence: Evidence) {
+pub view Verdict(ledger: Ledger, evidence: Evidence, weather: Bands) {
+  bill = if weather == all_weather { "the bill" } else { "the bill in this weather" }
+
   if setting_to_check(ledger) is some(setting) {
     cost = ledger.amount(setting.part)
     statement = Statement(ledger)
@@ -24,7 +27,8 @@ pub view Verdict(ledger: Ledger, evidence: Evidence) {
       </div>
       <p class="cost">
         <strong>"{format.kwh(statement.amount(setting.part), statement.precision)} kWh"</strong>
-        <span>"{format.percent(cost, ledger.metered.electricity)} of the bill"</span>
+        <span>"on the logged days"</span>
+        <span>"{format.percent(cost, ledger.metered.electricity)} of {bill}"</span>
         <span>"{format.kronor_a_season(cost)} a season"</span>
       </p>
     </section>
@@ -34,7 +38,7 @@ pub view Verdict(ledger: Ledger, evidence: Evidence) {
       <div>
         <h3>"No setting stands out"</h3>
         <p class="reason">
-          "None cost as much as {worth_checking_percent}% of the bill. Frost and cold took "
+          "None cost as much as {worth_checking_percent}% of {bill}. Frost and cold took "
           "{format.percent(ledger.subtotal(:weather), ledger.metered.electricity)}, "
           "which a visit wouldn't change."
         </p>
@@ -51,7 +55,7 @@ fn reason_for(setting: Setting, evidence: Evidence, precision: Precision) -> Tex
     }
     :backup_start => {
       heat = format.kwh(precision.round(evidence.spare_backup), precision)
-      "The backup heater made {heat} kWh of heat that the compressor had room to make."
+      "The backup heater made {heat} kWh of heat that the compressor had room to make, on the logged days."
     }
     :tank_boost => {
       runs = evidence.tank_runs.with_noun("hot water run", "hot water runs")
