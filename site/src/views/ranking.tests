@@ -143,3 +143,23 @@ test "in every band of weather each loss is true to its last digit, and only non
     }
   }
 }
+
+test "a search for 'Nothing stands out' finds the homes that need no visit" {
+  tab = open_tab("/")
+  tab.type("Rows per page", "25")
+  for words in ["Nothing stands out", "nothing"] {
+    search(tab, words)
+    expect numbers(tab, "tbody td:first-child") == List.filled_by(13, i => F64(36 + i))
+    expect addresses(tab)[0] == "Sjövägen 18"
+  }
+}
+
+test "those homes sort after every setting, in both directions" {
+  tab = open_tab("/")
+  tab.type("Rows per page", "50")
+  for first in ["Backup heater start", "Start and stop gap"] {
+    tab.click("Check first")
+    checks = tab.texts(css(".ranking .check"))
+    expect checks[0] == first and checks[35..] == List.filled(13, Text("Nothing stands out"))
+  }
+}
