@@ -163,3 +163,23 @@ test "those homes sort after every setting, in both directions" {
     expect checks[0] == first and checks[35..] == List.filled(13, Text("Nothing stands out"))
   }
 }
+
+test "whatever words a row shows find just the homes that show them" {
+  set_time_limit(120s)
+  tab = open_tab("/")
+  tab.type("Rows per page", "50")
+  homes = addresses(tab)
+  columns = [".home small", "td:nth-child(3)", ".check"].map(it => tab.texts(css("tbody {it}")))
+  for cells in columns {
+    expect cells.size == fleet.home_count
+    for words in Set.of(cells) {
+      search(tab, words.replace(" ·", ""))
+      var showing = List<Text>()
+      for i, home in homes {
+        if cells[i] == words { showing.push(home) }
+      }
+
+      expect addresses(tab) == showing
+    }
+  }
+}
