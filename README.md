@@ -39,6 +39,7 @@ The brief leaves the rest open, so these are choices:
 - A heater or a defrost in a pause goes under its own cause. It's priced by the curve for hot water, since nothing says where its heat went.
 - Homes are ranked by kWh lost to settings. A setting is only advised if it cost at least 3% of the bill.
 - The ranking's column goes by the largest loss under the brush, whatever the search, sort or page: whole kWh from 10 kWh up, one decimal from 1, two from 0.1, and three below that. A loss that would round to zero reads "<1", "<0.1" or "<0.01", and only no loss at all reads "0".
+- A search for a setting's name finds the homes that are advised to check it, and "Nothing stands out" finds the rest. Those sort after every setting, in both directions.
 - The advice says what its figures cover: its kWh are "on the logged days", and under a weather brush a share is "of the bill in this weather". So is the 3% when no setting stands out.
 - A season's cost takes each logged day for a week, at 2 kr a kWh. It's given to the nearest 10 kr, and one above zero that would round to nothing reads "under 10 kr".
 - A breakdown goes by its own metered use, before rounding: whole kWh from 100 kWh up, one decimal from 10, two from 1, and three below that. In a home's sheet, so do the advice's cost and evidence.

@@ -8,6 +8,8 @@ import ../rules/totals { HomeTotal }
 import ./format
 import ./stack { Stack }
 
+const nothing_to_check = "Nothing stands out"
+
 // What the table sorts and searches by. Its cells are drawn from the HomeTotal at `rank`.
 data Row {
   id: Size,
@@ -19,11 +21,15 @@ data Row {
   efficiency: Int?,
   lost: Int,
   check: Text?,
+
+  // This is apart from `check`, so that it's found by a search but still sorts last, as a blank.
+  no_check: Text?,
 }
 
 Row is fields.Fields
 
 fn row_for(total: HomeTotal, rank: Int) -> Row {
+  advice = setting_to_check(total.ledger)
   Row {
     id: total.home.id,
     rank,
@@ -33,7 +39,8 @@ fn row_for(total: HomeTotal, rank: Int) -> Row {
     house: total.home.house.label,
     efficiency: total.ledger.metered.efficiency(),
     lost: total.ledger.subtotal(:settings),
-    check: setting_to_check(total.ledger).map(setting => Text(setting.label)),
+    check: advice.map(setting => Text(setting.label)),
+    no_check: if advice is none { Text(nothing_to_check) } else { none },
   }
 }
 
@@ -45,7 +52,7 @@ pub view Ranking(ranking: List<HomeTotal>, on.open: Size) {
     column("installer", "Installer", cell_class: "wide-only"),
     column("efficiency", "Efficiency", searchable: false),
     column("lost", "kWh lost to settings", searchable: false),
-    column("check", "Check first"),
+    column("check", "Check first", also_shows: ["no_check"]),
   ]
   live rows = List.filled_by(ranking.size, i => row_for(ranking[i], i + 1))
   live table = data_table.table(
@@ -109,6 +116,6 @@ view CheckCell(total: HomeTotal) {
   if setting_to_check(total.ledger) is some(setting) {
     <span class="check swatch part-{setting.part.name}">{setting.label}</span>
   } else {
-    <span class="check muted">"Nothing stands out"</span>
+    <span class="check muted">{nothing_to_check}</span>
   }
 }
