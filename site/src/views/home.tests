@@ -92,3 +92,11 @@ test "ticking an installer or a house type leaves a home's whole bill" {
   tab.click("Lärkgatan 22")
   expect verdict(tab)[4] == "20% of the bill"
 }
+
+// Its settings cost 317 kWh in all, which would be 4,440 kr.
+test "the advice's kWh, share and kronor are the advised setting's alone" {
+  shown = verdict_of("Åkervägen 15")
+  expect shown[0] == "Check first: Backup heater start"
+  expect shown[2..]
+    == ["157 kWh", "on the logged days", "12% of the bill", "about 2,200 kr a season"]
+}
