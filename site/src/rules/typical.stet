@@ -17,6 +17,11 @@ pub fn kind_of(cycle: Cycle) -> Kind? {
   claim (result == :hot_water) == (cycle.job == :hot_water)
   claim (result is none) == (cycle.job == :standby)
 
+  // Any backup heat counts, whoever is to blame for it, unless the run is short or for hot water.
+  claim (result == :short) == (cycle.job == :rooms and cycle.is_short_run)
+  spec backup = cycle.spare_backup + cycle.catch_up_backup + cycle.needed_backup
+  claim (result == :backed_up) == (cycle.job == :rooms and not cycle.is_short_run and backup > 0)
+
   if cycle.job == :standby { return none }
   if cycle.job == :hot_water { return :hot_water }
   if cycle.is_short_run { return :short }

@@ -21,6 +21,17 @@ test "a run with both backup heat and defrosts is counted once" {
   expect kind_of(Cycle { ..steady, job: :hot_water, spare_backup: 500 }) == :hot_water
 }
 
+test "each kind of backup heat is enough by itself, unless the run is short" {
+  for cycle in [
+    Cycle { ..steady, spare_backup: 1 },
+    Cycle { ..steady, catch_up_backup: 1, needless_defrost: melt },
+    Cycle { ..steady, needed_backup: 1 },
+  ] {
+    expect kind_of(cycle) == :backed_up
+    expect kind_of(Cycle { ..cycle, is_short_run: true }) == :short
+  }
+}
+
 fn run_using(heat: Int, electricity: Int) -> Judged {
   judged(Cycle { ..steady, total: Energy { heat, electricity } })
 }

@@ -26,6 +26,11 @@ test "a home opens at the kind of cycle that shows its fault" {
   expect selected_kind(home_tab("Björkvägen 30")) == "Hot water 56"
 }
 
+test "a run whose heater only made up for a defrost timer is with backup heat" {
+  expect home_tab("Granstigen 30").texts(css("[role=tab]"))
+    == ["Steady heating 1", "With defrosts 27", "With backup heat 58", "Hot water 56"]
+}
+
 test "every run is of one kind, and each kind's typical cycle adds up" {
   tab = home_tab("Åkervägen 15")
   runs = cycles_where(it => it.id == akervagen).count(it => it.cycle.job != :standby)
