@@ -154,7 +154,14 @@ test "a search for 'Nothing stands out' finds the homes that need no visit" {
   }
 }
 
-test "those homes sort after every setting, in both directions" {
+test "a setting's name finds the homes that are advised to check it" {
+  tab = open_tab("/")
+  search(tab, "Defrost timer")
+  expect tab.texts(css(".ranking .check")) == List.filled(9, Text("Defrost timer"))
+  expect addresses(tab)[0] == "Granstigen 30"
+}
+
+test "homes that need no visit sort after every setting, in both directions" {
   tab = open_tab("/")
   tab.type("Rows per page", "50")
   for first in ["Backup heater start", "Start and stop gap"] {
