@@ -19,6 +19,7 @@ pub data Home { key id: Size, address: Text, town: Text, installer: Installer, h
 // `day` counts the logged days from 0.
 pub type Judged { pub readonly day: Size, pub readonly cycle: Cycle, pub readonly ledger: Ledger }
   claim @ledger.metered == @cycle.total
+  claim @ledger.has_no_saving()
 
   // The page only adds up and shows cycles of this type, so these two cover all the code that feeds
   // it. A ledger is always what `judge` makes of the maker's own datasheet.

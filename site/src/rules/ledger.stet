@@ -48,6 +48,10 @@ pub spec fn Ledger.figure(self, figure: Figure) -> Int {
   }
 }
 
+pub spec fn Ledger.has_no_saving(self) -> Bool {
+  every part: Part { part.group is :other | :expected or @amount(part) >= 0 }
+}
+
 // Gives a name to some of what was unexplained.
 pub fn Ledger.explain(edit self, part: Part, amount: Int) {
   claim @metered == old @metered

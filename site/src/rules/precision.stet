@@ -1,5 +1,5 @@
 // How finely kilowatt-hours are shown.
-import ./advice { Setting, setting_to_check }
+import ./advice { setting_to_check }
 import ./energy { divide_rounded, is_nearest }
 import ./ledger { Ledger }
 import ./totals { HomeTotal }
@@ -55,9 +55,8 @@ pub fn loss_to_settings(ledger: Ledger, precision: Precision) -> Loss {
     :steps(steps) => steps != 0 and is_nearest(steps, exact, precision.step)
   }
 
-  // No setting is ever advised beside a loss that shows as zero. `judge` never makes one a saving.
-  spec has_no_saving = every it: Setting { ledger.amount(it.part) >= 0 }
-  claim if has_no_saving and setting_to_check(ledger) is not none { result != :nothing }
+  // No setting is ever advised beside a loss that shows as zero. Each `tally` has no saving.
+  claim if ledger.has_no_saving() and setting_to_check(ledger) is not none { result != :nothing }
 
   lost = ledger.subtotal(:settings)
   if lost == 0 { return :nothing }

@@ -71,8 +71,13 @@ pub fn home_totals(logs: [HomeLog], weather: Bands) -> List<HomeTotal> {
 pub fn tally(cycles: [Judged], weather: Bands) -> Ledger {
   claim every figure: Figure { result.figure(figure) == in_weather(cycles, weather, figure) }
 
+  // So one setting's saving can never cancel another's cost, and leave a loss of zero.
+  claim result.has_no_saving()
+
   var total = Ledger()
   for judged in cycles {
+    invariant total.has_no_saving()
+
     if weather.covers(judged.cycle.outdoor) { total.add(judged.ledger) }
   }
 
