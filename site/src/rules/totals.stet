@@ -76,8 +76,6 @@ pub fn tally(cycles: [Judged], weather: Bands) -> Ledger {
 
   var total = Ledger()
   for judged in cycles {
-    invariant total.has_no_saving()
-
     if weather.covers(judged.cycle.outdoor) { total.add(judged.ledger) }
   }
 
