@@ -52,12 +52,12 @@ The analysis has two limits:
 
 ## What's proved
 
-These claims are in site/src/rules/, and hold for any readings whose sums don't overflow. They run from a day's readings to the ledgers that the page is given.
+These claims are in site/src/rules/, and hold for any readings whose sums don't overflow. They run from a day's readings to the ledgers and the rounded figures that the page is given.
 
 **The three rules**
 
 - **Efficiency** is heat over electricity, to the nearest hundredth. The heat and the electricity both include the backup heater, and none of either is lost in making cycles, judging them or adding them up.
-- **Every ledger adds up** to its metered electricity, to the watt-hour. So does its rounded form, in which each line is within 1 kWh of the truth.
+- **Every ledger adds up** to its metered electricity, to the watt-hour. So does its rounded form, at any number of decimals, and there each line, each subtotal and the excess is within one in its last digit of the truth.
 - **Hot water** readings are never in a cycle of room heating. A hot water cycle's ledger is the same whatever the room curve and the house type are, and has nothing under overheated water or short runs. No code can make a judged cycle of hot water that's held to anything but the supplied curve for hot water.
 
 **From readings to causes**
@@ -76,6 +76,9 @@ These claims are in site/src/rules/, and hold for any readings whose sums don't 
 - **A brush selects** the cycles whose mean outdoor temperature is within its degrees, in the homes that match what's ticked. Each end of the scale also takes whatever is beyond it.
 - **The ranking** has each chosen home with any cycle in that weather, once, in order of its loss to settings. Neither of the weather's lines is in that loss, and "With good settings" takes off just that loss.
 - **The advice** is the setting that cost most, never the weather, and is given just when one cost at least 3% of the bill.
+- **No setting is advised beside zero kWh.** In a home's sheet its rounded cost is above zero. In the ranking a loss is the nearest figure, or else marked as too small to show, and is zero only if nothing was lost.
+- **The decimals** of a breakdown and of the ranking change at the sizes in the rules.
+- **A run is "With backup heat"** just when it had any, unless it's short or for hot water.
 
 ## What's only tested
 
@@ -84,7 +87,10 @@ These claims are in site/src/rules/, and hold for any readings whose sums don't 
 - **That mean temperatures are good enough.** Judging a reading at a time gives each home the same parts to within 1% of its bill. Apart from overheating and what's unexplained, they're also within 8% of themselves and 5 Wh.
 - **That the heater's line for real cold is the weather's.** The share that goes to a defrost timer is an estimate. A home is run again with drawn settings and with good ones, and that line has to agree to within 2% of the bill.
 - **That the advice is right.** The analysis never sees the settings that the readings were made with. Its advice names a real fault in every faulty home, and no weather brush makes it name a sound setting. The made-up pumps follow the same curves, so this says nothing about real ones.
-- A home's mean temperature, the evidence for the advice, the choice of typical cycles, kronor, and the address.
+- **Writing the figures out,** with their decimal points and "<". The ranking's column is compared with a plain model in every band of weather.
+- **Kronor,** including that a cost above zero never reads as 0 kr, and that the advice's are for its own setting alone.
+- **Search and sort.** Each town, house type, installer and advice has to find just the rows that show it.
+- A home's mean temperature, the evidence for the advice, the choice of typical cycles, and the address.
 - **All that's drawn,** and that the page passes the brush to the proved functions. Page tests read back the figures, bars and lines, check that hot water is drawn against its own curve, interrupt drags, and check six widths from a phone's up.
 
 No rule relies on a check at run time. A sum that overflowed would panic, and wouldn't give a wrong figure.
