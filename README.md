@@ -91,7 +91,7 @@ These claims are in site/src/rules/, and hold for any readings whose sums don't 
 - **Kronor,** including that a cost above zero never reads as 0 kr, and that the advice's are for its own setting alone.
 - **Search and sort.** Each town, house type, installer and advice has to find just the rows that show it.
 - A home's mean temperature, the evidence for the advice, the choice of typical cycles, and the address.
-- **All that's drawn,** and that the page passes the brush to the proved functions. Page tests read back the figures, bars and lines, check that hot water is drawn against its own curve, interrupt drags, and check six widths from a phone's up.
+- **All that's drawn,** and that the page passes the brush to the proved functions. Page tests read back the figures, bars and lines, check that hot water is drawn against its own curve, interrupt drags, and check seven widths from a phone's up.
 
 No rule relies on a check at run time. A sum that overflowed would panic, and wouldn't give a wrong figure.
 

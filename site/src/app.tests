@@ -37,7 +37,7 @@ test "each bar is as long as its figure, and starts where the last one ended" {
 
 test "nothing is cut off, from a phone to a wide screen" {
   tab = open_tab("/")
-  for width in [360, 660, 1000, 1100, 1280, 1600] {
+  for width in [360, 660, 1000, 1089, 1100, 1280, 1600] {
     tab.resize(width, 800)
     expect not tab.overflows_horizontally(css("html"))
     expect not tab.overflows_horizontally(css(".homes"))

@@ -12,7 +12,7 @@
 .address { font-weight: 650; text-align: start; }
 .home small { color: var(--muted-foreground); font-weight: 400; }
 
-.lost { display: grid; grid-template-columns: 2.9em clamp(5rem, 17cqw, 14rem); align-items: center; gap: 0.6rem; }
+.lost { display: grid; grid-template-columns: 2.9em clamp(4.3rem, 15.4cqw, 13.3rem); align-items: center; gap: 0.6rem; }
 .amount { font-weight: 650; text-align: end; }
 
 /* The table's own padding and font would push its last column out of sight. */
