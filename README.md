@@ -30,7 +30,7 @@ The brief leaves the rest open, so these are choices:
 | Defrosting | When the coil's sensor saw no ice, with the backup heat that made up for it | When it did |
 | Short runs | Under 20 minutes, from rest to rest | Never |
 
-- A cycle is an unbroken stretch of room heating or of hot water, and is judged and brushed by its mean temperatures. Midnight ends it, since one day a week is logged.
+- A cycle is an unbroken stretch of room heating or of hot water, and is judged and brushed by its mean temperatures. Midnight ends it, and so does a gap in the readings.
 - Its mean water leaves out defrosts, unless it has nothing else.
 - A clear coil's defrost costs the house the compressor's rated output for those minutes, and the heat that it took back. What the heater didn't supply at once is shared equally among the cycle's working readings, and each one's backup heat is the timer's up to its share.
 - A short run is charged with how far the compressor fell short of its curve. If it beat the curve, that's unexplained, and the same goes for a cycle's defrosts.
@@ -41,14 +41,43 @@ The brief leaves the rest open, so these are choices:
 - The ranking's column goes by the largest loss under the brush, whatever the search, sort or page: whole kWh from 10 kWh up, one decimal from 1, two from 0.1, and three below that. A loss that would round to zero reads "<1", "<0.1" or "<0.01", and only no loss at all reads "0".
 - A search for a setting's name finds the homes that are advised to check it, and "Nothing stands out" finds the rest. Those sort after every setting, in both directions.
 - The advice says what its figures cover: its kWh are "on the logged days", and under a weather brush a share is "of the bill in this weather". So is the 3% when no setting stands out.
-- A season's cost takes each logged day for a week, at 2 kr a kWh. It's given to the nearest 10 kr, and one above zero that would round to nothing reads "under 10 kr".
+- In the made-up fleet, a season's cost takes each logged day for a week, at 2 kr a kWh. A file's kronor are for its readings alone, "on the logged days", at the same price. A cost is given to the nearest 10 kr, and one above zero that would round to nothing reads "under 10 kr".
 - A breakdown goes by its own metered use, before rounding: whole kWh from 100 kWh up, one decimal from 10, two from 1, and three below that. In a home's sheet, so do the advice's cost and evidence.
 - Each breakdown is rounded so that it adds up. Several homes' rounded figures may not add up to the fleet's.
 
-The analysis has two limits:
+The analysis has three limits:
 
-- **Off the edge of a curve, the edge's value holds,** since the maker promises nothing beyond it. So what water costs above 65 °C is unexplained, and isn't overheating. The fleet stays within the curves.
+- **Off the edge of a curve, the edge's value holds,** since the maker promises nothing beyond it. So what water costs above 65 °C is unexplained, and isn't overheating. The made-up fleet stays within the curves, but a file needn't.
 - **A tank's temperature is never a loss,** since it's a matter of hygiene. Hot water is judged at the temperature that it had.
+- **A longer log loses more,** since homes are ranked by kWh and not by kWh an hour. So a file's homes each show their hours logged, to one decimal and whatever the brush, in the ranking and the sheet.
+
+## Your own readings
+
+"Open readings" takes a UTF-8 CSV file, which is never sent or saved. Its header names these twelve columns, in any order, and other columns are ignored.
+
+    address,town,installer,house,time,job,outdoor,water,heat,electricity,backup,defrost
+    Storgatan 1,Luleå,Norr VVS,Terraced,2026-01-15 06:00,rooms,-20,55,310,200,0,off
+
+| Column | What it holds |
+|-|-|
+| address, town | Together, a home. Neither is blank |
+| installer | Not blank, and the same on all of a home's rows |
+| house | 1920s timber, 1970s brick, Terraced or Low-energy, and the same on all of a home's rows |
+| time | The start of a five-minute reading, on a multiple of five minutes, by a clock without summer time |
+| job | rooms, hot_water or standby |
+| outdoor, water | °C to one decimal at most, from −50 to 50 and from 0 to 100 |
+| heat, electricity, backup | Whole Wh from 0 to 10,000, but heat may go down to −10,000. The first two leave out the backup heater |
+| defrost | off, iced_coil or clear_coil |
+
+- It has commas and decimal points, or semicolons and decimal commas, as its header shows. Quoted cells, blank lines, Windows line endings and a byte order mark are accepted, and rows come in any order.
+- It may have 500,000 readings, 500 homes and 50 installers.
+- A file that breaks any of this, has no readings, or gives one home the same time twice is refused whole, and nothing changes but the message. That lists its first ten bad lines. Where two lines clash, it lists the later and names the earlier.
+- Every reading of an opened file counts exactly once, for its own home, and the order of rows changes no figure. With no brush, metered use is the file's electricity plus its backup.
+- A gap is never filled in. It ends a cycle, a run beside it isn't short, and the charts of a day or a cycle leave it blank.
+- A file's homes that lost the same are ranked by address and then town.
+- Opening a file clears the brush and closes any home, and so does "Show the sample". Back undoes either, and never carries one fleet's brush or home over to another.
+- A reload, or a link copied while a file is open, shows the made-up fleet unbrushed, and says that the file must be opened again.
+- "Download the sample" saves all the made-up readings in this form.
 
 ## What's proved
 
