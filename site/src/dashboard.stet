@@ -2,7 +2,7 @@
 // it and Back undoes it.
 import router
 
-import ./place { HomeId, Place }
+import ./place { Place }
 import ./rules/brush { Bands, Brush, toggle }
 import ./rules/homes { Installer }
 import ./rules/houses { House }
@@ -10,8 +10,9 @@ import ./rules/totals
 import ./sample/fleet
 
 pub live logs = fleet.judged_fleet()
+pub live installers = fleet.installers()
 
-live current = Place.read(name => router.query(name))
+live current = Place.read(@installers, @logs.size, name => router.query(name))
 
 // A drag only reaches the address when it ends, so one that's called off leaves no step for Back.
 var dragged: Bands? = none
@@ -27,7 +28,7 @@ pub live home_totals = totals.home_totals(@logs, @weather)
 pub live ranking = totals.rank(@home_totals, @choice)
 pub live ledger = totals.combine(@ranking)
 pub live band_ledgers = totals.by_band(@logs, @choice)
-pub live installer_ledgers = Installer.all.map(it => totals.of_installer(@home_totals, @choice, it))
+pub live installer_ledgers = @installers.map(it => totals.of_installer(@home_totals, @choice, it))
 pub live house_ledgers = House.all.map(it => totals.of_house(@home_totals, @choice, it))
 
 pub fn preview_weather(bands: Bands?) { @dragged = bands }
@@ -56,7 +57,7 @@ pub fn toggle_house(house: House) {
 
 pub fn clear_brush() { router.step(address_of(Place {})) }
 
-pub fn open_home(id: HomeId) { router.step(address_of(Place { ..@current, home: id })) }
+pub fn open_home(id: Size) { router.step(address_of(Place { ..@current, home: id })) }
 
 pub fn close_home() {
   router.return_to(address_of(Place { ..@current, home: none }))

@@ -2,11 +2,8 @@
 import ./rules/brush { Bands, Brush, Choice, all_weather }
 import ./rules/homes { Installer }
 import ./rules/houses { House }
-import ./sample/fleet { home_count }
 
-pub type HomeId = Int where 0 <= it < home_count
-
-pub data Place { brush: Brush = Brush {}, home: HomeId? = none }
+pub data Place { brush: Brush = Brush {}, home: Size? = none }
 
 // Only what differs from the first screen is written, as in "?from=-6&to=4&houses=brick,timber".
 pub fn Place.query(self) -> Text {
@@ -17,7 +14,7 @@ pub fn Place.query(self) -> Text {
   }
 
   if not choice.installers.is_empty() {
-    parts.push("installers={choice.installers.map(it => Text(it.name)).join(",")}")
+    parts.push("installers={choice.installers.map(it => it.name).join(",")}")
   }
 
   if not choice.houses.is_empty() {
@@ -28,18 +25,19 @@ pub fn Place.query(self) -> Text {
   if parts.is_empty() { "" } else { "?{parts.join("&")}" }
 }
 
-// Anyone can edit an address, so a part that makes no sense is ignored.
-pub fn Place.read(parameter: fn(Str) -> Text?) -> Place {
+// Anyone can edit an address, so a part that makes no sense for this fleet is ignored.
+pub fn Place.read(installers: [Installer], home_count: Size, parameter: fn(Str) -> Text?) -> Place {
   low = degrees_in(parameter("from")) else all_weather.low_degrees()
   high = degrees_in(parameter("to")) else all_weather.high_degrees()
   choice = Choice {
-    installers: Installer.all.filter(it => is_listed(it.name, parameter("installers"))),
+    installers: installers.filter(it => is_listed(it.name, parameter("installers"))),
     houses: House.all.filter(it => is_listed(it.name, parameter("houses"))),
   }
 
+  home = parameter("home")?.to_int() else -1
   Place {
     brush: Brush { weather: Bands.from_degrees(low, high), choice },
-    home: HomeId.of(parameter("home")?.to_int() else -1),
+    home: if 0 <= home < home_count { home } else { none },
   }
 }
 

@@ -6,13 +6,8 @@ import ./judge { judge }
 import ./ledger { Ledger }
 import ./readings { Reading }
 
-pub table Installer | label: Str {
-  blames            | "Blåmes Energi"
-  kotte             | "Kottes VVS"
-  lingon            | "Lingon Värme"
-  snosparv          | "Snösparv Kyla"
-  tjader            | "Tjäders Rör"
-}
+// `name` stands for it in a link.
+pub data Installer { key name: Text, label: Text }
 
 pub data Home { key id: Size, address: Text, town: Text, installer: Installer, house: House }
 

@@ -1,3 +1,4 @@
+import ../sample/fleet { Firm }
 import ./brush { all_weather }
 import ./cycles { Cycle, Span }
 import ./energy { Energy }
@@ -18,8 +19,8 @@ fn run(outdoor: Tenths, readings: Size, to_settings: Int, to_weather: Int = 0) -
   Judged(0, cycle, :timber)
 }
 
-fn log(id: Size, installer: Installer, house: House, take cycles: List<Judged>) -> HomeLog {
-  HomeLog { home: Home { id, address: "", town: "", installer, house }, cycles }
+fn log(id: Size, firm: Firm, house: House, take cycles: List<Judged>) -> HomeLog {
+  HomeLog { home: Home { id, address: "", town: "", installer: firm.installer(), house }, cycles }
 }
 
 fn three_homes() -> List<HomeLog> {
@@ -43,17 +44,23 @@ test "homes are ranked by what their settings cost in the chosen weather" {
 }
 
 test "a home has to match both the installers and the houses" {
-  expect ranked_ids(all_weather, Choice { installers: [:lingon] }) == [1, 2]
-  expect ranked_ids(all_weather, Choice { installers: [:lingon], houses: [:timber] }) == [2]
+  lingon = Firm.lingon.installer()
+  expect ranked_ids(all_weather, Choice { installers: [lingon] }) == [1, 2]
+  expect ranked_ids(all_weather, Choice { installers: [lingon], houses: [:timber] }) == [2]
   expect ranked_ids(all_weather, Choice { houses: [:timber, :modern] }) == [1, 2, 0]
-  expect ranked_ids(all_weather, Choice { installers: [:kotte] }).is_empty()
+  expect ranked_ids(all_weather, Choice { installers: [Firm.kotte.installer()] }).is_empty()
 }
 
 test "the mean temperature goes by time, and not by cycles" {
   expect home_totals(three_homes(), all_weather).map(it => it.outdoor) == [-110, 40, 19]
 }
 
-test "each band has what brushing just that band would show" (band: Band, choice: Choice) {
+test "each band has what brushing just that band would show" (
+  band: Band,
+  firms: List<Firm>,
+  houses: List<House>,
+) {
+  choice = Choice { installers: firms.map(it => it.installer()), houses }
   totals = home_totals(three_homes(), Bands { first: band, last: band })
   expect by_band(three_homes(), choice)[band] == combine(rank(totals, choice))
 }

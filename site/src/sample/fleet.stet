@@ -17,6 +17,18 @@ const streets = [
   "Åkervägen", "Lärkgatan", "Hagvägen", "Smedjegatan", "Tallbacken", "Ängsgatan",
 ]
 
+pub table Firm | label: Str {
+  blames       | "Blåmes Energi"
+  kotte        | "Kottes VVS"
+  lingon       | "Lingon Värme"
+  snosparv     | "Snösparv Kyla"
+  tjader       | "Tjäders Rör"
+}
+
+pub fn Firm.installer(self) -> Installer { Installer { name: @name, label: @label } }
+
+pub fn installers() -> List<Installer> { Firm.all.map(it => it.installer()) }
+
 pub fn judged_fleet() -> List<HomeLog> { List.filled_by(home_count, id => log_of(id)) }
 
 fn log_of(id: Size) -> HomeLog {
@@ -44,16 +56,18 @@ pub fn home_of(id: Size) -> Home {
     id,
     address: "{streets[id % streets.size]} {1 + id * 7 % 31}",
     town: town_of(id).label,
-    installer: installers_in(town_of(id))[id % homes_per_town % 3],
+    installer: firm_of(id).installer(),
     house: House.all[(id + id / homes_per_town) % House.all.size],
   }
 }
 
 fn town_of(id: Size) -> Town { Town.all[id / homes_per_town] }
 
+fn firm_of(id: Size) -> Firm { installers_in(town_of(id))[id % homes_per_town % 3] }
+
 // The most careful installer works in the north, so its homes look bad until the cold is allowed
 // for.
-table installers_in(town: Town) -> [Installer; 3] {
+table installers_in(town: Town) -> [Firm; 3] {
   :malmo    => [:lingon, :tjader, :blames]
   :goteborg => [:tjader, :lingon, :kotte]
   :uppsala  => [:blames, :lingon, :tjader]
@@ -69,7 +83,7 @@ fn site_of(id: Size) -> Site {
     house: home.house,
     heat_loss: usual_heat_loss(home.house) * (0.9 + 0.2 * dice.float()),
     quality: 1.0 + 0.02 * dice.float(),
-    settings: settings_by(home.installer, edit dice),
+    settings: settings_by(firm_of(id), edit dice),
   }
 }
 
@@ -81,7 +95,7 @@ table usual_heat_loss(house: House) -> F64 {
 }
 
 // An installer's habit shows in most of their homes, and anyone makes another slip now and then.
-fn settings_by(installer: Installer, edit dice: random.Rng) -> Settings {
+fn settings_by(installer: Firm, edit dice: random.Rng) -> Settings {
   var settings = Settings { extra_water: dice.between(0, 10) }
   if slips(installer == :tjader, edit dice) { settings.extra_water = dice.between(60, 130) }
   if slips(installer == :kotte, edit dice) { settings.backup_below = dice.between(-70, 10) }

@@ -1,6 +1,5 @@
 // The three ways to narrow the page: by weather, installer and house type.
 import ../dashboard
-import ../rules/homes { Installer }
 import ../rules/houses { House }
 import ../rules/ledger { Ledger }
 import ./format
@@ -35,10 +34,10 @@ pub view Brushes() {
     </section>
     <section class="installers">
       <h3>"Installer" <small>"lost to settings"</small></h3>
-      for installer in Installer.all {
+      for i, installer in dashboard.installers {
         <Option
           label={installer.label}
-          ledger={dashboard.installer_ledgers[Int(installer)]}
+          ledger={dashboard.installer_ledgers[i]}
           full_per_mille={@worst}
           is_chosen={dashboard.choice.installers.has(installer)}
           on.toggle={dashboard.toggle_installer(installer)}

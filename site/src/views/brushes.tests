@@ -4,6 +4,7 @@ import ../helpers {
   cycles_where, expect_breakdown, kwh_of, metered_kwh, numbers, setting_parts, style_of,
 }
 import ../rules/homes { Judged }
+import ../sample/fleet
 
 with test_tabs
 
@@ -15,7 +16,7 @@ test "installers add to each other, and house types and weather narrow them" {
   tab = open_tab("/")
   tab.click("Tjäders Rör")
   tab.click("Kottes VVS")
-  expect_breakdown(tab, "main", cycles_where(it => it.installer is :tjader | :kotte))
+  expect_breakdown(tab, "main", cycles_where(it => it.installer.name is "tjader" | "kotte"))
 
   tab.click("1970s brick")
   tab.click("Kottes VVS")
@@ -23,7 +24,7 @@ test "installers add to each other, and house types and weather narrow them" {
   expect_breakdown(
     tab,
     "main",
-    cycles_where(it => it.installer == :tjader and it.house == :brick, high: 0),
+    cycles_where(it => it.installer.name == "tjader" and it.house == :brick, high: 0),
   )
   expect tab.has_text(css(".finding"), "In 3 homes,")
 
@@ -38,16 +39,17 @@ test "each brush's figures follow the other brushes, and not its own" {
   tab.click("Terraced")
   tab.type("Coldest", "0")
 
-  expect numbers(tab, ".installers .share") == Installer.all.map(installer => {
+  expect numbers(tab, ".installers .share") == fleet.installers().map(installer => {
     percent_lost(cycles_where(it => it.installer == installer and it.house == :terraced, low: 0))
   })
 
   expect numbers(tab, ".houses .share") == House.all.map(house => {
-    percent_lost(cycles_where(it => it.installer == :lingon and it.house == house, low: 0))
+    percent_lost(cycles_where(it => it.installer.name == "lingon" and it.house == house, low: 0))
   })
 
   // The weather chart still shows the band from -4 to -2 °C, for the chosen homes.
-  cycles = cycles_where(it => it.installer == :lingon and it.house == :terraced, low: -4, high: -2)
+  cycles =
+    cycles_where(it => it.installer.name == "lingon" and it.house == :terraced, low: -4, high: -2)
   top = numbers(tab, ".chart .level").max() else 0.0
   height = style_of(tab, ".chart > div:nth-of-type(10) .part-short_runs", "flex-basis")
   expect height.is_near(10_000.0 / top * kwh_of(cycles, [:short_runs]) / metered_kwh(cycles), 0.05)
@@ -59,8 +61,8 @@ test "the installers' bars share a scale" {
     style_of(tab, ".installers label:nth-of-type({row}) .part-overheated_water", "flex-basis")
   })
 
-  shares = [Installer.kotte, :tjader].map(installer => {
-    cycles = cycles_where(it => it.installer == installer)
+  shares = ["kotte", "tjader"].map(name => {
+    cycles = cycles_where(it => it.installer.name == name)
     kwh_of(cycles, [:overheated_water]) / metered_kwh(cycles)
   })
 

@@ -130,7 +130,7 @@ test "in every band of weather each loss is true to its last digit, and only non
 
       var lost = List<Int>()
       for log in logs {
-        if is_ticked and log.home.installer != :lingon { continue }
+        if is_ticked and log.home.installer.name != "lingon" { continue }
         cycles = log.cycles.filter(it => (it.cycle.outdoor.clamp(-220, 159) - 10 * low) is 0..=19)
         if not cycles.is_empty() { lost.push(watt_hours_of(cycles, setting_parts)) }
       }
