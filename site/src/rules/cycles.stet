@@ -1,4 +1,4 @@
-// Divides a day's readings into operating cycles, and sums up each one.
+// Divides an unbroken stretch of readings into operating cycles, and sums up each one.
 import ./datasheet { rated_output }
 import ./energy { Energy, divide_rounded, is_nearest }
 import ./readings { Defrost, Job, Reading, Tenths, heater_energy, minutes_per_reading }
@@ -34,6 +34,13 @@ pub fn Cycle.ordinary_work(self) -> Energy {
   Energy { heat: @total.heat - extras.heat, electricity: @total.electricity - extras.electricity }
 }
 
+pub fn Cycle.later_by(self, readings: Size) -> Cycle {
+  claim result.span.start == @span.start + readings and result.span.end == @span.end + readings
+  claim Cycle { ..result, span: @span } == self
+
+  Cycle { ..self, span: Span { start: @span.start + readings, end: @span.end + readings } }
+}
+
 pub fn divide(readings: [Reading]) -> List<Cycle> {
   // Every watt-hour that was metered is in the cycles.
   claim result.sum(cycle => cycle.total.electricity) == readings.sum(electricity_of)
@@ -66,15 +73,15 @@ spec fn is_one_job(readings: [Reading], span: Span, job: Job) -> Bool {
   span.end <= readings.size and every i in span.start..span.end { readings[i].job == job }
 }
 
-spec fn is_summary_of(day: [Reading], cycle: Cycle) -> Bool {
-  if cycle.span.end > day.size { return false }
-  own = day[cycle.span.start..cycle.span.end]
+spec fn is_summary_of(stretch: [Reading], cycle: Cycle) -> Bool {
+  if cycle.span.end > stretch.size { return false }
+  own = stretch[cycle.span.start..cycle.span.end]
   has_energy_of(own, cycle)
     and has_temperatures_of(own, cycle)
     and has_backup_of(own, cycle)
     and is_pump_energy_of(own.filter(it => it.defrost == :clear_coil), cycle.needless_defrost)
     and is_pump_energy_of(own.filter(it => it.defrost == :iced_coil), cycle.frost_defrost)
-    and cycle.is_short_run == is_brief_and_between_rests(day, cycle)
+    and cycle.is_short_run == is_brief_and_between_rests(stretch, cycle)
 }
 
 spec fn has_energy_of(readings: [Reading], cycle: Cycle) -> Bool {
@@ -138,14 +145,14 @@ spec fn is_pump_energy_of(readings: [Reading], energy: Energy) -> Bool {
 }
 
 // Room heating for under 20 minutes, with standby in the readings just before and just after it.
-spec fn is_brief_and_between_rests(day: [Reading], cycle: Cycle) -> Bool {
+spec fn is_brief_and_between_rests(stretch: [Reading], cycle: Cycle) -> Bool {
   Span { start, end } = cycle.span
   cycle.job == :rooms
     and 5 * (end - start) < 20
     and 0 < start
-    and end < day.size
-    and day[start - 1].job == :standby
-    and day[end].job == :standby
+    and end < stretch.size
+    and stretch[start - 1].job == :standby
+    and stretch[end].job == :standby
 }
 
 fn span_from(readings: [Reading], start: Size) -> Span {
@@ -158,32 +165,32 @@ fn span_from(readings: [Reading], start: Size) -> Span {
   Span { start, end }
 }
 
-fn summarize(day: [Reading], span: Span) -> Cycle {
-  require span.end <= day.size
-  claim result.span == span and result.job == day[span.start].job
-  claim result.total.electricity == day[span.start..span.end].sum(electricity_of)
-  claim result.total.heat == day[span.start..span.end].sum(heat_of)
-  claim has_energy_of(day[span.start..span.end], result)
-  claim has_temperatures_of(day[span.start..span.end], result)
-  claim has_backup_of(day[span.start..span.end], result)
-  claim is_summary_of(day, result)
+fn summarize(stretch: [Reading], span: Span) -> Cycle {
+  require span.end <= stretch.size
+  claim result.span == span and result.job == stretch[span.start].job
+  claim result.total.electricity == stretch[span.start..span.end].sum(electricity_of)
+  claim result.total.heat == stretch[span.start..span.end].sum(heat_of)
+  claim has_energy_of(stretch[span.start..span.end], result)
+  claim has_temperatures_of(stretch[span.start..span.end], result)
+  claim has_backup_of(stretch[span.start..span.end], result)
+  claim is_summary_of(stretch, result)
 
   // With no ice, and no call for more than the compressor can make, the cold needed no heater.
-  claim if day[span.start..span.end].all(is_within_compressor) { result.needed_backup == 0 }
+  claim if stretch[span.start..span.end].all(is_within_compressor) { result.needed_backup == 0 }
 
   // And a timer that never defrosted a clear coil answers for none.
-  claim if day[span.start..span.end].all(it => it.defrost != :clear_coil) {
+  claim if stretch[span.start..span.end].all(it => it.defrost != :clear_coil) {
     result.catch_up_backup == 0
   }
 
-  readings = day[span.start..span.end]
+  readings = stretch[span.start..span.end]
   (spare_backup, catch_up_backup, needed_backup) = split_backup(readings)
   Cycle {
-    job: day[span.start].job,
+    job: stretch[span.start].job,
     span,
     outdoor: divide_rounded(readings.sum(reading => reading.outdoor), readings.size),
     water: working_water(readings),
-    is_short_run: is_short_run(day, span),
+    is_short_run: is_short_run(stretch, span),
     total: Energy { heat: readings.sum(heat_of), electricity: readings.sum(electricity_of) },
     spare_backup,
     catch_up_backup,
@@ -282,8 +289,10 @@ fn working_water(readings: [Reading]) -> Tenths {
 }
 
 // A run only counts as short if it started from rest and stopped by itself. One that was cut off by
-// midnight or by a call for hot water says nothing about the settings.
-fn is_short_run(day: [Reading], span: Span) -> Bool {
-  is_brief = day[span.start].job == :rooms and span.minutes() < short_run_minutes
-  is_brief and day.get(span.start - 1)?.job == :standby and day.get(span.end)?.job == :standby
+// midnight, by a gap or by a call for hot water says nothing about the settings.
+fn is_short_run(stretch: [Reading], span: Span) -> Bool {
+  is_brief = stretch[span.start].job == :rooms and span.minutes() < short_run_minutes
+  is_brief
+    and stretch.get(span.start - 1)?.job == :standby
+    and stretch.get(span.end)?.job == :standby
 }

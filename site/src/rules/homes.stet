@@ -1,18 +1,24 @@
 // A home, and its judged cycles. This is all that the analysis knows: it never sees the settings.
+import time
+
 import ./cycles { Cycle, divide }
 import ./datasheet { supplied }
 import ./houses { House }
 import ./judge { judge }
 import ./ledger { Ledger }
-import ./readings { Reading }
+import ./stretches { Stretch }
 
 // `name` stands for it in a link.
 pub data Installer { key name: Text, label: Text }
 
 pub data Home { key id: Size, address: Text, town: Text, installer: Installer, house: House }
 
-// `day` counts the logged days from 0.
-pub type Judged { pub readonly day: Size, pub readonly cycle: Cycle, pub readonly ledger: Ledger }
+// Its cycle's span counts from that day's midnight.
+pub type Judged {
+  pub readonly day: time.DayNumber,
+  pub readonly cycle: Cycle,
+  pub readonly ledger: Ledger,
+}
   claim @ledger.metered == @cycle.total
   claim @ledger.has_no_saving()
 
@@ -23,7 +29,7 @@ pub type Judged { pub readonly day: Size, pub readonly cycle: Cycle, pub readonl
   // Hot water is held to the maker's curve for hot water, and to nothing that's meant for rooms.
   claim if @cycle.job == :hot_water { is_held_to_hot_water_curve(@cycle, @ledger) }
 
-pub fn Judged.new(day: Size, cycle: Cycle, house: House) -> Judged {
+pub fn Judged.new(day: time.DayNumber, cycle: Cycle, house: House) -> Judged {
   claim result.day == day and result.cycle == cycle
   claim result.ledger == judge(cycle, house, supplied)
 
@@ -40,25 +46,31 @@ spec fn is_held_to_hot_water_curve(cycle: Cycle, ledger: Ledger) -> Bool {
 
 pub data HomeLog { home: Home, cycles: List<Judged> }
 
-pub fn judge_day(day: Size, readings: [Reading], house: House) -> List<Judged> {
-  claim result.sum(it => it.ledger.metered.electricity)
-    == readings.sum(it => it.total().electricity)
-  claim result.sum(it => it.ledger.metered.heat) == readings.sum(it => it.total().heat)
+pub fn HomeLog.new(home: Home, stretches: [Stretch]) -> HomeLog {
+  HomeLog { home, cycles: stretches.flat_map(it => judge_stretch(it, home.house)) }
+}
 
-  // These are the day's own cycles, each judged for this house by the maker's own datasheet.
-  claim result.map(it => it.cycle) == divide(readings)
+// Each stretch is divided by itself, so no cycle crosses a gap, and no run beside one is short.
+pub fn judge_stretch(stretch: Stretch, house: House) -> List<Judged> {
+  claim result.sum(it => it.ledger.metered.electricity)
+    == stretch.readings.sum(it => it.total().electricity)
+  claim result.sum(it => it.ledger.metered.heat) == stretch.readings.sum(it => it.total().heat)
+
+  // These are the stretch's own cycles, at their true times of day, each judged for this house by
+  // the maker's own datasheet.
+  claim result.map(it => it.cycle) == divide(stretch.readings).map(it => it.later_by(stretch.start))
   claim every it in result {
-    it.day == day and it.ledger == judge(it.cycle, house, supplied)
+    it.day == stretch.day and it.ledger == judge(it.cycle, house, supplied)
   }
 
-  cycles = divide(readings)
+  cycles = divide(stretch.readings)
   var judged = List<Judged>()
   for i, cycle in cycles {
     invariant judged.sum(it => it.ledger.metered.heat) == cycles[..i].sum(it => it.total.heat)
     invariant judged.sum(it => it.ledger.metered.electricity)
       == cycles[..i].sum(it => it.total.electricity)
 
-    judged.push(Judged(day, cycle, house))
+    judged.push(Judged(stretch.day, cycle.later_by(stretch.start), house))
   }
 
   judged

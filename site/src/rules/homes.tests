@@ -1,10 +1,11 @@
 // Checks the whole analysis, from readings to ledgers, against the plain model.
 import ../sample/fleet
-import ../sample/weather { days_logged }
+import ../sample/weather { date_of, days_logged }
 import ./energy { Energy }
 import ./ledger { Part }
 import ./model { Account }
-import ./readings { Defrost, Job }
+import ./readings { Defrost, Job, Reading }
+import ./stretches { Slot, Timed, stretches_of }
 
 fn account_of(judged: Judged) -> Account {
   Account {
@@ -18,12 +19,19 @@ fn account_of(judged: Judged) -> Account {
   }
 }
 
+fn without_gaps(day: [Reading]) -> List<Reading?> { day.map(it => some(it)) }
+
+fn judge_day(day: [Reading], house: House) -> List<Judged> {
+  judge_stretch(Stretch { day: 0, start: 0, readings: day }, house)
+}
+
 test "every cycle of the fleet has the model's figures, to the watt-hour" {
+  days = List.filled_by(days_logged, day => date_of(day).day_number())
   for log in fleet.judged_fleet() {
-    expect log.cycles.all(it => it.day < days_logged)
+    expect log.cycles.all(it => days.has(it.day))
     for day in 0..days_logged {
-      expect log.cycles.filter(it => it.day == day).map(account_of)
-        == model.accounts(fleet.readings_of(log.home.id, day), log.home.house)
+      expect log.cycles.filter(it => it.day == days[day]).map(account_of)
+        == model.accounts(without_gaps(fleet.readings_of(log.home.id, day)), log.home.house)
     }
   }
 }
@@ -59,7 +67,7 @@ test "any day has the model's figures, to the watt-hour" (
   house: House,
 ) {
   day = day_of(stretches)
-  expect judge_day(0, day, house).map(account_of) == model.accounts(day, house)
+  expect judge_day(day, house).map(account_of) == model.accounts(without_gaps(day), house)
 }
 
 test "so has each day of up to seven readings, whatever the order of its jobs" {
@@ -73,14 +81,47 @@ test "so has each day of up to seven readings, whatever the order of its jobs" {
         pump,
       })
 
-      expect judge_day(0, day, :brick).map(account_of) == model.accounts(day, :brick)
+      expect judge_day(day, :brick).map(account_of) == model.accounts(without_gaps(day), :brick)
     }
   }
 }
 
+fn judge_with_gaps(day: [Reading?], house: House) -> List<Account> {
+  var log = List<Timed>()
+  for slot, logged in day {
+    if logged is some(reading) { log.push(Timed { day: 0, slot, reading }) }
+  }
+
+  home = Home { ..fleet.home_of(0), house }
+  HomeLog(home, stretches_of(log)).cycles.map(account_of)
+}
+
+test "so has any day with gaps" (
+  stretches: List<(Job, List<Sample>)>,
+  gaps: List<Slot>,
+  house: House,
+) {
+  var day = without_gaps(day_of(stretches))
+  day.truncate(288)
+  if day.is_empty() { return }
+  for gap in gaps { day[gap % day.size] = none }
+  expect judge_with_gaps(day, house) == model.accounts(day, house)
+}
+
+test "and each day of six places, whatever the order of its jobs and gaps" {
+  pump = Energy { heat: 300, electricity: 150 }
+  for order in 0..4.pow(6) {
+    day = List.filled_by(6, i => {
+      Job.all.get(order / 4.pow(i) % 4).map(job => Reading { job, outdoor: 0, water: 400, pump })
+    })
+
+    expect judge_with_gaps(day, :brick) == model.accounts(day, :brick)
+  }
+}
+
 // Judges one reading at its own temperatures, in floating point, with no cycles and no ledgers.
-fn model_parts(day: [Reading], at: Int, house: House) -> List<(Part, F64)> {
-  reading = day[at]
+fn model_parts(day: [Reading?], at: Int, house: House) -> List<(Part, F64)> {
+  reading = day[at] else return []
   if reading.job == :standby { return [(:standby, F64(reading.pump.electricity))] }
 
   is_rooms = reading.job == :rooms
@@ -124,7 +165,7 @@ test "judging a reading at a time would give every home much the same parts" {
   for log in fleet.judged_fleet() {
     var modeled = Map<Part, F64>()
     for day in 0..days_logged {
-      readings = fleet.readings_of(log.home.id, day)
+      readings = without_gaps(fleet.readings_of(log.home.id, day))
       for at in 0..readings.size {
         for (part, amount) in model_parts(readings, at, log.home.house) {
           modeled.get_or_insert(part, 0.0) += amount
@@ -163,6 +204,6 @@ test "a heater that runs while a clear coil is defrosted is the timer's fault" {
     defrost: :clear_coil,
   }
 
-  expect judge_day(0, [reading], :brick).map(it => account_of(it).parts)
+  expect judge_day([reading], :brick).map(it => account_of(it).parts)
     == [[(:needless_defrost, 330 - 27), (:expected_rooms, 27)]]
 }

@@ -69,15 +69,21 @@ pub fn spare_backup(reading: Reading) -> Int {
   min(reading.backup, room_for(reading))
 }
 
+// A day has a place for each five minutes, which is empty where nothing was logged.
+fn job_at(day: [Reading?], at: Int) -> Job? {
+  reading = try day.get(at)
+  reading?.job
+}
+
 // The part of one reading's backup heat that's down to the clear-coil defrosts in its cycle.
-pub fn catch_up_backup(day: [Reading], at: Int) -> Int {
-  reading = day[at]
+pub fn catch_up_backup(day: [Reading?], at: Int) -> Int {
+  reading = day[at] else return 0
   if reading.backup == 0 or reading.defrost == :iced_coil { return 0 }
   if reading.defrost == :clear_coil { return min(reading.backup, room_for(reading)) }
 
   var next = at, missed = 0, working = 0
-  while day.get(next - 1)?.job == reading.job { next -= 1 }
-  while day.get(next) is some(other) and other.job == reading.job {
+  while job_at(day, next - 1) == reading.job { next -= 1 }
+  while job_at(day, next) == reading.job and day[next] is some(other) {
     if other.defrost == :off { working += 1 }
     if other.defrost == :clear_coil { missed += max(0, room_for(other) - other.backup) }
     next += 1
@@ -86,13 +92,11 @@ pub fn catch_up_backup(day: [Reading], at: Int) -> Int {
   min(reading.backup - spare_backup(reading), missed / working)
 }
 
-pub fn is_in_short_run(day: [Reading], at: Int) -> Bool {
+pub fn is_in_short_run(day: [Reading?], at: Int) -> Bool {
   var before = at, after = at
-  while day.get(before)?.job == :rooms { before -= 1 }
-  while day.get(after)?.job == :rooms { after += 1 }
-  0 < after - before - 1 < 4
-    and day.get(before)?.job == :standby
-    and day.get(after)?.job == :standby
+  while job_at(day, before) == :rooms { before -= 1 }
+  while job_at(day, after) == :rooms { after += 1 }
+  0 < after - before - 1 < 4 and job_at(day, before) == :standby and job_at(day, after) == :standby
 }
 
 // A cycle's place in its day, what's shown of it, and its parts that aren't zero.
@@ -106,20 +110,20 @@ pub data Account {
   parts: List<(Part, Int)>,
 }
 
-pub fn accounts(day: [Reading], house: House) -> List<Account> {
+pub fn accounts(day: [Reading?], house: House) -> List<Account> {
   var found = List<Account>(), start = 0
   for i, reading in day {
-    if day.get(i + 1)?.job == reading.job { continue }
-    found.push(account(day, start, i + 1, house))
+    if job_at(day, i + 1) == reading?.job { continue }
+    if reading is not none { found.push(account(day, start, i + 1, house)) }
     start = i + 1
   }
 
   found
 }
 
-fn account(day: [Reading], start: Int, end: Int, house: House) -> Account {
-  readings = day[start..end]
-  job = day[start].job
+fn account(day: [Reading?], start: Int, end: Int, house: House) -> Account {
+  readings = day[start..end].filter_map(it => it)
+  job = readings[0].job
   heat = readings.sum(it => it.pump.heat + it.backup)
   electricity = readings.sum(it => it.pump.electricity + it.backup)
   outdoor = nearest(readings.sum(it => it.outdoor), readings.size)

@@ -1,11 +1,12 @@
 // The made-up fleet: 48 homes with the same pump, set up by five installers with their own habits.
 import random
 
-import ../rules/homes { Home, HomeLog, Installer, judge_day }
+import ../rules/homes { Home, HomeLog, Installer }
 import ../rules/houses { House }
 import ../rules/readings { Reading }
+import ../rules/stretches { Stretch }
 import ./pump { Settings, Site, simulate_day }
-import ./weather { Town, days_logged, weather_on }
+import ./weather { Town, date_of, days_logged, weather_on }
 
 pub const home_count = 48
 
@@ -29,15 +30,15 @@ pub fn Firm.installer(self) -> Installer { Installer { name: @name, label: @labe
 
 pub fn installers() -> List<Installer> { Firm.all.map(it => it.installer()) }
 
-pub fn judged_fleet() -> List<HomeLog> { List.filled_by(home_count, id => log_of(id)) }
+pub fn judged_fleet() -> List<HomeLog> {
+  List.filled_by(home_count, id => HomeLog(home_of(id), stretches_at(id)))
+}
 
-fn log_of(id: Size) -> HomeLog {
-  var log = HomeLog { home: home_of(id), cycles: [] }
-  for day in 0..days_logged {
-    log.cycles.append(judge_day(day, readings_of(id, day), log.home.house))
-  }
-
-  log
+// Each logged day is whole.
+pub fn stretches_at(id: Size) -> List<Stretch> {
+  List.filled_by(days_logged, day => {
+    Stretch { day: date_of(day).day_number(), start: 0, readings: readings_of(id, day) }
+  })
 }
 
 // A day's readings are the same each time, so they're made again when they're needed, and not kept.

@@ -1,5 +1,6 @@
 import ../rules/advice { Setting, setting_to_check }
 import ../rules/brush { Bands, band_count }
+import ../rules/homes { judge_stretch }
 import ../rules/ledger { Ledger }
 import ../rules/readings { readings_per_day }
 import ../rules/totals { tally }
@@ -71,9 +72,8 @@ fn season_with(id: Size, settings: Settings) -> Ledger {
   site = Site { ..site_of(id), settings }
   var ledger = Ledger()
   for day in 0..days_logged {
-    for judged in judge_day(day, readings_with(site, id, day), site.house) {
-      ledger.add(judged.ledger)
-    }
+    stretch = Stretch { day, start: 0, readings: readings_with(site, id, day) }
+    for judged in judge_stretch(stretch, site.house) { ledger.add(judged.ledger) }
   }
 
   ledger

@@ -1,4 +1,5 @@
 // A home's typical cycle of each kind: where it fell in its day, its readings and its own account.
+import time
 import widgets/tabs
 
 import ../rules/advice { Setting }
@@ -7,7 +8,6 @@ import ../rules/ledger { Ledger, Part }
 import ../rules/readings { readings_per_day }
 import ../rules/typical { Kind, kind_of, of_kind, typical }
 import ../sample/fleet
-import ../sample/weather { date_of }
 import ./cycle_chart { CycleChart }
 import ./format
 import ./scale { share }
@@ -34,7 +34,9 @@ pub view TypicalCycles(log: HomeLog, cycles: List<Judged>, kind: Kind, on.select
         <DayStrip log={log} judged={judged}/>
         <CycleChart
           judged={judged}
-          day={fleet.readings_of(log.home.id, judged.day)}
+          day={fleet.stretches_at(log.home.id)
+            .filter(it => it.day == judged.day)
+            .flat_map(it => it.readings)}
           house={log.home.house}
         />
       </div>
@@ -48,7 +50,7 @@ view DayStrip(log: HomeLog, judged: Judged) {
   runs = log.cycles.filter(it => it.day == judged.day and it.cycle.job != :standby)
 
   <p class="legend">
-    <strong>{format.date(date_of(judged.day))}</strong>
+    <strong>{format.date(time.Date.from_day_number(judged.day))}</strong>
     <span class="run-count">"{runs.size.with_noun("run", "runs")}, from midnight to midnight"</span>
     <span class="swatch compressor">"Rooms"</span>
     <span class="swatch hot-water">"Hot water"</span>
