@@ -1,0 +1,44 @@
+// The ticket's files.
+
+pub const small: List<Text> = [
+  "address,town,installer,house,time,job,outdoor,water,heat,electricity,backup,defrost",
+  "Storgatan 1,Luleå,Norr VVS,Terraced,2026-01-15 06:00,rooms,-20,55,310,200,0,off",
+  "Storgatan 1,Luleå,Norr VVS,Terraced,2026-01-15 06:05,rooms,-20,55,310,200,0,off",
+  "Storgatan 1,Luleå,Norr VVS,Terraced,2026-01-15 06:10,hot_water,-20,55,280,200,70,off",
+  "Storgatan 1,Lund,Syd Energi,1920s timber,2026-01-15 06:00,standby,-5,30,0,5,0,off",
+  "Storgatan 1,Lund,Syd Energi,1920s timber,2026-01-15 06:05,rooms,-5,35,320,130,0,off",
+  "Storgatan 1,Lund,Syd Energi,1920s timber,2026-01-15 06:10,rooms,-5,35,320,130,0,off",
+  "Storgatan 1,Lund,Syd Energi,1920s timber,2026-01-15 06:15,standby,-5,30,0,5,0,off",
+]
+
+pub fn file_of(lines: [Text]) -> Text { "{lines.join("\n")}\n" }
+
+// Each change has a line's number, a column and its new cell.
+pub fn small_with(changes: [(Int, Str, Str)]) -> Text {
+  var rows = small.map(line => line.split(',').list().map(it => Text(it)))
+  for (line, column, cell) in changes {
+    position = rows[0].find_where(it => it == column) else panic("there's no {column}")
+    rows[line - 1][position] = cell
+  }
+
+  file_of(rows.map(it => it.join(",")))
+}
+
+pub const small_from_a_spreadsheet = "\u{feff}"
+  + "address;installer;house;time;job;outdoor;water;heat;electricity;backup;defrost;serial;town\r\n"
+  + "\"Storgatan 1\";Syd Energi;1920s timber;2026-01-15 06:15;standby;-5,0;30;0;5;0;off;B2;Lund\r\n"
+  + "\"Storgatan 1\";Syd Energi;1920s timber;2026-01-15 06:10;rooms;-5,0;35;320;130;0;off;B2;Lund\r\n"
+  + "\"Storgatan 1\";Syd Energi;1920s timber;2026-01-15 06:05;rooms;-5,0;35;320;130;0;off;B2;Lund\r\n"
+  + "\"Storgatan 1\";Syd Energi;1920s timber;2026-01-15 06:00;standby;-5,0;30;0;5;0;off;B2;Lund\r\n"
+  + "\"Storgatan 1\";Norr VVS;Terraced;2026-01-15 06:10;hot_water;-20,0;55;280;200;70;off;A1;Luleå\r\n"
+  + "\"Storgatan 1\";Norr VVS;Terraced;2026-01-15 06:05;rooms;-20,0;55;310;200;0;off;A1;Luleå\r\n"
+  + "\"Storgatan 1\";Norr VVS;Terraced;2026-01-15 06:00;rooms;-20,0;55;310;200;0;off;A1;Luleå\r\n"
+
+pub fn small_with_four_faults() -> Text {
+  small_with([
+    (3, "job", "cooling"),
+    (4, "installer", "Syd Energi"),
+    (5, "time", "2026-01-15 06:02"),
+    (8, "time", "2026-01-15 06:10"),
+  ])
+}

@@ -1,0 +1,158 @@
+import ./cases { file_of, small, small_from_a_spreadsheet, small_with, small_with_four_faults }
+
+// The reason, and then each bad line.
+fn refusal_of(bytes: [u8], limit: Int = most_readings) -> List<Text> {
+  _ = read_rows(bytes, limit: limit) catch refusal {
+    return [refusal.reason] + refusal.lines.map(it => "{it.number}: {it.faults.join(" ")}")
+  }
+
+  []
+}
+
+test "a spreadsheet's file has the same rows, in its own order" {
+  rows = read_rows(file_of(small))
+  expect rows.size == 7 and read_rows(small_from_a_spreadsheet) == rows.reversed()
+}
+
+test "other columns are ignored, whatever they're called or hold" {
+  for (heading, cell) in [(",a;b;c;d;e;f;g;h;i;j;k;l;m", ",;"), (",note,note,", ",\"1\n2\",,x")] {
+    lines = ["{small[0]}{heading}"] + small[1..].map(it => "{it}{cell}")
+    expect read_rows(file_of(lines)) == read_rows(file_of(small))
+  }
+}
+
+test "each bad line is listed, and a clash names the earlier line" {
+  expect refusal_of(small_with_four_faults()) == [
+    "It has 4 bad lines.",
+    "3: job is “cooling”, but must be rooms, hot_water or standby.",
+    "4: installer is “Syd Energi”, but line 2 has “Norr VVS” for this home.",
+    "5: time is “2026-01-15 06:02”, but must be a real date and time like 2026-01-15 06:05, on a multiple of five minutes.",
+    "8: time is the same as on line 7, for the same home.",
+  ]
+}
+
+test "a file needs its header and a reading" {
+  expect refusal_of("") == ["It's empty, with no header and no readings."]
+  expect refusal_of(file_of(small[..1])) == ["It has a header, but no readings."]
+  without_backup = small.map(line => {
+    cells = line.split(',').list()
+    "{cells[..10].join(",")},{cells[11]}"
+  })
+
+  expect refusal_of(file_of(without_backup))[1..] == ["1: The column backup is missing."]
+  expect refusal_of("\n{small[0]},heat")[1..] == ["2: The column heat is named more than once."]
+  expect refusal_of("address;town;\"installer")[1].starts_with("1: Column 3 can't be read")
+}
+
+test "one bad cell refuses the file" {
+  for (column, cell) in [
+    ("time", "2026-02-30 06:00"), ("water", "55.25"), ("electricity", "-1"), ("backup", "10001"),
+  ] {
+    [_, line] = refusal_of(small_with([(2, column, cell)])) else panic("one line is bad")
+    expect line.starts_with("2: {column} is “{cell}”, but must be")
+  }
+
+  expect refusal_of(small_with([(2, "town", " ")]))[1..]
+    == ["2: town is blank, but must be a town's name."]
+  expect refusal_of(small_from_a_spreadsheet.replace("-5,0;30", "-5.0;30"))[1]
+    .ends_with("This file has semicolons and decimal commas.")
+}
+
+test "a line has all its faults, and a bad line can still be clashed with" {
+  changes = [
+    (2, "heat", "x"), (3, "time", "2026-01-15 06:00"), (3, "house", "Low-energy"),
+    (3, "defrost", ""),
+  ]
+  expect refusal_of(small_with(changes))[2..] == [
+    "3: defrost is blank, but must be off, iced_coil or clear_coil. "
+      + "house is “Low-energy”, but line 2 has “Terraced” for this home. "
+      + "time is the same as on line 2, for the same home.",
+  ]
+}
+
+test "a line whose cells can't be told apart names the column where it breaks" {
+  lines = [
+    small[0],
+    small[1].replace(",off", ""),
+    small[2].replace("-20", "-20,5"),
+    small[3].replace("Norr", "\"Norr"),
+  ]
+  expect refusal_of(concat([
+    file_of(lines),
+    small[4].replace("Lund", "Lule").bytes.replace("Lule", [u8(0xe5)]),
+  ]))[1..]
+    == [
+      "2: defrost is missing. The line has 11 cells, but the header has 12.",
+      "3: Column 13 has no heading. The line has 13 cells, but the header has 12.",
+      "4: installer can't be read, since a quote isn't closed.",
+      "5: town isn't UTF-8 text. Save the file as UTF-8.",
+    ]
+}
+
+test "only the first ten bad lines are listed" {
+  listed = refusal_of(file_of(small[..2] + [""] + List.filled(30, small[1])))
+  expect listed[0] == "These are its first ten bad lines."
+  expect listed[1..]
+    == List.filled_by(10, i => "{i + 4}: time is the same as on line 2, for the same home.")
+}
+
+fn many(homes: Int, installers: Int) -> Text {
+  file_of(
+    small[..1] + List.filled_by(
+      homes,
+      i => small[1].replace("Storgatan 1", "Gatan {i}").replace("Norr", "{i % installers}"),
+    )
+  )
+}
+
+test "a file may reach its limits, and no further" {
+  expect read_rows(many(500, 50)).size == 500
+  expect refusal_of(many(501, 50))[1..]
+    == ["502: address and town make 501 homes, but a file may have 500."]
+  expect refusal_of(many(60, 51))[1..]
+    == ["52: installer makes 51 installers, but a file may have 50."]
+
+  expect most_readings == 500_000 and refusal_of(file_of(small), limit: 7).is_empty()
+  expect refusal_of(file_of(small), limit: 6)
+    == ["It has too many readings.", "8: It makes 7 readings, but a file may have 6."]
+}
+
+data Drawn {
+  is_north: Bool,
+  is_first: Bool,
+  minute: Int where 0 <= it < 10,
+  slip: Int where 0 <= it < 8,
+}
+
+// The slips are another installer, another house and a bad job.
+test "a line is bad just when it has a bad cell, or clashes with an earlier one of its home" (
+  drawn: List<Drawn>,
+) {
+  var lines = small[..1].list(), bad = List<Int>()
+  for i, it in drawn {
+    cells = [
+      if it.is_first { "Storgatan 1" } else { "Storgatan 2" },
+      if it.is_north { "Luleå" } else { "Lund" },
+      if it.slip == 1 { "Syd Energi" } else { "Norr VVS" },
+      if it.slip == 2 { "Low-energy" } else { "Terraced" },
+    ]
+
+    job = if it.slip == 3 { "cooling" } else { "rooms" }
+    lines.push("{cells.join(",")},2026-01-15 06:{(5 * it.minute).zero_pad(2)},{job},0,40,1,1,0,off")
+    earlier =
+      drawn[..i].filter(other => other.is_north == it.is_north and other.is_first == it.is_first)
+    first = earlier.first() else it
+    differs = (first.slip == 1) != (it.slip == 1) or (first.slip == 2) != (it.slip == 2)
+    if it.slip == 3 or differs or earlier.any(other => other.minute == it.minute) {
+      bad.push(i + 2)
+    }
+  }
+
+  rows = read_rows(file_of(lines)) catch refusal {
+    expect drawn.is_empty() or not bad.is_empty()
+    expect refusal.lines.map(it => it.number) == bad[..min(10, bad.size)]
+    return
+  }
+
+  expect bad.is_empty() and rows.size == drawn.size
+}
