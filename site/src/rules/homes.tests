@@ -7,7 +7,7 @@ import ./model { Account }
 import ./readings { Defrost, Job, Reading }
 import ./stretches { Slot, Timed, stretches_of }
 
-fn account_of(judged: Judged) -> Account {
+pub fn account_of(judged: Judged) -> Account {
   Account {
     start: judged.cycle.span.start,
     end: judged.cycle.span.end,
