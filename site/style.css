@@ -73,8 +73,6 @@ html, body { background: var(--page); }
 }
 
 .masthead { grid-column: 1 / -1; }
-.masthead h1 { margin: 0; font-size: 2.2rem; line-height: 1.15; letter-spacing: -0.01em; }
-.masthead p { margin: 0.2rem 0 0; color: var(--muted-foreground); }
 
 .results { display: grid; gap: 1rem; min-width: 0; align-content: start; }
 
@@ -104,5 +102,4 @@ html, body { background: var(--page); }
 @media (max-width: 40rem) {
   .page { padding: 1rem 0.75rem 2rem; }
   .panel { padding: 0.9rem; }
-  .masthead h1 { font-size: 1.7rem; }
 }

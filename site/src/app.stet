@@ -1,40 +1,38 @@
 import widgets/tooltips
 
 import ./dashboard
-import ./sample/fleet { home_count }
-import ./sample/weather { days_logged }
 import ./views/breakdown { Waterfall }
 import ./views/brushes { Brushes }
 import ./views/fleet_chart { FleetChart }
 import ./views/home { HomeSheet }
+import ./views/masthead { Masthead }
 import ./views/method { Method }
 import ./views/ranking { Ranking }
 import ./views/summary { Summary }
 
 view Page() {
   <div class="page">
-    <header class="masthead">
-      <h1>"Why heat pumps underperform"</h1>
-      <p>
-        "{home_count} Swedish homes have the same heat pump and very different bills. "
-        "These are made-up readings from {days_logged} days of one winter, a day in each week."
-      </p>
-    </header>
-    <Brushes/>
-    <main class="results">
-      if dashboard.ranking.is_empty() { <NoHomes/> } else { <Results/> }
-      <Method/>
-    </main>
-    if dashboard.open_id is some(id) {
-      <HomeSheet
-        key={id}
-        log={dashboard.logs[id]}
-        weather={dashboard.weather}
-        on.close={dashboard.close_home()}
-      />
-    }
+    <Masthead/>
+    <Board key={dashboard.file_token else "sample"}/>
     <tooltips.Tooltips/>
   </div>
+}
+
+// This starts over with each fleet, so no search, drag or tab is carried from one to another.
+view Board() {
+  <Brushes/>
+  <main class="results">
+    if dashboard.ranking.is_empty() { <NoHomes/> } else { <Results/> }
+    <Method/>
+  </main>
+  if dashboard.open_id is some(id) {
+    <HomeSheet
+      key={id}
+      log={dashboard.fleet.logs[id]}
+      weather={dashboard.weather}
+      on.close={dashboard.close_home()}
+    />
+  }
 }
 
 view Results() {

@@ -1,21 +1,48 @@
 // The page's state, and what follows from it. The state is kept in the address, so a link shares
 // it and Back undoes it.
+import page
 import router
+import worker
 
+import ./file/contents { Refusal }
+import ./fleets { Fleet, read_file }
 import ./place { Place }
 import ./rules/brush { Bands, Brush, toggle }
 import ./rules/homes { Installer }
 import ./rules/houses { House }
 import ./rules/totals
-import ./sample/fleet
 
-pub live logs = fleet.judged_fleet()
-pub live installers = fleet.installers()
+// A file has a new token each time that it's opened, so an address can never fit another.
+data Kept { token: Text, fleet: Frozen<Fleet> }
 
-live current = Place.read(@installers, @logs.size, name => router.query(name))
+// Earlier files stay in memory, so that Back can return to them.
+var files = List<Kept>()
+
+pub var chosen_name = ""
+pub var refusal: Refusal? = none
+
+live sample = Frozen.of(Fleet.sample())
+live wanted_token = router.query("file")
+live shown_file = @files.first_where(it => it.token == @wanted_token)
+
+pub live file_token = @shown_file?.token
+pub live is_file_gone = @file_token != @wanted_token
+pub live fleet = @shown_file?.fleet else @sample
+
+live current = if @is_file_gone {
+  Place {}
+} else {
+  Place.read(@fleet.installers, @fleet.logs.size, name => router.query(name))
+}
 
 // A drag only reaches the address when it ends, so one that's called off leaves no step for Back.
 var dragged: Bands? = none
+
+task drop_drag {
+  restart on @file_token
+
+  @dragged = none
+}
 
 pub live open_id = @current.home
 pub live is_brushed = @current.brush != Brush {}
@@ -24,12 +51,44 @@ pub live is_brushed = @current.brush != Brush {}
 pub live weather = @dragged else @current.brush.weather
 pub live choice = @current.brush.choice
 
-pub live home_totals = totals.home_totals(@logs, @weather)
+pub live home_totals = totals.home_totals(@fleet.logs, @weather)
 pub live ranking = totals.rank(@home_totals, @choice)
 pub live ledger = totals.combine(@ranking)
-pub live band_ledgers = totals.by_band(@logs, @choice)
-pub live installer_ledgers = @installers.map(it => totals.of_installer(@home_totals, @choice, it))
+pub live band_ledgers = totals.by_band(@fleet.logs, @choice)
+
+pub live installer_ledgers =
+  @fleet.installers.map(it => totals.of_installer(@home_totals, @choice, it))
+
 pub live house_ledgers = House.all.map(it => totals.of_house(@home_totals, @choice, it))
+
+pub action open_file(file: File) {
+  restart if running
+
+  name = Files.name(file)
+  (@chosen_name, @refusal) = (name, none)
+  bytes = await Files.read_bytes(file) else {
+    @refusal = Refusal { reason: "The browser couldn't read it." }
+    return
+  }
+
+  outcome = await worker.run(() => read_file(name, bytes)) else read_file(name, bytes)
+  match take outcome {
+    :refused(why) => @refusal = why
+    :accepted(opened) => {
+      token = page.uuid()
+      @files.push(Kept { token, fleet: Frozen.of(opened) })
+      router.step(address_of(Place { file: token }))
+    }
+  }
+}
+
+pub fn show_sample() {
+  open_file.stop()
+  @refusal = none
+  router.step(address_of(Place {}))
+}
+
+pub fn dismiss_refusal() { @refusal = none }
 
 pub fn preview_weather(bands: Bands?) { @dragged = bands }
 
@@ -38,7 +97,7 @@ pub fn brush_weather(bands: Bands) {
   @dragged = none
   if bands == @current.brush.weather { return }
   router.step(
-    address_of(Place { brush: Brush { weather: bands, choice: @choice } }),
+    address_of(Place { file: @file_token, brush: Brush { weather: bands, choice: @choice } }),
     name: "weather",
   )
 }
@@ -55,7 +114,7 @@ pub fn toggle_house(house: House) {
   router.step(address_of(next))
 }
 
-pub fn clear_brush() { router.step(address_of(Place {})) }
+pub fn clear_brush() { router.step(address_of(Place { file: @file_token })) }
 
 pub fn open_home(id: Size) { router.step(address_of(Place { ..@current, home: id })) }
 

@@ -1,5 +1,5 @@
 // Works out what the page should show, with plain loops that share nothing with its totals.
-import test_tabs { BrowserTab, css, wait }
+import test_tabs { BrowserTab, becomes_true, css, open_tab, wait }
 
 import ./rules/homes { Home, Judged }
 import ./rules/ledger { Part }
@@ -71,6 +71,28 @@ pub fn open_home(tab: BrowserTab, address: Str) {
   tab.type("Find a home", address)
   wait(1s)
   tab.click(css("button.address", text: address))
+}
+
+pub fn choose_file(tab: BrowserTab, name: Str, contents: [u8]) {
+  tab.add_file(name, "text/csv", contents)
+  tab.type(css("input[type=file]"), name)
+}
+
+pub fn open_file(tab: BrowserTab, name: Str, contents: [u8]) {
+  choose_file(tab, name, contents)
+  expect becomes_true(60s, () => tab.count(css(".spinner")) == 0)
+}
+
+pub fn tab_with(contents: [u8]) -> BrowserTab {
+  tab = open_tab("/")
+  open_file(tab, "small.csv", contents)
+  tab
+}
+
+// The page's sum, as it's read out.
+pub fn sum_shown(tab: BrowserTab) -> Text {
+  terms = tab.texts(css("main .term dd"))
+  "{terms[..4].join(" + ")} = {terms[4]}"
 }
 
 // A number in an attribute of an SVG's shape.

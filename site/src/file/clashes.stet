@@ -30,12 +30,16 @@ pub fn Register.enter(edit self, line: Int, cells: Cells) -> List<Text> {
   if cells.installer is some(installer) {
     if said.installer is some((first, earlier)) {
       if installer != first {
-        faults.push("installer is {quoted(installer)}, but line {earlier} has {quoted(first)} for this home.")
+        faults.push(
+          "installer is {quoted(installer)}, but line {earlier} has {quoted(first)} for this home."
+        )
       }
     } else {
       said.installer = (installer, line)
       if @installers.add(installer) and @installers.size > most_installers {
-        faults.push("installer makes {@installers.size} installers, but a file may have {most_installers}.")
+        faults.push(
+          "installer makes {@installers.size} installers, but a file may have {most_installers}."
+        )
       }
     }
   }
@@ -44,13 +48,17 @@ pub fn Register.enter(edit self, line: Int, cells: Cells) -> List<Text> {
     (first, earlier) = said.house else (house, line)
     said.house = (first, earlier)
     if house != first {
-      faults.push("house is {quoted(house.label)}, but line {earlier} has {quoted(first.label)} for this home.")
+      faults.push(
+        "house is {quoted(house.label)}, but line {earlier} has {quoted(first.label)} for this home."
+      )
     }
   }
 
   if cells.time is some(start) {
     earlier = said.times.get_or_insert(start, line)
-    if earlier != line { faults.push("time is the same as on line {earlier}, for the same home.") }
+    if earlier != line {
+      faults.push("time is the same as on line {earlier}, for the same home.")
+    }
   }
 
   if @homes.size > max(known, most_homes) {

@@ -34,7 +34,7 @@ pub view Brushes() {
     </section>
     <section class="installers">
       <h3>"Installer" <small>"lost to settings"</small></h3>
-      for i, installer in dashboard.installers {
+      for i, installer in dashboard.fleet.installers {
         <Option
           label={installer.label}
           ledger={dashboard.installer_ledgers[i]}

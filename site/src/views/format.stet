@@ -55,7 +55,10 @@ pub fn clock(reading: Int) -> Text {
 
 const months = ["Jan", "Feb", "Mar", "Apr", "May", "Jun", "Jul", "Aug", "Sep", "Oct", "Nov", "Dec"]
 
-pub fn date(day: time.Date) -> Text { "{day.day} {months[day.month - 1]} {day.year}" }
+pub fn date(number: time.DayNumber) -> Text {
+  day = time.Date.from_day_number(number)
+  "{day.day} {months[day.month - 1]} {day.year}"
+}
 
 // What this much electricity on the logged days comes to over a season, to the nearest 10 kr.
 pub fn kronor_a_season(watt_hours: Int) -> Text {

@@ -1,13 +1,12 @@
 // A home's typical cycle of each kind: where it fell in its day, its readings and its own account.
-import time
 import widgets/tabs
 
+import ../dashboard
 import ../rules/advice { Setting }
 import ../rules/homes { HomeLog, Judged }
 import ../rules/ledger { Ledger, Part }
 import ../rules/readings { readings_per_day }
 import ../rules/typical { Kind, kind_of, of_kind, typical }
-import ../sample/fleet
 import ./cycle_chart { CycleChart }
 import ./format
 import ./scale { share }
@@ -34,9 +33,7 @@ pub view TypicalCycles(log: HomeLog, cycles: List<Judged>, kind: Kind, on.select
         <DayStrip log={log} judged={judged}/>
         <CycleChart
           judged={judged}
-          day={fleet.stretches_at(log.home.id)
-            .filter(it => it.day == judged.day)
-            .flat_map(it => it.readings)}
+          day={dashboard.fleet.stretches_on(log.home.id, judged.day).flat_map(it => it.readings)}
           house={log.home.house}
         />
       </div>
@@ -50,7 +47,7 @@ view DayStrip(log: HomeLog, judged: Judged) {
   runs = log.cycles.filter(it => it.day == judged.day and it.cycle.job != :standby)
 
   <p class="legend">
-    <strong>{format.date(time.Date.from_day_number(judged.day))}</strong>
+    <strong>{format.date(judged.day)}</strong>
     <span class="run-count">"{runs.size.with_noun("run", "runs")}, from midnight to midnight"</span>
     <span class="swatch compressor">"Rooms"</span>
     <span class="swatch hot-water">"Hot water"</span>

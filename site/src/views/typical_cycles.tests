@@ -1,6 +1,7 @@
 import test_tabs { BrowserTab, css, open_tab }
 
 import ../helpers { cycles_where, number_in, numbers, open_home, read_off, shape_number, style_of }
+import ../sample/fleet
 
 with test_tabs
 

@@ -1,0 +1,75 @@
+// The page's heading, which says whose readings these are, and opens others.
+import icons { Icon }
+import uploads
+
+import ../dashboard
+import ../file/contents { Refusal }
+import ../fleets { Opened }
+import ../sample/weather { days_logged }
+import ./format
+
+pub view Masthead() {
+  home_count = dashboard.fleet.logs.size
+
+  <header class="masthead">
+    <hgroup>
+      <h1>"Why heat pumps underperform"</h1>
+      <p class="source">
+        if dashboard.fleet.file is some(file) {
+          <strong>{file.name}</strong>
+          " has {home_count.with_noun("home", "homes")} and {readings_in(file)}."
+        } else {
+          "{home_count} Swedish homes have the same heat pump and very different bills. "
+          "These are made-up readings from {days_logged} days of one winter, a day in each week."
+        }
+      </p>
+    </hgroup>
+    <div class="row">
+      <uploads.FileButton
+        class="primary"
+        accept=".csv,text/csv"
+        multiple={false}
+        on.files={if value.first() is some(file) { dashboard.open_file(file) }}
+      >
+        <Icon name={icons.folder_open}/>"Open readings"
+      </uploads.FileButton>
+      if dashboard.fleet.file is not none {
+        <button on.click={dashboard.show_sample()}>"Show the sample"</button>
+      }
+    </div>
+    <div class="news" role="status">
+      if dashboard.open_file.running {
+        <p class="alert"><span class="spinner"></span>"Reading {dashboard.chosen_name}…"</p>
+      } else if dashboard.is_file_gone {
+        <p class="alert warning">
+          "This link was for a file of readings. A file is never saved, so it must be opened again."
+        </p>
+      }
+    </div>
+    if dashboard.refusal is some(refusal) {
+      <Refused name={dashboard.chosen_name} refusal={refusal}/>
+    }
+  </header>
+}
+
+fn readings_in(file: Opened) -> Text {
+  count = "{format.whole(file.reading_count)} {if file.reading_count == 1 { "reading" } else { "readings" }}"
+  if file.first_day == file.last_day { return "{count}, from {format.date(file.first_day)}" }
+  "{count}, from {format.date(file.first_day)} to {format.date(file.last_day)}"
+}
+
+view Refused(name: Str, refusal: Refusal) {
+  <div class="alert danger refusal" role="alert">
+    <div>
+      <p><strong>"{name} was refused."</strong> " {refusal.reason}"</p>
+      <ul>
+        for line in refusal.lines {
+          <li><strong>"Line {line.number}:"</strong> " {line.faults.join(" ")}"</li>
+        }
+      </ul>
+    </div>
+    <button class="ghost icon small" aria-label="Dismiss" on.click={dashboard.dismiss_refusal()}>
+      <Icon name={icons.x}/>
+    </button>
+  </div>
+}
