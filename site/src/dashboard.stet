@@ -4,18 +4,16 @@ import page
 import router
 import worker
 
-import ./file/contents { Refusal }
-import ./fleets { Fleet, read_file }
+import ./file/contents { Refusal, most_readings }
+import ./fleets { Fleet, Kept, make_room, read_file }
 import ./place { Place }
 import ./rules/brush { Bands, Brush, toggle }
 import ./rules/homes { Installer }
 import ./rules/houses { House }
 import ./rules/totals
 
-// A file has a new token each time that it's opened, so an address can never fit another.
-data Kept { token: Text, fleet: Frozen<Fleet> }
-
-// Earlier files stay in memory, so that Back can return to them.
+// Earlier files stay in memory, so that Back can return to them. There's room for two of the
+// largest.
 var files = List<Kept>()
 
 pub var chosen_name = ""
@@ -76,6 +74,8 @@ pub action open_file(file: File) {
     :refused(why) => @refusal = why
     :accepted(opened) => {
       token = page.uuid()
+      showing = @file_token
+      make_room(edit @files, showing, 2 * most_readings - opened.reading_count())
       @files.push(Kept { token, fleet: Frozen.of(opened) })
       router.step(address_of(Place { file: token }))
     }

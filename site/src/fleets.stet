@@ -40,3 +40,28 @@ pub fn Fleet.stretches_on(self, id: Size, day: time.DayNumber) -> List<Stretch> 
   if @file is some(file) { return file.stretches[id].filter(it => it.day == day) }
   fleet.stretches_at(id).filter(it => it.day == day)
 }
+
+// The sample's readings are made when they're needed, so it holds none.
+pub fn Fleet.reading_count(self) -> Size { @file?.reading_count else 0 }
+
+// A file has a new token each time that it's opened, so an address can never fit another.
+pub data Kept { token: Text, fleet: Frozen<Fleet> }
+
+// Forgets the oldest files until there are at most `room` readings, but never the one that's
+// showing.
+pub fn make_room(edit files: List<Kept>, showing: Text?, room: Int) {
+  while files.sum(it => it.fleet.reading_count()) > room {
+    oldest = files.find_where(it => it.token != showing) else return
+    _ = files.remove(oldest)
+  }
+}
+
+test "the oldest files are forgotten first, apart from the one that's showing" {
+  file = Opened { name: "a.csv", reading_count: 5, first_day: 0, last_day: 0, stretches: [] }
+  held = Frozen.of(Fleet { installers: [], logs: [], file })
+  for (showing, room, left) in [("c", 15, "abc"), ("c", 14, "bc"), ("a", 10, "ac"), ("b", 5, "b")] {
+    var files = ["a", "b", "c"].map(token => Kept { token, fleet: held })
+    make_room(edit files, Text(showing), room)
+    expect files.map(it => it.token).join("") == left
+  }
+}

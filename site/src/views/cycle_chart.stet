@@ -1,14 +1,15 @@
-// A cycle's readings, with a little of what came before and after it.
+// A cycle's readings, with a little of what came before and after it. A gap is left blank.
 import ../rules/cycles { Span, catch_up_backup_of, divide, owed_per_reading, spare_backup_of }
 import ../rules/homes { Judged }
 import ../rules/houses { House }
 import ../rules/ledger { Part }
 import ../rules/readings { Reading, readings_per_day, readings_per_hour }
+import ../rules/stretches { Stretch }
 import ./format
 import ./plot { Drawing, Plot, Tick, points, ticks_of }
 import ./scale { Scale }
 
-pub view CycleChart(judged: Judged, day: List<Reading>, house: House) {
+pub view CycleChart(judged: Judged, day: List<Stretch>, house: House) {
   window = window_around(judged.cycle.span)
 
   <WaterChart judged={judged} day={day} house={house} window={window}/>
@@ -21,21 +22,28 @@ fn window_around(span: Span) -> Scale {
   Scale { low: max(0, span.start - margin), high: min(readings_per_day, span.end + margin) }
 }
 
-view WaterChart(judged: Judged, day: List<Reading>, house: House, window: Scale) {
+// What was logged from the slot `low` up to `high`.
+fn within(day: [Stretch], low: Int, high: Int) -> List<Stretch> {
+  day.filter_map(it => {
+    (start, end) = (max(low, it.start), min(high, it.end()))
+    if start >= end { return none }
+    Stretch { day: it.day, start, readings: it.readings[start - it.start..end - it.start].list() }
+  })
+}
+
+view WaterChart(judged: Judged, day: List<Stretch>, house: House, window: Scale) {
   span = judged.cycle.span
   is_rooms = judged.cycle.job == :rooms
-  water = List.filled_by(window.high - window.low, i => day[window.low + i].water)
+  shown = within(day, window.low, window.high)
+  water = shown.flat_map(stretch => stretch.readings.map(it => it.water))
+  own = within(day, span.start, span.end).flat_map(it => it.readings)
 
   // What the radiators need says nothing about a tank, so it isn't drawn for one.
-  needed = if is_rooms {
-    day[span.start..span.end].map(it => house.water_needed(it.outdoor))
-  } else {
-    []
-  }
+  needed = if is_rooms { own.map(it => house.water_needed(it.outdoor)) } else { [] }
 
   heat = Scale.around(water + needed, gaps: 3, least_step: 50)
   needed_line = line_from(span.start, needed, window, heat)
-  too_hot = List.filled_by(needed.size, i => max(needed[i], day[span.start + i].water))
+  too_hot = List.filled_by(needed.size, i => max(needed[i], own[i].water))
 
   <p class="legend">
     <strong>"Water"</strong>
@@ -54,7 +62,13 @@ view WaterChart(judged: Judged, day: List<Reading>, house: House, window: Scale)
         />
         <polyline class="needed" points={points(needed_line)}/>
       }
-      <polyline class="water" points={points(line_from(window.low, water, window, heat))}/>
+      for stretch in shown key stretch.start {
+        line = line_from(stretch.start, stretch.readings.map(it => it.water), window, heat)
+        <polyline
+          class="water"
+          points={points(if line.size == 1 { flat(stretch, window, heat) } else { line })}
+        />
+      }
       <Veil span={span} window={window}/>
     </Drawing>
   </Plot>
@@ -67,9 +81,14 @@ fn line_from(first: Int, values: [Int], window: Scale, up: Scale) -> List<(F64, 
   })
 }
 
-view PowerChart(judged: Judged, day: List<Reading>, window: Scale) {
+// A reading between two gaps has no other to be joined to, so its line spans its own five minutes.
+fn flat(lone: Stretch, window: Scale, up: Scale) -> List<(F64, F64)> {
+  [lone.start, lone.end()].map(slot => (window.at(slot), up.down(lone.readings[0].water)))
+}
+
+view PowerChart(judged: Judged, day: List<Stretch>, window: Scale) {
   span = judged.cycle.span
-  shown = day[window.low..window.high]
+  shown = within(day, window.low, window.high).flat_map(it => it.readings)
   expected = judged.ledger.subtotal(:expected) * readings_per_hour / (span.end - span.start)
   draws = shown.map(it => it.total().electricity * readings_per_hour)
   watts = Scale.around(draws + [0, expected], gaps: 4, least_step: 500)
@@ -112,13 +131,21 @@ view PowerChart(judged: Judged, day: List<Reading>, window: Scale) {
 // A piece of a reading's bar, in watt-hours. The compressor's ordinary work has no part.
 data Block { part: Part?, bottom: Int, top: Int }
 
-// A bar for each reading of the day. Its heater is split as its own cycle's account splits it.
-fn bars_of(day: [Reading]) -> List<List<Block>> {
-  divide(day).flat_map(cycle => {
-    readings = day[cycle.span.start..cycle.span.end]
-    owed = owed_per_reading(readings)
-    readings.map(it => blocks_of(it, owed))
-  })
+// A bar for each slot of the day, which is empty in a gap. Its heater is split as its own cycle's
+// account splits it.
+fn bars_of(day: [Stretch]) -> List<List<Block>> {
+  var bars = List.filled(readings_per_day, List<Block>())
+  for stretch in day {
+    for cycle in divide(stretch.readings) {
+      readings = stretch.readings[cycle.span.start..cycle.span.end]
+      owed = owed_per_reading(readings)
+      for i, reading in readings {
+        bars[stretch.start + cycle.span.start + i] = blocks_of(reading, owed)
+      }
+    }
+  }
+
+  bars
 }
 
 fn blocks_of(reading: Reading, owed: Int) -> List<Block> {

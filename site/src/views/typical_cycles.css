@@ -1,7 +1,8 @@
 .cycle { display: grid; grid-template-columns: minmax(0, 1fr) 18.5rem; gap: 1rem 1.5rem; margin: 0; padding: 0; }
 
-.day { position: relative; height: 0.9rem; margin: 0.4rem 0.9rem 1rem 2.7rem; background: var(--page); }
-.day span { position: absolute; inset-block: 0; background: var(--fill); }
+.day { position: relative; height: 0.9rem; margin: 0.4rem 0.9rem 1rem 2.7rem; outline: 1px solid var(--page); outline-offset: -1px; }
+.day > * { position: absolute; inset-block: 0; background: var(--fill); }
+.logged { --fill: var(--page); }
 .hot-water { --fill: #4ba596; }
 .this { --fill: var(--foreground); }
 .day .this { inset-block: -0.2rem; }

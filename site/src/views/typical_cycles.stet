@@ -6,6 +6,7 @@ import ../rules/advice { Setting }
 import ../rules/homes { HomeLog, Judged }
 import ../rules/ledger { Ledger, Part }
 import ../rules/readings { readings_per_day }
+import ../rules/stretches { Stretch }
 import ../rules/typical { Kind, kind_of, of_kind, typical }
 import ./cycle_chart { CycleChart }
 import ./format
@@ -29,13 +30,10 @@ pub view TypicalCycles(log: HomeLog, cycles: List<Judged>, kind: Kind, on.select
   </tabs.Tabs>
   <tabs.Panel id="kinds" class="cycle">
     if @shown is some(judged) {
+      day = dashboard.fleet.stretches_on(log.home.id, judged.day)
       <div>
-        <DayStrip log={log} judged={judged}/>
-        <CycleChart
-          judged={judged}
-          day={dashboard.fleet.stretches_on(log.home.id, judged.day).flat_map(it => it.readings)}
-          house={log.home.house}
-        />
+        <DayStrip log={log} judged={judged} day={day}/>
+        <CycleChart judged={judged} day={day} house={log.home.house}/>
       </div>
       <Account judged={judged}/>
     }
@@ -43,7 +41,7 @@ pub view TypicalCycles(log: HomeLog, cycles: List<Judged>, kind: Kind, on.select
 }
 
 // The whole day, divided into its cycles.
-view DayStrip(log: HomeLog, judged: Judged) {
+view DayStrip(log: HomeLog, judged: Judged, day: List<Stretch>) {
   runs = log.cycles.filter(it => it.day == judged.day and it.cycle.job != :standby)
 
   <p class="legend">
@@ -52,8 +50,19 @@ view DayStrip(log: HomeLog, judged: Judged) {
     <span class="swatch compressor">"Rooms"</span>
     <span class="swatch hot-water">"Hot water"</span>
     <span class="swatch this">"This cycle"</span>
+    if day.sum(it => it.readings.size) < readings_per_day {
+      <span class="swatch logged">"Standby"</span>
+      <span>"Blank where nothing was logged"</span>
+    }
   </p>
   <div class="day" aria-hidden="true">
+    for stretch in day key stretch.start {
+      <div
+        class="logged"
+        style.left="{share(stretch.start, readings_per_day)}%"
+        style.width="{share(stretch.readings.size, readings_per_day)}%"
+      ></div>
+    }
     for run in runs key run.cycle.span.start {
       span = run.cycle.span
       <span

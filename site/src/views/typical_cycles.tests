@@ -1,6 +1,9 @@
 import test_tabs { BrowserTab, css, open_tab }
 
-import ../helpers { cycles_where, number_in, numbers, open_home, read_off, shape_number, style_of }
+import ../file/cases { file_of, small, small_with }
+import ../helpers {
+  cycles_where, number_in, numbers, open_home, read_off, shape_number, style_of, tab_with,
+}
 import ../sample/fleet
 
 with test_tabs
@@ -126,4 +129,48 @@ test "the next home doesn't keep the last one's tab" {
   tab.click("Close")
   open_home(tab, "Åkervägen 15")
   expect selected_kind(tab) == "With backup heat 38"
+}
+
+fn first_home_in(contents: Str) -> BrowserTab {
+  tab = tab_with(contents)
+  tab.click(css("tbody tr:first-child .address"))
+  tab
+}
+
+test "a file's cycle has its true date and time" {
+  tab = first_home_in(file_of(small))
+  expect tab.texts(css("[role=tab]")) == ["Steady heating 1", "Hot water 1"]
+  expect tab.texts(css(".cycle .legend strong"))[0] == "15 Jan 2026"
+  expect tab.texts(css(".account h4")) == ["06:00 to 06:10"]
+  expect line_values(tab, ".water-chart", ".water") == [55.0, 55.0, 55.0]
+}
+
+test "a gap splits a run, and is blank in every chart" {
+  tab = first_home_in(small_with([(2, "time", "2026-01-15 05:55")]))
+  expect selected_kind(tab) == "Steady heating 2"
+    and tab.texts(css(".account h4")) == ["05:55 to 06:00"]
+  expect tab.texts(css("main .term.total dd")) == ["0.940 kWh"]
+
+  // The charts run from 04:55 to 07:00, so each five minutes are 4% of them.
+  expect tab.count(css(".block")) == 4
+  expect [1, 2, 3, 4].map(it => shape_number(tab, ".power-chart rect:nth-of-type({it})", "x"))
+    == [48.0, 56.0, 60.0, 60.0]
+  expect tab.count(css("polyline.water")) == 2
+  expect tab.attribute(css(".needed + .water"), "points") == "48,0 52,0"
+  expect tab.attribute(css(".water + .water"), "points") == "58,0 62,0"
+
+  expect tab.is_visible("Blank where nothing was logged") and tab.count(css(".day .logged")) == 2
+  expect [1, 2].map(
+    it => ["left", "width"].map(side => style_of(tab, ".day div:nth-of-type({it})", side))
+  ) == [[24.65, 0.35], [25.35, 0.69]]
+  expect not home_tab("Åkervägen 15").is_visible("Blank where nothing was logged")
+}
+
+test "a run over midnight is two cycles, and each is drawn with its own day's readings" {
+  changes = [(2, "time", "2026-01-14 23:55"), (3, "time", "2026-01-15 00:00"), (3, "water", "50")]
+  tab = first_home_in(small_with(changes))
+  expect selected_kind(tab) == "Steady heating 2"
+    and tab.texts(css(".account h4")) == ["23:55 to 24:00"]
+  expect tab.texts(css(".cycle .legend strong"))[0] == "14 Jan 2026"
+    and tab.count(css(".block")) == 1
 }

@@ -1,0 +1,130 @@
+// Changing from one fleet to another.
+import test_tabs { BrowserTab, css, open_tab, wait }
+
+import ./file/cases { file_of, small, small_with }
+import ./helpers { choose_file, open_file, tab_with }
+
+with test_tabs
+
+// What's metered, what's ticked, and the home that's open.
+fn showing(tab: BrowserTab) -> Text {
+  ticked = tab.texts(css(".option input + span")).filter(it => tab.is_checked(it))
+  (tab.texts(css("main .term.total dd")) + ticked + tab.texts(css("dialog h2"))).join(", ")
+}
+
+fn asks_for_file(tab: BrowserTab) -> Bool { tab.screen().contains("must be opened again") }
+
+// Its installers come in the other order, so a brush that was carried over would pick the wrong
+// home.
+fn other_file() -> Text {
+  small_with([(2, "electricity", "260")]).replace("Norr", "Väst")
+}
+
+test "a file opens unbrushed, Back undoes a tick, and a reload asks for the file" {
+  tab = open_tab("/")
+  tab.click("Kottes VVS")
+  tab.click("Åkervägen 15")
+  tab.click("Close")
+  open_file(tab, "small.csv", file_of(small))
+  expect showing(tab) == "0.940 kWh" and tab.count(css("button.address")) == 2
+
+  tab.click("Norr VVS")
+  expect showing(tab) == "0.670 kWh, Norr VVS"
+  tab.back()
+  expect showing(tab) == "0.940 kWh" and tab.count(css("button.address")) == 2
+
+  tab.click(css("tbody tr:nth-child(2) .address"))
+  expect showing(tab) == "0.940 kWh, Storgatan 1, Lund" and not asks_for_file(tab)
+  tab.reload()
+  expect showing(tab) == "39,110 kWh" and asks_for_file(tab)
+}
+
+test "a copied link has nothing of the file's, and brushes nothing in the sample" {
+  tab = tab_with(file_of(small))
+  tab.click("Syd Energi")
+  tab.click("1920s timber")
+  tab.type("Warmest", "0")
+  tab.click("Storgatan 1")
+  expect ["small", "Syd", "Storgatan", "Lund"].all(it => not tab.address().contains(it))
+  expect tab.stored_keys(:local).is_empty()
+
+  friend = open_tab(tab.address(), browser: "friend")
+  expect showing(friend) == "39,110 kWh" and asks_for_file(friend)
+  friend.click("Kottes VVS")
+  expect friend.address() == "/?installers=kotte" and not asks_for_file(friend)
+}
+
+test "Back and Forward show each fleet with its own brush and home" {
+  tab = open_tab("/?installers=kotte&home=33")
+  first = showing(tab)
+  tab.click("Close")
+  kotte = showing(tab)
+  expect first == "{kotte}, Åkervägen 15, Umeå"
+
+  open_file(tab, "small.csv", file_of(small))
+  tab.click("Norr VVS")
+  open_file(tab, "small.csv", other_file())
+  tab.click("Terraced")
+  tab.click("Show the sample")
+  steps = [
+    kotte,
+    "0.940 kWh",
+    "0.670 kWh, Norr VVS",
+    "1.00 kWh",
+    "0.730 kWh, Terraced",
+    "39,110 kWh",
+  ]
+  for i, step in reverse steps {
+    expect showing(tab) == step and not asks_for_file(tab)
+    if i > 0 { tab.back() }
+  }
+
+  for step in steps[1..] {
+    tab.forward()
+    expect showing(tab) == step
+  }
+}
+
+test "a step from before a reload doesn't fit a file that's opened after it" {
+  tab = tab_with(file_of(small))
+  tab.click("Norr VVS")
+  tab.reload()
+  open_file(tab, "small.csv", other_file())
+  expect showing(tab) == "1.00 kWh" and not asks_for_file(tab)
+  tab.back()
+  expect showing(tab) == "39,110 kWh" and asks_for_file(tab)
+}
+
+test "a home that's opened while a file is read is closed, and a search is cleared" {
+  tab = open_tab("/")
+  tab.type("Find a home", "Åkervägen")
+  wait(1s)
+  choose_file(tab, "small.csv", file_of(small))
+  tab.click("Åkervägen 15")
+  expect tab.count(css("dialog")) == 1
+  wait(1s)
+  expect showing(tab) == "0.940 kWh" and tab.count(css("button.address")) == 2
+}
+
+test "a drag that's under way when the fleet changes is dropped" {
+  tab = tab_with(file_of(small))
+  tab.point_at(css(".weather .chart"), 20.0, 20.0)
+  tab.pointer_down()
+  expect tab.texts(css("h3 output")) != ["All weather"]
+  tab.back()
+  tab.pointer_up()
+  expect showing(tab) == "39,110 kWh" and tab.address() == "/"
+}
+
+test "the last choice wins over a file that's still being read" {
+  tab = open_tab("/")
+  choose_file(tab, "other.csv", other_file())
+  open_file(tab, "small.csv", file_of(small))
+  wait(1s)
+  expect showing(tab) == "0.940 kWh"
+
+  choose_file(tab, "other.csv", other_file())
+  tab.click("Show the sample")
+  wait(1s)
+  expect showing(tab) == "39,110 kWh" and tab.address() == "/"
+}
