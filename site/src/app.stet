@@ -23,20 +23,21 @@ view Board() {
   <Brushes/>
   <main class="results">
     if dashboard.ranking.is_empty() { <NoHomes/> } else { <Results/> }
-    <Method/>
+    <Method source={dashboard.source}/>
   </main>
   if dashboard.open_id is some(id) {
     <HomeSheet
       key={id}
       log={dashboard.fleet.logs[id]}
       weather={dashboard.weather}
+      source={dashboard.source}
       on.close={dashboard.close_home()}
     />
   }
 }
 
 view Results() {
-  <Summary ledger={dashboard.ledger} home_count={dashboard.ranking.size}/>
+  <Summary ledger={dashboard.ledger} home_count={dashboard.ranking.size} source={dashboard.source}/>
   <div class="pair">
     <section class="panel">
       <hgroup>
@@ -53,7 +54,11 @@ view Results() {
       <FleetChart totals={dashboard.ranking} on.open={dashboard.open_home(value)}/>
     </section>
   </div>
-  <Ranking ranking={dashboard.ranking} on.open={dashboard.open_home(value)}/>
+  <Ranking
+    ranking={dashboard.ranking}
+    minutes_logged={dashboard.minutes_logged}
+    on.open={dashboard.open_home(value)}
+  />
 }
 
 view NoHomes() {

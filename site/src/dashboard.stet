@@ -42,6 +42,15 @@ task drop_drag {
   @dragged = none
 }
 
+pub live source = @fleet.source()
+
+// The sample's homes all have the same, so theirs aren't shown.
+pub live minutes_logged: List<Int>? = if @source == :file {
+  @fleet.logs.map(it => it.minutes_logged())
+} else {
+  none
+}
+
 pub live open_id = @current.home
 pub live is_brushed = @current.brush != Brush {}
 

@@ -23,6 +23,12 @@ pub fn Fleet.sample() -> Fleet {
   Fleet { installers: fleet.installers(), logs: fleet.judged_fleet() }
 }
 
+pub type Source = sample | file
+
+pub fn Fleet.source(self) -> Source {
+  if @file is none { :sample } else { :file }
+}
+
 pub type Outcome = accepted(Fleet) | refused(Refusal)
 
 pub fn read_file(name: Str, bytes: [u8]) -> Outcome {

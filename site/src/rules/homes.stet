@@ -50,6 +50,8 @@ pub fn HomeLog.new(home: Home, stretches: [Stretch]) -> HomeLog {
   HomeLog { home, cycles: stretches.flat_map(it => judge_stretch(it, home.house)) }
 }
 
+pub fn HomeLog.minutes_logged(self) -> Int { @cycles.sum(it => it.cycle.span.minutes()) }
+
 // Each stretch is divided by itself, so no cycle crosses a gap, and no run beside one is short.
 pub fn judge_stretch(stretch: Stretch, house: House) -> List<Judged> {
   claim result.sum(it => it.ledger.metered.electricity)

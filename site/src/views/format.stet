@@ -1,12 +1,13 @@
 // How figures are written.
 import time
 
+import ../fleets { Source }
 import ../rules/brush { Bands, all_weather }
 import ../rules/energy { Energy, divide_rounded }
 import ../rules/precision { Loss, Precision }
 import ../rules/readings { Tenths, minutes_per_reading }
 
-// A logged day stands for its whole week, and electricity is taken to cost this much.
+// In the sample a logged day stands for its whole week, and electricity is taken to cost this much.
 pub const kronor_per_kwh = 2
 const days_per_logged_day = 7
 
@@ -53,6 +54,8 @@ pub fn clock(reading: Int) -> Text {
   "{(minutes / 60).zero_pad(2)}:{(minutes % 60).zero_pad(2)}"
 }
 
+pub fn hours(minutes: Int) -> Text { with_decimals(divide_rounded(10 * minutes, 60), 1) }
+
 const months = ["Jan", "Feb", "Mar", "Apr", "May", "Jun", "Jul", "Aug", "Sep", "Oct", "Nov", "Dec"]
 
 pub fn date(number: time.DayNumber) -> Text {
@@ -60,9 +63,20 @@ pub fn date(number: time.DayNumber) -> Text {
   "{day.day} {months[day.month - 1]} {day.year}"
 }
 
-// What this much electricity on the logged days comes to over a season, to the nearest 10 kr.
-pub fn kronor_a_season(watt_hours: Int) -> Text {
-  tens = divide_rounded(watt_hours * days_per_logged_day * kronor_per_kwh, 10_000)
+// A file needn't cover a season, so its cost is for its readings alone.
+pub fn cost(watt_hours: Int, source: Source) -> Text {
+  match source {
+    :sample => "{kronor_a_season(watt_hours)} a season"
+    :file => "{kronor(watt_hours)} on the logged days"
+  }
+}
+
+// What this much electricity on the logged days comes to over a season.
+fn kronor_a_season(watt_hours: Int) -> Text { kronor(watt_hours * days_per_logged_day) }
+
+// To the nearest 10 kr.
+fn kronor(watt_hours: Int) -> Text {
+  tens = divide_rounded(watt_hours * kronor_per_kwh, 10_000)
   if tens == 0 and watt_hours > 0 { return "under 10\u{a0}kr" }
   "about {whole(10 * tens)}\u{a0}kr"
 }
@@ -91,10 +105,15 @@ expect percent(2, 3) == "67%" and percent(0, 0) == "–"
 expect degrees(-4) == "0\u{a0}°C" and degrees(-56) == "−6\u{a0}°C"
 expect kronor_a_season(101_000) == "about 1,410\u{a0}kr" and kronor_a_season(0) == "about 0\u{a0}kr"
 expect kronor_a_season(357) == "under 10\u{a0}kr" and kronor_a_season(358) == "about 10\u{a0}kr"
+expect cost(2499, :file) == "under 10\u{a0}kr on the logged days"
+expect cost(2500, :file) == "about 10\u{a0}kr on the logged days"
+expect [5, 15, 20, 60_000].map(it => hours(it)) == ["0.1", "0.3", "0.3", "1,000.0"]
 expect clock(97) == "08:05" and clock(288) == "24:00"
 
 test "no cost above zero reads as 0 kr" (drawn: u32) {
   for watt_hours in [Int(drawn) + 1, Int(drawn) % 1000 + 1] {
-    expect not kronor_a_season(watt_hours).replace("\u{a0}", " ").words().list().has("0")
+    expect not Source.all.any(
+      it => cost(watt_hours, it).replace("\u{a0}", " ").words().list().has("0")
+    )
   }
 }

@@ -2,6 +2,7 @@
 import icons { Icon }
 import widgets/dialog
 
+import ../fleets { Source }
 import ../rules/advice { setting_to_check }
 import ../rules/brush { Bands }
 import ../rules/evidence { Evidence }
@@ -16,7 +17,7 @@ import ./summary { Efficiencies }
 import ./typical_cycles { TypicalCycles }
 import ./verdict { Verdict }
 
-pub view HomeSheet(log: HomeLog, weather: Bands, on.close) {
+pub view HomeSheet(log: HomeLog, weather: Bands, source: Source, on.close) {
   live cycles = log.cycles.filter(it => weather.covers(it.cycle.outdoor))
   live ledger = tally(log.cycles, weather)
   home = log.home
@@ -28,6 +29,9 @@ pub view HomeSheet(log: HomeLog, weather: Bands, on.close) {
           <h2>"{home.address}, {home.town}"</h2>
           <p>
             "{home.house.label} house · Installed by {home.installer.label} · {format.weather(weather)}"
+            if source == :file {
+              " · {format.hours(log.minutes_logged())} hours logged in all"
+            }
           </p>
         </hgroup>
         <Efficiencies ledger={@ledger}/>
@@ -38,18 +42,18 @@ pub view HomeSheet(log: HomeLog, weather: Bands, on.close) {
       if @cycles.is_empty() {
         <p class="panel empty">"This home never had such weather."</p>
       } else {
-        <Findings log={log} cycles={@cycles} ledger={@ledger} weather={weather}/>
+        <Findings log={log} cycles={@cycles} ledger={@ledger} weather={weather} source={source}/>
       }
     </div>
   </dialog.Sheet>
 }
 
-view Findings(log: HomeLog, cycles: List<Judged>, ledger: Ledger, weather: Bands) {
+view Findings(log: HomeLog, cycles: List<Judged>, ledger: Ledger, weather: Bands, source: Source) {
   var chosen_kind: Kind? = none
   live evidence = Evidence(cycles.map(it => it.cycle), log.home.house)
   live kind = @chosen_kind else most_telling(cycles, setting_to_check(ledger))
 
-  <Verdict ledger={ledger} evidence={@evidence} weather={weather}/>
+  <Verdict ledger={ledger} evidence={@evidence} weather={weather} source={source}/>
   <section class="panel">
     <hgroup>
       <h3>"Typical cycles"</h3>

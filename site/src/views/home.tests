@@ -1,6 +1,7 @@
 import test_tabs { BrowserTab, css, open_tab }
 
-import ../helpers { cycles_where, expect_breakdown, open_home }
+import ../file/cases { file_of, small }
+import ../helpers { cycles_where, expect_breakdown, open_home, tab_with }
 
 with test_tabs
 
@@ -99,4 +100,16 @@ test "the advice's kWh, share and kronor are the advised setting's alone" {
   expect shown[0] == "Check first: Backup heater start"
   expect shown[2..]
     == ["157 kWh", "on the logged days", "12% of the bill", "about 2,200 kr a season"]
+}
+
+test "a file's kronor are for the logged days, and nothing speaks of a season" {
+  tab = tab_with(file_of(small))
+  expect tab.texts(css(".finding"))[0]
+    .replace("\u{a0}", " ")
+    .contains("or under 10 kr on the logged days.")
+  expect not tab.screen().contains("season")
+
+  tab.click(css("tbody tr:first-child .address"))
+  expect verdict(tab)[2..]
+    == ["0.065 kWh", "on the logged days", "10% of the bill", "under 10 kr on the logged days"]
 }

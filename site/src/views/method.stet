@@ -1,4 +1,5 @@
 // How the figures are worked out, and the curves that they're held to.
+import ../fleets { Source }
 import ../rules/cycles { short_run_minutes }
 import ../rules/datasheet { Curve, supplied }
 import ../rules/readings { minutes_per_reading }
@@ -9,7 +10,7 @@ import ./scale { Scale }
 const outdoor_axis = Scale { low: -250, high: 150, step: 100 }
 const efficiency_axis = Scale { low: 100, high: 600, step: 100 }
 
-pub view Method() {
+pub view Method(source: Source) {
   <section class="panel method">
     <h2>"How the split is made"</h2>
     <div class="pair">
@@ -17,6 +18,9 @@ pub view Method() {
         <Note title="Cycles">
           "Each pump logs a reading every {minutes_per_reading} minutes. An unbroken stretch of room heating "
           "or of hot water is one cycle, and the weather brush goes by its mean outdoor temperature."
+          if source == :file {
+            " A gap in the readings is never filled in. It ends a cycle, and a run beside it isn't short."
+          }
         </Note>
         <Note title="Efficiency and expected use">
           "Efficiency is total heat over total electricity, with the backup heater in both. Expected use "
@@ -29,8 +33,13 @@ pub view Method() {
           "A run is short if it goes from rest to rest in under {short_run_minutes} minutes."
         </Note>
         <Note title="Kronor">
-          "The kWh are for the logged days. A season's cost takes each of them for a week, at "
-          "{format.kronor_per_kwh} kr a kWh."
+          if source == :sample {
+            "The kWh are for the logged days. A season's cost takes each of them for a week, at "
+            "{format.kronor_per_kwh} kr a kWh."
+          } else {
+            "The kWh and the kronor are for the file's readings alone, at {format.kronor_per_kwh} kr a kWh. "
+            "A longer log loses more, so compare homes with their hours logged in mind."
+          }
         </Note>
       </dl>
       <div class="curves">

@@ -18,6 +18,7 @@ data Row {
   town: Text,
   installer: Text,
   house: Text,
+  minutes: Int,
   efficiency: Int?,
   lost: Int,
   check: Text?,
@@ -28,7 +29,7 @@ data Row {
 
 Row is fields.Fields
 
-fn row_for(total: HomeTotal, rank: Int) -> Row {
+fn row_for(total: HomeTotal, rank: Int, minutes_logged: List<Int>?) -> Row {
   advice = setting_to_check(total.ledger)
   Row {
     id: total.home.id,
@@ -37,6 +38,7 @@ fn row_for(total: HomeTotal, rank: Int) -> Row {
     town: total.home.town,
     installer: total.home.installer.label,
     house: total.home.house.label,
+    minutes: if minutes_logged is some(all) { all[total.home.id] } else { 0 },
     efficiency: total.ledger.metered.efficiency(),
     lost: total.ledger.subtotal(:settings),
     check: advice.map(setting => Text(setting.label)),
@@ -44,17 +46,19 @@ fn row_for(total: HomeTotal, rank: Int) -> Row {
   }
 }
 
-pub view Ranking(ranking: List<HomeTotal>, on.open: Size) {
+// `minutes_logged` goes by the homes' ids. Without it there's no column of hours.
+pub view Ranking(ranking: List<HomeTotal>, minutes_logged: List<Int>?, on.open: Size) {
   var query = Query { page_size: 10 }
   live columns = [
     column("rank", "Rank", cell_class: "card-top", searchable: false),
     column("address", "Home", cell_class: "card-top", also_shows: ["town", "house"]),
     column("installer", "Installer", cell_class: "wide-only"),
+    column("minutes", "Hours logged", searchable: false),
     column("efficiency", "Efficiency", searchable: false),
     column("lost", "kWh lost to settings", searchable: false),
     column("check", "Check first", also_shows: ["no_check"]),
-  ]
-  live rows = List.filled_by(ranking.size, i => row_for(ranking[i], i + 1))
+  ].filter(it => it.field != "minutes" or minutes_logged is not none)
+  live rows = List.filled_by(ranking.size, i => row_for(ranking[i], i + 1, minutes_logged))
   live table = data_table.table(
     @rows,
     row => "{row.id}",
@@ -87,6 +91,7 @@ pub view Ranking(ranking: List<HomeTotal>, on.open: Size) {
         total = ranking.get(row.rank - 1) else return
         match field {
           "address" => <HomeCell total={total} on.open={on.open(row.id)}/>
+          "minutes" => <span class="hours">{format.hours(row.minutes)}</span>
           "efficiency" => <span class="efficiency">{format.efficiency(total.ledger.metered)}</span>
           "lost" => <LostCell total={total} precision={@precision} longest_bar={@longest_bar}/>
           "check" => <CheckCell total={total}/>

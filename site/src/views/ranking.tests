@@ -1,6 +1,9 @@
 import test_tabs { BrowserTab, css, open_tab, wait }
 
-import ../helpers { heat_kwh, kwh_of, metered_kwh, numbers, setting_parts, style_of, watt_hours_of }
+import ../file/cases { file_of, small }
+import ../helpers {
+  heat_kwh, kwh_of, metered_kwh, numbers, setting_parts, style_of, tab_with, watt_hours_of,
+}
 import ../sample/fleet
 
 with test_tabs
@@ -189,4 +192,21 @@ test "whatever words a row shows find just the homes that show them" {
       expect addresses(tab) == showing
     }
   }
+}
+
+// Lund has an hour more in colder weather, and Luleå is the first home in the file and by name.
+test "a file's homes each show all their hours logged, whatever the brush" {
+  expect open_tab("/").count(css(".hours")) == 0
+  expect tab_with(file_of(small)).texts(css(".hours")) == ["0.3", "0.3"]
+
+  cold = List.filled_by(
+    12,
+    i => small[4].replace("06:00,standby,-5", "09:{(5 * i).zero_pad(2)},standby,-15"),
+  )
+  tab = tab_with(file_of(small + cold))
+  expect tab.texts(css(".hours")) == ["0.3", "1.3"]
+  tab.type("Coldest", "-10")
+  expect tab.texts(css(".hours")) == ["1.3"]
+  tab.click("Storgatan 1")
+  expect tab.has_text(css("dialog header"), "1.3 hours logged")
 }

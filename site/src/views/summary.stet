@@ -1,9 +1,10 @@
 // The finding, in a sentence and a sum.
+import ../fleets { Source }
 import ../rules/ledger { Ledger }
 import ./breakdown { Equation }
 import ./format
 
-pub view Summary(ledger: Ledger, home_count: Int) {
+pub view Summary(ledger: Ledger, home_count: Int, source: Source) {
   lost = ledger.subtotal(:settings)
   metered = ledger.metered.electricity
 
@@ -12,7 +13,7 @@ pub view Summary(ledger: Ledger, home_count: Int) {
       <p class="finding">
         "In {home_count.with_noun("home", "homes")}, bad settings wasted "
         <strong class="group-settings">{format.percent(lost, metered)}</strong>
-        " of the electricity, or {format.kronor_a_season(lost)} a season. Frost and cold took "
+        " of the electricity, or {format.cost(lost, source)}. Frost and cold took "
         <strong class="group-weather">{format.percent(ledger.subtotal(:weather), metered)}</strong>
         "."
       </p>

@@ -1,6 +1,7 @@
 // The setting that's most worth checking at a home, and why.
 import icons { Icon }
 
+import ../fleets { Source }
 import ../rules/advice { Setting, setting_to_check, worth_checking_percent }
 import ../rules/brush { Bands, all_weather }
 import ../rules/cycles { short_run_minutes }
@@ -10,7 +11,7 @@ import ../rules/precision { Precision }
 import ../rules/statement { Statement }
 import ./format
 
-pub view Verdict(ledger: Ledger, evidence: Evidence, weather: Bands) {
+pub view Verdict(ledger: Ledger, evidence: Evidence, weather: Bands, source: Source) {
   bill = if weather == all_weather { "the bill" } else { "the bill in this weather" }
 
   if setting_to_check(ledger) is some(setting) {
@@ -29,7 +30,7 @@ pub view Verdict(ledger: Ledger, evidence: Evidence, weather: Bands) {
         <strong>"{format.kwh(statement.amount(setting.part), statement.precision)} kWh"</strong>
         <span>"on the logged days"</span>
         <span>"{format.percent(cost, ledger.metered.electricity)} of {bill}"</span>
-        <span>"{format.kronor_a_season(cost)} a season"</span>
+        <span>{format.cost(cost, source)}</span>
       </p>
     </section>
   } else {
