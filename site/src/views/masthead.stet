@@ -1,11 +1,14 @@
 // The page's heading, which says whose readings these are, and opens others.
 import icons { Icon }
 import uploads
+import worker
 
 import ../dashboard
 import ../file/contents { Refusal }
+import ../file/sample { sample_file }
 import ../fleets { Opened }
 import ../sample/weather { days_logged }
+import ./file_help { FileHelp }
 import ./format
 
 pub view Masthead() {
@@ -36,7 +39,11 @@ pub view Masthead() {
       if dashboard.fleet.file is not none {
         <button on.click={dashboard.show_sample()}>"Show the sample"</button>
       }
+      <button disabled={download_sample.running} on.click={download_sample()}>
+        <Icon name={icons.download}/>"Download the sample"
+      </button>
     </div>
+    <FileHelp/>
     <div class="news" role="status">
       if dashboard.open_file.running {
         <p class="alert"><span class="spinner"></span>"Reading {dashboard.chosen_name}…"</p>
@@ -50,6 +57,13 @@ pub view Masthead() {
       <Refused name={dashboard.chosen_name} refusal={refusal}/>
     }
   </header>
+}
+
+action download_sample() {
+  skip if running
+
+  text = await worker.run(() => sample_file()) else sample_file()
+  Files.download(Files.from_bytes("heat-pump-sample.csv", "text/csv", text))
 }
 
 fn readings_in(file: Opened) -> Text {

@@ -88,3 +88,12 @@ test "a file of one reading that used nothing is shown, and so is its home" {
   expect tab.texts(css("dialog h2")) == ["Storgatan 1, Lund"]
   expect tab.is_visible("The pump never ran in this weather.")
 }
+
+test "the page explains each column of a file" {
+  tab = open_tab("/")
+  tab.click("What goes in a file of readings")
+  expect tab.texts(css(".file-help dt")).join(",") == small[0]
+  expect tab.texts(css(".file-help dd"))[5]
+    == "What the pump was doing. Give rooms, hot_water or standby."
+  expect tab.has_text(css(".file-help"), "500,000 readings, 500 homes and 50 installers")
+}
