@@ -1,6 +1,7 @@
 import test_tabs { css, open_tab }
 
-import ./helpers { cycles_where, expect_breakdown, numbers, style_of, watt_hours }
+import ./file/cases { file_of, small, small_with_four_faults }
+import ./helpers { cycles_where, expect_breakdown, numbers, open_file, style_of, watt_hours }
 
 with test_tabs
 
@@ -59,6 +60,30 @@ test "figures with three decimals fit their columns" {
     tab.click("Sjövägen 22")
     expect not tab.overflows_horizontally(css("dialog"))
     expect not tab.overflows_horizontally(css("dialog .part-unexplained .amount"))
+    tab.press("escape")
+  }
+}
+
+test "a file's long names, its hours and a refusal aren't cut off" {
+  set_time_limit(120s)
+  long = "Värmepumpsinstallationsaktiebolagsvägen"
+  tab = open_tab("/")
+  open_file(
+    tab,
+    "{long}_{long}.csv",
+    file_of(small).replace("Storgatan", long).replace("Norr", long),
+  )
+  open_file(tab, "{long}_{long}_2.csv", small_with_four_faults())
+  tab.click("What goes in a file of readings")
+  for width in [360, 660, 1000, 1089, 1100, 1280, 1600] {
+    tab.resize(width, 800)
+    expect not tab.overflows_horizontally(css("html"))
+    expect not tab.overflows_horizontally(css(".homes"))
+    expect not tab.overflows_horizontally(css(".installers label:first-of-type input + span"))
+    expect tab.texts(css(".hours")) == ["0.3", "0.3"]
+
+    tab.click(css("tbody tr:first-child .address"))
+    expect not tab.overflows_horizontally(css("dialog"))
     tab.press("escape")
   }
 }

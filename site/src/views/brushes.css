@@ -21,12 +21,13 @@ h3 output { font-weight: 400; }
   border-radius: 6px;
   font-size: 0.88rem;
   font-weight: 400;
+  overflow-wrap: anywhere;
   cursor: pointer;
 }
 .option:hover { background: var(--page); }
 .option:has(:checked) { font-weight: 650; }
 section:has(:checked) .option:not(:has(:checked)) :global(.stacked) { opacity: 0.25; }
-.share { text-align: end; font-variant-numeric: tabular-nums; }
+.share { white-space: nowrap; text-align: end; font-variant-numeric: tabular-nums; }
 
 /* The brushes stay in sight beside the results, and scroll by themselves in a low window. */
 @media (min-width: 68.01rem) {

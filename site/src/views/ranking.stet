@@ -78,7 +78,7 @@ pub view Ranking(ranking: List<HomeTotal>, minutes_logged: List<Int>?, on.open: 
     @query.page = 1
   }
 
-  <section class="panel ranking">
+  <section class="panel ranking" class.with-hours={minutes_logged is not none}>
     <header>
       <hgroup>
         <h2>"Homes to visit first"</h2>
