@@ -1,3 +1,4 @@
+import random
 import test_tabs { css, open_tab }
 
 import ./file/cases { file_of, small, small_with_four_faults }
@@ -105,6 +106,53 @@ test "every band of weather can be shown, with the last home in its ranking" {
     expect tab.count(css(".account")) == 1 or tab.is_visible("The pump never ran in this weather.")
     tab.click("Close")
     tab.click("Rank")
+  }
+}
+
+fn one_of(choices: [Str], edit dice: random.Rng) -> Text { choices[dice.below(choices.size)] }
+
+// No pump would log these, but they're all within the limits.
+test "files of extreme readings add up, and every home and kind of cycle can be shown" {
+  set_time_limit(120s)
+  tab = open_tab("/")
+  times = [
+    "0000-01-01 00:00", "2026-01-15 23:45", "2026-01-15 23:50", "2026-01-15 23:55",
+    "9999-12-31 23:55",
+  ]
+  for seed in 0..25 {
+    var dice = random.new(seed), lines = small[..1].list(), used = 0
+    for home in ["A,Lund,Syd,Terraced", "B,Lund,Norr,Low-energy"] {
+      for start in times[dice.below(5)..] {
+        cells = [
+          one_of(["rooms", "rooms", "hot_water", "standby"], edit dice),
+          one_of(["-50", "0", "50"], edit dice),
+          one_of(["0", "100"], edit dice),
+          one_of(["-10000", "0", "1", "10000"], edit dice),
+          one_of(["0", "0", "1", "10000"], edit dice),
+          one_of(["0", "0", "10000"], edit dice),
+          one_of(["off", "off", "iced_coil", "clear_coil"], edit dice),
+        ]
+
+        used += cells[4..6].sum(it => it.to_int() else panic("it's a number"))
+        lines.push("{home},{start},{cells.join(",")}")
+      }
+    }
+
+    open_file(tab, "odd.csv", file_of(lines))
+    [expected, settings, weather, other, metered] =
+      watt_hours(tab, "main .term dd") else panic("no sum")
+    expect expected + settings + weather + other == metered and 200 * (metered - used).abs() <= used
+
+    for home in ["A", "B"] {
+      tab.click(home)
+      for kind in tab.texts(css("[role=tab]")) {
+        tab.click(kind)
+        account = numbers(tab, ".account dd")
+        expect account[..account.size - 1].sum() == account.last()
+      }
+
+      tab.click("Close")
+    }
   }
 }
 

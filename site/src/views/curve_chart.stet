@@ -50,7 +50,9 @@ view CurveChart(
   curve: List<(Tenths, Int)>,
   ...div,
 ) {
-  up = Scale.around(runs.map(efficiency_of) + curve.map(it => it.1), gaps: 5, least_step: 50)
+  // A run that used no electricity has no efficiency to draw.
+  drawn = runs.filter(it => it.cycle.total.efficiency() is not none)
+  up = Scale.around(drawn.map(efficiency_of) + curve.map(it => it.1), gaps: 5, least_step: 50)
 
   <div ...>
     <p class="legend">
@@ -68,9 +70,9 @@ view CurveChart(
         up={ticks_of(up, format.rating)}
       >
         <Drawing label="{title}: the efficiency of each run, by outdoor temperature">
-          <path class="dots compressor" d={dots(runs, none, across, up)}/>
+          <path class="dots compressor" d={dots(drawn, none, across, up)}/>
           for part in losses() {
-            <path class="dots part-{part.name}" d={dots(runs, part, across, up)}/>
+            <path class="dots part-{part.name}" d={dots(drawn, part, across, up)}/>
           }
           <polyline
             class="curve"

@@ -5,18 +5,18 @@ import ../file/contents { most_readings }
 import ./format
 
 table meaning_of(column: Column) -> Str {
-  :address => "With the town, it says which home this is."
-  :town => "The home's town."
-  :installer => "Who installed it. The same on all of a home's rows."
-  :house => "The type of house. The same on all of a home's rows."
-  :time => "When the five minutes began, by a clock without summer time."
-  :job => "What the pump was doing."
-  :outdoor => "The outdoor air."
-  :water => "The water that the pump supplied."
-  :heat => "What the pump made, without the backup heater. A defrost takes some back."
+  :address     => "With the town, it says which home this is."
+  :town        => "The home's town."
+  :installer   => "Who installed it. The same on all of a home's rows."
+  :house       => "The type of house. The same on all of a home's rows."
+  :time        => "When the five minutes began, by a clock without summer time."
+  :job         => "What the pump was doing."
+  :outdoor     => "The outdoor air."
+  :water       => "The water that the pump supplied."
+  :heat        => "What the pump made, without the backup heater. A defrost takes some back."
   :electricity => "What the pump used, without the backup heater."
-  :backup => "What the backup heater used."
-  :defrost => "Whether it was defrosting, and whether the coil had ice."
+  :backup      => "What the backup heater used."
+  :defrost     => "Whether it was defrosting, and whether the coil had ice."
 }
 
 pub view FileHelp() {

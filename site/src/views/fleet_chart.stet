@@ -6,8 +6,9 @@ import ./plot { Plot, ticks_of }
 import ./scale { Scale }
 
 pub view FleetChart(totals: List<HomeTotal>, on.open: Size) {
-  // A home whose pump only stood by has no efficiency to speak of.
-  live running = totals.filter(it => it.ledger.metered.heat > 0)
+  // A home whose pump only stood by has no efficiency to speak of, nor has one that used nothing.
+  live running =
+    totals.filter(it => it.ledger.metered.heat > 0 and it.ledger.metered.electricity > 0)
   live outdoor = Scale.around(@running.map(it => it.outdoor), gaps: 8, least_step: 10)
   live efficiency =
     Scale.around(@running.map(measured) + @running.map(possible), gaps: 10, least_step: 10)
@@ -39,9 +40,13 @@ pub view FleetChart(totals: List<HomeTotal>, on.open: Size) {
 
 fn measured(total: HomeTotal) -> Int { total.ledger.metered.efficiency() else 0 }
 
-fn possible(total: HomeTotal) -> Int { total.ledger.with_good_settings().efficiency() else 0 }
+// A unit that far beats its curve can lose more than it used. Its ring then stays on its dot.
+fn possible(total: HomeTotal) -> Int {
+  total.ledger.with_good_settings().efficiency() else measured(total)
+}
 
 fn describe(total: HomeTotal) -> Text {
-  (now, could) = (format.rating(measured(total)), format.rating(possible(total)))
+  (now, could) =
+    (format.rating(measured(total)), format.efficiency(total.ledger.with_good_settings()))
   "{total.home.address}, {total.home.town}: {now}, and {could} with good settings"
 }

@@ -1,7 +1,9 @@
 import test_tabs { css, open_tab }
 
+import ../file/cases { file_of, small }
 import ../helpers {
   cycles_where, heat_kwh, kwh_of, metered_kwh, read_across, read_off, setting_parts, style_of,
+  tab_with,
 }
 
 with test_tabs
@@ -34,4 +36,21 @@ test "a dot has its setting's color, and opens its home" {
     == "Sjövägen 20, Uppsala: 2.16, and 3.18 with good settings"
   tab.click("Sjövägen 20 in the chart")
   expect tab.texts(css("dialog h2")) == ["Sjövägen 20, Uppsala"]
+}
+
+test "what has no efficiency isn't drawn as if it were zero" {
+  tab = tab_with(file_of([
+    small[0],
+    small[1].replace(",310,200,", ",9000,1,"),
+    small[5].replace(",320,130,", ",320,0,"),
+  ]))
+  expect tab.count(css(".drop")) == 1
+  expect tab.attribute(css(".drop"), "data-tip")
+    == "Storgatan 1, Luleå: 9,000.00, and – with good settings"
+  expect style_of(tab, ".drop", "top") + style_of(tab, ".drop", "bottom") == 100.0
+
+  tab.click(css("tbody tr:nth-child(2) .address"))
+  expect tab.texts(css("dialog h2")) == ["Storgatan 1, Lund"]
+  expect tab.count(css(".rooms-curve .dots")) > 0
+    and tab.count(css(".rooms-curve .dots:not([d=''])")) == 0
 }
