@@ -43,8 +43,8 @@ pub fn Cycle.later_by(self, readings: Size) -> Cycle {
 
 pub fn divide(readings: [Reading]) -> List<Cycle> {
   // Every watt-hour that was metered is in the cycles.
-  claim result.sum(cycle => cycle.total.electricity) == readings.sum(electricity_of)
-  claim result.sum(cycle => cycle.total.heat) == readings.sum(heat_of)
+  claim result.sum(cycle => cycle.total.electricity) == readings.sum(it => it.used())
+  claim result.sum(cycle => cycle.total.heat) == readings.sum(it => it.made())
 
   // The cycles follow each other from the first reading to the last, and end where the job changes.
   claim (result.last()?.span.end else 0) == readings.size
@@ -168,8 +168,8 @@ fn span_from(readings: [Reading], start: Size) -> Span {
 fn summarize(stretch: [Reading], span: Span) -> Cycle {
   require span.end <= stretch.size
   claim result.span == span and result.job == stretch[span.start].job
-  claim result.total.electricity == stretch[span.start..span.end].sum(electricity_of)
-  claim result.total.heat == stretch[span.start..span.end].sum(heat_of)
+  claim result.total.electricity == stretch[span.start..span.end].sum(it => it.used())
+  claim result.total.heat == stretch[span.start..span.end].sum(it => it.made())
   claim has_energy_of(stretch[span.start..span.end], result)
   claim has_temperatures_of(stretch[span.start..span.end], result)
   claim has_backup_of(stretch[span.start..span.end], result)

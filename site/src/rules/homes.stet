@@ -47,16 +47,32 @@ spec fn is_held_to_hot_water_curve(cycle: Cycle, ledger: Ledger) -> Bool {
 pub data HomeLog { home: Home, cycles: List<Judged> }
 
 pub fn HomeLog.new(home: Home, stretches: [Stretch]) -> HomeLog {
-  HomeLog { home, cycles: stretches.flat_map(it => judge_stretch(it, home.house)) }
+  claim result.home == home
+  claim result.cycles == stretches.flat_map(it => judge_stretch(it, home.house))
+  claim result.cycles.sum(it => it.ledger.metered.electricity)
+    == stretches.sum(it => it.readings.sum(reading => reading.used()))
+  claim result.cycles.sum(it => it.ledger.metered.heat)
+    == stretches.sum(it => it.readings.sum(reading => reading.made()))
+
+  var cycles = List<Judged>()
+  for i, stretch in stretches {
+    invariant cycles.sum(it => it.ledger.metered.electricity)
+      == stretches[..i].sum(it => it.readings.sum(reading => reading.used()))
+    invariant cycles.sum(it => it.ledger.metered.heat)
+      == stretches[..i].sum(it => it.readings.sum(reading => reading.made()))
+
+    cycles.append(judge_stretch(stretch, home.house))
+  }
+
+  HomeLog { home, cycles }
 }
 
 pub fn HomeLog.minutes_logged(self) -> Int { @cycles.sum(it => it.cycle.span.minutes()) }
 
 // Each stretch is divided by itself, so no cycle crosses a gap, and no run beside one is short.
 pub fn judge_stretch(stretch: Stretch, house: House) -> List<Judged> {
-  claim result.sum(it => it.ledger.metered.electricity)
-    == stretch.readings.sum(it => it.total().electricity)
-  claim result.sum(it => it.ledger.metered.heat) == stretch.readings.sum(it => it.total().heat)
+  claim result.sum(it => it.ledger.metered.electricity) == stretch.readings.sum(it => it.used())
+  claim result.sum(it => it.ledger.metered.heat) == stretch.readings.sum(it => it.made())
 
   // These are the stretch's own cycles, at their true times of day, each judged for this house by
   // the maker's own datasheet.

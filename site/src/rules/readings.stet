@@ -31,6 +31,11 @@ pub fn Reading.total(self) -> Energy {
   @pump.plus(heater_energy(@backup))
 }
 
+// The same for claims, where a sum of them can't overflow.
+pub spec fn Reading.used(self) -> Int { @pump.electricity + @backup }
+
+pub spec fn Reading.made(self) -> Int { @pump.heat + @backup }
+
 pub fn heater_energy(watt_hours: Int) -> Energy {
   Energy { heat: watt_hours, electricity: watt_hours }
 }

@@ -1,9 +1,13 @@
 // Gathers a file's rows into its homes.
 import extra/text_order
 
+import ./brush { Choice, all_weather }
 import ./homes { Home, HomeLog, Installer }
 import ./houses { House }
 import ./stretches { Stretch, Timed, stretches_of }
+import ./totals { combine, home_totals, rank }
+
+part lemmas/rows
 
 // What a row says of its home. A file is refused unless the first two settle the others.
 pub data Household { address: Text, town: Text, installer: Text, house: House }
@@ -17,26 +21,160 @@ pub data Gathered {
   stretches: List<List<Stretch>>,
 }
 
-pub fn gather(rows: [Row]) -> Gathered {
-  groups = rows.group_by(it => it.home)
-  households = groups.keys().sorted_by(order_of)
-  installers = installers_of(households)
-  stretches = households.map(it => stretches_of(in_time(groups[it])))
-  logs = List.filled_by(households.size, id => {
-    HomeLog(home_of(id, households[id], installers), stretches[id])
-  })
+type Order = (Text, Text, Text, Text, Text, Int)
 
-  Gathered { installers, logs, stretches }
+data HomeRows { home: Household, order: Order, log: List<Timed> }
+
+pub fn gather(rows: [Row]) -> Gathered {
+  // Between them, the homes have all that the file's meters counted.
+  claim result.logs.sum(log => log.cycles.sum(it => it.ledger.metered.electricity))
+    == rows.sum(it => it.timed.reading.used())
+  claim result.logs.sum(log => log.cycles.sum(it => it.ledger.metered.heat))
+    == rows.sum(it => it.timed.reading.made())
+
+  // Each home's cycles are made from its own rows and no others, and so are its charts.
+  claim result.stretches.size == result.logs.size
+  claim every id, log in result.logs {
+    log.home.id == id
+      and result.stretches[id]
+        == stretches_of(in_time(rows.filter(it => it.home == household_of(log.home))))
+      and log.cycles == HomeLog(log.home, result.stretches[id]).cycles
+  }
+
+  // No home is there twice, and they're in order of address and then town.
+  claim every b in 0..result.logs.size {
+    every a in 0..b {
+      order_of(household_of(result.logs[a].home)) < order_of(household_of(result.logs[b].home))
+    }
+  }
+
+  // Nothing else depends on the rows.
+  claim identical(result, judge_homes(by_home(rows)))
+
+  judge_homes(by_home(rows))
+}
+
+spec fn household_of(home: Home) -> Household {
+  Household {
+    address: home.address,
+    town: home.town,
+    installer: home.installer.label,
+    house: home.house,
+  }
+}
+
+fn by_home(rows: [Row]) -> List<HomeRows> {
+  claim every it in result { it.log == in_time(rows.filter(row => row.home == it.home)) }
+  claim every it in result {
+    it.order == order_of(it.home) and is_order_of(it.order, it.home)
+  }
+
+  claim every it in result { rows.any(row => row.home == it.home) }
+  claim every row in rows { result.any(it => it.home == row.home) }
+  claim every b in 0..result.size {
+    every a in 0..b { result[a].order < result[b].order }
+  }
+
+  claim result.sum(home => home.log.sum(it => it.reading.used()))
+    == rows.sum(it => it.timed.reading.used())
+  claim result.sum(home => home.log.sum(it => it.reading.made()))
+    == rows.sum(it => it.timed.reading.made())
+
+  groups = rows.group_by(it => it.home)
+  proof sum_by_groups(rows, it => it.home, groups, it => it.timed.reading.used())
+  proof sum_by_groups(rows, it => it.home, groups, it => it.timed.reading.made())
+  homes = groups.map((home, own) => HomeRows { home, order: order_of(home), log: in_time(own) })
+  prove homes.all_distinct(it => it.home)
+  prove homes.sum(home => home.log.sum(it => it.reading.used()))
+    == rows.sum(it => it.timed.reading.used())
+  prove homes.sum(home => home.log.sum(it => it.reading.made()))
+    == rows.sum(it => it.timed.reading.made())
+  spec unsorted = homes
+  in_order = homes.sorted_by(it => it.order)
+  proof permutation_distinct(in_order, unsorted, it => it.home)
+  proof strictly_in_order(in_order)
+  in_order
 }
 
 // The ranking keeps this order among homes that lost the same. It's the order of its column of
 // homes, and names that tie in that go by their bytes.
-fn order_of(home: Household) -> (Text, Text, Text, Text) {
-  (text_order.sort_key(home.address), text_order.sort_key(home.town), home.address, home.town)
+fn order_of(home: Household) -> Order {
+  claim is_order_of(result, home)
+
+  (
+    text_order.sort_key(home.address),
+    text_order.sort_key(home.town),
+    home.address,
+    home.town,
+    home.installer,
+    Int(home.house),
+  )
+}
+
+spec fn is_order_of(order: Order, home: Household) -> Bool {
+  order.2 == home.address
+    and order.3 == home.town
+    and order.4 == home.installer
+    and order.5 == Int(home.house)
 }
 
 fn in_time(rows: [Row]) -> List<Timed> {
+  claim is_permutation(result, rows.map(it => it.timed))
+  claim result.is_sorted_by(it => (it.day, it.slot))
+  claim result.sum(it => it.reading.used()) == rows.sum(it => it.timed.reading.used())
+  claim result.sum(it => it.reading.made()) == rows.sum(it => it.timed.reading.made())
+
   rows.map(it => it.timed).sorted_by(it => (it.day, it.slot))
+}
+
+fn judge_homes(homes: [HomeRows]) -> Gathered {
+  claim result.logs.size == homes.size and result.stretches.size == homes.size
+  claim every id, log in result.logs {
+    log.home.id == id
+      and household_of(log.home) == homes[id].home
+      and result.stretches[id] == stretches_of(homes[id].log)
+      and log.cycles == HomeLog(log.home, result.stretches[id]).cycles
+  }
+
+  claim result.logs.sum(log => log.cycles.sum(it => it.ledger.metered.electricity))
+    == homes.sum(home => home.log.sum(it => it.reading.used()))
+  claim result.logs.sum(log => log.cycles.sum(it => it.ledger.metered.heat))
+    == homes.sum(home => home.log.sum(it => it.reading.made()))
+
+  installers = installers_of(homes.map(it => it.home))
+  var logs = List<HomeLog>(), stretches = List<List<Stretch>>()
+  for id, it in homes {
+    own = stretches_of(it.log)
+    logs.push(HomeLog(home_of(id, it.home, installers), own))
+    stretches.push(own)
+  }
+
+  Gathered { installers, logs, stretches }
+}
+
+// With no brush, metered use is the file's electricity plus its backup, and likewise its heat.
+pub proof fn shows_all_that_was_metered(rows: [Row]) {
+  claim if gather(rows) returns fleet
+      and home_totals(fleet.logs, all_weather) returns each_home
+      and rank(each_home, Choice {}) returns ranking
+      and combine(ranking) returns shown {
+    shown.metered.electricity
+        == rows.sum(it => it.timed.reading.pump.electricity + it.timed.reading.backup)
+      and shown.metered.heat == rows.sum(it => it.timed.reading.pump.heat + it.timed.reading.backup)
+  }
+
+  if gather(rows) returns fleet { totals.shows_all_without_a_brush(fleet.logs) }
+}
+
+// A file that gives one home the same time twice is refused.
+pub proof fn order_changes_nothing(rows: [Row], shuffled: [Row]) {
+  require is_permutation(rows, shuffled)
+  require rows.all_distinct(it => (it.home, it.timed.day, it.timed.slot))
+  claim if gather(rows) returns first and gather(shuffled) returns second {
+    identical(first, second)
+  }
+
+  same_homes(rows, shuffled)
 }
 
 // They go by numbers in a link, so that nothing from the file gets into the browser's history.

@@ -1,11 +1,9 @@
 import random
 
-import ./brush { Choice, all_weather }
 import ./energy { Energy }
 import ./homes { account_of }
 import ./model
 import ./readings { Job, Reading }
-import ./totals { combine, home_totals, rank }
 
 fn row_at(address: Str, town: Str) -> Row {
   reading = Reading { job: :standby, outdoor: 0, water: 300, pump: Energy { electricity: 2 } }

@@ -1,5 +1,5 @@
 // Adds up the cycles that a brush selects, and ranks the homes.
-import ./brush { Band, Bands, Choice, band_count, band_of }
+import ./brush { Band, Bands, Choice, all_weather, band_count, band_of }
 import ./energy { divide_rounded }
 import ./homes { Home, HomeLog, Installer, Judged }
 import ./houses { House }
@@ -104,6 +104,16 @@ pub fn rank(totals: [HomeTotal], choice: Choice) -> List<HomeTotal> {
     result[i - 1].ledger.subtotal(:settings) >= result[i].ledger.subtotal(:settings)
   }
 
+  // Homes that lost the same stay in the fleet's order.
+  claim if (every b in 0..totals.size {
+    every a in 0..b { totals[a].home.id < totals[b].home.id }
+  }) {
+    every i in 1..result.size {
+      result[i - 1].ledger.subtotal(:settings) > result[i].ledger.subtotal(:settings)
+        or result[i - 1].home.id < result[i].home.id
+    }
+  }
+
   claim every figure: Figure {
     result.sum(it => it.ledger.figure(figure)) == of_chosen(totals, choice, figure)
   }
@@ -134,6 +144,20 @@ pub proof fn shows_what_is_brushed(
       and combine(ranking) returns shown {
     shown.figure(figure) == brushed(logs, weather, choice, figure)
   }
+}
+
+pub proof fn shows_all_without_a_brush(logs: [HomeLog]) {
+  claim if home_totals(logs, all_weather) returns totals
+      and rank(totals, Choice {}) returns ranking
+      and combine(ranking) returns shown {
+    shown.metered.electricity
+        == logs.sum(log => log.cycles.sum(it => it.ledger.metered.electricity))
+      and shown.metered.heat == logs.sum(log => log.cycles.sum(it => it.ledger.metered.heat))
+  }
+
+  shows_what_is_brushed(logs, all_weather, Choice {}, :electricity)
+  shows_what_is_brushed(logs, all_weather, Choice {}, :heat)
+  nothing_is_left_out(logs)
 }
 
 // What would be shown if just this installer were chosen. The choice of houses still applies.

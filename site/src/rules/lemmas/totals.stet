@@ -24,3 +24,12 @@ proof fn the_rest_add_nothing(logs: [HomeLog], weather: Bands, choice: Choice, f
   claim brushed(logs.filter(log => had_weather(log.cycles, weather)), weather, choice, figure)
     == brushed(logs, weather, choice, figure)
 }
+
+proof fn nothing_is_left_out(logs: [HomeLog]) {
+  claim brushed(logs, all_weather, Choice {}, :electricity)
+    == logs.sum(log => log.cycles.sum(it => it.ledger.metered.electricity))
+  claim brushed(logs, all_weather, Choice {}, :heat)
+    == logs.sum(log => log.cycles.sum(it => it.ledger.metered.heat))
+
+  if logs.size > 0 { nothing_is_left_out(logs[..logs.size - 1]) }
+}
