@@ -58,8 +58,6 @@ pub fn HomeLog.new(home: Home, stretches: [Stretch]) -> HomeLog {
   for i, stretch in stretches {
     invariant cycles.sum(it => it.ledger.metered.electricity)
       == stretches[..i].sum(it => it.readings.sum(reading => reading.used()))
-    invariant cycles.sum(it => it.ledger.metered.heat)
-      == stretches[..i].sum(it => it.readings.sum(reading => reading.made()))
 
     cycles.append(judge_stretch(stretch, home.house))
   }

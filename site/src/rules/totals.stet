@@ -155,6 +155,7 @@ pub proof fn shows_all_without_a_brush(logs: [HomeLog]) {
       and shown.metered.heat == logs.sum(log => log.cycles.sum(it => it.ledger.metered.heat))
   }
 
+  // No brush is the same as one that selects everything.
   shows_what_is_brushed(logs, all_weather, Choice {}, :electricity)
   shows_what_is_brushed(logs, all_weather, Choice {}, :heat)
   nothing_is_left_out(logs)

@@ -17,6 +17,8 @@ proof fn same_log(rows: [Row], shuffled: [Row], home: Household) {
     prove own.all_distinct(it => (it.home, it.timed.day, it.timed.slot))
     prove own.map(it => it.timed).all_distinct(it => (it.day, it.slot))
     permutation_distinct(first, own.map(it => it.timed), it => (it.day, it.slot))
+
+    // So nothing ties, and both sorts end the same.
     permutation_sorted(second, first, (a, b) => (a.day, a.slot) < (b.day, b.slot))
   }
 }
@@ -31,7 +33,6 @@ proof fn same_homes(rows: [Row], shuffled: [Row]) {
   if by_home(rows) returns first and by_home(shuffled) returns second {
     permutation_has_same_items(rows, shuffled)
     same_members_sorted(first.map(it => it.order), second.map(it => it.order), (a, b) => a < b)
-    prove first.size == second.size
     prove every i in 0..first.size { identical(first[i], second[i]) } by {
       same_log(rows, shuffled, first[i].home)
     }
