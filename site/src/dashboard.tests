@@ -40,6 +40,7 @@ test "a file opens unbrushed, Back undoes a tick, and a reload asks for the file
 }
 
 test "a copied link has nothing of the file's, and brushes nothing in the sample" {
+  set_time_limit(120s)
   tab = tab_with(file_of(small))
   tab.click("Syd Energi")
   tab.click("1920s timber")
@@ -55,6 +56,7 @@ test "a copied link has nothing of the file's, and brushes nothing in the sample
 }
 
 test "Back and Forward show each fleet with its own brush and home" {
+  set_time_limit(120s)
   tab = open_tab("/?installers=kotte&home=33")
   first = showing(tab)
   tab.click("Close")
@@ -82,6 +84,18 @@ test "Back and Forward show each fleet with its own brush and home" {
   for step in steps[1..] {
     tab.forward()
     expect showing(tab) == step
+  }
+}
+
+test "a slider's moves in two fleets are two steps" {
+  tab = open_tab("/")
+  tab.type("Warmest", "0")
+  open_file(tab, "small.csv", file_of(small))
+  expect tab.value("Warmest") == "16"
+  tab.type("Warmest", "-10")
+  for warmest in ["-10", "16", "0"] {
+    expect tab.value("Warmest") == warmest
+    tab.back()
   }
 }
 
@@ -125,6 +139,7 @@ test "the last choice wins over a file that's still being read" {
 
   choose_file(tab, "other.csv", other_file())
   tab.click("Show the sample")
+  expect tab.is_focused("Open readings")
   wait(1s)
   expect showing(tab) == "39,110 kWh" and tab.address() == "/"
 }

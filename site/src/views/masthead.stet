@@ -29,6 +29,7 @@ pub view Masthead() {
     </hgroup>
     <div class="row">
       <uploads.FileButton
+        id="open-readings"
         class="primary"
         accept=".csv,text/csv"
         multiple={false}
@@ -37,7 +38,14 @@ pub view Masthead() {
         <Icon name={icons.folder_open}/>"Open readings"
       </uploads.FileButton>
       if dashboard.fleet.file is not none {
-        <button on.click={dashboard.show_sample()}>"Show the sample"</button>
+        <button
+          on.click={
+            dashboard.show_sample()
+            Window.focus("open-readings")
+          }
+        >
+          "Show the sample"
+        </button>
       }
       <button disabled={download_sample.running} on.click={download_sample()}>
         <Icon name={icons.download}/>"Download the sample"

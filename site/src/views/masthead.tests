@@ -97,3 +97,22 @@ test "the page explains each column of a file" {
     == "What the pump was doing. Give rooms, hot_water or standby."
   expect tab.has_text(css(".file-help"), "500,000 readings, 500 homes and 50 installers")
 }
+
+test "the largest file opens, and one reading more is refused" {
+  set_time_limit(300s)
+  var text = "{small[0]}\n"
+  for i in 0..500_000 {
+    (home, slot) = (i % 500, i / 500)
+    start = "2026-01-{10 + slot / 288} {format.clock(slot % 288)}"
+    text.add("{home},Lund,{home % 50},Terraced,{start},rooms,0,40,10000,10000,{i % 2},off\n")
+  }
+
+  tab = tab_with(text)
+  expect heading(tab)
+    == "small.csv has 500 homes and 500,000 readings, from 10 Jan 2026 to 13 Jan 2026."
+  expect sum_shown(tab).ends_with("= 5,000,250 kWh") and tab.count(css(".installers input")) == 50
+
+  open_file(tab, "more.csv", "{text}0,Lund,0,Terraced,2026-02-01 00:00,rooms,0,40,1,1,0,off")
+  expect tab.texts(css(".refusal li"))
+    == ["Line 500002: It makes 500,001 readings, but a file may have 500,000."]
+}
