@@ -4,11 +4,12 @@ A dashboard for 48 Swedish homes that have the same heat pump and very different
 
 - **Brush** by dragging across the weather chart or moving its slider, and by ticking installers and house types. The breakdown, the chart of homes and the ranking are redrawn.
 - **Click a home,** in the ranking or the chart, for its typical cycles and the setting most worth checking.
+- **Open readings** to see your own homes in place of these, from a CSV file.
 - **Share** what you've found by copying the address. Back undoes a step.
 
 Try ticking Snösparv Kyla. Its homes are less efficient than the fleet's, yet they lose only 1% to settings. They're just in the north.
 
-The readings, the curves, the homes and the installers are all made up. The page has no server, and is written in Stet, whose pages are experimental.
+The sample's readings, homes and installers are made up. So are the curves and the water that each type of house needs, and an opened file is judged against those too. The page has no server, and is written in Stet, whose pages are experimental.
 
     stet run --watch    # serves it at http://127.0.0.1:8080
     stet test
@@ -70,18 +71,20 @@ The analysis has three limits:
 | defrost | off, iced_coil or clear_coil |
 
 - It has commas and decimal points, or semicolons and decimal commas, as its header shows. Quoted cells, blank lines, Windows line endings and a byte order mark are accepted, and rows come in any order.
+- A time is written just as above. Spaces around a cell are dropped, but otherwise names go by their spelling, so "lund" isn't "Lund". A line of empty cells counts as blank, and any other must have as many cells as the header.
 - It may have 500,000 readings, 500 homes and 50 installers.
-- A file that breaks any of this, has no readings, or gives one home the same time twice is refused whole, and nothing changes but the message. That lists its first ten bad lines. Where two lines clash, it lists the later and names the earlier.
+- A file that breaks any of this, has no readings, or gives one home the same time twice is refused whole, and nothing changes but the message. That lists its first ten bad lines. Where two lines clash, it lists the later and names the earlier. A home's installer and house type are those of its first line.
 - Every reading of an opened file counts exactly once, for its own home, and the order of rows changes no figure. With no brush, metered use is the file's electricity plus its backup.
 - A gap is never filled in. It ends a cycle, a run beside it isn't short, and the charts of a day or a cycle leave it blank.
-- A file's homes that lost the same are ranked by address and then town.
-- Opening a file clears the brush and closes any home, and so does "Show the sample". Back undoes either, and never carries one fleet's brush or home over to another.
+- A file's homes that lost the same are ranked by address and then town, as the column of homes sorts: 2 comes before 10, and å goes with a.
+- Opening a file clears the brush and closes any home, and so does "Show the sample". Back undoes either, and never carries one fleet's brush or home over to another. Earlier files stay in memory for that, up to 1,000,000 readings in all, and one that's been forgotten must be opened again.
+- A home or a run that used no electricity has no efficiency, so it isn't in the charts of efficiency.
 - A reload, or a link copied while a file is open, shows the made-up fleet unbrushed, and says that the file must be opened again.
 - "Download the sample" saves all the made-up readings in this form.
 
 ## What's proved
 
-These claims are in site/src/rules/, and hold for any readings whose sums don't overflow. They run from a day's readings to the ledgers and the rounded figures that the page is given.
+These claims are in site/src/rules/, and hold for any readings whose sums don't overflow. They run from a file's rows, or a day's readings, to the ledgers and the rounded figures that the page is given.
 
 **The three rules**
 
@@ -89,10 +92,19 @@ These claims are in site/src/rules/, and hold for any readings whose sums don't 
 - **Every ledger adds up** to its metered electricity, to the watt-hour. So does its rounded form, at any number of decimals, and there each line, each subtotal and the excess is within one in its last digit of the truth.
 - **Hot water** readings are never in a cycle of room heating. A hot water cycle's ledger is the same whatever the room curve and the house type are, and has nothing under overheated water or short runs. No code can make a judged cycle of hot water that's held to anything but the supplied curve for hot water.
 
+**From a file's rows to its homes**
+
+These begin once the text has been read into rows. Reading it is only tested.
+
+- **Every row counts once, for its own home.** A home's cycles are made from its own rows and no others. With no brush, metered use is the rows' electricity plus their backup, and likewise for heat.
+- **The order of rows changes nothing,** so long as no home has the same time twice.
+- **No gap is filled in.** A home's log is split just at its gaps and at midnight, with each reading at its true time, and each piece is divided into cycles by itself.
+- **A file's homes are in order of address and then town,** and the ranking keeps the order that it's given among homes that lost the same. How names compare is only tested.
+
 **From readings to causes**
 
 - **A cycle is a true summary** of its own readings: their mean temperatures to the nearest tenth of a degree, their two kinds of defrost, and their backup heat, split into what the compressor had room for, what made up for clear coils, and the rest. A cycle with no ice, whose compressor could have made each reading's heat, has none of that rest.
-- **A run is short** just when it's room heating for under 20 minutes, with standby on both sides.
+- **A run is short** just when it's room heating for under 20 minutes, with standby on both sides and no gap between.
 - **Expected use** is a cycle's heat over its own curve's efficiency, with radiator water no hotter than the house needs. A curve is read to within a hundredth of the straight lines between its points, and the water that's needed and the rated output are on their lines too.
 - **Each cause has its cost,** in a run or a pause. Overheating costs what the curve needs for the compressor's ordinary heat with the real water, beyond what it would with water no hotter than the house needs. Backup heat and defrosts cost what they used, beyond what the curve needs for their heat with that cooler water. Standby is a pause's electricity without its heater and defrosts.
 - **Overheating and the weather don't move each other's cost.** Turning overheated water further up leaves a cycle's weather lines alone, and more cold backup or frost leaves its overheating alone.
@@ -111,8 +123,11 @@ These claims are in site/src/rules/, and hold for any readings whose sums don't 
 
 ## What's only tested
 
-- **The figures themselves:** the points of the two curves, and each house type's water. The claims take those as given. rules/model.tests has a second copy, in a plain model that calls none of the analysis. Every cycle has to match that model to the watt-hour, in the whole fleet and in generated days.
-- **Joining a home's days into its log,** with the right house type. The same comparison covers that.
+- **The figures themselves:** the points of the two curves, and each house type's water. The claims take those as given. rules/model.tests has a second copy, in a plain model that calls none of the analysis. Every cycle has to match that model to the watt-hour, in the whole fleet and in generated days, with gaps and without.
+- **Joining a made-up home's days into its log,** with the right house type. The same comparison covers that.
+- **Reading a file, and refusing one.** That includes that a home has one installer and house type, and no time twice. Each column is tried at its limits, the bad lines of generated files are compared with a plain model, and the downloaded sample has to read back to the last reading. A file of the largest size is opened, and one with a reading more is refused.
+- **That a refused file changes nothing but the message,** changing fleets, Back and reloading.
+- **A file's heading and its hours logged.**
 - **That mean temperatures are good enough.** Judging a reading at a time gives each home the same parts to within 1% of its bill. Apart from overheating and what's unexplained, they're also within 8% of themselves and 5 Wh.
 - **That the heater's line for real cold is the weather's.** The share that goes to a defrost timer is an estimate. A home is run again with drawn settings and with good ones, and that line has to agree to within 2% of the bill.
 - **That the advice is right.** The analysis never sees the settings that the readings were made with. Its advice names a real fault in every faulty home, and no weather brush makes it name a sound setting. The made-up pumps follow the same curves, so this says nothing about real ones.
@@ -120,12 +135,12 @@ These claims are in site/src/rules/, and hold for any readings whose sums don't 
 - **Kronor,** including that a cost above zero never reads as 0 kr, and that the advice's are for its own setting alone.
 - **Search and sort.** Each town, house type, installer and advice has to find just the rows that show it.
 - A home's mean temperature, the evidence for the advice, the choice of typical cycles, and the address.
-- **All that's drawn,** and that the page passes the brush to the proved functions. Page tests read back the figures, bars and lines, check that hot water is drawn against its own curve, interrupt drags, and check seven widths from a phone's up.
+- **All that's drawn,** and that the page passes the brush to the proved functions. Page tests read back the figures, bars, lines and gaps, open files of extreme readings, check that hot water is drawn against its own curve, interrupt drags, and check seven widths from a phone's up.
 
 No rule relies on a check at run time. A sum that overflowed would panic, and wouldn't give a wrong figure.
 
 ## The code
 
-site/src/rules/ is the analysis, which knows nothing of the page, and its lemmas/ has the steps of the longer proofs. sample/ makes up the fleet, dashboard.stet has the state, and views/ draws it.
+site/src/rules/ is the analysis, which knows nothing of the page, and its lemmas/ has the steps of the longer proofs. sample/ makes up the fleet, file/ reads and writes the CSV, fleets.stet holds either kind of fleet, dashboard.stet has the state, and views/ draws it. package.stet bars the page from making requests or using the browser's storage.
 
-It uses Stet's look, data table, dialog, tabs, tooltips, range slider and icons. There's no part for charts, so those are drawn here. The waterfall and a cycle's account don't use the data table, since they're sums whose lines must stay in order and be seen whole.
+It uses Stet's look, data table, dialog, tabs, tooltips, range slider, file button and icons. The rest of the uploads part is for sending files, which this never does. There's no part for charts, so those are drawn here. The waterfall and a cycle's account don't use the data table, since they're sums whose lines must stay in order and be seen whole.
