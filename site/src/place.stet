@@ -29,6 +29,8 @@ pub fn Place.query(self) -> Text {
 
 // Anyone can edit an address, so a part that makes no sense for this fleet is ignored.
 pub fn Place.read(installers: [Installer], home_count: Size, parameter: fn(Str) -> Text?) -> Place {
+  claim if result.home is some(id) { id < home_count }
+
   low = degrees_in(parameter("from")) else all_weather.low_degrees()
   high = degrees_in(parameter("to")) else all_weather.high_degrees()
   choice = Choice {
