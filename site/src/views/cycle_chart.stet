@@ -64,26 +64,23 @@ view WaterChart(judged: Judged, day: List<Stretch>, house: House, window: Scale)
       }
       for stretch in shown key stretch.start {
         line = line_from(stretch.start, stretch.readings.map(it => it.water), window, heat)
-        <polyline
-          class="water"
-          points={points(if line.size == 1 { flat(stretch, window, heat) } else { line })}
-        />
+        <polyline class="water" points={points(line)}/>
       }
       <Veil span={span} window={window}/>
     </Drawing>
   </Plot>
 }
 
-// Each value is drawn in the middle of its five minutes.
+// Each value is drawn in the middle of its five minutes. A lone one has no other to be joined to,
+// so its line spans them.
 fn line_from(first: Int, values: [Int], window: Scale, up: Scale) -> List<(F64, F64)> {
+  if values is [lone] {
+    return [first, first + 1].map(slot => (window.at(slot), up.down(lone)))
+  }
+
   List.filled_by(values.size, i => {
     (((window.at(first + i) + window.at(first + i + 1)) / 2.0).round_to(2), up.down(values[i]))
   })
-}
-
-// A reading between two gaps has no other to be joined to, so its line spans its own five minutes.
-fn flat(lone: Stretch, window: Scale, up: Scale) -> List<(F64, F64)> {
-  [lone.start, lone.end()].map(slot => (window.at(slot), up.down(lone.readings[0].water)))
 }
 
 view PowerChart(judged: Judged, day: List<Stretch>, window: Scale) {

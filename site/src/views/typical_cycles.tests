@@ -156,6 +156,7 @@ test "a gap splits a run, and is blank in every chart" {
   expect [1, 2, 3, 4].map(it => shape_number(tab, ".power-chart rect:nth-of-type({it})", "x"))
     == [48.0, 56.0, 60.0, 60.0]
   expect tab.count(css("polyline.water")) == 2
+  expect line_values(tab, ".water-chart", ".too-hot") == [55.0, 55.0, 45.0, 45.0]
   expect tab.attribute(css(".needed + .water"), "points") == "48,0 52,0"
   expect tab.attribute(css(".water + .water"), "points") == "58,0 62,0"
 
