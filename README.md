@@ -4,12 +4,12 @@ A dashboard for 48 Swedish homes that have the same heat pump and very different
 
 - **Brush** by dragging across the weather chart or moving its slider, and by ticking installers and house types. The breakdown, the chart of homes and the ranking are redrawn.
 - **Click a home,** in the ranking or the chart, for its typical cycles and the setting most worth checking.
-- **Open readings** to see your own homes in place of these, from a CSV file.
+- **Open readings** to see your own homes in place of these, from a CSV file. **Add readings** then takes more files, one at a time.
 - **Share** what you've found by copying the address. Back undoes a step.
 
 Try ticking Snösparv Kyla. Its homes are less efficient than the fleet's, yet they lose only 1% to settings. They're just in the north.
 
-The sample's readings, homes and installers are made up. So are the curves and the water that each type of house needs, and an opened file is judged against those too. The page has no server, and is written in Stet, whose pages are experimental.
+The sample's readings, homes and installers are made up. So are the curves and the water that each type of house needs, and an opened file is judged against those too. While any file is open, the heading and each home's sheet say "Judged against example curves and house types." The page has no server, and is written in Stet, whose pages are experimental.
 
     stet run --watch    # serves it at http://127.0.0.1:8080
     stet test
@@ -81,6 +81,20 @@ The analysis has three limits:
 - A home or a run that used no electricity has no efficiency, so it isn't in the charts of efficiency.
 - A reload, or a link copied while a file is open, shows the made-up fleet unbrushed, and says that the file must be opened again.
 - "Download the sample" saves all the made-up readings in this form.
+
+### Several files
+
+While a file is open, "Add readings" takes one more, with either separator. The dashboard then covers them all, as if their rows were in one file, and the rules above hold for the whole. "Open readings" replaces them all.
+
+- **The order in which files are added changes no figure.**
+- **A refused file changes nothing but the message.**
+- A home that's in several files is one home, and a run can go on from one file into another.
+- A file is refused if it gives a home another installer or house type than an earlier file did, or a time that the home already has. So exports can't overlap, even where they agree. The message has the file's own line numbers, and names the first of the earlier files that a line clashes with.
+- The limits on readings, homes and installers are for all the files together.
+- The heading names the files in the order that they came, and gives the homes, readings and dates of the whole. Two files may have the same name.
+- Adding keeps the weather brush and whatever is ticked. It closes any home, and resets the ranking's search and sort, as opening does. Back takes that file out again.
+- Each file counts once towards the 1,000,000 readings in memory, and those that are showing are never forgotten. So Back can always take them out one by one. When an earlier file is forgotten, so are those that were added to it.
+- "Add readings" waits until the last file has been read. If Back or Forward leads to other readings meanwhile, the file is refused, and isn't added to those.
 
 ## What's proved
 
