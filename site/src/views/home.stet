@@ -11,6 +11,7 @@ import ../rules/ledger { Ledger }
 import ../rules/totals { tally }
 import ../rules/typical { Kind, most_telling }
 import ./breakdown { Equation, Waterfall }
+import ./caveat { Caveat }
 import ./curve_chart { CurveCharts }
 import ./format
 import ./summary { Efficiencies }
@@ -33,6 +34,7 @@ pub view HomeSheet(log: HomeLog, weather: Bands, source: Source, on.close) {
               " · {format.hours(log.minutes_logged())} hours logged in all"
             }
           </p>
+          <Caveat source={source}/>
         </hgroup>
         <Efficiencies ledger={@ledger}/>
         <button class="ghost icon" aria-label="Close" on.click={on.close()}>

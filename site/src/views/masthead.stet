@@ -8,6 +8,7 @@ import ../file/contents { Refusal }
 import ../file/sample { sample_file }
 import ../fleets { Opened }
 import ../sample/weather { days_logged }
+import ./caveat { Caveat }
 import ./file_help { FileHelp }
 import ./format
 
@@ -26,6 +27,7 @@ pub view Masthead() {
           "These are made-up readings from {days_logged} days of one winter, a day in each week."
         }
       </p>
+      <Caveat source={dashboard.source}/>
     </hgroup>
     <div class="row">
       <uploads.FileButton
