@@ -1,4 +1,4 @@
-// The ticket's files.
+// The tickets' files.
 
 pub const small: List<Text> = [
   "address,town,installer,house,time,job,outdoor,water,heat,electricity,backup,defrost",
@@ -42,3 +42,12 @@ pub fn small_with_four_faults() -> Text {
     (8, "time", "2026-01-15 06:10"),
   ])
 }
+
+// These two have small's rows between them, and each home's run goes on from one into the other.
+pub const a_csv = file_of([small[0], small[1], small[4], small[5]])
+pub const b_csv = file_of([small[0], small[2], small[3], small[6], small[7]])
+
+pub const c_csv = file_of([
+  "town;address;installer;house;time;job;outdoor;water;heat;electricity;backup;defrost",
+  "Falun;Kyrkogatan 2;Mitt Rör;1970s brick;2026-02-01 12:00;hot_water;5,0;45;150;50;0;off",
+])

@@ -3,7 +3,7 @@ import csv
 
 import ../rules/rows { Row }
 import ./cells { Cells, Column, Dialect }
-import ./clashes { Register, quoted }
+import ./clashes { EarlierFile, Register, may_have, quoted }
 import ./lines { Line, Lines }
 
 pub const most_readings = 500_000
@@ -17,19 +17,25 @@ pub data Refusal { reason: Text, lines: List<BadLine> = [] }
 // `positions` says where each of the twelve columns is among the `names`.
 data Header { dialect: Dialect, names: List<Text>, positions: List<Size> }
 
-pub fn read_rows(bytes: [u8], limit: Int = most_readings) -> List<Row> {
-  claim if succeeds { 1 <= result.size <= limit }
+// It gives this file's rows alone, but they have to fit in with the `earlier` files'.
+pub fn read_rows(
+  bytes: [u8],
+  earlier: [EarlierFile] = [],
+  limit: Int = most_readings,
+) -> List<Row> {
+  claim if succeeds { 1 <= result.size <= limit - earlier.sum(it => it.rows.size) }
 
   dialect = Dialect.all.max_by(it => columns_found(bytes, it)) else panic("there are two")
   var lines = Lines(bytes, dialect)
   header = read_header(edit lines, dialect)
 
-  var register = Register(), rows = List<Row>(), bad = List<BadLine>()
-  var count = 0
+  var register = Register(earlier), rows = List<Row>(), bad = List<BadLine>()
+  var count = earlier.sum(it => it.rows.size)
   while lines.next() is some(line) {
     count += 1
     if count > limit {
-      fault = "It makes {count.with_commas()} readings, but a file may have {limit.with_commas()}."
+      allowed = may_have(limit, not earlier.is_empty())
+      fault = "It makes {count.with_commas()} readings, but {allowed}."
       bad.push(BadLine { number: lines.number(), faults: [fault] })
     } else {
       match read_line(lines, line, header, edit register) {

@@ -1,8 +1,10 @@
-import ./cases { file_of, small, small_from_a_spreadsheet, small_with, small_with_four_faults }
+import ./cases {
+  a_csv, b_csv, c_csv, file_of, small, small_from_a_spreadsheet, small_with, small_with_four_faults,
+}
 
 // The reason, and then each bad line.
-fn refusal_of(bytes: [u8], limit: Int = most_readings) -> List<Text> {
-  _ = read_rows(bytes, limit: limit) catch refusal {
+fn refusal_of(bytes: [u8], earlier: [EarlierFile] = [], limit: Int = most_readings) -> List<Text> {
+  _ = read_rows(bytes, earlier: earlier, limit: limit) catch refusal {
     return [refusal.reason] + refusal.lines.map(it => "{it.number}: {it.faults.join(" ")}")
   }
 
@@ -117,6 +119,51 @@ test "a file may reach its limits, and no further" {
     == ["It has too many readings.", "8: It makes 7 readings, but a file may have 6."]
 }
 
+fn accepted(name: Str, bytes: [u8]) -> EarlierFile { EarlierFile { name, rows: read_rows(bytes) } }
+
+test "a clash with an earlier file names the first that it's with" {
+  earlier = [accepted("c.csv", c_csv), accepted("a.csv", a_csv), accepted("b.csv", b_csv)]
+  lines = [
+    small[0],
+    small[1],
+    small[2],
+    small[6].replace("06:10", "07:00").replace("Syd Energi", "Norr VVS"),
+    small[6].replace("06:10", "07:05").replace("1920s timber", "Terraced"),
+    small[6].replace("06:10", "07:05"),
+    small[6].replace("06:10", "07:10"),
+  ]
+  expect refusal_of(file_of(lines), earlier: earlier) == [
+    "It has 5 bad lines.",
+    "2: time is the same as in a.csv, for the same home.",
+    "3: time is the same as in b.csv, for the same home.",
+    "4: installer is “Norr VVS”, but a.csv has “Syd Energi” for this home.",
+    "5: house is “Terraced”, but a.csv has “1920s timber” for this home.",
+    "6: time is the same as on line 5, for the same home.",
+  ]
+}
+
+test "a file that's added needs a reading of its own" {
+  expect refusal_of(file_of(small[..1]), earlier: [accepted("a.csv", a_csv)])
+    == ["It has a header, but no readings."]
+}
+
+test "the files may reach their limits together, and no further" {
+  expect refusal_of(c_csv, earlier: [accepted("x.csv", many(499, 49))]).is_empty()
+  expect refusal_of(c_csv, earlier: [accepted("x.csv", many(500, 1))])[1..]
+    == ["2: address and town make 501 homes, but the files together may have 500."]
+  expect refusal_of(c_csv, earlier: [accepted("x.csv", many(50, 50))])[1..]
+    == ["2: installer makes 51 installers, but the files together may have 50."]
+
+  // A home or an installer that's in both counts once.
+  full = many(500, 50)
+  expect refusal_of(full.replace("06:00", "06:05"), earlier: [accepted("x.csv", full)]).is_empty()
+
+  earlier = [accepted("a.csv", a_csv), accepted("c.csv", c_csv)]
+  expect refusal_of(b_csv, earlier: earlier, limit: 8).is_empty()
+  expect refusal_of(b_csv, earlier: earlier, limit: 7)
+    == ["It has too many readings.", "5: It makes 8 readings, but the files together may have 7."]
+}
+
 data Drawn {
   is_north: Bool,
   is_first: Bool,
@@ -125,34 +172,57 @@ data Drawn {
 }
 
 // The slips are another installer, another house and a bad job.
-test "a line is bad just when it has a bad cell, or clashes with an earlier one of its home" (
-  drawn: List<Drawn>,
-) {
-  var lines = small[..1].list(), bad = List<Int>()
-  for i, it in drawn {
-    cells = [
-      if it.is_first { "Storgatan 1" } else { "Storgatan 2" },
-      if it.is_north { "Luleå" } else { "Lund" },
-      if it.slip == 1 { "Syd Energi" } else { "Norr VVS" },
-      if it.slip == 2 { "Low-energy" } else { "Terraced" },
-    ]
+fn Drawn.line(self) -> Text {
+  cells = [
+    if @is_first { "Storgatan 1" } else { "Storgatan 2" },
+    if @is_north { "Luleå" } else { "Lund" },
+    if @slip == 1 { "Syd Energi" } else { "Norr VVS" },
+    if @slip == 2 { "Low-energy" } else { "Terraced" },
+  ]
 
-    job = if it.slip == 3 { "cooling" } else { "rooms" }
-    lines.push("{cells.join(",")},2026-01-15 06:{(5 * it.minute).zero_pad(2)},{job},0,40,1,1,0,off")
-    earlier =
-      drawn[..i].filter(other => other.is_north == it.is_north and other.is_first == it.is_first)
-    first = earlier.first() else it
-    differs = (first.slip == 1) != (it.slip == 1) or (first.slip == 2) != (it.slip == 2)
-    if it.slip == 3 or differs or earlier.any(other => other.minute == it.minute) {
-      bad.push(i + 2)
-    }
+  job = if @slip == 3 { "cooling" } else { "rooms" }
+  "{cells.join(",")},2026-01-15 06:{(5 * @minute).zero_pad(2)},{job},0,40,1,1,0,off"
+}
+
+fn Drawn.is_bad_after(self, before: [Drawn]) -> Bool {
+  earlier = before.filter(other => other.is_north == @is_north and other.is_first == @is_first)
+  first = earlier.first() else self
+  differs = (first.slip == 1) != (@slip == 1) or (first.slip == 2) != (@slip == 2)
+  @slip == 3 or differs or earlier.any(other => other.minute == @minute)
+}
+
+fn drawn_file(drawn: [Drawn]) -> Text { file_of(small[..1] + drawn.map(it => it.line())) }
+
+// `before` has the lines of the `earlier` files.
+fn expect_bad_lines(drawn: [Drawn], before: [Drawn], earlier: [EarlierFile]) {
+  var bad = List<Int>()
+  for i, it in drawn {
+    if it.is_bad_after(before + drawn[..i]) { bad.push(i + 2) }
   }
 
-  rows = read_rows(file_of(lines)) catch refusal {
+  rows = read_rows(drawn_file(drawn), earlier: earlier) catch refusal {
     expect drawn.is_empty() or not bad.is_empty()
     expect refusal.lines.map(it => it.number) == bad[..min(10, bad.size)]
     return
   }
 
   expect bad.is_empty() and rows.size == drawn.size
+}
+
+test "a line is bad just when it has a bad cell, or clashes with an earlier one of its home" (
+  drawn: List<Drawn>,
+) {
+  expect_bad_lines(drawn, [], [])
+}
+
+test "a line clashes with an earlier file just when it would with that file's lines" (
+  offered: List<Drawn>,
+  drawn: List<Drawn>,
+) {
+  var before = List<Drawn>()
+  for it in offered {
+    if not it.is_bad_after(before) { before.push(it) }
+  }
+
+  expect_bad_lines(drawn, before, before.chunks(3).map(it => accepted("x.csv", drawn_file(it))))
 }
