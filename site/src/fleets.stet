@@ -1,15 +1,16 @@
-// The homes that the page shows: the made-up ones, or a file's.
+// The homes that the page shows: the made-up ones, or those of some files.
 import time
 
+import ./file/clashes { EarlierFile }
 import ./file/contents { Refusal, read_rows }
 import ./rules/homes { HomeLog, Installer }
-import ./rules/rows { Gathered, gather }
+import ./rules/rows { Gathered, Row, gather, rows_in }
 import ./rules/stretches { Stretch }
 import ./sample/fleet
 
-// `stretches` has a list for each home.
+// `names` has the files in the order that they came, and `stretches` has a list for each home.
 pub data Opened {
-  name: Text,
+  names: List<Text>,
   reading_count: Size,
   first_day: time.DayNumber,
   last_day: time.DayNumber,
@@ -31,14 +32,32 @@ pub fn Fleet.source(self) -> Source {
 
 pub type Outcome = accepted(Fleet) | refused(Refusal)
 
-pub fn read_file(name: Str, bytes: [u8]) -> Outcome {
-  rows = read_rows(bytes) catch refusal { return :refused(refusal) }
+// It gives the fleet of this file alone, if that can be joined to the `earlier` files'.
+pub fn read_file(name: Str, bytes: [u8], earlier: [Frozen<Fleet>] = []) -> Outcome {
+  files = earlier.map(it => EarlierFile { name: it.names()[0], rows: it.rows() })
+  rows = read_rows(bytes, earlier: files) catch refusal { return :refused(refusal) }
+  :accepted(Fleet.of([name], rows))
+}
+
+// The homes are judged afresh, since a run can go on from one file into another.
+pub fn join(files: [Frozen<Fleet>]) -> Frozen<Fleet> {
+  if files is [only] { return only }
+  Frozen.of(Fleet.of(files.flat_map(it => it.names()), files.flat_map(it => it.rows())))
+}
+
+fn Fleet.of(names: List<Text>, rows: [Row]) -> Fleet {
   days = rows.map(it => it.timed.day)
   (some(first_day), some(last_day)) =
     (days.min(), days.max()) else panic("a file with no readings is refused")
   Gathered { installers, logs, stretches } = take gather(rows)
-  file = Opened { name, reading_count: rows.size, first_day, last_day, stretches }
-  :accepted(Fleet { installers, logs, file })
+  file = Opened { names, reading_count: rows.size, first_day, last_day, stretches }
+  Fleet { installers, logs, file }
+}
+
+fn Fleet.names(self) -> List<Text> { @file?.names else [] }
+
+fn Fleet.rows(self) -> List<Row> {
+  if @file is some(file) { rows_in(@logs, file.stretches) } else { [] }
 }
 
 // What one home logged on one day.
@@ -63,7 +82,7 @@ pub fn make_room(edit files: List<Kept>, showing: Text?, room: Int) {
 }
 
 test "the oldest files are forgotten first, apart from the one that's showing" {
-  file = Opened { name: "a.csv", reading_count: 5, first_day: 0, last_day: 0, stretches: [] }
+  file = Opened { names: ["a.csv"], reading_count: 5, first_day: 0, last_day: 0, stretches: [] }
   held = Frozen.of(Fleet { installers: [], logs: [], file })
   for (showing, room, left) in [("c", 15, "abc"), ("c", 14, "bc"), ("a", 10, "ac"), ("b", 5, "b")] {
     var files = ["a", "b", "c"].map(token => Kept { token, fleet: held })

@@ -54,6 +54,15 @@ pub fn gather(rows: [Row]) -> Gathered {
   judge_homes(by_home(rows))
 }
 
+// The rows that were gathered, so that a file needn't be held twice to be joined to others.
+pub fn rows_in(logs: [HomeLog], stretches: [List<Stretch>]) -> List<Row> {
+  logs.flat_map(log => {
+    Home { address, town, installer, house, .. } = log.home
+    home = Household { address, town, installer: installer.label, house }
+    stretches[log.home.id].flat_map(it => it.timed()).map(timed => Row { home, timed })
+  })
+}
+
 spec fn household_of(home: Home) -> Household {
   Household {
     address: home.address,

@@ -49,6 +49,10 @@ pub fn stretches_of(log: [Timed]) -> List<Stretch> {
   stretches
 }
 
+pub fn Stretch.timed(self) -> List<Timed> {
+  List.filled_by(@readings.size, i => Timed { day: @day, slot: @start + i, reading: @readings[i] })
+}
+
 fn end_of_stretch(log: [Timed], start: Size) -> Size {
   require start < log.size
   claim start < result <= log.size

@@ -20,7 +20,7 @@ pub view Masthead() {
       <h1>"Why heat pumps underperform"</h1>
       <p class="source">
         if dashboard.fleet.file is some(file) {
-          <strong>{file.name}</strong>
+          <strong>{file.names[0]}</strong>
           " has {home_count.with_noun("home", "homes")} and {readings_in(file)}."
         } else {
           "{home_count} Swedish homes have the same heat pump and very different bills. "
