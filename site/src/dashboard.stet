@@ -5,7 +5,7 @@ import router
 import worker
 
 import ./file/contents { Refusal, most_readings }
-import ./fleets { Fleet, Kept, make_room, read_file }
+import ./fleets { Fleet, Kept, fleets_of, installers_in, join, make_room, read_file, tokens_at }
 import ./place { Place }
 import ./rules/brush { Bands, Brush, toggle }
 import ./rules/homes { Installer }
@@ -21,11 +21,16 @@ pub var refusal: Refusal? = none
 
 live sample = Frozen.of(Fleet.sample())
 live wanted_token = router.query("file")
-live shown_file = @files.first_where(it => it.token == @wanted_token)
+live shown_tokens = tokens_at(@files, @wanted_token)
 
-pub live file_token = @shown_file?.token
+pub live file_token = @shown_tokens.last()
 pub live is_file_gone = @file_token != @wanted_token
-pub live fleet = @shown_file?.fleet else @sample
+
+pub live fleet = if @shown_tokens.is_empty() {
+  @sample
+} else {
+  join(fleets_of(@files, @shown_tokens))
+}
 
 live current = if @is_file_gone {
   Place {}
@@ -68,25 +73,34 @@ pub live installer_ledgers =
 
 pub live house_ledgers = House.all.map(it => totals.of_house(@home_totals, @choice, it))
 
-pub action open_file(file: File) {
+pub action open_file(file: File, is_adding: Bool = false) {
   restart if running
 
   name = Files.name(file)
+  added_to = if is_adding { @shown_tokens } else { [] }
+  earlier = fleets_of(@files, added_to)
   (@chosen_name, @refusal) = (name, none)
   bytes = await Files.read_bytes(file) else {
     @refusal = Refusal { reason: "The browser couldn't read it." }
     return
   }
 
-  outcome = await worker.run(() => read_file(name, bytes)) else read_file(name, bytes)
+  outcome =
+    await worker.run(() => read_file(name, bytes, earlier)) else read_file(name, bytes, earlier)
+  if is_adding and added_to.last() != @file_token {
+    @refusal = Refusal { reason: "The readings that it was being added to are no longer showing." }
+    return
+  }
+
   match take outcome {
     :refused(why) => @refusal = why
     :accepted(opened) => {
       token = page.uuid()
-      showing = @file_token
+      (showing, kept_brush) = (@file_token, if is_adding { @current.brush } else { Brush {} })
       make_room(edit @files, showing, 2 * most_readings - opened.reading_count())
-      @files.push(Kept { token, fleet: Frozen.of(opened) })
-      router.step(address_of(Place { file: token }))
+      @files.push(Kept { token, added_to, fleet: Frozen.of(opened) })
+      installers = installers_in(fleets_of(@files, added_to + [token]))
+      router.step(address_of(Place { file: token, brush: kept_brush.among(installers) }))
     }
   }
 }

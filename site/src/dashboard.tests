@@ -1,18 +1,10 @@
 // Changing from one fleet to another.
-import test_tabs { BrowserTab, css, open_tab, wait }
+import test_tabs { css, open_tab, wait }
 
 import ./file/cases { file_of, small, small_with }
-import ./helpers { choose_file, open_file, tab_with }
+import ./helpers { asks_for_file, choose_file, open_file, showing, tab_with }
 
 with test_tabs
-
-// What's metered, what's ticked, and the home that's open.
-fn showing(tab: BrowserTab) -> Text {
-  ticked = tab.texts(css(".option input + span")).filter(it => tab.is_checked(it))
-  (tab.texts(css("main .term.total dd")) + ticked + tab.texts(css("dialog h2"))).join(", ")
-}
-
-fn asks_for_file(tab: BrowserTab) -> Bool { tab.screen().contains("must be opened again") }
 
 // Its installers come in the other order, so a brush that was carried over would pick the wrong
 // home.

@@ -6,11 +6,13 @@ import ./file/cases { file_of, small }
 fn joined(files: [Text]) -> Frozen<Fleet>? {
   var accepted = List<Frozen<Fleet>>()
   for i, text in files {
-    :accepted(own) = read_file("{i}.csv", text, earlier: accepted) else return none
+    :accepted(own) = read_file("{i}.csv", text, accepted) else return none
     accepted.push(Frozen.of(own))
   }
 
-  join(accepted)
+  whole = join(accepted)
+  expect installers_in(accepted) == whole.installers
+  whole
 }
 
 // All but the files' names.

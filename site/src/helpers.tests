@@ -73,15 +73,31 @@ pub fn open_home(tab: BrowserTab, address: Str) {
   tab.click(css("button.address", text: address))
 }
 
-pub fn choose_file(tab: BrowserTab, name: Str, contents: [u8]) {
+// Each button has a hidden field beside it, and "Open readings" comes first.
+pub fn choose_file(tab: BrowserTab, name: Str, contents: [u8], is_adding: Bool = false) {
   tab.add_file(name, "text/csv", contents)
-  tab.type(css("input[type=file]"), name)
+  tab.type(css("input[type=file]:nth-of-type({if is_adding { 2 } else { 1 }})"), name)
 }
 
 pub fn open_file(tab: BrowserTab, name: Str, contents: [u8]) {
   choose_file(tab, name, contents)
   expect becomes_true(60s, () => tab.count(css(".spinner")) == 0)
 }
+
+pub fn add_readings(tab: BrowserTab, name: Str, contents: [u8]) {
+  choose_file(tab, name, contents, is_adding: true)
+  expect becomes_true(60s, () => tab.count(css(".spinner")) == 0)
+}
+
+pub fn heading(tab: BrowserTab) -> Text { tab.texts(css(".source"))[0] }
+
+// What's metered, what's ticked, and the home that's open.
+pub fn showing(tab: BrowserTab) -> Text {
+  ticked = tab.texts(css(".option input + span")).filter(it => tab.is_checked(it))
+  (tab.texts(css("main .term.total dd")) + ticked + tab.texts(css("dialog h2"))).join(", ")
+}
+
+pub fn asks_for_file(tab: BrowserTab) -> Bool { tab.screen().contains("must be opened again") }
 
 pub fn tab_with(contents: [u8]) -> BrowserTab {
   tab = open_tab("/")

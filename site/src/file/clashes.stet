@@ -41,10 +41,11 @@ pub fn Register.new(earlier: [EarlierFile]) -> Register {
     origin = Origin.file(file.name)
     for row in file.rows {
       _ = register.installers.add(row.home.installer)
-      edit said = register.homes.get_or_insert(
-        (row.home.address, row.home.town),
-        Said { installer: (row.home.installer, origin), house: (row.home.house, origin) },
-      )
+      edit said = register.homes.get_or_insert((row.home.address, row.home.town), Said {
+        installer: (row.home.installer, origin),
+        house: (row.home.house, origin),
+      })
+
       said.times[(row.timed.day, row.timed.slot)] = origin
     }
   }
@@ -100,7 +101,9 @@ pub fn Register.enter(edit self, line: Int, cells: Cells) -> List<Text> {
   }
 
   if @homes.size > max(known, most_homes) {
-    faults.push("address and town make {@homes.size} homes, but {may_have(most_homes, @is_adding)}.")
+    faults.push(
+      "address and town make {@homes.size} homes, but {may_have(most_homes, @is_adding)}."
+    )
   }
 
   faults

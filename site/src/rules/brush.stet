@@ -67,6 +67,21 @@ pub fn Choice.includes(self, home: Home) -> Bool {
 
 pub data Brush { weather: Bands = all_weather, choice: Choice = Choice {} }
 
+// A file's installers are numbered afresh when another is added, so they're found by their labels.
+pub fn Brush.among(self, installers: [Installer]) -> Brush {
+  claim result.weather == @weather and result.choice.houses == @choice.houses
+  claim every it in installers {
+    result.choice.installers.has(it)
+      == any ticked in @choice.installers { ticked.label == it.label }
+  }
+
+  labels = @choice.installers.map(it => it.label)
+  Brush {
+    ..self,
+    choice: Choice { ..@choice, installers: installers.filter(it => labels.has(it.label)) },
+  }
+}
+
 pub fn toggle<T: Equal + Copy + Owned>(edit chosen: List<T>, item: T) {
   claim chosen.has(item) != (old chosen).has(item)
   claim every other: T {

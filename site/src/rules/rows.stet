@@ -150,7 +150,7 @@ fn judge_homes(homes: [HomeRows]) -> Gathered {
   claim result.logs.sum(log => log.cycles.sum(it => it.ledger.metered.heat))
     == homes.sum(home => home.log.sum(it => it.reading.made()))
 
-  installers = installers_of(homes.map(it => it.home))
+  installers = installers_of(homes.map(it => it.home.installer))
   var logs = List<HomeLog>(), stretches = List<List<Stretch>>()
   for id, it in homes {
     own = stretches_of(it.log)
@@ -187,9 +187,8 @@ pub proof fn order_changes_nothing(rows: [Row], shuffled: [Row]) {
 }
 
 // They go by numbers in a link, so that nothing from the file gets into the browser's history.
-fn installers_of(households: [Household]) -> List<Installer> {
-  labels =
-    households.group_by(it => it.installer).keys().sorted_by(it => (text_order.sort_key(it), it))
+pub fn installers_of(named: [Text]) -> List<Installer> {
+  labels = named.group_by(it => it).keys().sorted_by(it => (text_order.sort_key(it), it))
   List.filled_by(labels.size, i => Installer { name: "{i}", label: labels[i] })
 }
 

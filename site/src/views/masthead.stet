@@ -20,8 +20,14 @@ pub view Masthead() {
       <h1>"Why heat pumps underperform"</h1>
       <p class="source">
         if dashboard.fleet.file is some(file) {
-          <strong>{file.names[0]}</strong>
-          " has {home_count.with_noun("home", "homes")} and {readings_in(file)}."
+          for i, name in file.names key i {
+            if i > 0 {
+              if i == file.names.size - 1 { " and " } else { ", " }
+            }
+            <strong>{name}</strong>
+          }
+          if file.names.size == 1 { " has" } else { " have" }
+          " {home_count.with_noun("home", "homes")} and {readings_in(file)}."
         } else {
           "{home_count} Swedish homes have the same heat pump and very different bills. "
           "These are made-up readings from {days_logged} days of one winter, a day in each week."
@@ -40,6 +46,14 @@ pub view Masthead() {
         <Icon name={icons.folder_open}/>"Open readings"
       </uploads.FileButton>
       if dashboard.fleet.file is not none {
+        <uploads.FileButton
+          accept=".csv,text/csv"
+          multiple={false}
+          disabled={dashboard.open_file.running}
+          on.files={if value.first() is some(file) { dashboard.open_file(file, is_adding: true) }}
+        >
+          <Icon name={icons.file_plus}/>"Add readings"
+        </uploads.FileButton>
         <button
           on.click={
             dashboard.show_sample()

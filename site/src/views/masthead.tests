@@ -1,13 +1,11 @@
-import test_tabs { BrowserTab, css, open_tab, wait }
+import test_tabs { css, open_tab, wait }
 
 import ../file/cases {
   file_of, small, small_from_a_spreadsheet, small_with, small_with_four_faults,
 }
-import ../helpers { choose_file, open_file, sum_shown, tab_with }
+import ../helpers { choose_file, heading, open_file, sum_shown, tab_with }
 
 with test_tabs
-
-fn heading(tab: BrowserTab) -> Text { tab.texts(css(".source"))[0] }
 
 test "a file's readings take the sample's place, however it's written" {
   for contents in [file_of(small), small_from_a_spreadsheet] {
