@@ -1,8 +1,10 @@
 import random
 import test_tabs { css, open_tab }
 
-import ./file/cases { file_of, small, small_with_four_faults }
-import ./helpers { cycles_where, expect_breakdown, numbers, open_file, style_of, watt_hours }
+import ./file/cases { a_csv, b_csv, c_csv, file_of, small, small_with_four_faults }
+import ./helpers {
+  add_readings, cycles_where, expect_breakdown, numbers, open_file, style_of, watt_hours,
+}
 
 with test_tabs
 
@@ -86,6 +88,19 @@ test "a file's long names, its hours and a refusal aren't cut off" {
     tab.click(css("tbody tr:first-child .address"))
     expect not tab.overflows_horizontally(css("dialog"))
     tab.press("escape")
+  }
+}
+
+test "the names of several files aren't cut off, nor is a refusal that names one" {
+  set_time_limit(120s)
+  long = "Värmepumpsinstallationsaktiebolagets_export"
+  tab = open_tab("/")
+  open_file(tab, "{long}_{long}_0.csv", a_csv)
+  for i, contents in [b_csv, c_csv, a_csv] { add_readings(tab, "{long}_{i + 1}.csv", contents) }
+  expect tab.has_text(css(".refusal"), "{long}_{long}_0.csv")
+  for width in [360, 660, 1100, 1600] {
+    tab.resize(width, 800)
+    expect not tab.overflows_horizontally(css("html"))
   }
 }
 

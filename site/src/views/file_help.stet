@@ -38,7 +38,8 @@ pub view FileHelp() {
     <p>
       "Each row is five minutes at one home. Rows come in any order and may leave gaps, but no home has "
       "the same time twice. A file may have {format.whole(most_readings)} readings, {most_homes} homes "
-      "and {most_installers} installers."
+      "and {most_installers} installers. Once it's open, other files can be added to it, and those "
+      "rules and limits are then for all of them together."
     </p>
   </details>
 }

@@ -3,7 +3,7 @@ hgroup { flex: 1 1 30rem; min-width: 0; }
 h1 { margin: 0; font-size: 2.2rem; line-height: 1.15; letter-spacing: -0.01em; }
 .source { margin: 0.2rem 0 0; color: var(--muted-foreground); }
 .source strong { color: var(--foreground); }
-.row button:not(.primary) { background: var(--background); box-shadow: inset 0 0 0 1px var(--border); }
+.row :global(button:not(.primary)) { background: var(--background); box-shadow: inset 0 0 0 1px var(--border); }
 
 .news, .refusal { flex: 1 0 100%; }
 .news:empty { position: absolute; }

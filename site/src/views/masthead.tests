@@ -94,6 +94,7 @@ test "the page explains each column of a file" {
   expect tab.texts(css(".file-help dd"))[5]
     == "What the pump was doing. Give rooms, hot_water or standby."
   expect tab.has_text(css(".file-help"), "500,000 readings, 500 homes and 50 installers")
+  expect tab.has_text(css(".file-help"), "limits are then for all of them together")
 }
 
 test "the largest file opens, and one reading more is refused" {
