@@ -5,6 +5,7 @@ import ./file/cases { a_csv, b_csv, c_csv, file_of, small }
 import ./helpers {
   add_readings, asks_for_file, choose_file, heading, open_file, showing, sum_shown,
 }
+import ./views/format
 
 with test_tabs
 
@@ -179,4 +180,33 @@ test "a file isn't added if Back leads to other readings while it's read" {
   expect heading(tab).starts_with("a.csv has") and showing(tab) == "0.335 kWh"
   expect tab.texts(css(".refusal p"))
     == ["b.csv was refused. The readings that it was being added to are no longer showing."]
+}
+
+// One reading for each of 500 homes, in each of these slots.
+fn fleet_file(from: Int, to: Int) -> Text {
+  var text = "{small[0]}\n"
+  for slot in from..to {
+    start = "2026-01-{10 + slot / 288} {format.clock(slot % 288)}"
+    for home in 0..500 {
+      text.add("{home},Lund,{home % 50},Terraced,{start},rooms,0,40,10000,10000,0,off\n")
+    }
+  }
+
+  text
+}
+
+// The four steps come to nearly 2,000,000 readings, so they only fit if each file counts once.
+test "files may have 500,000 readings together, and Back still takes each one out" {
+  set_time_limit(300s)
+  tab = open_tab("/")
+  open_file(tab, "most.csv", fleet_file(0, 997))
+  for slot in 997..=1000 { add_readings(tab, "{slot}.csv", fleet_file(slot, slot + 1)) }
+  expect heading(tab).contains("998.csv and 999.csv have 500 homes and 500,000 readings")
+  expect tab.texts(css(".refusal li"))
+    == ["Line 2: It makes 500,001 readings, but the files together may have 500,000."]
+
+  for metered in ["5,000,000 kWh", "4,995,000 kWh", "4,990,000 kWh", "4,985,000 kWh"] {
+    expect tab.texts(css("main .term.total dd")) == [metered]
+    tab.back()
+  }
 }
