@@ -4,7 +4,7 @@ import extra/text_order
 import ./brush { Choice, all_weather }
 import ./homes { Home, HomeLog, Installer }
 import ./houses { House }
-import ./stretches { Stretch, Timed, stretches_of }
+import ./stretches { Stretch, Timed, log_of, placed, stretches_of }
 import ./totals { combine, home_totals, rank }
 
 part lemmas/rows
@@ -56,11 +56,31 @@ pub fn gather(rows: [Row]) -> Gathered {
 
 // The rows that were gathered, so that a file needn't be held twice to be joined to others.
 pub fn rows_in(logs: [HomeLog], stretches: [List<Stretch>]) -> List<Row> {
-  logs.flat_map(log => {
-    Home { address, town, installer, house, .. } = log.home
-    home = Household { address, town, installer: installer.label, house }
-    stretches[log.home.id].flat_map(it => it.timed()).map(timed => Row { home, timed })
-  })
+  claim every row: Row { result.count_of(row) == times_held(row, logs, stretches) }
+
+  var rows = List<Row>()
+  for log in logs { rows.append(rows_of_home(log.home, stretches[log.home.id])) }
+  rows
+}
+
+// How many times these homes have this very reading, at its time and for its home.
+pub spec fn times_held(row: Row, logs: [HomeLog], stretches: [List<Stretch>]) -> Int {
+  logs.sum(log => times_logged(row, log.home, stretches[log.home.id]))
+}
+
+spec fn times_logged(row: Row, home: Home, stretches: [Stretch]) -> Int {
+  if row.home != household_of(home) { return 0 }
+  stretches
+    .flat_map(it => it.placed())
+    .count_of((Int(row.timed.day), Int(row.timed.slot), row.timed.reading))
+}
+
+fn rows_of_home(home: Home, stretches: [Stretch]) -> List<Row> {
+  claim every row: Row { result.count_of(row) == times_logged(row, home, stretches) }
+
+  Home { address, town, installer, house, .. } = home
+  household = Household { address, town, installer: installer.label, house }
+  log_of(stretches).map(timed => Row { home: household, timed })
 }
 
 spec fn household_of(home: Home) -> Household {
@@ -145,6 +165,10 @@ fn judge_homes(homes: [HomeRows]) -> Gathered {
       and log.cycles == HomeLog(log.home, result.stretches[id]).cycles
   }
 
+  claim every id, own in result.stretches {
+    own.flat_map(it => it.placed()) == placed(homes[id].log)
+  }
+
   claim result.logs.sum(log => log.cycles.sum(it => it.ledger.metered.electricity))
     == homes.sum(home => home.log.sum(it => it.reading.used()))
   claim result.logs.sum(log => log.cycles.sum(it => it.ledger.metered.heat))
@@ -184,6 +208,18 @@ pub proof fn order_changes_nothing(rows: [Row], shuffled: [Row]) {
   }
 
   same_homes(rows, shuffled)
+}
+
+// No row is lost, repeated or changed by being gathered.
+pub proof fn holds_each_row(rows: [Row], row: Row) {
+  claim if gather(rows) returns fleet {
+    times_held(row, fleet.logs, fleet.stretches) == rows.count_of(row)
+  }
+
+  if gather(rows) returns fleet and by_home(rows) returns homes {
+    count_in_logs(fleet, homes, row)
+    count_in_homes(homes, rows, row)
+  }
 }
 
 // They go by numbers in a link, so that nothing from the file gets into the browser's history.

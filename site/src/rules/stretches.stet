@@ -49,7 +49,18 @@ pub fn stretches_of(log: [Timed]) -> List<Stretch> {
   stretches
 }
 
-pub fn Stretch.timed(self) -> List<Timed> {
+// The log that these stretches were made from.
+pub fn log_of(stretches: [Stretch]) -> List<Timed> {
+  claim placed(result) == stretches.flat_map(it => it.placed())
+
+  var log = List<Timed>()
+  for stretch in stretches { log.append(stretch.timed()) }
+  log
+}
+
+fn Stretch.timed(self) -> List<Timed> {
+  claim placed(result) == @placed()
+
   List.filled_by(@readings.size, i => Timed { day: @day, slot: @start + i, reading: @readings[i] })
 }
 

@@ -47,3 +47,46 @@ proof fn strictly_in_order(homes: [HomeRows]) {
     every a in 0..b { homes[a].order < homes[b].order }
   }
 }
+
+spec fn HomeRows.count_of(self, row: Row) -> Int {
+  if @home == row.home { @log.count_of(row.timed) } else { 0 }
+}
+
+proof fn count_in_logs(fleet: Gathered, homes: [HomeRows], row: Row) {
+  require fleet.logs.size == homes.size and fleet.stretches.size == homes.size
+  require every id, log in fleet.logs {
+    log.home.id == id
+      and household_of(log.home) == homes[id].home
+      and fleet.stretches[id].flat_map(it => it.placed()) == placed(homes[id].log)
+  }
+
+  claim times_held(row, fleet.logs, fleet.stretches) == homes.sum(it => it.count_of(row))
+
+  prove every id, log in fleet.logs {
+    times_logged(row, log.home, fleet.stretches[id]) == homes[id].count_of(row)
+  }
+}
+
+proof fn count_in_home(home: HomeRows, rows: [Row], row: Row) {
+  require is_permutation(home.log, rows.filter(it => it.home == home.home).map(it => it.timed))
+  claim home.count_of(row) == if home.home == row.home { rows.count_of(row) } else { 0 }
+
+  own = rows.filter(it => it.home == home.home)
+  permutation_count_of(home.log, own.map(it => it.timed), row.timed)
+}
+
+// Only a row's own home has it.
+proof fn count_in_homes(homes: [HomeRows], rows: [Row], row: Row) {
+  require homes.all_distinct(it => it.home)
+  require every home in homes {
+    is_permutation(home.log, rows.filter(it => it.home == home.home).map(it => it.timed))
+  }
+
+  claim homes.sum(it => it.count_of(row))
+    == if homes.any(it => it.home == row.home) { rows.count_of(row) } else { 0 }
+
+  if homes.size > 0 {
+    count_in_homes(homes[..homes.size - 1], rows, row)
+    count_in_home(homes[homes.size - 1], rows, row)
+  }
+}
