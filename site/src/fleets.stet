@@ -4,9 +4,13 @@ import time
 import ./file/clashes { EarlierFile }
 import ./file/contents { Refusal, read_rows }
 import ./rules/homes { HomeLog, Installer }
-import ./rules/rows { Gathered, Row, gather, installers_of, rows_in }
+import ./rules/rows {
+  Gathered, Row, gather, holds_each_row, installers_of, order_changes_nothing, rows_in, times_held,
+}
 import ./rules/stretches { Stretch }
 import ./sample/fleet
+
+part lemmas/fleets
 
 // `names` has the files in the order that they came, and `stretches` has a list for each home.
 pub data Opened {
@@ -42,7 +46,15 @@ pub fn read_file(name: Str, bytes: [u8], earlier: [Frozen<Fleet>]) -> Outcome {
 // The homes are judged afresh, since a run can go on from one file into another.
 pub fn join(files: [Frozen<Fleet>]) -> Frozen<Fleet> {
   if files is [only] { return only }
-  Frozen.of(Fleet.of(files.flat_map(it => it.names()), files.flat_map(it => it.rows())))
+  Frozen.of(Fleet.of(files.flat_map(it => it.names()), rows_of(files)))
+}
+
+fn rows_of(files: [Frozen<Fleet>]) -> List<Row> {
+  claim every row: Row { result.count_of(row) == files.sum(it => it.count_of(row)) }
+
+  var rows = List<Row>()
+  for file in files { rows.append(file.rows()) }
+  rows
 }
 
 // The installers that these files have once they're joined.
@@ -51,6 +63,11 @@ pub fn installers_in(files: [Frozen<Fleet>]) -> List<Installer> {
 }
 
 fn Fleet.of(names: List<Text>, rows: [Row]) -> Fleet {
+  claim identical(result.logs, gather(rows).logs)
+  claim every row: Row { result.count_of(row) == rows.count_of(row) } by {
+    holds_each_row(rows, row)
+  }
+
   days = rows.map(it => it.timed.day)
   (some(first_day), some(last_day)) =
     (days.min(), days.max()) else panic("a file with no readings is refused")
@@ -63,6 +80,11 @@ fn Fleet.names(self) -> List<Text> { @file?.names else [] }
 
 fn Fleet.rows(self) -> List<Row> {
   if @file is some(file) { rows_in(@logs, file.stretches) } else { [] }
+}
+
+// How many times it has this very reading, at its time and for its home.
+spec fn Fleet.count_of(self, row: Row) -> Int {
+  if @file is some(file) { times_held(row, @logs, file.stretches) } else { 0 }
 }
 
 // What one home logged on one day.

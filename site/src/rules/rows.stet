@@ -65,7 +65,7 @@ pub fn rows_in(logs: [HomeLog], stretches: [List<Stretch>]) -> List<Row> {
 
 // How many times these homes have this very reading, at its time and for its home.
 pub spec fn times_held(row: Row, logs: [HomeLog], stretches: [List<Stretch>]) -> Int {
-  logs.sum(log => times_logged(row, log.home, stretches[log.home.id]))
+  logs.sum(log => times_logged(row, log.home, stretches.get(log.home.id) else []))
 }
 
 spec fn times_logged(row: Row, home: Home, stretches: [Stretch]) -> Int {
