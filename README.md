@@ -94,11 +94,11 @@ While a file is open, "Add readings" takes one more, with either separator. The 
 - The heading names the files in the order that they came, and gives the homes, readings and dates of the whole. Two files may have the same name.
 - Adding keeps the weather brush and whatever is ticked. It closes any home, and resets the ranking's search and sort, as opening does. Back takes that file out again.
 - Each file counts once towards the 1,000,000 readings in memory, and those that are showing are never forgotten. So Back can always take them out one by one. When an earlier file is forgotten, so are those that were added to it.
-- "Add readings" waits until the last file has been read. If Back or Forward leads to other readings meanwhile, the file is refused, and isn't added to those.
+- "Add readings" is disabled while a file is being read. If Back or Forward leads to other readings meanwhile, the file that was being added is refused.
 
 ## What's proved
 
-These claims are in site/src/rules/, and hold for any readings whose sums don't overflow. They run from a file's rows, or a day's readings, to the ledgers and the rounded figures that the page is given.
+These claims are in site/src/rules/, or beside site/src/fleets.stet for several files, and hold for any readings whose sums don't overflow. They run from a file's rows, or a day's readings, to the ledgers and the rounded figures that the page is given.
 
 **The three rules**
 
@@ -114,6 +114,15 @@ These begin once the text has been read into rows. Reading it is only tested.
 - **The order of rows changes nothing,** so long as no home has the same time twice.
 - **No gap is filled in.** A home's log is split just at its gaps and at midnight, with each reading at its true time, and each piece is divided into cycles by itself.
 - **A file's homes are in order of address and then town,** and the ranking keeps the order that it's given among homes that lost the same. How names compare is only tested.
+
+**From several files to one fleet**
+
+These take each file's rows as read, and hold so long as no home has the same time twice. Refusing a file that would break that is only tested.
+
+- **Joined files have the same figures as one file with all their rows:** the same homes, installers, cycles, dates and count of readings. No row is lost, repeated or changed on the way, so all that's proved of one file holds for several.
+- **The order in which files are added changes no figure.**
+- **A file that's accepted never takes the files past the limit on readings.**
+- **A brush that's carried over** has the same weather and house types, and ticks just the installers with the same names. That the page carries it to the right list of installers is only tested.
 
 **From readings to causes**
 
@@ -140,8 +149,9 @@ These begin once the text has been read into rows. Reading it is only tested.
 - **The figures themselves:** the points of the two curves, and each house type's water. The claims take those as given. rules/model.tests has a second copy, in a plain model that calls none of the analysis. Every cycle has to match that model to the watt-hour, in the whole fleet and in generated days, with gaps and without.
 - **Joining a made-up home's days into its log,** with the right house type. The same comparison covers that.
 - **Reading a file, and refusing one.** That includes that a home has one installer and house type, and no time twice. Each column is tried at its limits, the bad lines of generated files are compared with a plain model, and the downloaded sample has to read back to the last reading. A file of the largest size is opened, and one with a reading more is refused.
-- **That a refused file changes nothing but the message,** changing fleets, Back and reloading.
-- **A file's heading and its hours logged.**
+- **Checking a file against earlier ones,** with the limits on homes and installers. Its bad lines are compared with the same model, and generated files, in a shuffled order, have to be refused just when their rows pasted together are. Files are added up to 500,000 readings, and one more is refused.
+- **That a refused file changes nothing but the message,** changing fleets, Back and reloading. So is which files the page joins, and which it forgets.
+- **The heading, the sentence about example curves, and the hours logged.**
 - **That mean temperatures are good enough.** Judging a reading at a time gives each home the same parts to within 1% of its bill. Apart from overheating and what's unexplained, they're also within 8% of themselves and 5 Wh.
 - **That the heater's line for real cold is the weather's.** The share that goes to a defrost timer is an estimate. A home is run again with drawn settings and with good ones, and that line has to agree to within 2% of the bill.
 - **That the advice is right.** The analysis never sees the settings that the readings were made with. Its advice names a real fault in every faulty home, and no weather brush makes it name a sound setting. The made-up pumps follow the same curves, so this says nothing about real ones.
@@ -155,6 +165,8 @@ No rule relies on a check at run time. A sum that overflowed would panic, and wo
 
 ## The code
 
-site/src/rules/ is the analysis, which knows nothing of the page, and its lemmas/ has the steps of the longer proofs. sample/ makes up the fleet, file/ reads and writes the CSV, fleets.stet holds either kind of fleet, dashboard.stet has the state, and views/ draws it. package.stet bars the page from making requests or using the browser's storage.
+site/src/rules/ is the analysis, which knows nothing of the page, and its lemmas/ has the steps of the longer proofs. sample/ makes up the fleet, file/ reads and writes the CSV, fleets.stet holds either kind of fleet and joins files, dashboard.stet has the state, and views/ draws it. package.stet bars the page from making requests or using the browser's storage.
+
+Each file is held by itself, and the ones that are showing are joined afresh whenever Add, Back or Forward changes them. At 500,000 readings that holds the page for 0.3 to 1.2 s.
 
 It uses Stet's look, data table, dialog, tabs, tooltips, range slider, file button and icons. The rest of the uploads part is for sending files, which this never does. There's no part for charts, so those are drawn here. The waterfall and a cycle's account don't use the data table, since they're sums whose lines must stay in order and be seen whole.
