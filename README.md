@@ -167,6 +167,6 @@ No rule relies on a check at run time. A sum that overflowed would panic, and wo
 
 site/src/rules/ is the analysis, which knows nothing of the page, and its lemmas/ has the steps of the longer proofs. sample/ makes up the fleet, file/ reads and writes the CSV, fleets.stet holds either kind of fleet and joins files, dashboard.stet has the state, and views/ draws it. package.stet bars the page from making requests or using the browser's storage.
 
-Each file is held by itself, and the ones that are showing are joined afresh whenever Add, Back or Forward changes them. At 500,000 readings that holds the page for 0.3 to 1.2 s.
+Each file is held by itself, and the ones that are showing are joined afresh whenever Add, Back or Forward changes them. At 500,000 readings that holds the page for 0.3 to 1.4 s.
 
 It uses Stet's look, data table, dialog, tabs, tooltips, range slider, file button and icons. The rest of the uploads part is for sending files, which this never does. There's no part for charts, so those are drawn here. The waterfall and a cycle's account don't use the data table, since they're sums whose lines must stay in order and be seen whole.
