@@ -98,38 +98,41 @@ While a file is open, "Add readings" takes one more, with either separator. The 
 
 ## What's proved
 
-These claims are in site/src/rules/, or beside site/src/fleets.stet for several files, and hold for any readings whose sums don't overflow. They run from a file's rows, or a day's readings, to the ledgers and the rounded figures that the page is given.
+The proofs run from the readings to the rounded figures that the page is given, and hold for any readings whose sums don't overflow. Most of the claims are in site/src/rules/, and those for several files start from site/src/fleets.stet.
+
+All that follows has three limits:
+
+- Reading a file's text, refusing it, and drawing the figures are only tested. So the proofs take it as given that each home has one installer, one house type and no time twice.
+- A cycle is judged by its mean temperatures. Water that's too hot for half of a long run and too cool for the rest can show no overheating.
+- Faults are measured against example figures: the curves, the water that each house needs, and the compressor's rated output of 7.5 kW at 0 °C. Nothing proves that those fit a real home.
 
 **The three rules**
 
 - **Efficiency** is heat over electricity, to the nearest hundredth. The heat and the electricity both include the backup heater, and none of either is lost in making cycles, judging them or adding them up.
-- **Every ledger adds up** to its metered electricity, to the watt-hour. So does its rounded form, at any number of decimals, and there each line, each subtotal and the excess is within one in its last digit of the truth.
-- **Hot water** readings are never in a cycle of room heating. A hot water cycle's ledger is the same whatever the room curve and the house type are, and has nothing under overheated water or short runs. No code can make a judged cycle of hot water that's held to anything but the supplied curve for hot water.
+- **Every breakdown adds up** to its metered electricity, to the watt-hour. It still adds up once it's rounded, and rounding moves no line, subtotal or excess by as much as one in its last digit.
+- **Hot water** readings are never in a cycle of room heating. A hot water cycle's breakdown is the same whatever the room curve and the house type are, and has nothing under overheated water or short runs. It's always judged against the supplied curve for hot water.
 
 **From a file's rows to its homes**
 
-These begin once the text has been read into rows. Reading it is only tested.
-
 - **Every row counts once, for its own home.** A home's cycles are made from its own rows and no others. With no brush, metered use is the rows' electricity plus their backup, and likewise for heat.
-- **The order of rows changes nothing,** so long as no home has the same time twice.
+- **The order of rows changes nothing.**
 - **No gap is filled in.** A home's log is split just at its gaps and at midnight, with each reading at its true time, and each piece is divided into cycles by itself.
 - **A file's homes are in order of address and then town,** and the ranking keeps the order that it's given among homes that lost the same. How names compare is only tested.
 
 **From several files to one fleet**
 
-These take each file's rows as read, and hold so long as no home has the same time twice. Refusing a file that would break that is only tested.
-
 - **Joined files have the same figures as one file with all their rows:** the same homes, installers, cycles, dates and count of readings. No row is lost, repeated or changed on the way, so all that's proved of one file holds for several.
 - **The order in which files are added changes no figure.**
-- **A file that's accepted never takes the files past the limit on readings.**
-- **A brush that's carried over** has the same weather and house types, and ticks just the installers with the same names. That the page carries it to the right list of installers is only tested.
+- **A file that's accepted never takes the files past the limit on readings.** That it's counted with the right earlier files, against a limit of 500,000, is only tested.
+- **A brush that's kept when a file is added** has the same weather and house types, and ticks just the installers with the same names. That the page keeps it, and uses the right list of installers, is only tested.
 
 **From readings to causes**
 
-- **A cycle is a true summary** of its own readings: their mean temperatures to the nearest tenth of a degree, their two kinds of defrost, and their backup heat, split into what the compressor had room for, what made up for clear coils, and the rest. A cycle with no ice, whose compressor could have made each reading's heat, has none of that rest.
-- **A run is short** just when it's room heating for under 20 minutes, with standby on both sides and no gap between.
-- **Expected use** is a cycle's heat over its own curve's efficiency, with radiator water no hotter than the house needs. A curve is read to within a hundredth of the straight lines between its points, and the water that's needed and the rated output are on their lines too.
-- **Each cause has its cost,** in a run or a pause. Overheating costs what the curve needs for the compressor's ordinary heat with the real water, beyond what it would with water no hotter than the house needs. Backup heat and defrosts cost what they used, beyond what the curve needs for their heat with that cooler water. Standby is a pause's electricity without its heater and defrosts.
+- **A cycle is a true summary** of its own readings: their mean temperatures to the nearest tenth of a degree, their two kinds of defrost, and their backup heat.
+- **Backup heat is split as the rules say:** what the compressor had room for, what made up for clear coils, and what the cold called for. None is put down to the cold if the cycle had no ice and the compressor could have made each reading's heat.
+- **A run is short** just when it's room heating for under 20 minutes, with standby on both sides and no gap between. That's proved only away from midnight. A run that starts at midnight, ends at it or crosses it is never counted as short, which is a bug in REVIEWS.md.
+- **Expected use** is a cycle's heat over its own curve's efficiency, with radiator water no hotter than the house needs. A curve is read to within a hundredth of the straight lines between its points, and the water that's needed and the rated output follow straight lines too.
+- **Each cause has its cost,** in a run or a pause. Overheating costs the extra electricity that the curve needs because the water was hotter than the house needs. That's counted on the compressor's ordinary work, which leaves out the heater and defrosts. Backup heat and defrosts cost what they used, less what the curve needs for the same heat with no overheating. Standby is the rest of a pause's electricity.
 - **Overheating and the weather don't move each other's cost.** Turning overheated water further up leaves a cycle's weather lines alone, and more cold backup or frost leaves its overheating alone.
 - **Nothing hides in "Unexplained" or "Short runs".** In every run they come to how far the compressor's ordinary work was from its curve, less what any defrost beat it by, to within 3 Wh. A short run is charged with all of that if it's a loss, and no other run with any.
 - **No setting is blamed** in a cycle that doesn't have its fault. Nor does any loss, to a setting or to the weather, ever show as a saving.
@@ -139,7 +142,7 @@ These take each file's rows as read, and hold so long as no home has the same ti
 - **A brush's totals** have each selected cycle once and no other, in heat, in electricity and in every part. That goes for a home, the breakdown, the weather chart, and the figures beside each installer and house type.
 - **A brush selects** the cycles whose mean outdoor temperature is within its degrees, in the homes that match what's ticked. Each end of the scale also takes whatever is beyond it.
 - **The ranking** has each chosen home with any cycle in that weather, once, in order of its loss to settings. Neither of the weather's lines is in that loss, and "With good settings" takes off just that loss.
-- **The advice** is the setting that cost most, never the weather, and is given just when one cost at least 3% of the bill.
+- **The advice** is the setting that cost most, never the weather, and is given just when one cost at least 3% of the bill. The reason that's given for it is only tested, and for "Heating curve" it can contradict the advice (see REVIEWS.md).
 - **No setting is advised beside zero kWh.** In a home's sheet its rounded cost is above zero. In the ranking a loss is the nearest figure, or else marked as too small to show, and is zero only if nothing was lost.
 - **The decimals** of a breakdown and of the ranking change at the sizes in the rules.
 - **A run is "With backup heat"** just when it had any, unless it's short or for hot water.
@@ -152,7 +155,7 @@ These take each file's rows as read, and hold so long as no home has the same ti
 - **Checking a file against earlier ones,** with the limits on homes and installers. Its bad lines are compared with the same model, and generated files, in a shuffled order, have to be refused just when their rows pasted together are. Files are added up to 500,000 readings, and one more is refused.
 - **That a refused file changes nothing but the message,** changing fleets, Back and reloading. So is which files the page joins, and which it forgets.
 - **The heading, the sentence about example curves, and the hours logged.**
-- **That mean temperatures are good enough.** Judging a reading at a time gives each home the same parts to within 1% of its bill. Apart from overheating and what's unexplained, they're also within 8% of themselves and 5 Wh.
+- **That mean temperatures are good enough for the made-up fleet.** Judging a reading at a time gives each of its homes the same parts to within 1% of its bill. Apart from overheating and what's unexplained, they're also within 8% of themselves and 5 Wh. A file's homes can be much further off.
 - **That the heater's line for real cold is the weather's.** The share that goes to a defrost timer is an estimate. A home is run again with drawn settings and with good ones, and that line has to agree to within 2% of the bill.
 - **That the advice is right.** The analysis never sees the settings that the readings were made with. Its advice names a real fault in every faulty home, and no weather brush makes it name a sound setting. The made-up pumps follow the same curves, so this says nothing about real ones.
 - **Writing the figures out,** with their decimal points and "<". The ranking's column is compared with a plain model in every band of weather.
