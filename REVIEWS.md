@@ -59,3 +59,47 @@ The program does these on purpose, or README.md leaves them open, but each could
 - **Weekly exports.** One reading that two exports share refuses the second, even if they agree. And where they meet at midnight, a run doesn't go on from one into the other, since midnight ends every cycle.
 - **An export with a row every 15 minutes is accepted without a warning.** Each row is taken for five minutes between two gaps, so a pump that starts and stops on every other row has no short runs.
 - **A space outside a cell's quotes is refused,** as in `Storgatan 1, "Lund"`, although README.md allows both quotes and spaces around a cell. The message does name the line and the column.
+
+## 9 January 2027, at be3c606
+
+A second look at the same code, in Chromium, where the review above didn't go. I found three more bugs. None makes a sum or an efficiency wrong.
+
+These all held:
+
+- **Homes' sheets.** I read each made-up home's sheet under 27 weather brushes. The advice was always the largest setting in the waterfall, its reason supported it, and the typical cycle showed that fault and added up.
+- **The mouse and touch:** double clicks on a home and on Close, Back during a drag, a drag off the chart, scrolling over it, two fingers, 251 quick ticks, and edited addresses. A year's log for four homes was readable on a desktop, and on a phone in dark mode.
+- **Changes while a file is read:** Back, "Show the sample", a second file, opening a home, and replacing the file on disk. So did getting earlier files back, up to the limit on memory.
+- **Large files of the wrong kind:** JSON, UTF-16, tabs, CR line endings, random bytes, an unclosed quote on line 2, and 5,000,000 readings. Each was refused within 6 s.
+- **Content that looks like something else:** markup in names, a file inside a cell, a second header, and a file cut short.
+
+### Bugs, worst first
+
+The rows go under the same header as above.
+
+**1. A backup heater in July is put down to "real cold".** Open this, and click the home. It's 25 °C outside, and a 6 kW heater runs beside the compressor to heat the tank.
+
+    Storgatan 1,Lund,Syd Energi,1920s timber,2026-07-15 06:00,hot_water,25,55,750,246,500,off
+
+- The heater's 0.336 kWh shouldn't be the weather's. SPEC.md asks the page to separate bad settings from cold weather, and there's no cold. With the compressor's heat and electricity set to 0, the same heater rightly gets "Check first: Hot water boost".
+- The page has all of it under "Backup heater, in real cold", beside "With 25 °C air". The home loses 0 to settings, and its sheet says "No setting stands out" and "Frost and cold took 45%, which a visit wouldn't change."
+- Room heating does the same. With `rooms,12,29,750,118,500,off` the cold took 68%, at 12 °C.
+- README.md's table does give the weather all the backup heat that the compressor had no room for, so that rule needs to change too.
+
+**2. Clicking a home's dot in the chart can open another home.** In the made-up fleet, brush 0 to 16 °C. In "Cold, or badly set?", click the middle of the purple dot at 5.8 °C and 3.54, or the pink one above it at 3.67. Both are in plain sight.
+
+- They should open Granstigen 5 and Björkvägen 1, in Malmö. Their colors say "Defrost timer" and "Start and stop gap".
+- Both open Ekstigen 6 in Göteborg, whose dot is the red one at 3.25, and whose advice is "Heating curve". It's the same in windows 390, 1,400 and 1,920 pixels wide.
+- Six of the eight weather brushes that I tried had such a dot. A file needs no brush, since homes in one town have the same weather. With two homes at 0 °C, whose efficiencies were 3.03 and 2.15, both dots opened the second.
+
+**3. A drag can wipe the ranking's search and sort.** Tick Snösparv Kyla, search for Kiruna, and sort by Efficiency. Drag across the weather chart from its right end to −6 °C.
+
+- The ranking should still have Kiruna's five homes, by efficiency. It does when the same brush, −6 to 16 °C, is dragged from the left. README.md only has opening or adding a file reset them.
+- The search is empty, and all ten homes are back in order of rank. It also happens after a click on the last band, which shows "No cycles match", and then Back.
+
+### For the owner to decide
+
+- **A broken pump looks like a healthy one.** Take an hour of `rooms,-5,35,200,190,0,off`. Its efficiency is 1.05 where the curve gives 3.20, and two thirds of its bill is unexplained. "Homes to visit first" gives it 0 and "Nothing stands out". With a heat of 0 it's also left out of the chart of homes, although the ranking shows its efficiency as 0.00.
+- **Real frost can be blamed on short runs,** if a pump logs its defrosts as standby. Two 15-minute runs, with standby around them and one `standby` reading of `iced_coil` between, get "Start and stop gap" for 20% of the bill. With that reading's job as `rooms`, nothing stands out. The page's help doesn't say which job a defrost should have.
+- **"This home never had such weather" can be untrue.** A home that heats all day, for 12 hours at −15 °C and 12 at −1 °C, says so under a brush of −16 to −14 °C. The brush goes by a cycle's mean, so a pump that never stops has its cold nights averaged away.
+- **A search for a home's name, as its sheet writes it, finds nothing.** "Åkervägen 15, Umeå" has no match, and "Åkervägen 15 Umeå" has one.
+- **Ditto marks can swallow readings without a warning.** Take three rows with a spare column of notes, whose first and third notes are a bare `"`. The file opens with one reading. That's valid CSV, so only a file that's written by hand or without quoting is at risk.
