@@ -210,3 +210,59 @@ test "a file's homes each show all their hours logged, whatever the brush" {
   tab.click("Storgatan 1")
   expect tab.has_text(css("dialog header"), "1.3 hours logged")
 }
+
+test "the made-up fleet's ranks, efficiencies, losses and settings to check stay as they are" {
+  tab = open_tab("/")
+  tab.type("Rows per page", "50")
+  cells = tab.texts(css(".ranking :is(.address, .efficiency, .amount, .check)"))
+  expect cells.chunks(4).map(it => it.join(", ")) == [
+    "Åkervägen 15, 2.10, 317, Backup heater start",
+    "Sjövägen 20, 2.16, 254, Heating curve",
+    "Granstigen 30, 1.98, 222, Defrost timer",
+    "Tallbacken 12, 2.24, 203, Heating curve",
+    "Granstigen 3, 2.45, 196, Heating curve",
+    "Lärkgatan 22, 2.26, 173, Heating curve",
+    "Tallbacken 16, 2.74, 160, Heating curve",
+    "Lärkgatan 26, 2.64, 159, Heating curve",
+    "Tallbacken 14, 2.51, 145, Backup heater start",
+    "Smedjegatan 7, 2.70, 130, Heating curve",
+    "Ängsgatan 21, 2.57, 121, Defrost timer",
+    "Ekstigen 4, 2.64, 108, Backup heater start",
+    "Skolgatan 9, 2.29, 106, Defrost timer",
+    "Smedjegatan 9, 2.70, 99, Backup heater start",
+    "Skolgatan 15, 2.87, 90, Heating curve",
+    "Kvarngatan 10, 2.91, 89, Defrost timer",
+    "Ekstigen 8, 3.02, 88, Heating curve",
+    "Ringvägen 25, 2.76, 86, Defrost timer",
+    "Granstigen 1, 2.68, 83, Defrost timer",
+    "Ringvägen 29, 3.13, 83, Heating curve",
+    "Hagvägen 31, 2.85, 81, Defrost timer",
+    "Björkvägen 30, 2.86, 81, Hot water boost",
+    "Björkvägen 26, 2.72, 75, Start and stop gap",
+    "Skolgatan 11, 2.88, 67, Defrost timer",
+    "Ekstigen 6, 2.95, 60, Heating curve",
+    "Ringvägen 27, 3.06, 55, Start and stop gap",
+    "Granstigen 5, 3.23, 55, Defrost timer",
+    "Åkervägen 17, 3.01, 51, Start and stop gap",
+    "Kvarngatan 12, 3.27, 50, Start and stop gap",
+    "Hagvägen 2, 3.22, 46, Start and stop gap",
+    "Åkervägen 19, 3.21, 45, Heating curve",
+    "Sjövägen 22, 3.40, 41, Start and stop gap",
+    "Ängsgatan 23, 3.22, 40, Start and stop gap",
+    "Skolgatan 13, 3.09, 37, Start and stop gap",
+    "Björkvägen 1, 3.32, 36, Start and stop gap",
+    "Sjövägen 18, 2.70, 18, Nothing stands out",
+    "Kvarngatan 8, 2.39, 16, Nothing stands out",
+    "Lärkgatan 20, 2.05, 16, Nothing stands out",
+    "Björkvägen 28, 2.90, 11, Nothing stands out",
+    "Ekstigen 2, 2.15, 10, Nothing stands out",
+    "Smedjegatan 5, 2.55, 10, Nothing stands out",
+    "Ängsgatan 19, 2.85, 9, Nothing stands out",
+    "Sjövägen 16, 2.66, 8, Nothing stands out",
+    "Kvarngatan 6, 2.40, 8, Nothing stands out",
+    "Åkervägen 13, 2.76, 7, Nothing stands out",
+    "Lärkgatan 24, 3.31, 3, Nothing stands out",
+    "Ringvägen 23, 2.11, <1, Nothing stands out",
+    "Hagvägen 29, 3.13, <1, Nothing stands out",
+  ]
+}
