@@ -51,3 +51,8 @@ pub const c_csv = file_of([
   "town;address;installer;house;time;job;outdoor;water;heat;electricity;backup;defrost",
   "Falun;Kyrkogatan 2;Mitt Rör;1970s brick;2026-02-01 12:00;hot_water;5,0;45;150;50;0;off",
 ])
+
+// One home's readings from one day, each as its time and the cells after that.
+pub fn home_file(readings: [Str], house: Str = "1920s timber") -> Text {
+  file_of(small[..1] + readings.map(it => "Storgatan 1,Lund,Syd Energi,{house},2026-01-15 {it}"))
+}

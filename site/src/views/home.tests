@@ -1,7 +1,7 @@
 import test_tabs { BrowserTab, css, open_tab }
 
-import ../file/cases { file_of, small }
-import ../helpers { cycles_where, expect_breakdown, open_home, tab_with }
+import ../file/cases { file_of, home_file, small }
+import ../helpers { cycles_where, expect_breakdown, open_home, sum_shown, tab_with }
 
 with test_tabs
 
@@ -112,4 +112,38 @@ test "a file's kronor are for the logged days, and nothing speaks of a season" {
   tab.click(css("tbody tr:first-child .address"))
   expect verdict(tab)[2..]
     == ["0.065 kWh", "on the logged days", "10% of the bill", "under 10 kr on the logged days"]
+}
+
+fn sheet_of(readings: [Str], house: Str = "1920s timber") -> BrowserTab {
+  tab = tab_with(home_file(readings, house: house))
+  tab.click("Storgatan 1")
+  tab
+}
+
+test "a heater that heats the tank in July is put down to the boost" {
+  tab = sheet_of(["06:00,hot_water,25,55,750,246,500,off"])
+  expect sum_shown(tab) == "0.410 + 0.336 + 0.000 + 0.000 = 0.746 kWh"
+  expect verdict(tab)[0] == "Check first: Hot water boost"
+  expect verdict(tab)[1].contains("took over in 1 of 1 hot water run.")
+  expect tab.count(css(".block.part-tank_boost")) == 1
+  expect tab.count(css(".block.part-cold_backup")) == 0
+}
+
+test "a heater that heats the rooms in mild weather has started early" {
+  tab = sheet_of(["06:00,rooms,12,29,750,118,500,off"])
+  expect sum_shown(tab) == "0.196 + 0.422 + 0.000 + 0.000 = 0.618 kWh"
+  expect verdict(tab)[0] == "Check first: Backup heater start"
+  expect verdict(tab)[1].contains("made 0.500 kWh of heat that the cold didn't call for")
+}
+
+test "real cold is below 0 °C, or while an iced coil is defrosted" {
+  for (reading, early, cold) in [
+    ("06:00,rooms,0,35,625,164,500,off", "0.368", "0.000"),
+    ("06:00,rooms,-0.1,35,625,164,500,off", "0.000", "0.368"),
+    ("06:00,rooms,5,25,-100,80,500,iced_coil", "0.000", "0.411"),
+  ] {
+    tab = sheet_of([reading])
+    expect tab.texts(css("dialog .step:is(.part-early_backup, .part-cold_backup) .amount"))
+      == [early, cold]
+  }
 }
