@@ -59,6 +59,11 @@ pub fn divide(readings: [Reading]) -> List<Cycle> {
   // All that a cycle says comes from its own readings.
   claim every cycle in result { is_summary_of(readings, cycle) }
 
+  // The cold is never blamed for a heater at 0 °C or warmer, unless ice was being melted.
+  claim every cycle in result {
+    cycle.needed_backup <= backup_in_cold(readings[cycle.span.start..cycle.span.end])
+  }
+
   var cycles = List<Cycle>(), start: Size = 0
   while start < readings.size {
     span = span_from(readings, start)
@@ -67,6 +72,10 @@ pub fn divide(readings: [Reading]) -> List<Cycle> {
   }
 
   cycles
+}
+
+spec fn backup_in_cold(readings: [Reading]) -> Int {
+  readings.sum(it => if it.outdoor < 0 or it.defrost == :iced_coil { Int(it.backup) } else { 0 })
 }
 
 spec fn is_one_job(readings: [Reading], span: Span, job: Job) -> Bool {
@@ -178,6 +187,9 @@ fn summarize(stretch: [Reading], span: Span) -> Cycle {
   // With no ice, and no call for more than the compressor can make, the cold needed no heater.
   claim if stretch[span.start..span.end].all(is_within_compressor) { result.needed_backup == 0 }
 
+  // Nor did it need any that ran in mild weather.
+  claim result.needed_backup <= backup_in_cold(stretch[span.start..span.end])
+
   // And a timer that never defrosted a clear coil answers for none.
   claim if stretch[span.start..span.end].all(it => it.defrost != :clear_coil) {
     result.catch_up_backup == 0
@@ -210,6 +222,7 @@ fn split_backup(readings: [Reading]) -> (Int, Int, Int) {
   claim result.1 == readings.sum(it => made_up(it, owed_by_each(readings)))
   claim result.0 + result.1 + result.2 == readings.sum(it => Int(it.backup))
   claim if readings.all(is_within_compressor) { result.2 == 0 }
+  claim result.2 <= backup_in_cold(readings)
   claim if readings.all(it => it.defrost != :clear_coil) { result.1 == 0 }
 
   owed = owed_per_reading(readings)
