@@ -27,12 +27,13 @@ The brief leaves the rest open, so these are choices:
 | | Put down to a setting | Put down to the weather |
 |-|-|-|
 | Radiator water | Hotter than that type of house needs at that outdoor temperature | What it does need is part of expected use |
-| Backup heater | Heat that the compressor had room to make | The rest, unless it made up for defrosting a clear coil |
+| Backup heater | Heat that the compressor had room to make, and at 0 °C or warmer the rest too | The rest below 0 °C, and all of it while an iced coil is defrosted |
 | Defrosting | When the coil's sensor saw no ice, with the backup heat that made up for it | When it did |
 | Short runs | Under 20 minutes, from rest to rest | Never |
 
 - A cycle is an unbroken stretch of room heating or of hot water, and is judged and brushed by its mean temperatures. Midnight ends it, and so does a gap in the readings.
 - Its mean water leaves out defrosts, unless it has nothing else.
+- The 0 °C goes by each reading, and not by its cycle's mean. Backup heat that made up for defrosting a clear coil is the timer's in any weather.
 - A clear coil's defrost costs the house the compressor's rated output for those minutes, and the heat that it took back. What the heater didn't supply at once is shared equally among the cycle's working readings, and each one's backup heat is the timer's up to its share.
 - A short run is charged with how far the compressor fell short of its curve. If it beat the curve, that's unexplained, and the same goes for a cycle's defrosts.
 - Hot water has a curve of its own.
@@ -46,10 +47,11 @@ The brief leaves the rest open, so these are choices:
 - A breakdown goes by its own metered use, before rounding: whole kWh from 100 kWh up, one decimal from 10, two from 1, and three below that. In a home's sheet, so do the advice's cost and evidence.
 - Each breakdown is rounded so that it adds up. Several homes' rounded figures may not add up to the fleet's.
 
-The analysis has three limits:
+The analysis has these limits:
 
 - **Off the edge of a curve, the edge's value holds,** since the maker promises nothing beyond it. So what water costs above 65 °C is unexplained, and isn't overheating. The made-up fleet stays within the curves, but a file needn't.
 - **A tank's temperature is never a loss,** since it's a matter of hygiene. Hot water is judged at the temperature that it had.
+- **Real cold has a sharp edge, at 0 °C for every home.** At −0.1 °C a heater beside a busy compressor is the weather's, even if it's only boosting the tank. At 0 °C it's a setting's, even if the pump is too small for the house, the tank is being disinfected, or the house is making up for real frost. An iced coil is taken at its sensor's word in any weather.
 - **A longer log loses more,** since homes are ranked by kWh and not by kWh an hour. So a file's homes each show their hours logged, to one decimal and whatever the brush, in the ranking and the sheet.
 
 ## Your own readings
@@ -129,7 +131,7 @@ All that follows has three limits:
 **From readings to causes**
 
 - **A cycle is a true summary** of its own readings: their mean temperatures to the nearest tenth of a degree, their two kinds of defrost, and their backup heat.
-- **Backup heat is split as the rules say:** what the compressor had room for, what made up for clear coils, and what the cold called for. None is put down to the cold if the cycle had no ice and the compressor could have made each reading's heat.
+- **Backup heat is split as the rules say:** what made up for clear coils, what the cold called for, and what it didn't. None at 0 °C or warmer is put down to the cold, unless an iced coil was being defrosted. Nor is any if the cycle had no ice and the compressor could have made each reading's heat.
 - **A run is short** just when it's room heating for under 20 minutes, with standby on both sides and no gap between. That's proved only away from midnight. A run that starts at midnight, ends at it or crosses it is never counted as short, which is a bug in REVIEWS.md.
 - **Expected use** is a cycle's heat over its own curve's efficiency, with radiator water no hotter than the house needs. A curve is read to within a hundredth of the straight lines between its points, and the water that's needed and the rated output follow straight lines too.
 - **Each cause has its cost,** in a run or a pause. Overheating costs the extra electricity that the curve needs because the water was hotter than the house needs. That's counted on the compressor's ordinary work, which leaves out the heater and defrosts. Backup heat and defrosts cost what they used, less what the curve needs for the same heat with no overheating. Standby is the rest of a pause's electricity.

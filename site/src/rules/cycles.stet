@@ -4,6 +4,7 @@ import ./energy { Energy, divide_rounded, is_nearest }
 import ./readings { Defrost, Job, Reading, Tenths, heater_energy, minutes_per_reading }
 
 pub const short_run_minutes = 20
+pub const real_cold_below: Tenths = 0
 
 // The readings from `start` up to `end`, which isn't included.
 pub data Span { start: Size, end: Size } where start < end
@@ -21,7 +22,7 @@ pub data Cycle {
   total: Energy,
 
   // These are parts of the total. The rest of it is the compressor's ordinary work.
-  spare_backup: Int = 0,
+  spare_backup: Int = 0,     // The cold didn't call for this.
   catch_up_backup: Int = 0,  // This made up for defrosting a clear coil.
   needed_backup: Int = 0,
   needless_defrost: Energy = Energy {},
@@ -110,10 +111,18 @@ spec fn is_mean_water(readings: [Reading], water: Tenths) -> Bool {
 }
 
 spec fn has_backup_of(readings: [Reading], cycle: Cycle) -> Bool {
-  cycle.spare_backup == readings.sum(it => min(it.backup, room_to_spare(it)))
+  cycle.spare_backup == readings.sum(it => uncalled_for(it, owed_by_each(readings)))
     and cycle.catch_up_backup == readings.sum(it => made_up(it, owed_by_each(readings)))
     and cycle.spare_backup + cycle.catch_up_backup + cycle.needed_backup
       == readings.sum(it => Int(it.backup))
+}
+
+spec fn uncalled_for(reading: Reading, owed: Int) -> Int {
+  if reading.outdoor >= 0 and reading.defrost != :iced_coil {
+    reading.backup - made_up(reading, owed)
+  } else {
+    min(reading.backup, room_to_spare(reading))
+  }
 }
 
 spec fn room_to_spare(reading: Reading) -> Int {
@@ -218,7 +227,7 @@ fn heat_of(reading: Reading) -> Int { reading.total().heat }
 
 // A cycle's backup heat that was spare, that made up for clear coils, and that the cold called for.
 fn split_backup(readings: [Reading]) -> (Int, Int, Int) {
-  claim result.0 == readings.sum(it => min(it.backup, room_to_spare(it)))
+  claim result.0 == readings.sum(it => uncalled_for(it, owed_by_each(readings)))
   claim result.1 == readings.sum(it => made_up(it, owed_by_each(readings)))
   claim result.0 + result.1 + result.2 == readings.sum(it => Int(it.backup))
   claim if readings.all(is_within_compressor) { result.2 == 0 }
@@ -228,16 +237,28 @@ fn split_backup(readings: [Reading]) -> (Int, Int, Int) {
   owed = owed_per_reading(readings)
   var spare = 0, catch_up = 0, needed = 0
   for reading in readings {
-    spare += spare_backup_of(reading)
+    spare += spare_backup_of(reading, owed)
     catch_up += catch_up_backup_of(reading, owed)
-    needed += reading.backup - spare_backup_of(reading) - catch_up_backup_of(reading, owed)
+    needed += reading.backup - spare_backup_of(reading, owed) - catch_up_backup_of(reading, owed)
   }
 
   (spare, catch_up, needed)
 }
 
+// The backup heat that neither the cold nor a defrost called for. In mild weather the cold calls
+// for none, however busy the compressor is.
+pub fn spare_backup_of(reading: Reading, owed: Int) -> Int {
+  require owed >= 0
+  claim result == uncalled_for(reading, owed)
+  claim 0 <= result <= reading.backup - made_up(reading, owed)
+
+  is_cold = reading.outdoor < real_cold_below or reading.defrost == :iced_coil
+  if is_cold { return backup_with_room(reading) }
+  reading.backup - catch_up_backup_of(reading, owed)
+}
+
 // The backup heat that the compressor had room to make itself. It has none while it defrosts.
-pub fn spare_backup_of(reading: Reading) -> Int {
+fn backup_with_room(reading: Reading) -> Int {
   claim 0 <= result <= reading.backup
   claim result == min(reading.backup, room_to_spare(reading))
   claim if reading.pump.heat >= rated_output(reading.outdoor) { result == 0 }
@@ -266,11 +287,11 @@ pub fn owed_per_reading(readings: [Reading]) -> Int {
 pub fn catch_up_backup_of(reading: Reading, owed: Int) -> Int {
   require owed >= 0
   claim result == made_up(reading, owed)
-  claim 0 <= result <= reading.backup - spare_backup_of(reading)
+  claim 0 <= result <= reading.backup - backup_with_room(reading)
 
   match reading.defrost {
     :clear_coil => (rated_output(reading.outdoor) - reading.pump.heat).clamp(0, reading.backup)
-    :off => min(reading.backup - spare_backup_of(reading), owed)
+    :off => min(reading.backup - backup_with_room(reading), owed)
     :iced_coil => 0
   }
 }

@@ -131,7 +131,7 @@ fn model_parts(day: [Reading?], at: Int, house: House) -> List<(Part, F64)> {
   heat = F64(reading.pump.heat + reading.backup)
   made = if reading.defrost == :off { F64(reading.pump.heat) } else { 0.0 }
   overheating = made / rating - made / fair
-  spare = F64(model.spare_backup(reading))
+  spare = F64(model.spare_backup(day, at))
   catch_up = F64(model.catch_up_backup(day, at))
   pump_part: Part = match reading.defrost {
     :iced_coil => :frost_defrost

@@ -64,7 +64,7 @@ fn room_for(reading: Reading) -> Int {
   max(0, watts / 12 - reading.pump.heat)
 }
 
-pub fn spare_backup(reading: Reading) -> Int {
+fn within_room(reading: Reading) -> Int {
   if reading.defrost != :off { return 0 }
   min(reading.backup, room_for(reading))
 }
@@ -89,7 +89,14 @@ pub fn catch_up_backup(day: [Reading?], at: Int) -> Int {
     next += 1
   }
 
-  min(reading.backup - spare_backup(reading), missed / working)
+  min(reading.backup - within_room(reading), missed / working)
+}
+
+// The part that's down to the heater's own setting.
+pub fn spare_backup(day: [Reading?], at: Int) -> Int {
+  reading = day[at] else return 0
+  rest = reading.backup - within_room(reading) - catch_up_backup(day, at)
+  within_room(reading) + if reading.outdoor < 0 or reading.defrost == :iced_coil { 0 } else { rest }
 }
 
 pub fn is_in_short_run(day: [Reading?], at: Int) -> Bool {
@@ -146,7 +153,7 @@ fn account(day: [Reading?], start: Int, end: Int, house: House) -> Account {
       nearest(100 * made, rating(job, outdoor, water)) - nearest(100 * made, fair)
   }
 
-  spare = readings.sum(spare_backup)
+  spare = List.filled_by(end - start, i => spare_backup(day, start + i)).sum()
   catch_up = List.filled_by(end - start, i => catch_up_backup(day, start + i)).sum()
   needed = readings.sum(it => Int(it.backup)) - spare - catch_up
   amounts[if job == :hot_water { :tank_boost } else { :early_backup }] =

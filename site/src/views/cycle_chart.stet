@@ -155,7 +155,7 @@ fn blocks_of(reading: Reading, owed: Int) -> List<Block> {
   spare_part: Part = if reading.job == :hot_water { :tank_boost } else { :early_backup }
 
   pump = reading.pump.electricity
-  spare = pump + spare_backup_of(reading)
+  spare = pump + spare_backup_of(reading, owed)
   catch_up = spare + catch_up_backup_of(reading, owed)
   blocks = [
     Block { part: pump_part, bottom: 0, top: pump },

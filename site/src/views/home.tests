@@ -56,7 +56,7 @@ test "overheated water is shown against what the house needs" {
 
 test "each of the other settings comes with its own evidence" {
   expect verdict_of("Ekstigen 4")[1].starts_with(
-    "The backup heater made 165 kWh of heat that the compressor had room to make, on the logged days."
+    "The backup heater made 165 kWh of heat that the cold didn't call for, on the logged days."
   )
   expect verdict_of("Granstigen 1")[1].contains("79% went on a coil with no ice")
   expect verdict_of("Björkvägen 26")[1].contains("under 20 minutes in 1,240 of 1,357 heating runs")

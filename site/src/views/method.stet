@@ -1,6 +1,6 @@
 // How the figures are worked out, and the curves that they're held to.
 import ../fleets { Source }
-import ../rules/cycles { short_run_minutes }
+import ../rules/cycles { real_cold_below, short_run_minutes }
 import ../rules/datasheet { Curve, supplied }
 import ../rules/readings { minutes_per_reading }
 import ./format
@@ -29,7 +29,8 @@ pub view Method(source: Source) {
         <Note title="Settings or weather">
           "Water is overheated when it's hotter than the house needs that day. Backup heat is a setting's "
           "fault as far as the compressor had room to make it, and a defrost is if the coil had no ice. "
-          "Backup heat that makes up for such a defrost is charged to it. "
+          "Backup heat that makes up for such a defrost is charged to it. At {format.degrees(real_cold_below)} "
+          "or warmer the rest is a setting's fault too, unless an iced coil was being defrosted. "
           "A run is short if it goes from rest to rest in under {short_run_minutes} minutes."
         </Note>
         <Note title="Kronor">

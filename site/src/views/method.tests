@@ -9,3 +9,8 @@ test "the maker's curves are drawn from the datasheet" with test_tabs {
   expect tab.attribute(css(".tank-sheet svg:last-of-type polyline"), "points")
     == "0,95 25,89 50,82 75,72 100,59"
 }
+
+test "the method says when a heater is put down to the cold" with test_tabs {
+  expect open_tab("/")
+    .has_text(css(".method"), "At 0\u{a0}°C or warmer the rest is a setting's fault")
+}

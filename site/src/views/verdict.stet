@@ -56,7 +56,7 @@ fn reason_for(setting: Setting, evidence: Evidence, precision: Precision) -> Tex
     }
     :backup_start => {
       heat = format.kwh(precision.round(evidence.spare_backup), precision)
-      "The backup heater made {heat} kWh of heat that the compressor had room to make, on the logged days."
+      "The backup heater made {heat} kWh of heat that the cold didn't call for, on the logged days."
     }
     :tank_boost => {
       runs = evidence.tank_runs.with_noun("hot water run", "hot water runs")
