@@ -67,9 +67,13 @@ pub fn style_of(tab: BrowserTab, selector: Str, property: Str) -> F64 {
   panic("{selector} has no {property}")
 }
 
-pub fn open_home(tab: BrowserTab, address: Str) {
-  tab.type("Find a home", address)
+pub fn search(tab: BrowserTab, words: Str) {
+  tab.type("Find a home", words)
   wait(1s)
+}
+
+pub fn open_home(tab: BrowserTab, address: Str) {
+  search(tab, address)
   tab.click(css("button.address", text: address))
 }
 

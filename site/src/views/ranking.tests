@@ -1,8 +1,8 @@
-import test_tabs { BrowserTab, css, open_tab, wait }
+import test_tabs { BrowserTab, css, open_tab }
 
 import ../file/cases { file_of, small }
 import ../helpers {
-  heat_kwh, kwh_of, metered_kwh, numbers, setting_parts, style_of, tab_with, watt_hours_of,
+  heat_kwh, kwh_of, metered_kwh, numbers, search, setting_parts, style_of, tab_with, watt_hours_of,
 }
 import ../sample/fleet
 
@@ -26,11 +26,6 @@ fn column_for(lost: [Int]) -> List<Text> {
     if 2 * it < step { return trace }
     (F64((it + step / 2) / step * step) / 1000.0).to_fixed(decimals)
   })
-}
-
-fn search(tab: BrowserTab, words: Str) {
-  tab.type("Find a home", words)
-  wait(1s)
 }
 
 test "the ranking starts with the ten homes whose settings cost most" {
