@@ -99,10 +99,17 @@ pub fn Ledger.excess(self) -> Int {
 }
 
 // The same heat, without the electricity that was lost to settings.
-pub fn Ledger.with_good_settings(self) -> Energy {
-  claim result.heat == @metered.heat
-  claim result.electricity
-    == Part.all.sum(part => if part.group == :settings { 0 } else { @amount(part) })
+pub fn Ledger.with_good_settings(self) -> Energy? {
+  claim if result is some(possible) {
+    possible.heat == @metered.heat
+      and possible.electricity
+        == Part.all.sum(part => if part.group == :settings { 0 } else { @amount(part) })
+  }
+
+  // It's only promised where the named parts come to between 75% and 125% of the bill.
+  spec named = Part.all.sum(part => if part == :unexplained { 0 } else { @amount(part) })
+  claim (result is not none)
+    == (75 * @metered.electricity <= 100 * named <= 125 * @metered.electricity)
 
   Energy { heat: @metered.heat, electricity: @metered.electricity - @subtotal(:settings) }
 }
@@ -119,5 +126,5 @@ test "ledgers add up part by part" {
 
   expect Group.all.map(group => both.subtotal(group)) == [100, 90, 40, 370]
   expect both.excess() == 230
-  expect both.metered.efficiency() == 200 and both.with_good_settings().efficiency() == 240
+  expect both.metered.efficiency() == 200 and both.with_good_settings()?.efficiency() == 240
 }

@@ -42,7 +42,7 @@ fn measured(total: HomeTotal) -> Int { total.ledger.metered.efficiency() else 0 
 
 // A unit that far beats its curve can lose more than it used. Its ring then stays on its dot.
 fn possible(total: HomeTotal) -> Int {
-  total.ledger.with_good_settings().efficiency() else measured(total)
+  total.ledger.with_good_settings()?.efficiency() else measured(total)
 }
 
 fn describe(total: HomeTotal) -> Text {

@@ -24,8 +24,8 @@ pub fn loss(lost: Loss, precision: Precision) -> Text {
   }
 }
 
-pub fn efficiency(energy: Energy) -> Text {
-  hundredths = energy.efficiency() else return "–"
+pub fn efficiency(energy: Energy?) -> Text {
+  hundredths = energy?.efficiency() else return "–"
   rating(hundredths)
 }
 
