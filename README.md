@@ -40,8 +40,9 @@ The brief leaves the rest open, so these are choices:
 - Standby has its own line, which takes what's used in a pause. What's unexplained has one too, and is negative when a unit beats its curve.
 - A heater or a defrost in a pause goes under its own cause. It's priced by the curve for hot water, since nothing says where its heat went.
 - Homes are ranked by kWh lost to settings. A setting is only advised if it cost at least 3% of the bill.
+- Readings are far from the curve when "Unexplained", in either direction, is over a quarter of what was metered under the brush. The headline, or that home's sheet, then says to check the pump and its meters. "With good settings" reads "–", and the home's ring stays on its dot. Ranks, kWh and advice don't change.
 - The ranking's column goes by the largest loss under the brush, whatever the search, sort or page: whole kWh from 10 kWh up, one decimal from 1, two from 0.1, and three below that. A loss that would round to zero reads "<1", "<0.1" or "<0.01", and only no loss at all reads "0".
-- A search for a setting's name finds the homes that are advised to check it, and "Nothing stands out" finds the rest. Those sort after every setting, in both directions.
+- A search for a setting's name finds the homes that are advised to check it, and the rest read "Nothing stands out" or "Far from the curve". They're found by those words, and sort after every setting, in both directions.
 - The advice says what its figures cover: its kWh are "on the logged days", and under a weather brush a share is "of the bill in this weather". So is the 3% when no setting stands out.
 - In the made-up fleet, a season's cost takes each logged day for a week, at 2 kr a kWh. A file's kronor are for its readings alone, "on the logged days", at the same price. A cost is given to the nearest 10 kr, and one above zero that would round to nothing reads "under 10 kr".
 - A breakdown goes by its own metered use, before rounding: whole kWh from 100 kWh up, one decimal from 10, two from 1, and three below that. In a home's sheet, so do the advice's cost and evidence.
@@ -52,6 +53,8 @@ The analysis has these limits:
 - **Off the edge of a curve, the edge's value holds,** since the maker promises nothing beyond it. So what water costs above 65 °C is unexplained, and isn't overheating. The made-up fleet stays within the curves, but a file needn't.
 - **A tank's temperature is never a loss,** since it's a matter of hygiene. Hot water is judged at the temperature that it had.
 - **Real cold has a sharp edge, at 0 °C for every home.** At −0.1 °C a heater beside a busy compressor is the weather's, even if it's only boosting the tank. At 0 °C it's a setting's, even if the pump is too small for the house, the tank is being disinfected, or the house is making up for real frost. An iced coil is taken at its sensor's word in any weather.
+- **"Far from the curve" goes by a sum,** so it can miss a fault. Runs or homes that are off in opposite directions cancel out, a short run's shortfall is under "Short runs", and the ranking doesn't show it beside a setting to check. Within a quarter, "With good settings" can still promise too much.
+- **Nor does it always mean a fault.** A sound pump can be far from the example curves, or off their edge, and a heater in a pause leaves some of its use unexplained. Under a narrow brush, one run can be enough.
 - **A longer log loses more,** since homes are ranked by kWh and not by kWh an hour. So a file's homes each show their hours logged, to one decimal and whatever the brush, in the ranking and the sheet.
 
 ## Your own readings
@@ -144,6 +147,7 @@ All that follows has three limits:
 - **A brush's totals** have each selected cycle once and no other, in heat, in electricity and in every part. That goes for a home, the breakdown, the weather chart, and the figures beside each installer and house type.
 - **A brush selects** the cycles whose mean outdoor temperature is within its degrees, in the homes that match what's ticked. Each end of the scale also takes whatever is beyond it.
 - **The ranking** has each chosen home with any cycle in that weather, once, in order of its loss to settings. Neither of the weather's lines is in that loss, and "With good settings" takes off just that loss.
+- **Readings are far from the curve** just when over a quarter of their bill is unexplained, and just then "With good settings" has no figure to go on. Showing the warning is only tested.
 - **The advice** is the setting that cost most, never the weather, and is given just when one cost at least 3% of the bill. The reason that's given for it is only tested, and for "Heating curve" it can contradict the advice (see REVIEWS.md).
 - **No setting is advised beside zero kWh.** In a home's sheet its rounded cost is above zero. In the ranking a loss is the nearest figure, or else marked as too small to show, and is zero only if nothing was lost.
 - **The decimals** of a breakdown and of the ranking change at the sizes in the rules.

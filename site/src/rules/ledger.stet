@@ -98,6 +98,13 @@ pub fn Ledger.excess(self) -> Int {
   @metered.electricity - @subtotal(:expected)
 }
 
+// The curves then say too little about these readings to vouch for the pump.
+pub fn Ledger.is_far_from_curve(self) -> Bool {
+  claim result == (100 * @amount(:unexplained).abs() > 25 * @metered.electricity)
+
+  4 * @amount(:unexplained).abs() > @metered.electricity
+}
+
 // The same heat, without the electricity that was lost to settings.
 pub fn Ledger.with_good_settings(self) -> Energy? {
   claim if result is some(possible) {
@@ -111,6 +118,7 @@ pub fn Ledger.with_good_settings(self) -> Energy? {
   claim (result is not none)
     == (75 * @metered.electricity <= 100 * named <= 125 * @metered.electricity)
 
+  if @is_far_from_curve() { return none }
   Energy { heat: @metered.heat, electricity: @metered.electricity - @subtotal(:settings) }
 }
 

@@ -1,5 +1,5 @@
 import ../rules/advice { Setting, setting_to_check }
-import ../rules/brush { Bands, band_count }
+import ../rules/brush { Bands, all_weather, band_count }
 import ../rules/homes { judge_stretch }
 import ../rules/ledger { Ledger }
 import ../rules/readings { readings_per_day }
@@ -114,4 +114,8 @@ test "whatever its settings, a home's heater costs as much in real cold as with 
   (drawn, well_set) = (season_with(id, settings), season_with(id, Settings {}))
   difference = drawn.amount(:cold_backup) - well_set.amount(:cold_backup)
   expect 100 * difference.abs() <= 2 * well_set.metered.electricity
+}
+
+test "no made-up home is far from the curve" {
+  expect not judged_fleet().any(log => tally(log.cycles, all_weather).is_far_from_curve())
 }

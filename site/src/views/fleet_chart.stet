@@ -40,7 +40,7 @@ pub view FleetChart(totals: List<HomeTotal>, on.open: Size) {
 
 fn measured(total: HomeTotal) -> Int { total.ledger.metered.efficiency() else 0 }
 
-// A unit that far beats its curve can lose more than it used. Its ring then stays on its dot.
+// Where good settings promise nothing, as for a unit far from its curve, the ring stays on the dot.
 fn possible(total: HomeTotal) -> Int {
   total.ledger.with_good_settings()?.efficiency() else measured(total)
 }

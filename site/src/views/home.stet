@@ -14,7 +14,7 @@ import ./breakdown { Equation, Waterfall }
 import ./caveat { Caveat }
 import ./curve_chart { CurveCharts }
 import ./format
-import ./summary { Efficiencies }
+import ./summary { Efficiencies, FarFromCurve }
 import ./typical_cycles { TypicalCycles }
 import ./verdict { Verdict }
 
@@ -55,6 +55,7 @@ view Findings(log: HomeLog, cycles: List<Judged>, ledger: Ledger, weather: Bands
   live evidence = Evidence(cycles.map(it => it.cycle), log.home.house)
   live kind = @chosen_kind else most_telling(cycles, setting_to_check(ledger))
 
+  <FarFromCurve ledger={ledger}/>
   <Verdict ledger={ledger} evidence={@evidence} weather={weather} source={source}/>
   <section class="panel">
     <hgroup>

@@ -33,6 +33,11 @@ pub view Method(source: Source) {
           "or warmer the rest is a setting's fault too, unless an iced coil was being defrosted. "
           "A run is short if it goes from rest to rest in under {short_run_minutes} minutes."
         </Note>
+        <Note title="What's unexplained">
+          "Readings are far from the curve when what's unexplained, in either direction, is over a quarter of "
+          "what was metered under the brush. The pump or its meters may then be at fault, so no efficiency "
+          "is promised with good settings. Ranks, kWh and advice are worked out as usual."
+        </Note>
         <Note title="Kronor">
           if source == :sample {
             "The kWh are for the logged days. A season's cost takes each of them for a week, at "

@@ -10,7 +10,8 @@ test "the maker's curves are drawn from the datasheet" with test_tabs {
     == "0,95 25,89 50,82 75,72 100,59"
 }
 
-test "the method says when a heater is put down to the cold" with test_tabs {
-  expect open_tab("/")
-    .has_text(css(".method"), "At 0\u{a0}°C or warmer the rest is a setting's fault")
+test "the method says what real cold is, and what's far from the curve" with test_tabs {
+  tab = open_tab("/")
+  expect tab.has_text(css(".method"), "At 0\u{a0}°C or warmer the rest is a setting's fault too")
+  expect tab.has_text(css(".method"), "in either direction, is over a quarter of what was metered")
 }

@@ -3,12 +3,16 @@ import fields
 import extra/data_table { Query, column }
 
 import ../rules/advice { setting_to_check }
+import ../rules/ledger { Ledger }
 import ../rules/precision { Precision, loss_to_settings }
 import ../rules/totals { HomeTotal }
 import ./format
 import ./stack { Stack }
 
-const nothing_to_check = "Nothing stands out"
+// What's said of a home that has no setting to check.
+fn no_advice(ledger: Ledger) -> Text {
+  if ledger.is_far_from_curve() { "Far from the curve" } else { "Nothing stands out" }
+}
 
 // What the table sorts and searches by. Its cells are drawn from the HomeTotal at `rank`.
 data Row {
@@ -42,7 +46,7 @@ fn row_for(total: HomeTotal, rank: Int, minutes_logged: List<Int>?) -> Row {
     efficiency: total.ledger.metered.efficiency(),
     lost: total.ledger.subtotal(:settings),
     check: advice.map(setting => Text(setting.label)),
-    no_check: if advice is none { Text(nothing_to_check) } else { none },
+    no_check: if advice is none { no_advice(total.ledger) } else { none },
   }
 }
 
@@ -121,6 +125,6 @@ view CheckCell(total: HomeTotal) {
   if setting_to_check(total.ledger) is some(setting) {
     <span class="check swatch part-{setting.part.name}">{setting.label}</span>
   } else {
-    <span class="check muted">{nothing_to_check}</span>
+    <span class="check muted">{no_advice(total.ledger)}</span>
   }
 }

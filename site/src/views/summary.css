@@ -4,6 +4,9 @@
 .finding { flex: 1 1 22rem; margin: 0; font: 1.3rem / 1.35 var(--font-heading); }
 .finding strong { color: var(--ink); }
 
+.far-from-curve { display: flex; align-items: center; gap: 0.5rem; margin: 0; font-size: 1.1rem; font-weight: 650; }
+.far-from-curve > :global(svg) { flex: none; }
+
 .efficiencies {
   display: flex;
   gap: 1.25rem;

@@ -1,4 +1,6 @@
 // The finding, in a sentence and a sum.
+import icons { Icon }
+
 import ../fleets { Source }
 import ../rules/ledger { Ledger }
 import ./breakdown { Equation }
@@ -19,8 +21,18 @@ pub view Summary(ledger: Ledger, home_count: Int, source: Source) {
       </p>
       <Efficiencies ledger={ledger}/>
     </header>
+    <FarFromCurve ledger={ledger}/>
     <Equation ledger={ledger}/>
   </section>
+}
+
+pub view FarFromCurve(ledger: Ledger) {
+  if ledger.is_far_from_curve() {
+    <p class="far-from-curve">
+      <Icon name={icons.triangle_alert}/>
+      "Far from the curve: check the pump and its meters."
+    </p>
+  }
 }
 
 pub view Efficiencies(ledger: Ledger) {
