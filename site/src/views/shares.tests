@@ -1,8 +1,8 @@
 // Losses that can't be written as a share of the bill.
-import test_tabs { BrowserTab, css }
+import test_tabs { BrowserTab, css, open_tab }
 
 import ../file/cases { home_file }
-import ../helpers { tab_with }
+import ../helpers { number_in, open_file, tab_with }
 
 with test_tabs
 
@@ -60,4 +60,31 @@ test "nor of defrosts that used nothing" {
   tab = tab_with(home_file(["06:00,rooms,5,25,-100,0,250,clear_coil"]))
   tab.click("Storgatan 1")
   expect sentences(tab)[1].starts_with("The pump defrosted a coil with no ice. Switch")
+}
+
+// Reads all that shows, so that it also covers a share that's added to the page later.
+fn expect_possible_shares(tab: BrowserTab) {
+  shown = tab.texts(css("body *:not(:has(*)), p")) + [band_tip(tab, 14)]
+  for text in shown {
+    for word in text.words() {
+      if word.cut('%') is (figure, some(_)) { expect 0.0 <= number_in(figure) <= 100.0 }
+    }
+  }
+
+  expect not (sentences(tab) + [band_tip(tab, 14)]).any(it => it.contains("–"))
+}
+
+test "whatever a reading is, each share is from 0 to 100%, and no sentence has a dash for one" {
+  set_time_limit(120s)
+  tab = open_tab("/")
+  for job in ["rooms", "hot_water", "standby"] {
+    for defrost in ["off", "iced_coil", "clear_coil"] {
+      for energy in ["0,0,0", "-900,0,0", "-900,50,0", "900,0,0", "900,50,0", "-900,0,300"] {
+        open_file(tab, "odd.csv", home_file(["06:00,{job},5,65,{energy},{defrost}"]))
+        tab.click("Storgatan 1")
+        expect_possible_shares(tab)
+        tab.click("Close")
+      }
+    }
+  }
 }
