@@ -44,6 +44,7 @@ The brief leaves the rest open, so these are choices:
 - The ranking's column goes by the largest loss under the brush, whatever the search, sort or page: whole kWh from 10 kWh up, one decimal from 1, two from 0.1, and three below that. A loss that would round to zero reads "<1", "<0.1" or "<0.01", and only no loss at all reads "0".
 - A search for a setting's name finds the homes that are advised to check it, and the rest read "Nothing stands out" or "Far from the curve". They're found by those words, and sort after every setting, in both directions.
 - The advice says what its figures cover: its kWh are "on the logged days", and under a weather brush a share is "of the bill in this weather". So is the 3% when no setting stands out.
+- A loss is priced by the curves, so it can be more than was metered. No loss is written as over 100%, or as a share of nothing. The headline gives kWh instead, an installer or a house type has "–", and the advice, the tooltips and the weather chart's scale leave the share out.
 - In the made-up fleet, a season's cost takes each logged day for a week, at 2 kr a kWh. A file's kronor are for its readings alone, "on the logged days", at the same price. A cost is given to the nearest 10 kr, and one above zero that would round to nothing reads "under 10 kr".
 - A breakdown goes by its own metered use, before rounding: whole kWh from 100 kWh up, one decimal from 10, two from 1, and three below that. In a home's sheet, so do the advice's cost and evidence.
 - Each breakdown is rounded so that it adds up. Several homes' rounded figures may not add up to the fleet's.

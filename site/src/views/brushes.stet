@@ -66,6 +66,6 @@ view Option(label: Str, ledger: Ledger, full_per_mille: Int, is_chosen: Bool, on
     <input type="checkbox" aria-label={label} checked={is_chosen} on.change={on.toggle()}/>
     <span>{label}</span>
     <Stack ledger={ledger} full={metered * full_per_mille / 1000}/>
-    <span class="share">{format.percent(ledger.subtotal(:settings), metered)}</span>
+    <span class="share">{format.percent(ledger.subtotal(:settings), metered) else "–"}</span>
   </label>
 }

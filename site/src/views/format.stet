@@ -31,8 +31,12 @@ pub fn efficiency(energy: Energy?) -> Text {
 
 pub fn rating(hundredths: Int) -> Text { with_decimals(hundredths, 2) }
 
-pub fn percent(part: Int, total: Int) -> Text {
-  if total <= 0 { return "–" }
+// There's no share of nothing. Nor is there one for a loss that's more than the bill, which it can
+// be since it's priced by the curves.
+pub fn percent(part: Int, total: Int) -> Text? {
+  claim (result is not none) == (total > 0 and part <= total)
+
+  if total <= 0 or part > total { return none }
   "{whole(divide_rounded(100 * part, total))}%"
 }
 
@@ -101,7 +105,8 @@ expect [Precision.whole, :tenths, :hundredths].map(it => loss(:trace, it))
 expect Precision.all.all(it => loss(:nothing, it) == "0")
 expect rating(305) == "3.05" and rating(-7) == "−0.07"
 expect efficiency(Energy {}) == "–"
-expect percent(2, 3) == "67%" and percent(0, 0) == "–"
+expect percent(2, 3) == "67%" and percent(3, 3) == "100%"
+expect percent(0, 0) is none and percent(1001, 1000) is none
 expect degrees(-4) == "0\u{a0}°C" and degrees(-56) == "−6\u{a0}°C"
 expect kronor_a_season(101_000) == "about 1,410\u{a0}kr" and kronor_a_season(0) == "about 0\u{a0}kr"
 expect kronor_a_season(357) == "under 10\u{a0}kr" and kronor_a_season(358) == "about 10\u{a0}kr"

@@ -36,7 +36,8 @@ pub view Method(source: Source) {
         <Note title="What's unexplained">
           "Readings are far from the curve when what's unexplained, in either direction, is over a quarter of "
           "what was metered under the brush. The pump or its meters may then be at fault, so no efficiency "
-          "is promised with good settings. Ranks, kWh and advice are worked out as usual."
+          "is promised with good settings. Ranks, kWh and advice are worked out as usual. A loss that's "
+          "more than was metered, or where nothing was, is never given as a share."
         </Note>
         <Note title="Kronor">
           if source == :sample {

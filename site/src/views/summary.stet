@@ -2,21 +2,23 @@
 import icons { Icon }
 
 import ../fleets { Source }
-import ../rules/ledger { Ledger }
+import ../rules/ledger { Group, Ledger }
+import ../rules/statement { Statement }
 import ./breakdown { Equation }
 import ./format
 
 pub view Summary(ledger: Ledger, home_count: Int, source: Source) {
   lost = ledger.subtotal(:settings)
-  metered = ledger.metered.electricity
+  is_share = format.percent(lost, ledger.metered.electricity) is not none
 
   <section class="panel summary" aria-label="Summary">
     <header>
       <p class="finding">
         "In {home_count.with_noun("home", "homes")}, bad settings wasted "
-        <strong class="group-settings">{format.percent(lost, metered)}</strong>
-        " of the electricity, or {format.cost(lost, source)}. Frost and cold took "
-        <strong class="group-weather">{format.percent(ledger.subtotal(:weather), metered)}</strong>
+        <strong class="group-settings">{share_or_kwh(ledger, :settings)}</strong>
+        if is_share { " of the electricity" }
+        ", or {format.cost(lost, source)}. Frost and cold took "
+        <strong class="group-weather">{share_or_kwh(ledger, :weather)}</strong>
         "."
       </p>
       <Efficiencies ledger={ledger}/>
@@ -24,6 +26,13 @@ pub view Summary(ledger: Ledger, home_count: Int, source: Source) {
     <FarFromCurve ledger={ledger}/>
     <Equation ledger={ledger}/>
   </section>
+}
+
+// The kWh are rounded as they are in the sum below.
+fn share_or_kwh(ledger: Ledger, group: Group) -> Text {
+  statement = Statement(ledger)
+  format.percent(ledger.subtotal(group), ledger.metered.electricity)
+    else "{format.kwh(statement.subtotal(group), statement.precision)} kWh"
 }
 
 pub view FarFromCurve(ledger: Ledger) {

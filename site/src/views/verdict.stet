@@ -29,7 +29,9 @@ pub view Verdict(ledger: Ledger, evidence: Evidence, weather: Bands, source: Sou
       <p class="cost">
         <strong>"{format.kwh(statement.amount(setting.part), statement.precision)} kWh"</strong>
         <span>"on the logged days"</span>
-        <span>"{format.percent(cost, ledger.metered.electricity)} of {bill}"</span>
+        if format.percent(cost, ledger.metered.electricity) is some(share) {
+          <span>"{share} of {bill}"</span>
+        }
         <span>{format.cost(cost, source)}</span>
       </p>
     </section>
@@ -39,9 +41,10 @@ pub view Verdict(ledger: Ledger, evidence: Evidence, weather: Bands, source: Sou
       <div>
         <h3>"No setting stands out"</h3>
         <p class="reason">
-          "None cost as much as {worth_checking_percent}% of {bill}. Frost and cold took "
-          "{format.percent(ledger.subtotal(:weather), ledger.metered.electricity)}, "
-          "which a visit wouldn't change."
+          "None cost as much as {worth_checking_percent}% of {bill}."
+          if format.percent(ledger.subtotal(:weather), ledger.metered.electricity) is some(share) {
+            " Frost and cold took {share}, which a visit wouldn't change."
+          }
         </p>
       </div>
     </section>
@@ -64,6 +67,7 @@ fn reason_for(setting: Setting, evidence: Evidence, precision: Precision) -> Tex
     }
     :defrost_timer => {
       share = format.percent(evidence.needless_defrost_electricity, evidence.defrost_electricity)
+        else return "The pump defrosted a coil with no ice."
       "Of the electricity spent on defrosting, {share} went on a coil with no ice."
     }
     :start_gap => {

@@ -76,7 +76,9 @@ view Chart(weather: Bands, ledgers: List<Ledger>, on.preview: Bands?, on.brush: 
     on.keydown.escape={call_off()}
   >
     for tick in @scale.ticks() {
-      <span class="level" style.top="{@scale.down(tick)}%">"{tick / 10}%"</span>
+      <span class="level" style.top="{@scale.down(tick)}%">
+        {format.percent(tick, 1000) else ""}
+      </span>
     }
     for band, ledger in ledgers key band {
       <div
@@ -103,8 +105,15 @@ fn describe(band: Int, ledger: Ledger) -> Text {
   title = format.weather(Bands.from_degrees(band_edge(band), band_edge(band + 1)))
   metered = ledger.metered.electricity
   if metered == 0 { return "{title}: no cycles" }
-  settings = format.percent(ledger.subtotal(:settings), metered)
-  "{title}: {settings} lost to settings, {format.percent(ledger.subtotal(:weather), metered)} to weather"
+  match (
+    format.percent(ledger.subtotal(:settings), metered),
+    format.percent(ledger.subtotal(:weather), metered),
+  ) {
+    (some(settings), some(weather)) => "{title}: {settings} lost to settings, {weather} to weather"
+    (some(settings), none) => "{title}: {settings} lost to settings"
+    (none, some(weather)) => "{title}: {weather} lost to weather"
+    (none, none) => title
+  }
 }
 
 view Axis() {
