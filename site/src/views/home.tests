@@ -147,3 +147,43 @@ test "real cold is below 0 °C, or while an iced coil is defrosted" {
       == [early, cold]
   }
 }
+
+const lower_it = "Lower the curve a step at a time, with the radiator valves open."
+const lower_some = "Other runs were too cool, so lower it only where it's too hot."
+
+// At -20 °C this house needs 53 °C water.
+test "the reason covers just the runs that were too hot, and the remedy minds the cool ones" {
+  reason = "In the heating runs that were too hot, with 5 °C outside on average, the radiator "
+    + "water averaged 42 °C, where 34 °C would have kept this house warm."
+  for (cold_run, remedy) in [
+    ("06:00,rooms,-20,42,400,203,0,off", lower_some),
+    ("06:00,rooms,-20,50.9,400,230,0,off", lower_some),
+    ("06:00,rooms,-20,51,400,230,0,off", lower_it),
+    ("06:00,rooms,-20,53,400,230,0,off", lower_it),
+    ("06:00,hot_water,-20,42,400,203,0,off", lower_it),
+  ] {
+    tab = sheet_of([cold_run, "12:00,rooms,5,42,400,107,0,off"])
+    expect verdict(tab)[..3] == ["Check first: Heating curve", "{reason} {remedy}", "0.018 kWh"]
+  }
+}
+
+test "a cool run that's outside the brush doesn't change the remedy" {
+  tab = tab_with(home_file(["06:00,rooms,-20,42,400,203,0,off", "12:00,rooms,5,42,400,107,0,off"]))
+  tab.type("Coldest", "0")
+  tab.click("Storgatan 1")
+  expect verdict(tab)[1].ends_with(lower_it)
+}
+
+test "two water temperatures that would read the same get a decimal" {
+  barely = List.filled_by(11, i => "07:{(5 * i).zero_pad(2)},rooms,15,27.1,10,1,0,off")
+  tab = sheet_of(
+    ["06:00,rooms,15,30,700,104,0,off"] + barely.map(it => it[..]),
+    house: "Low-energy",
+  )
+  expect verdict(tab)[1].contains("averaged 27.3 °C, where 27.0 °C would have kept this house warm")
+}
+
+test "a made-up home that's always too hot is still told to lower its curve" {
+  expect verdict_of("Sjövägen 20")[1]
+    .ends_with("averaged 47 °C, where 36 °C would have kept this house warm. {lower_it}")
+}
