@@ -17,6 +17,11 @@ pub data Evidence {
 }
 
 pub fn Evidence.new(cycles: [Cycle], house: House) -> Evidence {
+  // Wherever radiators were overheated, the water that's quoted is hotter than what would do.
+  claim if cycles.any(it => it.job == :rooms and it.water > house.water_needed(it.outdoor)) {
+    result.water > result.water_needed
+  }
+
   rooms = cycles.filter(it => it.job == :rooms)
   tank = cycles.filter(it => it.job == :hot_water)
   needless = cycles.sum(it => it.needless_defrost.electricity)
