@@ -43,6 +43,7 @@ The brief leaves the rest open, so these are choices:
 - Readings are far from the curve when "Unexplained", in either direction, is over a quarter of what was metered under the brush. The headline, or that home's sheet, then says to check the pump and its meters. "With good settings" reads "–", and the home's ring stays on its dot. Ranks, kWh and advice don't change.
 - The ranking's column goes by the largest loss under the brush, whatever the search, sort or page: whole kWh from 10 kWh up, one decimal from 1, two from 0.1, and three below that. A loss that would round to zero reads "<1", "<0.1" or "<0.01", and only no loss at all reads "0".
 - A search for a setting's name finds the homes that are advised to check it, and the rest read "Nothing stands out" or "Far from the curve". They're found by those words, and sort after every setting, in both directions.
+- The reason for "Heating curve" covers only the heating runs whose water was too hot, averaged over their time, and gives their outdoor temperature. Its two water temperatures get a decimal if they'd otherwise read the same. If any heating run under the brush was over 2 degrees too cool, the remedy is to lower the curve only where it's too hot.
 - The advice says what its figures cover: its kWh are "on the logged days", and under a weather brush a share is "of the bill in this weather". So is the 3% when no setting stands out.
 - A loss is priced by the curves, so it can be more than was metered. No loss is written as over 100%, or as a share of nothing. The headline gives kWh instead, an installer or a house type has "–", and the advice, the tooltips and the weather chart's scale leave the share out.
 - In the made-up fleet, a season's cost takes each logged day for a week, at 2 kr a kWh. A file's kronor are for its readings alone, "on the logged days", at the same price. A cost is given to the nearest 10 kr, and one above zero that would round to nothing reads "under 10 kr".
@@ -149,7 +150,8 @@ All that follows has three limits:
 - **A brush selects** the cycles whose mean outdoor temperature is within its degrees, in the homes that match what's ticked. Each end of the scale also takes whatever is beyond it.
 - **The ranking** has each chosen home with any cycle in that weather, once, in order of its loss to settings. Neither of the weather's lines is in that loss, and "With good settings" takes off just that loss.
 - **Readings are far from the curve** just when over a quarter of their bill is unexplained, and just then "With good settings" has no figure to go on. Showing the warning is only tested.
-- **The advice** is the setting that cost most, never the weather, and is given just when one cost at least 3% of the bill. The reason that's given for it is only tested, and for "Heating curve" it can contradict the advice (see REVIEWS.md).
+- **The advice** is the setting that cost most, never the weather, and is given just when one cost at least 3% of the bill.
+- **The water that the advice quotes is hotter than the water that would do,** by at least a tenth of a degree. Both are means over just the heating runs that were too hot, and a run that's over 2 degrees too cool is always noticed. That the two still read differently once they're written out is only tested, as are the other settings' reasons.
 - **No setting is advised beside zero kWh.** In a home's sheet its rounded cost is above zero. In the ranking a loss is the nearest figure, or else marked as too small to show, and is zero only if nothing was lost.
 - **The decimals** of a breakdown and of the ranking change at the sizes in the rules.
 - **A run is "With backup heat"** just when it had any, unless it's short or for hot water.
@@ -168,7 +170,7 @@ All that follows has three limits:
 - **Writing the figures out,** with their decimal points and "<". The ranking's column is compared with a plain model in every band of weather.
 - **Kronor,** including that a cost above zero never reads as 0 kr, and that the advice's are for its own setting alone.
 - **Search and sort.** Each town, house type, installer and advice has to find just the rows that show it.
-- A home's mean temperature, the evidence for the advice, the choice of typical cycles, and the address.
+- A home's mean temperature, the rest of the evidence for the advice, the choice of typical cycles, and the address.
 - **All that's drawn,** and that the page passes the brush to the proved functions. Page tests read back the figures, bars, lines and gaps, open files of extreme readings, check that hot water is drawn against its own curve, interrupt drags, and check seven widths from a phone's up.
 
 No rule relies on a check at run time. A sum that overflowed would panic, and wouldn't give a wrong figure.

@@ -24,8 +24,8 @@ test "the tank's hot water and its heater aren't held against the radiators" {
   tank = Cycle { job: :hot_water, span: long.span, outdoor: 0, water: 600, total: Energy {} }
 
   expect Evidence([long, brief, tank, Cycle { ..tank, spare_backup: 900 }], :terraced) == Evidence {
-    water: 450,
-    water_needed: 405,
+    overheating: Overheating { outdoor: -112, water: 450, water_needed: 405 },
+    has_cool_run: false,
     heating_runs: 2,
     short_runs: 1,
     spare_backup: 140,

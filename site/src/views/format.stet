@@ -43,6 +43,12 @@ pub fn percent(part: Int, total: Int) -> Text? {
 // The space doesn't break, so that the unit stays with its number.
 pub fn degrees(tenths: Tenths) -> Text { "{bare_degrees(tenths)}\u{a0}°C" }
 
+// Two temperatures to compare. They get a decimal if they'd otherwise read the same.
+pub fn degrees_apart(first: Tenths, second: Tenths) -> (Text, Text) {
+  if degrees(first) != degrees(second) { return (degrees(first), degrees(second)) }
+  ("{with_decimals(first, 1)}\u{a0}°C", "{with_decimals(second, 1)}\u{a0}°C")
+}
+
 pub fn bare_degrees(tenths: Tenths) -> Text { whole(divide_rounded(tenths, 10)) }
 
 pub fn weather(bands: Bands) -> Text {
@@ -120,5 +126,18 @@ test "no cost above zero reads as 0 kr" (drawn: u32) {
     expect not Source.all.any(
       it => cost(watt_hours, it).replace("\u{a0}", " ").words().list().has("0")
     )
+  }
+}
+
+test "hotter water always reads as hotter, from 0 to 100 °C" {
+  for cooler in 0..1000 {
+    for hotter in cooler + 1..=min(cooler + 20, 1000) {
+      (high, low) = degrees_apart(hotter, cooler)
+      [high_figure, low_figure] = [high, low].filter_map(
+        it => it.replace("\u{a0}°C", "").to_float()
+      ) else panic("both are numbers")
+      expect high_figure > low_figure
+      expect high.contains(".") == ((hotter + 5) / 10 == (cooler + 5) / 10)
+    }
   }
 }

@@ -45,7 +45,8 @@ fn verdict_of(address: Str) -> List<Text> {
 test "overheated water is shown against what the house needs" {
   expect verdict_of("Lärkgatan 22") == [
     "Check first: Heating curve",
-    "The radiator water averaged 49 °C, where 37 °C would have kept this house warm. "
+    "In the heating runs that were too hot, with −5 °C outside on average, "
+      + "the radiator water averaged 49 °C, where 37 °C would have kept this house warm. "
       + "Lower the curve a step at a time, with the radiator valves open.",
     "173 kWh",
     "on the logged days",

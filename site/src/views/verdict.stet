@@ -23,7 +23,7 @@ pub view Verdict(ledger: Ledger, evidence: Evidence, weather: Bands, source: Sou
       <div>
         <h3>"Check first: {setting.label}"</h3>
         <p class="reason">
-          "{reason_for(setting, evidence, statement.precision)} {remedy_for(setting)}"
+          "{reason_for(setting, evidence, statement.precision)} {remedy_for(setting, evidence.has_cool_run)}"
         </p>
       </div>
       <p class="cost">
@@ -54,8 +54,10 @@ pub view Verdict(ledger: Ledger, evidence: Evidence, weather: Bands, source: Sou
 fn reason_for(setting: Setting, evidence: Evidence, precision: Precision) -> Text {
   match setting {
     :heating_curve => {
-      (water, needed) = (format.degrees(evidence.water), format.degrees(evidence.water_needed))
-      "The radiator water averaged {water}, where {needed} would have kept this house warm."
+      hot = evidence.overheating else panic("only a run that's too hot loses to overheating")
+      (water, needed) = format.degrees_apart(hot.water, hot.water_needed)
+      "In the heating runs that were too hot, with {format.degrees(hot.outdoor)} outside on average, "
+        + "the radiator water averaged {water}, where {needed} would have kept this house warm."
     }
     :backup_start => {
       heat = format.kwh(precision.round(evidence.spare_backup), precision)
@@ -77,10 +79,11 @@ fn reason_for(setting: Setting, evidence: Evidence, precision: Precision) -> Tex
   }
 }
 
-table remedy_for(setting: Setting) -> Str {
-  :heating_curve => "Lower the curve a step at a time, with the radiator valves open."
-  :backup_start  => "Lower the outdoor temperature at which it may start."
-  :tank_boost    => "Turn the boost off, apart from the weekly disinfection."
-  :defrost_timer => "Switch from the timer to defrosting on demand."
-  :start_gap     => "Widen the gap between starting and stopping."
+table remedy_for(setting: Setting, has_cool_run: Bool) -> Str {
+  :heating_curve | false => "Lower the curve a step at a time, with the radiator valves open."
+  :heating_curve | true  => "Other runs were too cool, so lower it only where it's too hot."
+  :backup_start  | _     => "Lower the outdoor temperature at which it may start."
+  :tank_boost    | _     => "Turn the boost off, apart from the weekly disinfection."
+  :defrost_timer | _     => "Switch from the timer to defrosting on demand."
+  :start_gap     | _     => "Widen the gap between starting and stopping."
 }
