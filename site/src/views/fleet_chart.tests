@@ -1,4 +1,4 @@
-import test_tabs { css, open_tab }
+import test_tabs { BrowserTab, css, open_blank_tab, open_tab, wait }
 
 import ../file/cases { file_of, small }
 import ../helpers {
@@ -53,4 +53,50 @@ test "what has no efficiency isn't drawn as if it were zero" {
   expect tab.texts(css("dialog h2")) == ["Storgatan 1, Lund"]
   expect tab.count(css(".rooms-curve .dots")) > 0
     and tab.count(css(".rooms-curve .dots:not([d=''])")) == 0
+}
+
+// The middle of a home's dot, in pixels from the chart's corner. It's at the foot of its line.
+fn dot_of(tab: BrowserTab, address: Str) -> (F64, F64) {
+  chart = tab.bounding_box(css(".fleet-chart"))
+  line = tab.bounding_box(css(".drop[aria-label='{address} in the chart']"))
+  (line.x + line.width / 2.0 - chart.x, line.y + line.height - chart.y)
+}
+
+fn point_to(tab: BrowserTab, x: F64, y: F64) { tab.point_at(css(".fleet-chart"), x, y) }
+
+fn expect_opened(tab: BrowserTab, address: Str) {
+  expect tab.attribute(css("dialog"), "aria-label") == address
+  tab.click("Close")
+}
+
+// Ekstigen 6's line runs up through the other two dots.
+test "a dot on another home's line opens its own, even when the pointer comes up that line" {
+  set_time_limit(120s)
+  tab = open_tab("/?from=0&to=16")
+  for width in [390, 1400] {
+    tab.resize(width, 800)
+    for address in ["Granstigen 5", "Björkvägen 1", "Ekstigen 6"] {
+      (x, y) = dot_of(tab, address)
+      (_, foot) = dot_of(tab, "Ekstigen 6")
+      for step in 0..=4 { point_to(tab, x, foot + (y - foot) * F64(step) / 4.0) }
+      wait(1s)
+      expect tab.texts(css("[role=tooltip]"))[0].starts_with("{address}, ")
+      tab.pointer_down()
+      tab.pointer_up()
+      expect_opened(tab, address)
+    }
+  }
+}
+
+test "and so does a tap" {
+  tab = open_blank_tab()
+  tab.add_touch_screen()
+  tab.resize(390, 800)
+  tab.visit("/?from=0&to=16")
+  for address in ["Granstigen 5", "Björkvägen 1", "Ekstigen 6"] {
+    (x, y) = dot_of(tab, address)
+    tab.finger_down(css(".fleet-chart"), x, y)
+    tab.finger_up()
+    expect_opened(tab, address)
+  }
 }
