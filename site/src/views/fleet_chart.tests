@@ -100,3 +100,61 @@ test "and so does a tap" {
     expect_opened(tab, address)
   }
 }
+
+// Each dot's home and middle, in the order that they're drawn.
+fn all_dots(tab: BrowserTab) -> List<(Text, F64, F64)> {
+  tab.type("Rows per page", "50")
+  tab.texts(css(".ranking .address")).map(address => {
+    (x, y) = dot_of(tab, address)
+    (address, x, y)
+  })
+}
+
+// A dot's radius is just under 6 pixels. It's none if the point is too near the rim to call.
+fn top_dot_at(dots: [(Text, F64, F64)], x: F64, y: F64) -> Text? {
+  for (address, across, down) in reverse dots {
+    distance = ((x - across) * (x - across) + (y - down) * (y - down)).sqrt()
+    if distance < 7.0 {
+      return if distance < 4.5 { address } else { none }
+    }
+  }
+
+  none
+}
+
+test "wherever a dot shows, the pointer is on its home" {
+  set_time_limit(120s)
+  tab = open_tab("/")
+  for (brush, width) in [("/", 1400), ("/?from=0&to=16", 390), ("/?from=-4&to=0", 1400)] {
+    tab.resize(width, 800)
+    tab.visit(brush)
+    dots = all_dots(tab)
+    var tried = 0
+    for (_, x, y) in dots {
+      for (right, down) in [(0.0, 0.0), (0.0, -4.0), (3.0, 3.0), (-4.0, 0.0)] {
+        address = top_dot_at(dots, x + right, y + down) else continue
+        point_to(tab, x + right, y + down)
+        expect tab.attribute(css(".drop:hover"), "aria-label") == "{address} in the chart"
+        tried += 1
+      }
+    }
+
+    expect tried >= 2 * dots.size
+  }
+}
+
+test "wherever a dot shows, a tap opens its home" {
+  set_time_limit(120s)
+  tab = open_blank_tab()
+  tab.add_touch_screen()
+  tab.resize(390, 800)
+  tab.visit("/?from=0&to=16")
+  dots = all_dots(tab)
+  for i, (_, x, y) in dots {
+    down = [-3.0, 0.0, 3.0][i % 3]
+    address = top_dot_at(dots, x, y + down) else continue
+    tab.finger_down(css(".fleet-chart"), x, y + down)
+    tab.finger_up()
+    expect_opened(tab, address)
+  }
+}
