@@ -41,6 +41,7 @@ The brief leaves the rest open, so these are choices:
 - A heater or a defrost in a pause goes under its own cause. It's priced by the curve for hot water, since nothing says where its heat went.
 - Homes are ranked by kWh lost to settings. A setting is only advised if it cost at least 3% of the bill.
 - Readings are far from the curve when "Unexplained", in either direction, is over a quarter of what was metered under the brush. The headline, or that home's sheet, then says to check the pump and its meters. "With good settings" reads "–", and the home's ring stays on its dot. Ranks, kWh and advice don't change.
+- In the chart of homes, a dot comes before any other home's line or ring, for pointing, clicks and taps. Of two dots that overlap, the one on top wins, which is the lower in the ranking.
 - The ranking's column goes by the largest loss under the brush, whatever the search, sort or page: whole kWh from 10 kWh up, one decimal from 1, two from 0.1, and three below that. A loss that would round to zero reads "<1", "<0.1" or "<0.01", and only no loss at all reads "0".
 - A search for a setting's name finds the homes that are advised to check it, and the rest read "Nothing stands out" or "Far from the curve". They're found by those words, and sort after every setting, in both directions.
 - The reason for "Heating curve" covers only the heating runs whose water was too hot, averaged over their time, and gives their outdoor temperature. Its two water temperatures get a decimal if they'd otherwise read the same. If any heating run under the brush was over 2 degrees too cool, the remedy is to lower the curve only where it's too hot.
@@ -171,7 +172,7 @@ All that follows has three limits:
 - **Kronor,** including that a cost above zero never reads as 0 kr, and that the advice's are for its own setting alone.
 - **Search and sort.** Each town, house type, installer and advice has to find just the rows that show it.
 - A home's mean temperature, the rest of the evidence for the advice, the choice of typical cycles, and the address.
-- **All that's drawn,** and that the page passes the brush to the proved functions. Page tests read back the figures, bars, lines and gaps, open files of extreme readings, check that hot water is drawn against its own curve, interrupt drags, and check seven widths from a phone's up.
+- **All that's drawn,** and that the page passes the brush to the proved functions. Page tests read back the figures, bars, lines and gaps, open files of extreme readings, check that hot water is drawn against its own curve, interrupt drags, point at and tap the homes' dots, and check seven widths from a phone's up.
 
 No rule relies on a check at run time. A sum that overflowed would panic, and wouldn't give a wrong figure.
 

@@ -33,7 +33,9 @@ pub view FleetChart(totals: List<HomeTotal>, on.open: Size) {
         style.top="{@efficiency.down(possible(total))}%"
         style.bottom="{@efficiency.at(measured(total))}%"
         on.click={on.open(total.home.id)}
-      ></button>
+      >
+        <span class="dot"></span>
+      </button>
     }
   </Plot>
 }

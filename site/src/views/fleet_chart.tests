@@ -88,7 +88,17 @@ test "a dot on another home's line opens its own, even when the pointer comes up
   }
 }
 
-test "and so does a tap" {
+test "a dot can be reached through the tooltip of the one above it" {
+  tab = open_tab("/?from=0&to=16")
+  for address in ["Björkvägen 1", "Granstigen 5"] {
+    (x, y) = dot_of(tab, address)
+    point_to(tab, x, y)
+    wait(1s)
+    expect tab.texts(css("[role=tooltip]"))[0].starts_with("{address}, ")
+  }
+}
+
+test "a tap on a dot that's on another home's line opens its own" {
   tab = open_blank_tab()
   tab.add_touch_screen()
   tab.resize(390, 800)
@@ -110,11 +120,12 @@ fn all_dots(tab: BrowserTab) -> List<(Text, F64, F64)> {
   })
 }
 
-// A dot's radius is just under 6 pixels. It's none if the point is too near the rim to call.
+// A dot's radius is 6 pixels, its pale rim is 1 more, and it's drawn at the nearest whole pixel.
+// It's none if the point is too near the rim to call.
 fn top_dot_at(dots: [(Text, F64, F64)], x: F64, y: F64) -> Text? {
   for (address, across, down) in reverse dots {
     distance = ((x - across) * (x - across) + (y - down) * (y - down)).sqrt()
-    if distance < 7.0 {
+    if distance < 7.7 {
       return if distance < 4.5 { address } else { none }
     }
   }
@@ -122,25 +133,36 @@ fn top_dot_at(dots: [(Text, F64, F64)], x: F64, y: F64) -> Text? {
   none
 }
 
+fn expect_pointer_on_each_dot(brush: Str, width: Int) {
+  tab = open_tab(brush)
+  tab.resize(width, 800)
+  dots = all_dots(tab)
+  var tried = 0
+  for (_, x, y) in dots {
+    for (right, down) in [(0.0, 0.0), (0.0, -4.0), (3.0, 3.0), (-4.0, 0.0)] {
+      address = top_dot_at(dots, x + right, y + down) else continue
+      point_to(tab, x + right, y + down)
+      expect tab.attribute(css(".drop:hover"), "aria-label") == "{address} in the chart"
+      tried += 1
+    }
+  }
+
+  expect tried >= 2 * dots.size
+}
+
 test "wherever a dot shows, the pointer is on its home" {
   set_time_limit(120s)
-  tab = open_tab("/")
-  for (brush, width) in [("/", 1400), ("/?from=0&to=16", 390), ("/?from=-4&to=0", 1400)] {
-    tab.resize(width, 800)
-    tab.visit(brush)
-    dots = all_dots(tab)
-    var tried = 0
-    for (_, x, y) in dots {
-      for (right, down) in [(0.0, 0.0), (0.0, -4.0), (3.0, 3.0), (-4.0, 0.0)] {
-        address = top_dot_at(dots, x + right, y + down) else continue
-        point_to(tab, x + right, y + down)
-        expect tab.attribute(css(".drop:hover"), "aria-label") == "{address} in the chart"
-        tried += 1
-      }
-    }
+  expect_pointer_on_each_dot("/", 1400)
+}
 
-    expect tried >= 2 * dots.size
-  }
+test "and on a phone, in mild weather" {
+  set_time_limit(120s)
+  expect_pointer_on_each_dot("/?from=0&to=16", 390)
+}
+
+test "and under a narrow brush, where the homes' weather is much alike" {
+  set_time_limit(120s)
+  expect_pointer_on_each_dot("/?from=-4&to=0", 1400)
 }
 
 test "wherever a dot shows, a tap opens its home" {
