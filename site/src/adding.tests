@@ -3,7 +3,7 @@ import test_tabs { BrowserTab, css, open_tab, wait }
 
 import ./file/cases { a_csv, b_csv, c_csv, file_of, small }
 import ./helpers {
-  add_readings, asks_for_file, choose_file, heading, open_file, showing, sum_shown,
+  add_readings, asks_for_file, choose_file, heading, open_file, search, showing, sum_shown,
 }
 import ./views/format
 
@@ -208,5 +208,40 @@ test "files may have 500,000 readings together, and Back still takes each one ou
   for metered in ["5,000,000 kWh", "4,995,000 kWh", "4,990,000 kWh", "4,985,000 kWh"] {
     expect tab.texts(css("main .term.total dd")) == [metered]
     tab.back()
+  }
+}
+
+const split_town = "Lulea\u{30a}"
+
+test "a home is the same however its å is stored, in a file and in a search" {
+  row = file_of(small[..2])
+  tab = open_tab("/")
+  open_file(tab, "first.csv", row)
+  add_readings(tab, "copy.csv", row.replace("Luleå", split_town))
+  expect tab.has_text(css(".refusal li"), "Line 2")
+  expect tab.has_text(css(".refusal li"), "time is the same as in first.csv")
+  expect showing(tab) == "0.200 kWh"
+
+  add_readings(tab, "later.csv", row.replace("Luleå", split_town).replace("06:00", "06:05"))
+  expect heading(tab) == "first.csv and later.csv have 1 home and 2 readings, from 15 Jan 2026."
+  expect showing(tab) == "0.400 kWh"
+  for town in ["Luleå", split_town] {
+    search(tab, town)
+    expect tab.texts(css(".ranking .home small")) == ["Luleå · Terraced"]
+  }
+}
+
+// A search ignores most accents, but in these names they're part of the spelling.
+test "a search finds a name however it's stored and however it's typed" {
+  set_time_limit(120s)
+  tab = open_tab("/")
+  for spellings in [["Йошкар", "И\u{306}ошкар"], ["かながわ", "かなか\u{3099}わ"]] {
+    for stored in spellings {
+      open_file(tab, "two.csv", file_of(small).replace("Luleå", stored))
+      for typed in spellings {
+        search(tab, typed)
+        expect tab.texts(css(".ranking .home small")) == ["{spellings[0]} · Terraced"]
+      }
+    }
   }
 }

@@ -226,3 +226,26 @@ test "a line clashes with an earlier file just when it would with that file's li
 
   expect_bad_lines(drawn, before, before.chunks(3).map(it => accepted("x.csv", drawn_file(it))))
 }
+
+test "an address, a town or an installer is the same however its accents are stored" {
+  for column in ["address", "town", "installer"] {
+    for (whole, split) in [
+      ("Åre", "A\u{30a}re"),
+      ("Åre", "\u{212b}re"),
+      ("Rör é", "Ro\u{308}r e\u{301}"),
+      ("Việt", "Vie\u{302}\u{323}t"),
+    ] {
+      plain = small_with([(2, column, whole), (3, column, whole), (4, column, whole)])
+      mixed = small_with([(2, column, split), (3, column, whole), (4, column, split)])
+      expect refusal_of(mixed).is_empty() and read_rows(mixed) == read_rows(plain)
+      expect refusal_of(mixed, earlier: [accepted("x.csv", plain)])[1]
+        == "2: time is the same as in x.csv, for the same home."
+    }
+  }
+}
+
+test "any other difference in spelling makes another town" {
+  towns = ["Luleå", "Lulea", "luleå", "Luleä", "\u{ff2c}uleå"]
+  rows = read_rows(file_of(small[..1] + towns.map(it => small[1].replace("Luleå", it))))
+  expect rows.map(it => it.home.town) == towns.map(it => Text(it))
+}
