@@ -79,7 +79,7 @@ The analysis has these limits:
 | defrost | off, iced_coil or clear_coil |
 
 - It has commas and decimal points, or semicolons and decimal commas, as its header shows. Quoted cells, blank lines, Windows line endings and a byte order mark are accepted, and rows come in any order.
-- A time is written just as above. Spaces around a cell are dropped, but otherwise names go by their spelling, so "lund" isn't "Lund". A line of empty cells counts as blank, and any other must have as many cells as the header.
+- A time is written just as above. Spaces around a cell are dropped. Addresses, towns and installers that differ only in how an accented letter is stored are the same, within a file, across files and in a search. Otherwise names go by their spelling, so "Lulea" and "luleå" aren't "Luleå", though a search finds all three. A line of empty cells counts as blank, and any other must have as many cells as the header.
 - It may have 500,000 readings, 500 homes and 50 installers.
 - A file that breaks any of this, has no readings, or gives one home the same time twice is refused whole, and nothing changes but the message. That lists its first ten bad lines. Where two lines clash, it lists the later and names the earlier. A home's installer and house type are those of its first line.
 - Every reading of an opened file counts exactly once, for its own home, and the order of rows changes no figure. With no brush, metered use is the file's electricity plus its backup.
@@ -161,7 +161,7 @@ All that follows has three limits:
 
 - **The figures themselves:** the points of the two curves, and each house type's water. The claims take those as given. rules/model.tests has a second copy, in a plain model that calls none of the analysis. Every cycle has to match that model to the watt-hour, in the whole fleet and in generated days, with gaps and without.
 - **Joining a made-up home's days into its log,** with the right house type. The same comparison covers that.
-- **Reading a file, and refusing one.** That includes that a home has one installer and house type, and no time twice. Each column is tried at its limits, the bad lines of generated files are compared with a plain model, and the downloaded sample has to read back to the last reading. A file of the largest size is opened, and one with a reading more is refused.
+- **Reading a file, and refusing one.** That includes that a home has one installer and house type, and no time twice, however its accents are stored. Each column is tried at its limits, the bad lines of generated files are compared with a plain model, and the downloaded sample has to read back to the last reading. A file of the largest size is opened, and one with a reading more is refused.
 - **Checking a file against earlier ones,** with the limits on homes and installers. Its bad lines are compared with the same model, and generated files, in a shuffled order, have to be refused just when their rows pasted together are. Files are added up to 500,000 readings, and one more is refused.
 - **That a refused file changes nothing but the message,** changing fleets, Back and reloading. So is which files the page joins, and which it forgets.
 - **The heading, the sentence about example curves, and the hours logged.**

@@ -1,6 +1,7 @@
 // A file's twelve columns, and what a cell in each may hold.
 import csv
 import time
+import unicode
 
 import ../rules/energy { Energy }
 import ../rules/houses { House }
@@ -119,8 +120,9 @@ pub fn Cells.row(self) -> Row? {
   Row { home, timed: Timed { day, slot, reading } }
 }
 
+// An export may store å as one character, or as an a and a ring, and it's the same name.
 fn name_in(cell: Str) -> Text? {
-  if cell.is_empty() { none } else { Text(cell) }
+  if cell.is_empty() { none } else { unicode.nfc(cell) }
 }
 
 fn time_in(cell: Str) -> (time.DayNumber, Slot)? {

@@ -1,5 +1,6 @@
 // The homes, in order of what their settings cost.
 import fields
+import unicode
 import extra/data_table { Query, column }
 
 import ../rules/advice { setting_to_check }
@@ -69,7 +70,8 @@ pub view Ranking(ranking: List<HomeTotal>, minutes_logged: List<Int>?, on.open: 
     @columns,
     @query,
     default_sort: "rank",
-    on.query: @query = value,
+    // A file's names are kept in this form, so a search has to be too.
+    on.query: @query = Query { ..value, search: unicode.nfc(value.search) },
   )
   live precision = Precision.for_ranking(ranking)
   live longest_bar =
