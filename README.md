@@ -29,7 +29,7 @@ The brief leaves the rest open, so these are choices:
 | Radiator water | Hotter than that type of house needs at that outdoor temperature | What it does need is part of expected use |
 | Backup heater | Heat that the compressor had room to make, and at 0 °C or warmer the rest too | The rest below 0 °C, and all of it while an iced coil is defrosted |
 | Defrosting | When the coil's sensor saw no ice, with the backup heat that made up for it | When it did |
-| Short runs | Under 20 minutes, from rest to rest | Never |
+| Short runs | Under 20 minutes, from rest to rest, and not touching midnight | Never |
 
 - A cycle is an unbroken stretch of room heating or of hot water, and is judged and brushed by its mean temperatures. Midnight ends it, and so does a gap in the readings.
 - Its mean water leaves out defrosts, unless it has nothing else.
@@ -95,7 +95,7 @@ The analysis has these limits:
 While a file is open, "Add readings" takes one more, with either separator. The dashboard then covers them all, as if their rows were in one file, and the rules above hold for the whole. "Open readings" replaces them all.
 
 - **The order in which files are added changes no figure.**
-- **A refused file changes nothing but the message.**
+- **A refused file changes nothing but the message.** But choosing a file calls off one that's still being read, even if the new one is then refused.
 - A home that's in several files is one home, and a run can go on from one file into another.
 - A file is refused if it gives a home another installer or house type than an earlier file did, or a time that the home already has. So exports can't overlap, even where they agree. The message has the file's own line numbers, and names the first of the earlier files that a line clashes with.
 - The limits on readings, homes and installers are for all the files together.
@@ -103,6 +103,24 @@ While a file is open, "Add readings" takes one more, with either separator. The 
 - Adding keeps the weather brush and whatever is ticked. It closes any home, and resets the ranking's search and sort, as opening does. Back takes that file out again.
 - Each file counts once towards the 1,000,000 readings in memory, and those that are showing are never forgotten. So Back can always take them out one by one. When an earlier file is forgotten, so are those that were added to it.
 - "Add readings" is disabled while a file is being read. If Back or Forward leads to other readings meanwhile, the file that was being added is refused.
+
+## Other limits
+
+These are known, and left as they are. REVIEWS.md has an input for each.
+
+- A run that touches midnight is never short, so its loss is unexplained. No run goes on past midnight, in one file or from one into the next.
+- A long run's mean can hide overheating. It can also hide a cold night from the brush, and the sheet then says "This home never had such weather."
+- The compressor's 7.5 kW is an example figure too, which the page doesn't say. A smaller pump is blamed for a heater that it needs.
+- A defrost that's logged as standby splits its run, so real frost can be blamed on short runs.
+- An export with a row every 15 minutes is accepted without a warning. Each row is taken for five minutes between two gaps, so no run is short.
+- Overlapping exports are refused, even where they agree.
+- Choosing a file calls off one that's still being read, and nothing says so.
+- A space outside a cell's quotes is refused. A bare `"` as a ditto mark opens a quoted cell, and swallows the rows up to the next one without a warning.
+- The ends of the weather brush take whatever is beyond them, though their labels don't say so.
+- A home that made no heat isn't in the chart of homes.
+- A search for "Åkervägen 15, Umeå" finds nothing unless the comma is left out.
+- A brush that matches no cycles resets the ranking's search and sort, even partway through a drag.
+- After a home is closed, Back may do nothing the first time.
 
 ## What's proved
 
@@ -138,7 +156,7 @@ All that follows has three limits:
 
 - **A cycle is a true summary** of its own readings: their mean temperatures to the nearest tenth of a degree, their two kinds of defrost, and their backup heat.
 - **Backup heat is split as the rules say:** what made up for clear coils, what the cold called for, and what it didn't. None at 0 °C or warmer is put down to the cold, unless an iced coil was being defrosted. Nor is any if the cycle had no ice and the compressor could have made each reading's heat.
-- **A run is short** just when it's room heating for under 20 minutes, with standby on both sides and no gap between. That's proved only away from midnight. A run that starts at midnight, ends at it or crosses it is never counted as short, which is a bug in REVIEWS.md.
+- **A run is short** just when it's room heating for under 20 minutes, with standby on both sides and no gap between. A run that starts at midnight, ends at it or crosses it is never short.
 - **Expected use** is a cycle's heat over its own curve's efficiency, with radiator water no hotter than the house needs. A curve is read to within a hundredth of the straight lines between its points, and the water that's needed and the rated output follow straight lines too.
 - **Each cause has its cost,** in a run or a pause. Overheating costs the extra electricity that the curve needs because the water was hotter than the house needs. That's counted on the compressor's ordinary work, which leaves out the heater and defrosts. Backup heat and defrosts cost what they used, less what the curve needs for the same heat with no overheating. Standby is the rest of a pause's electricity.
 - **Overheating and the weather don't move each other's cost.** Turning overheated water further up leaves a cycle's weather lines alone, and more cold backup or frost leaves its overheating alone.
@@ -168,7 +186,7 @@ All that follows has three limits:
 - **That mean temperatures are good enough for the made-up fleet.** Judging a reading at a time gives each of its homes the same parts to within 1% of its bill. Apart from overheating and what's unexplained, they're also within 8% of themselves and 5 Wh. A file's homes can be much further off.
 - **That the heater's line for real cold is the weather's.** The share that goes to a defrost timer is an estimate. A home is run again with drawn settings and with good ones, and that line has to agree to within 2% of the bill.
 - **That the advice is right.** The analysis never sees the settings that the readings were made with. Its advice names a real fault in every faulty home, and no weather brush makes it name a sound setting. The made-up pumps follow the same curves, so this says nothing about real ones.
-- **Writing the figures out,** with their decimal points and "<". The ranking's column is compared with a plain model in every band of weather.
+- **Writing the figures out,** with their decimal points and "<". Every share on the page is read for odd readings of each job and defrost, and has to be from 0 to 100%. The ranking's column is compared with a plain model in every band of weather.
 - **Kronor,** including that a cost above zero never reads as 0 kr, and that the advice's are for its own setting alone.
 - **Search and sort.** Each town, house type, installer and advice has to find just the rows that show it.
 - A home's mean temperature, the rest of the evidence for the advice, the choice of typical cycles, and the address.
