@@ -33,7 +33,7 @@ The brief leaves the rest open, so these are choices:
 
 - A cycle is an unbroken stretch of room heating or of hot water, and is judged and brushed by its mean temperatures. Midnight ends it, and so does a gap in the readings.
 - Its mean water leaves out defrosts, unless it has nothing else.
-- The 0 °C goes by each reading, and not by its cycle's mean. Backup heat that made up for defrosting a clear coil is the timer's in any weather.
+- The 0 °C goes by each reading, and not by its cycle's mean. A setting's backup heat is "for hot water" in a hot water run, and otherwise "started early". Backup heat that made up for defrosting a clear coil is the timer's in any weather.
 - A clear coil's defrost costs the house the compressor's rated output for those minutes, and the heat that it took back. What the heater didn't supply at once is shared equally among the cycle's working readings, and each one's backup heat is the timer's up to its share.
 - A short run is charged with how far the compressor fell short of its curve. If it beat the curve, that's unexplained, and the same goes for a cycle's defrosts.
 - Hot water has a curve of its own.

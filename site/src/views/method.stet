@@ -29,8 +29,10 @@ pub view Method(source: Source) {
         <Note title="Settings or weather">
           "Water is overheated when it's hotter than the house needs that day. Backup heat is a setting's "
           "fault as far as the compressor had room to make it, and a defrost is if the coil had no ice. "
-          "Backup heat that makes up for such a defrost is charged to it. At {format.degrees(real_cold_below)} "
-          "or warmer the rest is a setting's fault too, unless an iced coil was being defrosted. "
+          "Backup heat that makes up for such a defrost is charged to it. In a reading at "
+          "{format.degrees(real_cold_below)} or warmer, the rest of the backup heat is a setting's fault too, "
+          "unless an iced coil was being defrosted. It's the boost's in a hot water run, and otherwise the "
+          "heater started early. "
           "A run is short if it goes from rest to rest in under {short_run_minutes} minutes."
         </Note>
         <Note title="What's unexplained">

@@ -12,6 +12,9 @@ test "the maker's curves are drawn from the datasheet" with test_tabs {
 
 test "the method says what real cold is, and what's far from the curve" with test_tabs {
   tab = open_tab("/")
-  expect tab.has_text(css(".method"), "At 0\u{a0}°C or warmer the rest is a setting's fault too")
+  expect tab.has_text(
+    css(".method"),
+    "0\u{a0}°C or warmer, the rest of the backup heat is a setting's",
+  )
   expect tab.has_text(css(".method"), "in either direction, is over a quarter of what was metered")
 }
