@@ -168,7 +168,7 @@ All that follows has three limits:
 - **A brush's totals** have each selected cycle once and no other, in heat, in electricity and in every part. That goes for a home, the breakdown, the weather chart, and the figures beside each installer and house type.
 - **A brush selects** the cycles whose mean outdoor temperature is within its degrees, in the homes that match what's ticked. Each end of the scale also takes whatever is beyond it.
 - **The ranking** has each chosen home with any cycle in that weather, once, in order of its loss to settings. Neither of the weather's lines is in that loss, and "With good settings" takes off just that loss.
-- **Readings are far from the curve** just when over a quarter of their bill is unexplained, and just then "With good settings" has no figure to go on. Showing the warning is only tested.
+- **Readings are far from the curve** just when over a quarter of their bill is unexplained, and they're then promised no efficiency with good settings. Showing the warning is only tested.
 - **The advice** is the setting that cost most, never the weather, and is given just when one cost at least 3% of the bill.
 - **The water that the advice quotes is hotter than the water that would do,** by at least a tenth of a degree. Both are means over just the heating runs that were too hot, and a run that's over 2 degrees too cool is always noticed. That the two still read differently once they're written out is only tested, as are the other settings' reasons.
 - **No setting is advised beside zero kWh.** In a home's sheet its rounded cost is above zero. In the ranking a loss is the nearest figure, or else marked as too small to show, and is zero only if nothing was lost.
