@@ -118,6 +118,7 @@ These are known, and left as they are. REVIEWS.md has an input for each.
 - A space outside a cell's quotes is refused. A bare `"` as a ditto mark opens a quoted cell, and swallows the rows up to the next one without a warning.
 - The ends of the weather brush take whatever is beyond them, though their labels don't say so.
 - A home that made no heat isn't in the chart of homes.
+- A dot's tooltip can cover the dots below it, until Escape is pressed or the pointer leaves it.
 - A run that used no electricity has "an efficiency of –" in its typical cycle.
 - A band of the weather chart whose cycles used no electricity says "no cycles".
 - A search for "Åkervägen 15, Umeå" finds nothing unless the comma is left out.

@@ -1,4 +1,4 @@
-import test_tabs { BrowserTab, css, open_blank_tab, open_tab, wait }
+import test_tabs { BrowserTab, becomes_true, css, open_blank_tab, open_tab, wait }
 
 import ../file/cases { file_of, small }
 import ../helpers {
@@ -88,14 +88,34 @@ test "a dot on another home's line opens its own, even when the pointer comes up
   }
 }
 
-test "a dot can be reached through the tooltip of the one above it" {
+fn expect_tooltip_of(tab: BrowserTab, address: Str) {
+  expect becomes_true(
+    1s,
+    () => tab.texts(css("[role=tooltip]")) is [tip] and tip.starts_with("{address}, "),
+  )
+}
+
+fn is_under_tooltip(tab: BrowserTab, x: F64, y: F64) -> Bool {
+  (chart, tip) = (tab.bounding_box(css(".fleet-chart")), tab.bounding_box(css("[role=tooltip]")))
+  tip.x < chart.x + x < tip.x + tip.width and tip.y < chart.y + y < tip.y + tip.height
+}
+
+// Nothing here may scroll. `point_at` scrolls to a point that's covered or out of sight, and the
+// browser can report that after the pointer's move, which calls off the new tooltip for good.
+test "a dot can be reached once Escape has hidden the tooltip of the one above it" {
+  set_time_limit(120s)
   tab = open_tab("/?from=0&to=16")
-  for address in ["Björkvägen 1", "Granstigen 5"] {
-    (x, y) = dot_of(tab, address)
-    point_to(tab, x, y)
-    wait(1s)
-    expect tab.texts(css("[role=tooltip]"))[0].starts_with("{address}, ")
-  }
+  tab.resize(1280, 1400)
+  (upper_x, upper_y) = dot_of(tab, "Björkvägen 1")
+  (lower_x, lower_y) = dot_of(tab, "Granstigen 5")
+  point_to(tab, upper_x, upper_y)
+  expect_tooltip_of(tab, "Björkvägen 1")
+  expect is_under_tooltip(tab, lower_x, lower_y)
+
+  tab.press("escape")
+  expect becomes_true(1s, () => tab.count(css("[role=tooltip]")) == 0)
+  point_to(tab, lower_x, lower_y)
+  expect_tooltip_of(tab, "Granstigen 5")
 }
 
 test "a tap on a dot that's on another home's line opens its own" {
