@@ -1,10 +1,9 @@
 // Adding a file to the ones that are open.
 import test_tabs { BrowserTab, css, open_tab, wait }
 
-import ./file/cases { a_csv, b_csv, c_csv, file_of, small }
-import ./helpers {
-  add_readings, asks_for_file, choose_file, heading, open_file, search, showing, sum_shown,
-}
+import ./helpers/cases { a_csv, b_csv, c_csv, file_of, small }
+import ./helpers/screen { asks_for_file, heading, showing, sum_shown }
+import ./helpers/steps { add_readings, choose_file, open_file, search }
 import ./views/format
 
 with test_tabs

@@ -1,10 +1,10 @@
 import random
 import test_tabs { css, open_tab }
 
-import ./file/cases { a_csv, b_csv, c_csv, file_of, small, small_with_four_faults }
-import ./helpers {
-  add_readings, cycles_where, expect_breakdown, numbers, open_file, style_of, watt_hours,
-}
+import ./helpers/cases { a_csv, b_csv, c_csv, file_of, small, small_with_four_faults }
+import ./helpers/figures { cycles_where }
+import ./helpers/screen { expect_breakdown, numbers, style_of, watt_hours }
+import ./helpers/steps { add_readings, open_file }
 
 with test_tabs
 

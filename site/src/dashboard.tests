@@ -1,8 +1,9 @@
 // Changing from one fleet to another.
 import test_tabs { css, open_tab, wait }
 
-import ./file/cases { file_of, small, small_with }
-import ./helpers { asks_for_file, choose_file, open_file, showing, tab_with }
+import ./helpers/cases { file_of, small, small_with }
+import ./helpers/screen { asks_for_file, showing }
+import ./helpers/steps { choose_file, open_file, tab_with }
 
 with test_tabs
 

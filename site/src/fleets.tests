@@ -1,6 +1,6 @@
 import random
 
-import ./file/cases { file_of, small }
+import ./helpers/cases { file_of, small }
 
 // Each file is read after the ones before it. It's none if any is refused.
 fn joined(files: [Text]) -> Frozen<Fleet>? {

@@ -1,6 +1,7 @@
 import test_tabs { css, open_tab }
 
-import ./helpers { cycles_where, expect_breakdown }
+import ./helpers/figures { cycles_where }
+import ./helpers/screen { expect_breakdown }
 import ./sample/fleet { Firm, home_count }
 
 fn read_query(query: Str) -> Place {

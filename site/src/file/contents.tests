@@ -1,4 +1,4 @@
-import ./cases {
+import ../helpers/cases {
   a_csv, b_csv, c_csv, file_of, small, small_from_a_spreadsheet, small_with, small_with_four_faults,
 }
 

@@ -1,6 +1,7 @@
 import test_tabs { becomes_true, css, open_tab }
 
-import ../helpers { open_file, sum_shown }
+import ../helpers/screen { sum_shown }
+import ../helpers/steps { open_file }
 import ../rules/rows { gather }
 import ./contents { read_rows }
 

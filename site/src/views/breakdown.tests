@@ -1,6 +1,8 @@
 import test_tabs { BrowserTab, css, open_tab }
 
-import ../helpers { cycles_where, expect_breakdown, open_home }
+import ../helpers/figures { cycles_where }
+import ../helpers/screen { expect_breakdown }
+import ../helpers/steps { open_home }
 
 with test_tabs
 

@@ -1,8 +1,7 @@
 import test_tabs { css, open_tab }
 
-import ../helpers {
-  cycles_where, expect_breakdown, kwh_of, metered_kwh, numbers, setting_parts, style_of,
-}
+import ../helpers/figures { cycles_where, kwh_of, metered_kwh, setting_parts }
+import ../helpers/screen { expect_breakdown, numbers, style_of }
 import ../rules/homes { Judged }
 import ../sample/fleet
 

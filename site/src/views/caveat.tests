@@ -1,7 +1,7 @@
 import test_tabs { css }
 
-import ../file/cases { file_of, small }
-import ../helpers { tab_with }
+import ../helpers/cases { file_of, small }
+import ../helpers/steps { tab_with }
 
 test "a file's heading and sheets say that the curves are examples, and the sample's don't"
     with test_tabs {

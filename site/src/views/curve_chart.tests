@@ -1,6 +1,8 @@
 import test_tabs { BrowserTab, css, open_tab }
 
-import ../helpers { cycles_where, number_in, open_home, read_across, read_off }
+import ../helpers/figures { cycles_where }
+import ../helpers/screen { number_in, read_across, read_off }
+import ../helpers/steps { open_home }
 
 with test_tabs
 

@@ -1,10 +1,9 @@
 import test_tabs { BrowserTab, becomes_true, css, open_blank_tab, open_tab, wait }
 
-import ../file/cases { file_of, small }
-import ../helpers {
-  cycles_where, heat_kwh, kwh_of, metered_kwh, read_across, read_off, setting_parts, style_of,
-  tab_with,
-}
+import ../helpers/cases { file_of, small }
+import ../helpers/figures { cycles_where, heat_kwh, kwh_of, metered_kwh, setting_parts }
+import ../helpers/screen { read_across, read_off, style_of }
+import ../helpers/steps { tab_with }
 
 with test_tabs
 

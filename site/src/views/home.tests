@@ -1,7 +1,9 @@
 import test_tabs { BrowserTab, css, open_tab }
 
-import ../file/cases { file_of, home_file, small }
-import ../helpers { cycles_where, expect_breakdown, open_home, sum_shown, tab_with }
+import ../helpers/cases { file_of, home_file, small }
+import ../helpers/figures { cycles_where }
+import ../helpers/screen { expect_breakdown, sum_shown }
+import ../helpers/steps { open_home, tab_with }
 
 with test_tabs
 

@@ -1,9 +1,10 @@
 import test_tabs { css, open_tab, wait }
 
-import ../file/cases {
+import ../helpers/cases {
   file_of, small, small_from_a_spreadsheet, small_with, small_with_four_faults,
 }
-import ../helpers { choose_file, heading, open_file, sum_shown, tab_with }
+import ../helpers/screen { heading, sum_shown }
+import ../helpers/steps { choose_file, open_file, tab_with }
 
 with test_tabs
 

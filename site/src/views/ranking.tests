@@ -1,9 +1,9 @@
 import test_tabs { BrowserTab, css, open_tab }
 
-import ../file/cases { file_of, small }
-import ../helpers {
-  heat_kwh, kwh_of, metered_kwh, numbers, search, setting_parts, style_of, tab_with, watt_hours_of,
-}
+import ../helpers/cases { file_of, small }
+import ../helpers/figures { heat_kwh, kwh_of, metered_kwh, setting_parts, watt_hours_of }
+import ../helpers/screen { numbers, style_of }
+import ../helpers/steps { search, tab_with }
 import ../sample/fleet
 
 with test_tabs

@@ -1,8 +1,9 @@
 // Losses that can't be written as a share of the bill.
 import test_tabs { BrowserTab, css, open_tab }
 
-import ../file/cases { home_file }
-import ../helpers { number_in, open_file, tab_with }
+import ../helpers/cases { home_file }
+import ../helpers/screen { number_in }
+import ../helpers/steps { open_file, tab_with }
 
 with test_tabs
 

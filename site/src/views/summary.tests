@@ -1,8 +1,9 @@
 // What the page says of readings that don't fit the curves.
 import test_tabs { BrowserTab, css, open_tab }
 
-import ../file/cases { file_of, home_file, small }
-import ../helpers { open_file, search, style_of, tab_with }
+import ../helpers/cases { file_of, home_file, small }
+import ../helpers/screen { style_of }
+import ../helpers/steps { open_file, search, tab_with }
 
 with test_tabs
 

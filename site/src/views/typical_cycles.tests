@@ -1,9 +1,9 @@
 import test_tabs { BrowserTab, css, open_tab }
 
-import ../file/cases { file_of, small, small_with }
-import ../helpers {
-  cycles_where, number_in, numbers, open_home, read_off, shape_number, style_of, tab_with,
-}
+import ../helpers/cases { file_of, small, small_with }
+import ../helpers/figures { cycles_where }
+import ../helpers/screen { number_in, numbers, read_off, shape_number, style_of }
+import ../helpers/steps { open_home, tab_with }
 import ../sample/fleet
 
 with test_tabs

@@ -1,8 +1,7 @@
 import test_tabs { BrowserTab, css, open_blank_tab, open_tab }
 
-import ../helpers {
-  cycles_where, expect_breakdown, kwh_of, metered_kwh, setting_parts, style_of, weather_parts,
-}
+import ../helpers/figures { cycles_where, kwh_of, metered_kwh, setting_parts, weather_parts }
+import ../helpers/screen { expect_breakdown, style_of }
 
 with test_tabs
 

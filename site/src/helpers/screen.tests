@@ -1,44 +1,11 @@
-// Works out what the page should show, with plain loops that share nothing with its totals.
-import test_tabs { BrowserTab, becomes_true, css, open_tab, wait }
+// Reads back what the page shows.
+import test_tabs { BrowserTab, css }
 
-import ./rules/homes { Home, Judged }
-import ./rules/ledger { Part }
-import ./sample/fleet
-
-// The cycles of the chosen homes, from `low` up to `high` degrees outside.
-pub fn cycles_where(is_chosen: fn(Home) -> Bool, low: Int = -99, high: Int = 99) -> List<Judged> {
-  var found = List<Judged>()
-  for log in fleet.judged_fleet() {
-    if not is_chosen(log.home) { continue }
-    found.append(log.cycles.filter(it => 10 * low <= it.cycle.outdoor < 10 * high))
-  }
-
-  found
+import ../rules/homes { Judged }
+import ../rules/ledger { Part }
+import ./figures {
+  heat_kwh, kwh_of, metered_kwh, nearest, setting_parts, watt_hours_of, weather_parts,
 }
-
-pub fn watt_hours_of(cycles: [Judged], parts: [Part]) -> Int {
-  cycles.sum(it => parts.sum(part => it.ledger.amount(part)))
-}
-
-pub fn kwh_of(cycles: [Judged], parts: [Part]) -> F64 { F64(watt_hours_of(cycles, parts)) / 1000.0 }
-
-fn nearest(amount: Int, step: Int) -> Int { (amount + step / 2) / step * step }
-
-pub fn metered_kwh(cycles: [Judged]) -> F64 {
-  F64(cycles.sum(it => it.cycle.total.electricity)) / 1000.0
-}
-
-pub fn heat_kwh(cycles: [Judged]) -> F64 { F64(cycles.sum(it => it.cycle.total.heat)) / 1000.0 }
-
-pub const setting_parts = [
-  Part.overheated_water,
-  :early_backup,
-  :tank_boost,
-  :needless_defrost,
-  :short_runs,
-]
-
-pub const weather_parts = [Part.cold_backup, :frost_defrost]
 
 // Reads a figure such as "−1,234 kWh" or "12%".
 pub fn number_in(text: Str) -> F64 {
@@ -67,32 +34,6 @@ pub fn style_of(tab: BrowserTab, selector: Str, property: Str) -> F64 {
   panic("{selector} has no {property}")
 }
 
-pub fn search(tab: BrowserTab, words: Str) {
-  tab.type("Find a home", words)
-  wait(1s)
-}
-
-pub fn open_home(tab: BrowserTab, address: Str) {
-  search(tab, address)
-  tab.click(css("button.address", text: address))
-}
-
-// Each button has a hidden field beside it, and "Open readings" comes first.
-pub fn choose_file(tab: BrowserTab, name: Str, contents: [u8], is_adding: Bool = false) {
-  tab.add_file(name, "text/csv", contents)
-  tab.type(css("input[type=file]:nth-of-type({if is_adding { 2 } else { 1 }})"), name)
-}
-
-pub fn open_file(tab: BrowserTab, name: Str, contents: [u8]) {
-  choose_file(tab, name, contents)
-  expect becomes_true(60s, () => tab.count(css(".spinner")) == 0)
-}
-
-pub fn add_readings(tab: BrowserTab, name: Str, contents: [u8]) {
-  choose_file(tab, name, contents, is_adding: true)
-  expect becomes_true(60s, () => tab.count(css(".spinner")) == 0)
-}
-
 pub fn heading(tab: BrowserTab) -> Text { tab.texts(css(".source"))[0] }
 
 // What's metered, what's ticked, and the home that's open.
@@ -102,12 +43,6 @@ pub fn showing(tab: BrowserTab) -> Text {
 }
 
 pub fn asks_for_file(tab: BrowserTab) -> Bool { tab.screen().contains("must be opened again") }
-
-pub fn tab_with(contents: [u8]) -> BrowserTab {
-  tab = open_tab("/")
-  open_file(tab, "small.csv", contents)
-  tab
-}
 
 // The page's sum, as it's read out.
 pub fn sum_shown(tab: BrowserTab) -> Text {

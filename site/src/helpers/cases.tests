@@ -1,4 +1,4 @@
-// The tickets' files.
+// Files of readings for the tests to open.
 
 pub const small: List<Text> = [
   "address,town,installer,house,time,job,outdoor,water,heat,electricity,backup,defrost",
