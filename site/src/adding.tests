@@ -1,10 +1,9 @@
 // Adding a file to the ones that are open.
 import test_tabs { BrowserTab, css, open_tab, wait }
 
-import ./helpers/cases { a_csv, b_csv, c_csv, file_of, small }
+import ./helpers/cases { a_csv, b_csv, c_csv, file_of, fleet_file, small }
 import ./helpers/screen { asks_for_file, heading, showing, sum_shown }
 import ./helpers/steps { add_readings, choose_file, open_file, search }
-import ./views/format
 
 with test_tabs
 
@@ -179,19 +178,6 @@ test "a file isn't added if Back leads to other readings while it's read" {
   expect heading(tab).starts_with("a.csv has") and showing(tab) == "0.335 kWh"
   expect tab.texts(css(".refusal p"))
     == ["b.csv was refused. The readings that it was being added to are no longer showing."]
-}
-
-// One reading for each of 500 homes, in each of these slots.
-fn fleet_file(from: Int, to: Int) -> Text {
-  var text = "{small[0]}\n"
-  for slot in from..to {
-    start = "2026-01-{10 + slot / 288} {format.clock(slot % 288)}"
-    for home in 0..500 {
-      text.add("{home},Lund,{home % 50},Terraced,{start},rooms,0,40,10000,10000,0,off\n")
-    }
-  }
-
-  text
 }
 
 // The four steps come to nearly 2,000,000 readings, so they only fit if each file counts once.

@@ -1,6 +1,6 @@
 import test_tabs { becomes_true, css, open_tab }
 
-import ../helpers/screen { sum_shown }
+import ../helpers/screen { plain_texts, sum_shown }
 import ../helpers/steps { open_file }
 import ../rules/rows { gather }
 import ./contents { read_rows }
@@ -30,16 +30,14 @@ test "the downloaded sample has the same figures, but its kronor are for the log
   expect tab.texts(css(".source"))
     == ["heat-pump-sample.csv has 48 homes and 387,072 readings, from 8 Oct 2025 to 15 Apr 2026."]
   expect sum_shown(tab) == "33,061 + 3,849 + 1,992 + 208 = 39,110 kWh"
-  expect tab.texts(css(".finding"))[0]
-    .replace("\u{a0}", " ")
-    .contains("about 7,700 kr on the logged days.")
+  expect plain_texts(tab, ".finding")[0].contains("about 7,700 kr on the logged days.")
   tab.type("Rows per page", "50")
   expect tab.texts(css(".ranking .amount"))[..3] == ["317", "254", "222"]
   expect tab.texts(css(".hours")) == List.filled(48, Text("672.0"))
 
   for cost in ["about 310 kr on the logged days", "about 2,200 kr a season"] {
     tab.click("Åkervägen 15")
-    advice = tab.texts(css(".cost > *")).map(it => it.replace("\u{a0}", " "))
+    advice = plain_texts(tab, ".cost > *")
     expect advice[0] == "157 kWh" and advice[3] == cost
     tab.click("Close")
     if tab.is_visible("Show the sample") { tab.click("Show the sample") }

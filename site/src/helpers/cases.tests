@@ -1,4 +1,5 @@
 // Files of readings for the tests to open.
+import ../views/format
 
 pub const small: List<Text> = [
   "address,town,installer,house,time,job,outdoor,water,heat,electricity,backup,defrost",
@@ -55,4 +56,20 @@ pub const c_csv = file_of([
 // One home's readings from one day, each as its time and the cells after that.
 pub fn home_file(readings: [Str], house: Str = "1920s timber") -> Text {
   file_of(small[..1] + readings.map(it => "Storgatan 1,Lund,Syd Energi,{house},2026-01-15 {it}"))
+}
+
+// A reading for each of 500 homes, in each five minutes from `from` up to `to`, as counted from the
+// start of 10 January. Every second home's heater uses `backup` in each.
+pub fn fleet_file(from: Int, to: Int, backup: Int = 0) -> Text {
+  var text = "{small[0]}\n"
+  for slot in from..to {
+    start = "2026-01-{10 + slot / 288} {format.clock(slot % 288)}"
+    for home in 0..500 {
+      text.add(
+        "{home},Lund,{home % 50},Terraced,{start},rooms,0,40,10000,10000,{home % 2 * backup},off\n"
+      )
+    }
+  }
+
+  text
 }

@@ -7,9 +7,22 @@ import ./figures {
   heat_kwh, kwh_of, metered_kwh, nearest, setting_parts, watt_hours_of, weather_parts,
 }
 
+// The page keeps a number and its unit together with a space that doesn't break.
+pub fn with_plain_spaces(text: Str) -> Text { text.replace("\u{a0}", " ") }
+
+pub fn plain_texts(tab: BrowserTab, selector: Str) -> List<Text> {
+  tab.texts(css(selector)).map(it => with_plain_spaces(it))
+}
+
+// The tooltip of the weather chart's band that starts at this temperature.
+pub fn band_tip(tab: BrowserTab, from_degrees: Int) -> Text {
+  band = ".chart > div:nth-of-type({(from_degrees + 22) / 2 + 1})"
+  with_plain_spaces(tab.attribute(css(band), "data-tip") else panic("each band has one"))
+}
+
 // Reads a figure such as "−1,234 kWh" or "12%".
 pub fn number_in(text: Str) -> F64 {
-  (figure, _) = text.replace("\u{a0}", " ").trim().cut(' ')
+  (figure, _) = with_plain_spaces(text).trim().cut(' ')
   figure.replace(",", "").replace("−", "-").replace("%", "").to_float()
     else panic("{text} isn't a number")
 }
@@ -44,9 +57,10 @@ pub fn showing(tab: BrowserTab) -> Text {
 
 pub fn asks_for_file(tab: BrowserTab) -> Bool { tab.screen().contains("must be opened again") }
 
-// The page's sum, as it's read out.
-pub fn sum_shown(tab: BrowserTab) -> Text {
-  terms = tab.texts(css("main .term dd"))
+// The page's sum or a sheet's, as it's read out.
+pub fn sum_shown(tab: BrowserTab, within: Str = "main") -> Text {
+  terms = tab.texts(css("{within} .term dd"))
+  expect terms.size == 5
   "{terms[..4].join(" + ")} = {terms[4]}"
 }
 

@@ -32,3 +32,17 @@ pub fn tab_with(contents: [u8]) -> BrowserTab {
   open_file(tab, "small.csv", contents)
   tab
 }
+
+// A new tab, with the sheet of this made-up home open.
+pub fn sample_sheet(address: Str) -> BrowserTab {
+  tab = open_tab("/")
+  open_home(tab, address)
+  tab
+}
+
+// A new tab, with the sheet of this file's first-ranked home open.
+pub fn file_sheet(contents: [u8]) -> BrowserTab {
+  tab = tab_with(contents)
+  tab.click(css("tbody tr:first-child .address"))
+  tab
+}

@@ -1,8 +1,8 @@
-import test_tabs { BrowserTab, css, open_tab }
+import test_tabs { BrowserTab, css }
 
 import ../helpers/figures { cycles_where }
 import ../helpers/screen { number_in, read_across, read_off }
-import ../helpers/steps { open_home }
+import ../helpers/steps { sample_sheet }
 
 with test_tabs
 
@@ -25,8 +25,7 @@ fn dots_in(tab: BrowserTab, chart: Str, color: Str) -> List<Text> {
 }
 
 test "room heating and hot water each have their own curve" {
-  tab = open_tab("/")
-  open_home(tab, "Åkervägen 15")
+  tab = sample_sheet("Åkervägen 15")
 
   // At 5 °C a brick house needs 33.2 °C water, which is 82% of the way from 5.60 to 4.40.
   expect curve_at_5_degrees(tab, ".rooms-curve") == 4.62
@@ -39,8 +38,7 @@ test "room heating and hot water each have their own curve" {
 }
 
 test "each run is a dot in its own job's chart, at its temperature and efficiency" {
-  tab = open_tab("/")
-  open_home(tab, "Åkervägen 15")
+  tab = sample_sheet("Åkervägen 15")
   cycles = cycles_where(it => it.address == "Åkervägen 15")
 
   colors = losses().map(part => "part-{part.name}") + ["compressor"]

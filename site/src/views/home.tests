@@ -2,13 +2,13 @@ import test_tabs { BrowserTab, css, open_tab }
 
 import ../helpers/cases { file_of, home_file, small }
 import ../helpers/figures { cycles_where }
-import ../helpers/screen { expect_breakdown, sum_shown }
-import ../helpers/steps { open_home, tab_with }
+import ../helpers/screen { expect_breakdown, plain_texts, sum_shown }
+import ../helpers/steps { file_sheet, open_home, sample_sheet, tab_with }
 
 with test_tabs
 
 fn verdict(tab: BrowserTab) -> List<Text> {
-  tab.texts(css(".verdict h3, .verdict .reason, .cost > *")).map(it => it.replace("\u{a0}", " "))
+  plain_texts(tab, ".verdict h3, .verdict .reason, .cost > *")
 }
 
 test "a home opens with its own breakdown, for the weather that's brushed" {
@@ -37,15 +37,9 @@ test "the advice changes with the weather" {
   expect verdict(tab)[0] == "Check first: Heating curve"
 }
 
-fn verdict_of(address: Str) -> List<Text> {
-  tab = open_tab("/")
-  open_home(tab, address)
-  verdict(tab)
-}
-
 // Lärkgatan 22 was made up with its water 12.3 degrees too hot.
 test "overheated water is shown against what the house needs" {
-  expect verdict_of("Lärkgatan 22") == [
+  expect verdict(sample_sheet("Lärkgatan 22")) == [
     "Check first: Heating curve",
     "In the heating runs that were too hot, with −5 °C outside on average, "
       + "the radiator water averaged 49 °C, where 37 °C would have kept this house warm. "
@@ -58,19 +52,20 @@ test "overheated water is shown against what the house needs" {
 }
 
 test "each of the other settings comes with its own evidence" {
-  expect verdict_of("Ekstigen 4")[1].starts_with(
+  expect verdict(sample_sheet("Ekstigen 4"))[1].starts_with(
     "The backup heater made 165 kWh of heat that the cold didn't call for, on the logged days."
   )
-  expect verdict_of("Granstigen 1")[1].contains("79% went on a coil with no ice")
-  expect verdict_of("Björkvägen 26")[1].contains("under 20 minutes in 1,240 of 1,357 heating runs")
+  expect verdict(sample_sheet("Granstigen 1"))[1].contains("79% went on a coil with no ice")
+  expect verdict(sample_sheet("Björkvägen 26"))[1]
+    .contains("under 20 minutes in 1,240 of 1,357 heating runs")
 
   // The tank is heated twice a day. This home's other slip isn't in the cost.
-  boosted = verdict_of("Björkvägen 30")
+  boosted = verdict(sample_sheet("Björkvägen 30"))
   expect boosted[1].contains("in 56 of 56 hot water runs") and boosted[2] == "52 kWh"
 }
 
 test "a home that's only cold gets no visit" {
-  expect verdict_of("Ringvägen 23") == [
+  expect verdict(sample_sheet("Ringvägen 23")) == [
     "No setting stands out",
     "None cost as much as 3% of the bill. Frost and cold took 13%, which a visit wouldn't change.",
   ]
@@ -99,7 +94,7 @@ test "ticking an installer or a house type leaves a home's whole bill" {
 
 // Its settings cost 317 kWh in all, which would be 4,440 kr.
 test "the advice's kWh, share and kronor are the advised setting's alone" {
-  shown = verdict_of("Åkervägen 15")
+  shown = verdict(sample_sheet("Åkervägen 15"))
   expect shown[0] == "Check first: Backup heater start"
   expect shown[2..]
     == ["157 kWh", "on the logged days", "12% of the bill", "about 2,200 kr a season"]
@@ -107,9 +102,7 @@ test "the advice's kWh, share and kronor are the advised setting's alone" {
 
 test "a file's kronor are for the logged days, and nothing speaks of a season" {
   tab = tab_with(file_of(small))
-  expect tab.texts(css(".finding"))[0]
-    .replace("\u{a0}", " ")
-    .contains("or under 10 kr on the logged days.")
+  expect plain_texts(tab, ".finding")[0].contains("or under 10 kr on the logged days.")
   expect not tab.screen().contains("season")
 
   tab.click(css("tbody tr:first-child .address"))
@@ -117,14 +110,8 @@ test "a file's kronor are for the logged days, and nothing speaks of a season" {
     == ["0.065 kWh", "on the logged days", "10% of the bill", "under 10 kr on the logged days"]
 }
 
-fn sheet_of(readings: [Str], house: Str = "1920s timber") -> BrowserTab {
-  tab = tab_with(home_file(readings, house: house))
-  tab.click("Storgatan 1")
-  tab
-}
-
 test "a heater that heats the tank in July is put down to the boost" {
-  tab = sheet_of(["06:00,hot_water,25,55,750,246,500,off"])
+  tab = file_sheet(home_file(["06:00,hot_water,25,55,750,246,500,off"]))
   expect sum_shown(tab) == "0.410 + 0.336 + 0.000 + 0.000 = 0.746 kWh"
   expect verdict(tab)[0] == "Check first: Hot water boost"
   expect verdict(tab)[1].contains("took over in 1 of 1 hot water run.")
@@ -133,7 +120,7 @@ test "a heater that heats the tank in July is put down to the boost" {
 }
 
 test "a heater that heats the rooms in mild weather has started early" {
-  tab = sheet_of(["06:00,rooms,12,29,750,118,500,off"])
+  tab = file_sheet(home_file(["06:00,rooms,12,29,750,118,500,off"]))
   expect sum_shown(tab) == "0.196 + 0.422 + 0.000 + 0.000 = 0.618 kWh"
   expect verdict(tab)[0] == "Check first: Backup heater start"
   expect verdict(tab)[1].contains("made 0.500 kWh of heat that the cold didn't call for")
@@ -145,7 +132,7 @@ test "real cold is below 0 °C, or while an iced coil is defrosted" {
     ("06:00,rooms,-0.1,35,625,164,500,off", "0.000", "0.368"),
     ("06:00,rooms,5,25,-100,80,500,iced_coil", "0.000", "0.411"),
   ] {
-    tab = sheet_of([reading])
+    tab = file_sheet(home_file([reading]))
     expect tab.texts(css("dialog .step:is(.part-early_backup, .part-cold_backup) .amount"))
       == [early, cold]
   }
@@ -165,7 +152,7 @@ test "the reason covers just the runs that were too hot, and the remedy minds th
     ("06:00,rooms,-20,53,400,230,0,off", lower_it),
     ("06:00,hot_water,-20,42,400,203,0,off", lower_it),
   ] {
-    tab = sheet_of([cold_run, "12:00,rooms,5,42,400,107,0,off"])
+    tab = file_sheet(home_file([cold_run, "12:00,rooms,5,42,400,107,0,off"]))
     expect verdict(tab)[..3] == ["Check first: Heating curve", "{reason} {remedy}", "0.018 kWh"]
   }
 }
@@ -179,14 +166,12 @@ test "a cool run that's outside the brush doesn't change the remedy" {
 
 test "two water temperatures that would read the same get a decimal" {
   barely = List.filled_by(11, i => "07:{(5 * i).zero_pad(2)},rooms,15,27.1,10,1,0,off")
-  tab = sheet_of(
-    ["06:00,rooms,15,30,700,104,0,off"] + barely.map(it => it[..]),
-    house: "Low-energy",
-  )
+  readings = ["06:00,rooms,15,30,700,104,0,off"] + barely.map(it => it[..])
+  tab = file_sheet(home_file(readings, house: "Low-energy"))
   expect verdict(tab)[1].contains("averaged 27.3 °C, where 27.0 °C would have kept this house warm")
 }
 
 test "a made-up home that's always too hot is still told to lower its curve" {
-  expect verdict_of("Sjövägen 20")[1]
+  expect verdict(sample_sheet("Sjövägen 20"))[1]
     .ends_with("averaged 47 °C, where 36 °C would have kept this house warm. {lower_it}")
 }

@@ -1,7 +1,7 @@
 import test_tabs { css, open_tab, wait }
 
 import ../helpers/cases {
-  file_of, small, small_from_a_spreadsheet, small_with, small_with_four_faults,
+  file_of, fleet_file, small, small_from_a_spreadsheet, small_with, small_with_four_faults,
 }
 import ../helpers/screen { heading, sum_shown }
 import ../helpers/steps { choose_file, open_file, tab_with }
@@ -100,13 +100,7 @@ test "the page explains each column of a file" {
 
 test "the largest file opens, and one reading more is refused" {
   set_time_limit(300s)
-  var text = "{small[0]}\n"
-  for i in 0..500_000 {
-    (home, slot) = (i % 500, i / 500)
-    start = "2026-01-{10 + slot / 288} {format.clock(slot % 288)}"
-    text.add("{home},Lund,{home % 50},Terraced,{start},rooms,0,40,10000,10000,{i % 2},off\n")
-  }
-
+  text = fleet_file(0, 1000, backup: 1)
   tab = tab_with(text)
   expect heading(tab)
     == "small.csv has 500 homes and 500,000 readings, from 10 Jan 2026 to 13 Jan 2026."

@@ -2,44 +2,36 @@
 import test_tabs { BrowserTab, css, open_tab }
 
 import ../helpers/cases { home_file }
-import ../helpers/screen { number_in }
-import ../helpers/steps { open_file, tab_with }
+import ../helpers/screen { band_tip, number_in, plain_texts }
+import ../helpers/steps { file_sheet, open_file, tab_with }
 
 with test_tabs
 
 fn sentences(tab: BrowserTab) -> List<Text> {
-  tab.texts(css(".finding, .verdict .reason, .cost > *")).map(it => it.replace("\u{a0}", " "))
-}
-
-// The weather's first band is for -22 to -20 °C, and its twelfth for 0 to 2 °C.
-fn band_tip(tab: BrowserTab, band: Int) -> Text {
-  tip = tab.attribute(css(".chart > div:nth-of-type({band})"), "data-tip") else panic("it has one")
-  tip.replace("\u{a0}", " ")
+  plain_texts(tab, ".finding, .verdict .reason, .cost > *")
 }
 
 test "a loss of more than the bill is in kWh in the headline, and has no share elsewhere" {
-  tab = tab_with(home_file(["06:00,rooms,0,65,500,100,0,off"], house: "Low-energy"))
-  tab.click("Storgatan 1")
+  tab = file_sheet(home_file(["06:00,rooms,0,65,500,100,0,off"], house: "Low-energy"))
   expect sentences(tab)[0]
     == "In 1 home, bad settings wasted 0.138 kWh, or under 10 kr on the logged days. "
       + "Frost and cold took 0%."
   expect sentences(tab)[2..]
     == ["0.138 kWh", "on the logged days", "under 10 kr on the logged days"]
   expect tab.texts(css(".installers .share")) == ["–"]
-  expect band_tip(tab, 12) == "0 to 2 °C: 0% lost to weather"
+  expect band_tip(tab, 0) == "0 to 2 °C: 0% lost to weather"
   expect tab.texts(css(".chart .level")).filter(it => not it.is_empty()) == ["0%", "50%", "100%"]
 }
 
 // Making the 100 Wh again takes 18 more, on top of the 80 that were metered.
 test "so is a loss to the weather" {
-  tab = tab_with(home_file(["06:00,rooms,5,25,-100,80,0,iced_coil"]))
-  tab.click("Storgatan 1")
+  tab = file_sheet(home_file(["06:00,rooms,5,25,-100,80,0,iced_coil"]))
   expect sentences(tab) == [
     "In 1 home, bad settings wasted 0% of the electricity, or about 0 kr on the logged days. "
       + "Frost and cold took 0.098 kWh.",
     "None cost as much as 3% of the bill.",
   ]
-  expect band_tip(tab, 14) == "4 to 6 °C: 0% lost to settings"
+  expect band_tip(tab, 4) == "4 to 6 °C: 0% lost to settings"
 }
 
 test "a loss of the whole bill is 100%" {
@@ -48,8 +40,7 @@ test "a loss of the whole bill is 100%" {
 }
 
 test "nothing is a share of a bill of nothing" {
-  tab = tab_with(home_file(["06:00,standby,0,30,0,0,0,off"]))
-  tab.click("Storgatan 1")
+  tab = file_sheet(home_file(["06:00,standby,0,30,0,0,0,off"]))
   expect sentences(tab) == [
     "In 1 home, bad settings wasted 0.000 kWh, or about 0 kr on the logged days. "
       + "Frost and cold took 0.000 kWh.",
@@ -58,21 +49,20 @@ test "nothing is a share of a bill of nothing" {
 }
 
 test "nor of defrosts that used nothing" {
-  tab = tab_with(home_file(["06:00,rooms,5,25,-100,0,250,clear_coil"]))
-  tab.click("Storgatan 1")
+  tab = file_sheet(home_file(["06:00,rooms,5,25,-100,0,250,clear_coil"]))
   expect sentences(tab)[1].starts_with("The pump defrosted a coil with no ice. Switch")
 }
 
 // Reads all that shows, so that it also covers a share that's added to the page later.
 fn expect_possible_shares(tab: BrowserTab) {
-  shown = tab.texts(css("body *:not(:has(*)), p")) + [band_tip(tab, 14)]
+  shown = tab.texts(css("body *:not(:has(*)), p")) + [band_tip(tab, 4)]
   for text in shown {
     for word in text.words() {
       if word.cut('%') is (figure, some(_)) { expect 0.0 <= number_in(figure) <= 100.0 }
     }
   }
 
-  expect not (sentences(tab) + [band_tip(tab, 14)]).any(it => it.contains("–"))
+  expect not (sentences(tab) + [band_tip(tab, 4)]).any(it => it.contains("–"))
 }
 
 test "whatever a reading is, each share is from 0 to 100%, and no sentence has a dash for one" {

@@ -2,19 +2,13 @@ import test_tabs { BrowserTab, css, open_tab }
 
 import ../helpers/cases { file_of, small, small_with }
 import ../helpers/figures { cycles_where }
-import ../helpers/screen { number_in, numbers, read_off, shape_number, style_of }
-import ../helpers/steps { open_home, tab_with }
+import ../helpers/screen { number_in, numbers, plain_texts, read_off, shape_number, style_of }
+import ../helpers/steps { file_sheet, open_home, sample_sheet }
 import ../sample/fleet
 
 with test_tabs
 
 const akervagen = 33
-
-fn home_tab(address: Str) -> BrowserTab {
-  tab = open_tab("/")
-  open_home(tab, address)
-  tab
-}
 
 fn selected_kind(tab: BrowserTab) -> Text { tab.texts(css("[role=tab][aria-selected=true]"))[0] }
 
@@ -25,18 +19,18 @@ fn line_values(tab: BrowserTab, plot: Str, line: Str) -> List<F64> {
 }
 
 test "a home opens at the kind of cycle that shows its fault" {
-  expect selected_kind(home_tab("Åkervägen 15")) == "With backup heat 38"
-  expect selected_kind(home_tab("Björkvägen 26")) == "Short runs 1,240"
-  expect selected_kind(home_tab("Björkvägen 30")) == "Hot water 56"
+  expect selected_kind(sample_sheet("Åkervägen 15")) == "With backup heat 38"
+  expect selected_kind(sample_sheet("Björkvägen 26")) == "Short runs 1,240"
+  expect selected_kind(sample_sheet("Björkvägen 30")) == "Hot water 56"
 }
 
 test "a run whose heater only made up for a defrost timer is with backup heat" {
-  expect home_tab("Granstigen 30").texts(css("[role=tab]"))
+  expect sample_sheet("Granstigen 30").texts(css("[role=tab]"))
     == ["Steady heating 1", "With defrosts 27", "With backup heat 58", "Hot water 56"]
 }
 
 test "every run is of one kind, and each kind's typical cycle adds up" {
-  tab = home_tab("Åkervägen 15")
+  tab = sample_sheet("Åkervägen 15")
   runs = cycles_where(it => it.id == akervagen).count(it => it.cycle.job != :standby)
   expect numbers(tab, "[role=tab] small").sum() == F64(runs)
 
@@ -48,7 +42,7 @@ test "every run is of one kind, and each kind's typical cycle adds up" {
 }
 
 test "a cycle's account and its place in the day match its readings" {
-  tab = home_tab("Åkervägen 15")
+  tab = sample_sheet("Åkervägen 15")
   expect tab.texts(css(".cycle .legend strong"))[0] == "12 Nov 2025"
   expect tab.texts(css(".account h4")) == ["00:05 to 06:15"]
 
@@ -64,16 +58,14 @@ test "a cycle's account and its place in the day match its readings" {
   )
   air = (F64(readings.sum(it => it.outdoor)) / 740.0).abs().to_fixed(0)
   water = (F64(readings.sum(it => it.water)) / 740.0).to_fixed(0)
-  expect tab.texts(css(".account p"))[0]
-    .replace("\u{a0}", " ")
-    .starts_with("With −{air} °C air and {water} °C water")
+  expect plain_texts(tab, ".account p")[0].starts_with("With −{air} °C air and {water} °C water")
   expect style_of(tab, ".day .this", "left") == 0.35
     and style_of(tab, ".day .this", "width") == 25.69
   expect tab.count(css(".day span")) == 6 and tab.count(css(".day .hot-water")) == 2
 }
 
 test "the charts draw that cycle's readings, from midnight to a quarter of an hour after it" {
-  tab = home_tab("Åkervägen 15")
+  tab = sample_sheet("Åkervägen 15")
   shown = fleet.readings_of(akervagen, 5)[0..78].list()
 
   water = line_values(tab, ".water-chart", ".water")
@@ -114,7 +106,7 @@ test "only the runs in the brushed weather are counted" {
 }
 
 test "a hot water cycle isn't shown against what the radiators need" {
-  tab = home_tab("Åkervägen 15")
+  tab = sample_sheet("Åkervägen 15")
   expect tab.is_visible("Expected for room heating") and tab.count(css(".needed")) == 1
   expect tab.has_text(css(".account"), "Overheated radiator water")
 
@@ -124,21 +116,15 @@ test "a hot water cycle isn't shown against what the radiators need" {
 }
 
 test "the next home doesn't keep the last one's tab" {
-  tab = home_tab("Björkvägen 26")
+  tab = sample_sheet("Björkvägen 26")
   tab.click("Hot water 56")
   tab.click("Close")
   open_home(tab, "Åkervägen 15")
   expect selected_kind(tab) == "With backup heat 38"
 }
 
-fn first_home_in(contents: Str) -> BrowserTab {
-  tab = tab_with(contents)
-  tab.click(css("tbody tr:first-child .address"))
-  tab
-}
-
 test "a file's cycle has its true date and time" {
-  tab = first_home_in(file_of(small))
+  tab = file_sheet(file_of(small))
   expect tab.texts(css("[role=tab]")) == ["Steady heating 1", "Hot water 1"]
   expect tab.texts(css(".cycle .legend strong"))[0] == "15 Jan 2026"
   expect tab.texts(css(".account h4")) == ["06:00 to 06:10"]
@@ -146,7 +132,7 @@ test "a file's cycle has its true date and time" {
 }
 
 test "a gap splits a run, and is blank in every chart" {
-  tab = first_home_in(small_with([(2, "time", "2026-01-15 05:55")]))
+  tab = file_sheet(small_with([(2, "time", "2026-01-15 05:55")]))
   expect selected_kind(tab) == "Steady heating 2"
     and tab.texts(css(".account h4")) == ["05:55 to 06:00"]
   expect tab.texts(css("main .term.total dd")) == ["0.940 kWh"]
@@ -164,12 +150,12 @@ test "a gap splits a run, and is blank in every chart" {
   expect [1, 2].map(
     it => ["left", "width"].map(side => style_of(tab, ".day div:nth-of-type({it})", side))
   ) == [[24.65, 0.35], [25.35, 0.69]]
-  expect not home_tab("Åkervägen 15").is_visible("Blank where nothing was logged")
+  expect not sample_sheet("Åkervägen 15").is_visible("Blank where nothing was logged")
 }
 
 test "a run over midnight is two cycles, and each is drawn with its own day's readings" {
   changes = [(2, "time", "2026-01-14 23:55"), (3, "time", "2026-01-15 00:00"), (3, "water", "50")]
-  tab = first_home_in(small_with(changes))
+  tab = file_sheet(small_with(changes))
   expect selected_kind(tab) == "Steady heating 2"
     and tab.texts(css(".account h4")) == ["23:55 to 24:00"]
   expect tab.texts(css(".cycle .legend strong"))[0] == "14 Jan 2026"

@@ -1,7 +1,7 @@
 import test_tabs { BrowserTab, css, open_blank_tab, open_tab }
 
 import ../helpers/figures { cycles_where, kwh_of, metered_kwh, setting_parts, weather_parts }
-import ../helpers/screen { expect_breakdown, style_of }
+import ../helpers/screen { expect_breakdown, plain_texts, style_of }
 
 with test_tabs
 
@@ -11,9 +11,7 @@ fn point_at_degrees(tab: BrowserTab, degrees: Int) {
   tab.point_at(css(".chart"), box.width * (F64(degrees) + 22.5) / 38.0, box.height / 2.0)
 }
 
-fn brushed_weather(tab: BrowserTab) -> Text {
-  tab.texts(css(".brushes output"))[0].replace("\u{a0}", " ")
-}
+fn brushed_weather(tab: BrowserTab) -> Text { plain_texts(tab, ".brushes output")[0] }
 
 test "dragging across the weather, in either direction, redraws the breakdown" {
   tab = open_tab("/")
