@@ -1,19 +1,24 @@
 // Adding a file to the ones that are open.
 import test_tabs { BrowserTab, css, open_tab, wait }
 
-import ./helpers/cases { a_csv, b_csv, c_csv, file_of, fleet_file, small }
+import ./helpers/cases { a_csv, b_csv, c_csv, file_of, fleet_file, lulea_heating, small_csv }
 import ./helpers/screen { asks_for_file, heading, showing, sum_shown }
 import ./helpers/steps { add_readings, choose_file, open_file, search }
 
 with test_tabs
 
-const files = [("a.csv", a_csv), ("b.csv", b_csv), ("c.csv", c_csv)]
+table contents_of(name: Str) -> Str {
+  "a.csv" => a_csv
+  "b.csv" => b_csv
+  "c.csv" => c_csv
+  else    => panic("there's no such file")
+}
 
 // Opens the first, and adds the others.
-fn tab_of(order: [Int]) -> BrowserTab {
+fn tab_of(names: [Str]) -> BrowserTab {
   tab = open_tab("/")
-  for i, position in order {
-    (name, contents) = files[position]
+  for i, name in names {
+    contents = contents_of(name)
     if i == 0 { open_file(tab, name, contents) } else { add_readings(tab, name, contents) }
   }
 
@@ -30,7 +35,7 @@ fn has_mild_frost(tab: BrowserTab) -> Bool {
 }
 
 test "a home in two files is one home, and its run goes on from one into the other" {
-  tab = tab_of([0])
+  tab = tab_of(["a.csv"])
   expect showing(tab) == "0.335 kWh"
   expect tab.texts(css(".ranking .check")) == ["Heating curve", "Nothing stands out"]
 
@@ -49,16 +54,15 @@ test "a home in two files is one home, and its run goes on from one into the oth
 
 test "three files show the same figures in any order" {
   set_time_limit(120s)
-  tab = tab_of([0, 1, 2])
+  tab = tab_of(["a.csv", "b.csv", "c.csv"])
   expect heading(tab)
     == "a.csv, b.csv and c.csv have 3 homes and 8 readings, from 15 Jan 2026 to 1 Feb 2026."
   expect sum_shown(tab) == "0.835 + 0.145 + 0.000 + 0.010 = 0.990 kWh"
   expect tab.texts(css(".efficiencies dd"))[0] == "1.78"
   expect tab.texts(css("button.address")) == ["Storgatan 1", "Storgatan 1", "Kyrkogatan 2"]
 
-  for order in [[2, 1, 0], [1, 2, 0]] {
-    other = tab_of(order)
-    names = order.map(it => files[it].0)
+  for names in [["c.csv", "b.csv", "a.csv"], ["b.csv", "c.csv", "a.csv"]] {
+    other = tab_of(names)
     expect heading(other)
       == heading(tab).replace("a.csv, b.csv and c.csv", "{names[0]}, {names[1]} and {names[2]}")
     expect other.texts(css("main, .brushes")) == tab.texts(css("main, .brushes"))
@@ -67,7 +71,7 @@ test "three files show the same figures in any order" {
 
 // Mitt Rör sorts first, so Syd Energi gets another number in the address.
 test "adding keeps the brush and the ticks, and Back takes the file out again" {
-  tab = tab_of([0])
+  tab = tab_of(["a.csv"])
   tab.click("Syd Energi")
   brush_mild_frost(tab)
   expect showing(tab) == "0.135 kWh, Syd Energi"
@@ -90,7 +94,7 @@ test "adding keeps the brush and the ticks, and Back takes the file out again" {
 }
 
 test "a file that's been taken out is no part of what's added next" {
-  tab = tab_of([0, 1])
+  tab = tab_of(["a.csv", "b.csv"])
   tab.back()
   add_readings(tab, "c.csv", c_csv)
   expect heading(tab).starts_with("a.csv and c.csv have") and showing(tab) == "0.385 kWh"
@@ -99,7 +103,7 @@ test "a file that's been taken out is no part of what's added next" {
 }
 
 test "a file that disagrees with an earlier one changes nothing but the message" {
-  tab = tab_of([0])
+  tab = tab_of(["a.csv"])
   brush_mild_frost(tab)
   (screen, address) = (tab.screen(), tab.address())
 
@@ -124,9 +128,9 @@ test "a file that disagrees with an earlier one changes nothing but the message"
 }
 
 test "the limit on homes is for the files together" {
-  homes = List.filled_by(500, i => small[1].replace("Storgatan 1,Luleå", "Gatan {i},Lund"))
+  homes = List.filled_by(500, i => lulea_heating.replace("Storgatan 1,Luleå", "Gatan {i},Lund"))
   tab = open_tab("/")
-  open_file(tab, "full.csv", file_of(small[..1] + homes))
+  open_file(tab, "full.csv", file_of(homes))
   add_readings(tab, "c.csv", c_csv)
   expect tab.texts(css(".refusal li"))
     == ["Line 2: address and town make 501 homes, but the files together may have 500."]
@@ -136,7 +140,7 @@ test "the limit on homes is for the files together" {
 test "opening replaces every file, and a reload or a link asks for them again" {
   set_time_limit(120s)
   sentence = "Judged against example curves and house types."
-  tab = tab_of([0, 1, 2])
+  tab = tab_of(["a.csv", "b.csv", "c.csv"])
   expect tab.has_text(css(".masthead hgroup"), sentence)
   tab.click("Kyrkogatan 2")
   expect tab.has_text(css("dialog header"), sentence)
@@ -158,7 +162,7 @@ test "opening replaces every file, and a reload or a link asks for them again" {
 }
 
 test "what's ticked while a file is read is kept, and a home that's opened is closed" {
-  tab = tab_of([0])
+  tab = tab_of(["a.csv"])
   choose_file(tab, "c.csv", c_csv, is_adding: true)
   expect tab.is_disabled("Add readings")
   tab.click("Terraced")
@@ -171,7 +175,7 @@ test "what's ticked while a file is read is kept, and a home that's opened is cl
 }
 
 test "a file isn't added if Back leads to other readings while it's read" {
-  tab = tab_of([0, 2])
+  tab = tab_of(["a.csv", "c.csv"])
   choose_file(tab, "b.csv", b_csv, is_adding: true)
   tab.back()
   wait(1s)
@@ -199,7 +203,7 @@ test "files may have 500,000 readings together, and Back still takes each one ou
 const split_town = "Lulea\u{30a}"
 
 test "a home is the same however its å is stored, in a file and in a search" {
-  row = file_of(small[..2])
+  row = file_of([lulea_heating])
   tab = open_tab("/")
   open_file(tab, "first.csv", row)
   add_readings(tab, "copy.csv", row.replace("Luleå", split_town))
@@ -222,7 +226,7 @@ test "a search finds a name however it's stored and however it's typed" {
   tab = open_tab("/")
   for spellings in [["Йошкар", "И\u{306}ошкар"], ["かながわ", "かなか\u{3099}わ"]] {
     for stored in spellings {
-      open_file(tab, "two.csv", file_of(small).replace("Luleå", stored))
+      open_file(tab, "two.csv", small_csv.replace("Luleå", stored))
       for typed in spellings {
         search(tab, typed)
         expect tab.texts(css(".ranking .home small")) == ["{spellings[0]} · Terraced"]

@@ -1,7 +1,7 @@
 import random
 import test_tabs { css, open_tab }
 
-import ./helpers/cases { a_csv, b_csv, c_csv, file_of, small, small_with_four_faults }
+import ./helpers/cases { a_csv, b_csv, c_csv, file_of, small_csv, small_with_four_faults }
 import ./helpers/figures { cycles_where }
 import ./helpers/screen { expect_breakdown, numbers, style_of, watt_hours }
 import ./helpers/steps { add_readings, open_file }
@@ -71,11 +71,7 @@ test "a file's long names, its hours and a refusal aren't cut off" {
   set_time_limit(120s)
   long = "Värmepumpsinstallationsaktiebolagsvägen"
   tab = open_tab("/")
-  open_file(
-    tab,
-    "{long}_{long}.csv",
-    file_of(small).replace("Storgatan", long).replace("Norr", long),
-  )
+  open_file(tab, "{long}_{long}.csv", small_csv.replace("Storgatan", long).replace("Norr", long))
   open_file(tab, "{long}_{long}_2.csv", small_with_four_faults())
   tab.click("What goes in a file of readings")
   for width in [360, 660, 1000, 1089, 1100, 1280, 1600] {
@@ -135,7 +131,7 @@ test "files of extreme readings add up, and every home and kind of cycle can be 
     "9999-12-31 23:55",
   ]
   for seed in 0..25 {
-    var dice = random.new(seed), lines = small[..1].list(), used = 0
+    var dice = random.new(seed), rows = List<Text>(), used = 0
     for home in ["A,Lund,Syd,Terraced", "B,Lund,Norr,Low-energy"] {
       for start in times[dice.below(5)..] {
         cells = [
@@ -149,11 +145,11 @@ test "files of extreme readings add up, and every home and kind of cycle can be 
         ]
 
         used += cells[4..6].sum(it => it.to_int() else panic("it's a number"))
-        lines.push("{home},{start},{cells.join(",")}")
+        rows.push("{home},{start},{cells.join(",")}")
       }
     }
 
-    open_file(tab, "odd.csv", file_of(lines))
+    open_file(tab, "odd.csv", file_of(rows))
     [expected, settings, weather, other, metered] =
       watt_hours(tab, "main .term dd") else panic("no sum")
     expect expected + settings + weather + other == metered and 200 * (metered - used).abs() <= used

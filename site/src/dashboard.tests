@@ -1,7 +1,7 @@
 // Changing from one fleet to another.
 import test_tabs { css, open_tab, wait }
 
-import ./helpers/cases { file_of, small, small_with }
+import ./helpers/cases { lulea_heating, small_csv, small_with }
 import ./helpers/screen { asks_for_file, showing }
 import ./helpers/steps { choose_file, open_file, tab_with }
 
@@ -10,7 +10,7 @@ with test_tabs
 // Its installers come in the other order, so a brush that was carried over would pick the wrong
 // home.
 fn other_file() -> Text {
-  small_with([(2, "electricity", "260")]).replace("Norr", "Väst")
+  small_with([(lulea_heating, "electricity", "260")]).replace("Norr", "Väst")
 }
 
 test "a file opens unbrushed, Back undoes a tick, and a reload asks for the file" {
@@ -18,7 +18,7 @@ test "a file opens unbrushed, Back undoes a tick, and a reload asks for the file
   tab.click("Kottes VVS")
   tab.click("Åkervägen 15")
   tab.click("Close")
-  open_file(tab, "small.csv", file_of(small))
+  open_file(tab, "small.csv", small_csv)
   expect showing(tab) == "0.940 kWh" and tab.count(css("button.address")) == 2
 
   tab.click("Norr VVS")
@@ -34,7 +34,7 @@ test "a file opens unbrushed, Back undoes a tick, and a reload asks for the file
 
 test "a copied link has nothing of the file's, and brushes nothing in the sample" {
   set_time_limit(120s)
-  tab = tab_with(file_of(small))
+  tab = tab_with(small_csv)
   tab.click("Syd Energi")
   tab.click("1920s timber")
   tab.type("Warmest", "0")
@@ -56,7 +56,7 @@ test "Back and Forward show each fleet with its own brush and home" {
   kotte = showing(tab)
   expect first == "{kotte}, Åkervägen 15, Umeå"
 
-  open_file(tab, "small.csv", file_of(small))
+  open_file(tab, "small.csv", small_csv)
   tab.click("Norr VVS")
   open_file(tab, "small.csv", other_file())
   tab.click("Terraced")
@@ -83,7 +83,7 @@ test "Back and Forward show each fleet with its own brush and home" {
 test "a slider's moves in two fleets are two steps" {
   tab = open_tab("/")
   tab.type("Warmest", "0")
-  open_file(tab, "small.csv", file_of(small))
+  open_file(tab, "small.csv", small_csv)
   expect tab.value("Warmest") == "16"
   tab.type("Warmest", "-10")
   for warmest in ["-10", "16", "0"] {
@@ -93,7 +93,7 @@ test "a slider's moves in two fleets are two steps" {
 }
 
 test "a step from before a reload doesn't fit a file that's opened after it" {
-  tab = tab_with(file_of(small))
+  tab = tab_with(small_csv)
   tab.click("Norr VVS")
   tab.reload()
   open_file(tab, "small.csv", other_file())
@@ -106,7 +106,7 @@ test "a home that's opened while a file is read is closed, and a search is clear
   tab = open_tab("/")
   tab.type("Find a home", "Åkervägen")
   wait(1s)
-  choose_file(tab, "small.csv", file_of(small))
+  choose_file(tab, "small.csv", small_csv)
   tab.click("Åkervägen 15")
   expect tab.count(css("dialog")) == 1
   wait(1s)
@@ -114,7 +114,7 @@ test "a home that's opened while a file is read is closed, and a search is clear
 }
 
 test "a drag that's under way when the fleet changes is dropped" {
-  tab = tab_with(file_of(small))
+  tab = tab_with(small_csv)
   tab.point_at(css(".weather .chart"), 20.0, 20.0)
   tab.pointer_down()
   expect tab.texts(css("h3 output")) != ["All weather"]
@@ -126,7 +126,7 @@ test "a drag that's under way when the fleet changes is dropped" {
 test "the last choice wins over a file that's still being read" {
   tab = open_tab("/")
   choose_file(tab, "other.csv", other_file())
-  open_file(tab, "small.csv", file_of(small))
+  open_file(tab, "small.csv", small_csv)
   wait(1s)
   expect showing(tab) == "0.940 kWh"
 

@@ -1,6 +1,6 @@
 import random
 
-import ./helpers/cases { file_of, small }
+import ./helpers/cases { file_of }
 
 // Each file is read after the ones before it. It's none if any is refused.
 fn joined(files: [Text]) -> Frozen<Fleet>? {
@@ -40,7 +40,7 @@ fn Drawn.line(self) -> Text {
   "{home},{start},{job},-5,50,{@heat},{@electricity},{@backup},off"
 }
 
-fn drawn_file(drawn: [Drawn]) -> Text { file_of(small[..1] + drawn.map(it => it.line())) }
+fn drawn_file(drawn: [Drawn]) -> Text { file_of(drawn.map(it => it.line())) }
 
 test "files in any order come to the same as their rows pasted into one, or are refused as that is" (
   first: Drawn,

@@ -1,5 +1,7 @@
 import ../helpers/cases {
-  a_csv, b_csv, c_csv, file_of, small, small_from_a_spreadsheet, small_with, small_with_four_faults,
+  a_csv, b_csv, c_csv, file_of, header, lulea_heating, lulea_hot_water, lulea_still_heating,
+  lund_standby, lund_still_heating, small_csv, small_from_a_spreadsheet, small_rows, small_with,
+  small_with_four_faults,
 }
 
 // The reason, and then each bad line.
@@ -12,14 +14,14 @@ fn refusal_of(bytes: [u8], earlier: [EarlierFile] = [], limit: Int = most_readin
 }
 
 test "a spreadsheet's file has the same rows, in its own order" {
-  rows = read_rows(file_of(small))
+  rows = read_rows(small_csv)
   expect rows.size == 7 and read_rows(small_from_a_spreadsheet) == rows.reversed()
 }
 
 test "other columns are ignored, whatever they're called or hold" {
   for (heading, cell) in [(",a;b;c;d;e;f;g;h;i;j;k;l;m", ",;"), (",note,note,", ",\"1\n2\",,x")] {
-    lines = ["{small[0]}{heading}"] + small[1..].map(it => "{it}{cell}")
-    expect read_rows(file_of(lines)) == read_rows(file_of(small))
+    wider = file_of(small_rows.map(it => "{it}{cell}"), under: "{header}{heading}")
+    expect read_rows(wider) == read_rows(small_csv)
   }
 }
 
@@ -35,14 +37,14 @@ test "each bad line is listed, and a clash names the earlier line" {
 
 test "a file needs its header and a reading" {
   expect refusal_of("") == ["It's empty, with no header and no readings."]
-  expect refusal_of(file_of(small[..1])) == ["It has a header, but no readings."]
-  without_backup = small.map(line => {
+  expect refusal_of(file_of([])) == ["It has a header, but no readings."]
+  without_backup = small_csv.lines().map(line => {
     cells = line.split(',').list()
-    "{cells[..10].join(",")},{cells[11]}"
+    "{cells[..10].join(",")},{cells[11]}\n"
   })
 
-  expect refusal_of(file_of(without_backup))[1..] == ["1: The column backup is missing."]
-  expect refusal_of("\n{small[0]},heat")[1..] == ["2: The column heat is named more than once."]
+  expect refusal_of(without_backup.join(""))[1..] == ["1: The column backup is missing."]
+  expect refusal_of("\n{header},heat")[1..] == ["2: The column heat is named more than once."]
   expect refusal_of("address;town;\"installer")[1].starts_with("1: Column 3 can't be read")
 }
 
@@ -50,11 +52,12 @@ test "one bad cell refuses the file" {
   for (column, cell) in [
     ("time", "2026-02-30 06:00"), ("water", "55.25"), ("electricity", "-1"), ("backup", "10001"),
   ] {
-    [_, line] = refusal_of(small_with([(2, column, cell)])) else panic("one line is bad")
+    [_, line] =
+      refusal_of(small_with([(lulea_heating, column, cell)])) else panic("one line is bad")
     expect line.starts_with("2: {column} is “{cell}”, but must be")
   }
 
-  expect refusal_of(small_with([(2, "town", " ")]))[1..]
+  expect refusal_of(small_with([(lulea_heating, "town", " ")]))[1..]
     == ["2: town is blank, but must be a town's name."]
   expect refusal_of(small_from_a_spreadsheet.replace("-5,0;30", "-5.0;30"))[1]
     .ends_with("This file has semicolons and decimal commas.")
@@ -62,8 +65,10 @@ test "one bad cell refuses the file" {
 
 test "a line has all its faults, and a bad line can still be clashed with" {
   changes = [
-    (2, "heat", "x"), (3, "time", "2026-01-15 06:00"), (3, "house", "Low-energy"),
-    (3, "defrost", ""),
+    (lulea_heating, "heat", "x"),
+    (lulea_still_heating, "time", "2026-01-15 06:00"),
+    (lulea_still_heating, "house", "Low-energy"),
+    (lulea_still_heating, "defrost", ""),
   ]
   expect refusal_of(small_with(changes))[2..] == [
     "3: defrost is blank, but must be off, iced_coil or clear_coil. "
@@ -73,15 +78,14 @@ test "a line has all its faults, and a bad line can still be clashed with" {
 }
 
 test "a line whose cells can't be told apart names the column where it breaks" {
-  lines = [
-    small[0],
-    small[1].replace(",off", ""),
-    small[2].replace("-20", "-20,5"),
-    small[3].replace("Norr", "\"Norr"),
+  rows = [
+    lulea_heating.replace(",off", ""),
+    lulea_still_heating.replace("-20", "-20,5"),
+    lulea_hot_water.replace("Norr", "\"Norr"),
   ]
   expect refusal_of(concat([
-    file_of(lines),
-    small[4].replace("Lund", "Lule").bytes.replace("Lule", [u8(0xe5)]),
+    file_of(rows),
+    lund_standby.replace("Lund", "Lule").bytes.replace("Lule", [u8(0xe5)]),
   ]))[1..]
     == [
       "2: defrost is missing. The line has 11 cells, but the header has 12.",
@@ -92,7 +96,7 @@ test "a line whose cells can't be told apart names the column where it breaks" {
 }
 
 test "only the first ten bad lines are listed" {
-  listed = refusal_of(file_of(small[..2] + [""] + List.filled(30, small[1])))
+  listed = refusal_of(file_of([lulea_heating, ""] + List.filled(30, lulea_heating)))
   expect listed[0] == "These are its first ten bad lines."
   expect listed[1..]
     == List.filled_by(10, i => "{i + 4}: time is the same as on line 2, for the same home.")
@@ -100,9 +104,9 @@ test "only the first ten bad lines are listed" {
 
 fn many(homes: Int, installers: Int) -> Text {
   file_of(
-    small[..1] + List.filled_by(
+    List.filled_by(
       homes,
-      i => small[1].replace("Storgatan 1", "Gatan {i}").replace("Norr", "{i % installers}"),
+      i => lulea_heating.replace("Storgatan 1", "Gatan {i}").replace("Norr", "{i % installers}"),
     )
   )
 }
@@ -114,8 +118,8 @@ test "a file may reach its limits, and no further" {
   expect refusal_of(many(60, 51))[1..]
     == ["52: installer makes 51 installers, but a file may have 50."]
 
-  expect most_readings == 500_000 and refusal_of(file_of(small), limit: 7).is_empty()
-  expect refusal_of(file_of(small), limit: 6)
+  expect most_readings == 500_000 and refusal_of(small_csv, limit: 7).is_empty()
+  expect refusal_of(small_csv, limit: 6)
     == ["It has too many readings.", "8: It makes 7 readings, but a file may have 6."]
 }
 
@@ -123,16 +127,15 @@ fn accepted(name: Str, bytes: [u8]) -> EarlierFile { EarlierFile { name, rows: r
 
 test "a clash with an earlier file names the first that it's with" {
   earlier = [accepted("c.csv", c_csv), accepted("a.csv", a_csv), accepted("b.csv", b_csv)]
-  lines = [
-    small[0],
-    small[1],
-    small[2],
-    small[6].replace("06:10", "07:00").replace("Syd Energi", "Norr VVS"),
-    small[6].replace("06:10", "07:05").replace("1920s timber", "Terraced"),
-    small[6].replace("06:10", "07:05"),
-    small[6].replace("06:10", "07:10"),
+  rows = [
+    lulea_heating,
+    lulea_still_heating,
+    lund_still_heating.replace("06:10", "07:00").replace("Syd Energi", "Norr VVS"),
+    lund_still_heating.replace("06:10", "07:05").replace("1920s timber", "Terraced"),
+    lund_still_heating.replace("06:10", "07:05"),
+    lund_still_heating.replace("06:10", "07:10"),
   ]
-  expect refusal_of(file_of(lines), earlier: earlier) == [
+  expect refusal_of(file_of(rows), earlier: earlier) == [
     "It has 5 bad lines.",
     "2: time is the same as in a.csv, for the same home.",
     "3: time is the same as in b.csv, for the same home.",
@@ -143,7 +146,7 @@ test "a clash with an earlier file names the first that it's with" {
 }
 
 test "a file that's added needs a reading of its own" {
-  expect refusal_of(file_of(small[..1]), earlier: [accepted("a.csv", a_csv)])
+  expect refusal_of(file_of([]), earlier: [accepted("a.csv", a_csv)])
     == ["It has a header, but no readings."]
 }
 
@@ -191,7 +194,7 @@ fn Drawn.is_bad_after(self, before: [Drawn]) -> Bool {
   @slip == 3 or differs or earlier.any(other => other.minute == @minute)
 }
 
-fn drawn_file(drawn: [Drawn]) -> Text { file_of(small[..1] + drawn.map(it => it.line())) }
+fn drawn_file(drawn: [Drawn]) -> Text { file_of(drawn.map(it => it.line())) }
 
 // `before` has the lines of the `earlier` files.
 fn expect_bad_lines(drawn: [Drawn], before: [Drawn], earlier: [EarlierFile]) {
@@ -235,8 +238,16 @@ test "an address, a town or an installer is the same however its accents are sto
       ("Rör é", "Ro\u{308}r e\u{301}"),
       ("Việt", "Vie\u{302}\u{323}t"),
     ] {
-      plain = small_with([(2, column, whole), (3, column, whole), (4, column, whole)])
-      mixed = small_with([(2, column, split), (3, column, whole), (4, column, split)])
+      plain = small_with([
+        (lulea_heating, column, whole),
+        (lulea_still_heating, column, whole),
+        (lulea_hot_water, column, whole),
+      ])
+      mixed = small_with([
+        (lulea_heating, column, split),
+        (lulea_still_heating, column, whole),
+        (lulea_hot_water, column, split),
+      ])
       expect refusal_of(mixed).is_empty() and read_rows(mixed) == read_rows(plain)
       expect refusal_of(mixed, earlier: [accepted("x.csv", plain)])[1]
         == "2: time is the same as in x.csv, for the same home."
@@ -246,6 +257,6 @@ test "an address, a town or an installer is the same however its accents are sto
 
 test "any other difference in spelling makes another town" {
   towns = ["Luleå", "Lulea", "luleå", "Luleä", "\u{ff2c}uleå"]
-  rows = read_rows(file_of(small[..1] + towns.map(it => small[1].replace("Luleå", it))))
+  rows = read_rows(file_of(towns.map(it => lulea_heating.replace("Luleå", it))))
   expect rows.map(it => it.home.town) == towns.map(it => Text(it))
 }

@@ -1,6 +1,6 @@
 import test_tabs { BrowserTab, becomes_true, css, open_blank_tab, open_tab, wait }
 
-import ../helpers/cases { file_of, small }
+import ../helpers/cases { file_of, lulea_heating, lund_heating }
 import ../helpers/figures { cycles_where, heat_kwh, kwh_of, metered_kwh, setting_parts }
 import ../helpers/screen { read_across, read_off, style_of }
 import ../helpers/steps { tab_with }
@@ -39,9 +39,8 @@ test "a dot has its setting's color, and opens its home" {
 
 test "what has no efficiency isn't drawn as if it were zero" {
   tab = tab_with(file_of([
-    small[0],
-    small[1].replace(",310,200,", ",9000,1,"),
-    small[5].replace(",320,130,", ",320,0,"),
+    lulea_heating.replace(",310,200,", ",9000,1,"),
+    lund_heating.replace(",320,130,", ",320,0,"),
   ]))
   expect tab.count(css(".drop")) == 1
   expect tab.attribute(css(".drop"), "data-tip")

@@ -1,6 +1,6 @@
 import test_tabs { BrowserTab, css, open_tab }
 
-import ../helpers/cases { file_of, home_file, small }
+import ../helpers/cases { home_file, small_csv }
 import ../helpers/figures { cycles_where }
 import ../helpers/screen { expect_breakdown, plain_texts, sum_shown }
 import ../helpers/steps { file_sheet, open_home, sample_sheet, tab_with }
@@ -101,7 +101,7 @@ test "the advice's kWh, share and kronor are the advised setting's alone" {
 }
 
 test "a file's kronor are for the logged days, and nothing speaks of a season" {
-  tab = tab_with(file_of(small))
+  tab = tab_with(small_csv)
   expect plain_texts(tab, ".finding")[0].contains("or under 10 kr on the logged days.")
   expect not tab.screen().contains("season")
 

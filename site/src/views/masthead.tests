@@ -1,7 +1,8 @@
 import test_tabs { css, open_tab, wait }
 
 import ../helpers/cases {
-  file_of, fleet_file, small, small_from_a_spreadsheet, small_with, small_with_four_faults,
+  file_of, fleet_file, header, lulea_hot_water, lund_heating, lund_standby, lund_standby_again,
+  small_csv, small_from_a_spreadsheet, small_with, small_with_four_faults,
 }
 import ../helpers/screen { heading, sum_shown }
 import ../helpers/steps { choose_file, open_file, tab_with }
@@ -9,7 +10,7 @@ import ../helpers/steps { choose_file, open_file, tab_with }
 with test_tabs
 
 test "a file's readings take the sample's place, however it's written" {
-  for contents in [file_of(small), small_from_a_spreadsheet] {
+  for contents in [small_csv, small_from_a_spreadsheet] {
     tab = tab_with(contents)
     expect heading(tab) == "small.csv has 2 homes and 7 readings, from 15 Jan 2026."
     expect sum_shown(tab) == "0.785 + 0.145 + 0.000 + 0.010 = 0.940 kWh"
@@ -33,7 +34,8 @@ test "the page says that it's reading, and then doesn't call the readings made u
   tab = open_tab("/")
   expect tab.screen().contains("made-up")
   choose_file(tab, "winter.csv", small_with([
-    (4, "time", "2025-12-31 23:55"), (6, "time", "2026-03-01 00:00"),
+    (lulea_hot_water, "time", "2025-12-31 23:55"),
+    (lund_heating, "time", "2026-03-01 00:00"),
   ]))
   expect tab.is_visible("Reading winter.csv…")
 
@@ -43,7 +45,7 @@ test "the page says that it's reading, and then doesn't call the readings made u
 }
 
 test "a run beside a gap isn't short" {
-  tab = tab_with(small_with([(8, "time", "2026-01-15 06:20")]))
+  tab = tab_with(small_with([(lund_standby_again, "time", "2026-01-15 06:20")]))
   expect sum_shown(tab) == "0.785 + 0.085 + 0.000 + 0.070 = 0.940 kWh"
   expect tab.texts(css(".part-unexplained .amount")) == ["0.060"]
   expect tab.texts(css(".ranking .amount")) == ["0.085", "0"]
@@ -51,7 +53,7 @@ test "a run beside a gap isn't short" {
 }
 
 test "a refused file changes nothing but the message" {
-  tab = tab_with(file_of(small))
+  tab = tab_with(small_csv)
   tab.click("Syd Energi")
   tab.type("Find a home", "Lund")
   wait(1s)
@@ -74,12 +76,12 @@ test "a refused file changes nothing but the message" {
 test "a file that's been mended can be chosen again, and its refusal goes" {
   tab = tab_with("")
   expect tab.has_text(css(".refusal"), "It's empty") and sum_shown(tab).ends_with("= 39,110 kWh")
-  open_file(tab, "small.csv", file_of(small))
+  open_file(tab, "small.csv", small_csv)
   expect tab.count(css(".refusal")) == 0 and sum_shown(tab).ends_with("= 0.940 kWh")
 }
 
 test "a file of one reading that used nothing is shown, and so is its home" {
-  tab = tab_with(file_of([small[0], small[4].replace(",0,5,0,", ",0,0,0,")]))
+  tab = tab_with(file_of([lund_standby.replace(",0,5,0,", ",0,0,0,")]))
   expect heading(tab) == "small.csv has 1 home and 1 reading, from 15 Jan 2026."
   expect sum_shown(tab) == "0.000 + 0.000 + 0.000 + 0.000 = 0.000 kWh"
   expect tab.texts(css(".efficiencies dd")) == ["–", "–"]
@@ -91,7 +93,7 @@ test "a file of one reading that used nothing is shown, and so is its home" {
 test "the page explains each column of a file" {
   tab = open_tab("/")
   tab.click("What goes in a file of readings")
-  expect tab.texts(css(".file-help dt")).join(",") == small[0]
+  expect tab.texts(css(".file-help dt")).join(",") == header
   expect tab.texts(css(".file-help dd"))[5]
     == "What the pump was doing. Give rooms, hot_water or standby."
   expect tab.has_text(css(".file-help"), "500,000 readings, 500 homes and 50 installers")

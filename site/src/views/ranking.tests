@@ -1,6 +1,6 @@
 import test_tabs { BrowserTab, css, open_tab }
 
-import ../helpers/cases { file_of, small }
+import ../helpers/cases { file_of, lund_standby, small_csv, small_rows }
 import ../helpers/figures { heat_kwh, kwh_of, metered_kwh, setting_parts, watt_hours_of }
 import ../helpers/screen { numbers, style_of }
 import ../helpers/steps { search, tab_with }
@@ -192,13 +192,13 @@ test "whatever words a row shows find just the homes that show them" {
 // Lund has an hour more in colder weather, and Luleå is the first home in the file and by name.
 test "a file's homes each show all their hours logged, whatever the brush" {
   expect open_tab("/").count(css(".hours")) == 0
-  expect tab_with(file_of(small)).texts(css(".hours")) == ["0.3", "0.3"]
+  expect tab_with(small_csv).texts(css(".hours")) == ["0.3", "0.3"]
 
   cold = List.filled_by(
     12,
-    i => small[4].replace("06:00,standby,-5", "09:{(5 * i).zero_pad(2)},standby,-15"),
+    i => lund_standby.replace("06:00,standby,-5", "09:{(5 * i).zero_pad(2)},standby,-15"),
   )
-  tab = tab_with(file_of(small + cold))
+  tab = tab_with(file_of(small_rows + cold))
   expect tab.texts(css(".hours")) == ["0.3", "1.3"]
   tab.type("Coldest", "-10")
   expect tab.texts(css(".hours")) == ["1.3"]

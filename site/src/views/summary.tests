@@ -1,7 +1,7 @@
 // What the page says of readings that don't fit the curves.
 import test_tabs { BrowserTab, css, open_tab }
 
-import ../helpers/cases { file_of, home_file, small }
+import ../helpers/cases { file_of, home_file }
 import ../helpers/screen { style_of }
 import ../helpers/steps { open_file, search, tab_with }
 
@@ -50,7 +50,6 @@ test "a pump that far beats its curve is promised nothing, and keeps its loss an
 
 // A is only broken at -5 °C, B is sound, and C's water is too hot.
 const three_homes = file_of([
-  small[0],
   "A,Lund,Syd,1920s timber,2026-01-15 06:00,rooms,-5,35,200,190,0,off",
   "A,Lund,Syd,1920s timber,2026-01-15 12:00,rooms,5,25,560,100,0,off",
   "B,Lund,Syd,1920s timber,2026-01-15 06:00,rooms,-5,35,640,200,0,off",

@@ -1,6 +1,6 @@
 import test_tabs { BrowserTab, css, open_tab }
 
-import ../helpers/cases { file_of, small, small_with }
+import ../helpers/cases { lulea_heating, lulea_still_heating, small_csv, small_with }
 import ../helpers/figures { cycles_where }
 import ../helpers/screen { number_in, numbers, plain_texts, read_off, shape_number, style_of }
 import ../helpers/steps { file_sheet, open_home, sample_sheet }
@@ -124,7 +124,7 @@ test "the next home doesn't keep the last one's tab" {
 }
 
 test "a file's cycle has its true date and time" {
-  tab = file_sheet(file_of(small))
+  tab = file_sheet(small_csv)
   expect tab.texts(css("[role=tab]")) == ["Steady heating 1", "Hot water 1"]
   expect tab.texts(css(".cycle .legend strong"))[0] == "15 Jan 2026"
   expect tab.texts(css(".account h4")) == ["06:00 to 06:10"]
@@ -132,7 +132,7 @@ test "a file's cycle has its true date and time" {
 }
 
 test "a gap splits a run, and is blank in every chart" {
-  tab = file_sheet(small_with([(2, "time", "2026-01-15 05:55")]))
+  tab = file_sheet(small_with([(lulea_heating, "time", "2026-01-15 05:55")]))
   expect selected_kind(tab) == "Steady heating 2"
     and tab.texts(css(".account h4")) == ["05:55 to 06:00"]
   expect tab.texts(css("main .term.total dd")) == ["0.940 kWh"]
@@ -154,7 +154,11 @@ test "a gap splits a run, and is blank in every chart" {
 }
 
 test "a run over midnight is two cycles, and each is drawn with its own day's readings" {
-  changes = [(2, "time", "2026-01-14 23:55"), (3, "time", "2026-01-15 00:00"), (3, "water", "50")]
+  changes = [
+    (lulea_heating, "time", "2026-01-14 23:55"),
+    (lulea_still_heating, "time", "2026-01-15 00:00"),
+    (lulea_still_heating, "water", "50"),
+  ]
   tab = file_sheet(small_with(changes))
   expect selected_kind(tab) == "Steady heating 2"
     and tab.texts(css(".account h4")) == ["23:55 to 24:00"]
