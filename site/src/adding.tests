@@ -1,9 +1,9 @@
 // Adding a file to the ones that are open.
 import test_tabs { BrowserTab, css, open_tab, wait }
 
-import ./helpers/cases { a_csv, b_csv, c_csv, file_of, fleet_file, lulea_heating, small_csv }
+import ./helpers/cases { a_csv, b_csv, c_csv, file_of, fleet_file, lulea_heating }
 import ./helpers/screen { asks_for_file, heading, showing, sum_shown }
-import ./helpers/steps { add_readings, choose_file, open_file, search }
+import ./helpers/steps { add_readings, choose_file, open_file }
 
 with test_tabs
 
@@ -200,9 +200,8 @@ test "files may have 500,000 readings together, and Back still takes each one ou
   }
 }
 
-const split_town = "Lulea\u{30a}"
-
-test "a home is the same however its å is stored, in a file and in a search" {
+test "a home is the same however its å is stored in each file" {
+  split_town = "Lulea\u{30a}"
   row = file_of([lulea_heating])
   tab = open_tab("/")
   open_file(tab, "first.csv", row)
@@ -214,23 +213,4 @@ test "a home is the same however its å is stored, in a file and in a search" {
   add_readings(tab, "later.csv", row.replace("Luleå", split_town).replace("06:00", "06:05"))
   expect heading(tab) == "first.csv and later.csv have 1 home and 2 readings, from 15 Jan 2026."
   expect showing(tab) == "0.400 kWh"
-  for town in ["Luleå", split_town] {
-    search(tab, town)
-    expect tab.texts(css(".ranking .home small")) == ["Luleå · Terraced"]
-  }
-}
-
-// A search ignores most accents, but in these names they're part of the spelling.
-test "a search finds a name however it's stored and however it's typed" {
-  set_time_limit(120s)
-  tab = open_tab("/")
-  for spellings in [["Йошкар", "И\u{306}ошкар"], ["かながわ", "かなか\u{3099}わ"]] {
-    for stored in spellings {
-      open_file(tab, "two.csv", small_csv.replace("Luleå", stored))
-      for typed in spellings {
-        search(tab, typed)
-        expect tab.texts(css(".ranking .home small")) == ["{spellings[0]} · Terraced"]
-      }
-    }
-  }
 }

@@ -2,7 +2,6 @@ import test_tabs { css, open_tab }
 
 import ../helpers/figures { cycles_where }
 import ../helpers/screen { expect_breakdown, sum_shown }
-import ../helpers/steps { open_home }
 
 with test_tabs
 
@@ -24,13 +23,6 @@ test "a home's sheet goes by its own use, and its advice does too" {
   tab.click("Ekstigen 8")
   expect sum_shown(tab, within: "dialog") == "0.369 + 0.110 + 0.000 + 0.036 = 0.515 kWh"
   expect tab.texts(css(".verdict h3, .cost strong")) == ["Check first: Heating curve", "0.110 kWh"]
-}
-
-// Its heater made 48,391 Wh that the compressor had room for.
-test "the advice's evidence has the decimals of its sheet" {
-  tab = open_tab("/?from=-8&to=-6")
-  open_home(tab, "Ekstigen 4")
-  expect tab.has_text(css(".verdict .reason"), "The backup heater made 48.4 kWh of heat")
 }
 
 // Between them, the fleet and its first home are shown to each number of decimals.

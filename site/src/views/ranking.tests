@@ -1,9 +1,11 @@
 import test_tabs { BrowserTab, css, open_tab }
 
-import ../helpers/cases { file_of, lund_standby, small_csv, small_rows }
+import ../helpers/cases {
+  file_of, lulea_heating, lulea_still_heating, lund_standby, small_csv, small_rows,
+}
 import ../helpers/figures { heat_kwh, kwh_of, metered_kwh, setting_parts, watt_hours_of }
-import ../helpers/screen { numbers, style_of }
-import ../helpers/steps { search, tab_with }
+import ../helpers/screen { heading, numbers, style_of }
+import ../helpers/steps { add_readings, open_file, search, tab_with }
 import ../sample/fleet
 
 with test_tabs
@@ -185,6 +187,32 @@ test "whatever words a row shows find just the homes that show them" {
       }
 
       expect addresses(tab) == showing
+    }
+  }
+}
+
+test "a search finds a home once, though two files store its å in two ways" {
+  split_town = "Lulea\u{30a}"
+  tab = tab_with(file_of([lulea_heating]))
+  add_readings(tab, "later.csv", file_of([lulea_still_heating.replace("Luleå", split_town)]))
+  expect heading(tab).contains("1 home and 2 readings")
+  for town in ["Luleå", split_town] {
+    search(tab, town)
+    expect tab.texts(css(".ranking .home small")) == ["Luleå · Terraced"]
+  }
+}
+
+// A search ignores most accents, but in these names they're part of the spelling.
+test "a search finds a name however it's stored and however it's typed" {
+  set_time_limit(120s)
+  tab = open_tab("/")
+  for spellings in [["Йошкар", "И\u{306}ошкар"], ["かながわ", "かなか\u{3099}わ"]] {
+    for stored in spellings {
+      open_file(tab, "two.csv", small_csv.replace("Luleå", stored))
+      for typed in spellings {
+        search(tab, typed)
+        expect tab.texts(css(".ranking .home small")) == ["{spellings[0]} · Terraced"]
+      }
     }
   }
 }
