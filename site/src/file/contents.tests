@@ -255,7 +255,7 @@ test "an address, a town or an installer is the same however its accents are sto
   }
 }
 
-test "any other difference in spelling makes another town" {
+test "a town that's spelled with another letter, case or width is another town" {
   towns = ["Luleå", "Lulea", "luleå", "Luleä", "\u{ff2c}uleå"]
   rows = read_rows(file_of(towns.map(it => lulea_heating.replace("Luleå", it))))
   expect rows.map(it => it.home.town) == towns.map(it => Text(it))

@@ -25,7 +25,7 @@ test "a misplaced quote spoils just its own line" {
     == ["1 broken at 1", "2 broken at 0", "3 broken at 1", "4 l|m", "5 broken at 1", "6 p|q"]
 }
 
-test "so does a letter that isn't UTF-8" {
+test "a letter that isn't UTF-8 spoils just its own line" {
   expect listed(concat(["a,Lule", [u8(0xe5)], ",b\nc,d\n"])) == ["1 broken at 1", "2 c|d"]
 }
 

@@ -70,7 +70,7 @@ test "any day has the model's figures, to the watt-hour" (
   expect judge_day(day, house).map(account_of) == model.accounts(without_gaps(day), house)
 }
 
-test "so has each day of up to seven readings, whatever the order of its jobs" {
+test "each day of up to seven readings has the model's figures, whatever the order of its jobs" {
   pump = Energy { heat: 300, electricity: 150 }
   for size in 0..=7 {
     for order in 0..3.pow(size) {
@@ -96,7 +96,7 @@ fn judge_with_gaps(day: [Reading?], house: House) -> List<Account> {
   HomeLog(home, stretches_of(log)).cycles.map(account_of)
 }
 
-test "so has any day with gaps" (
+test "any day with gaps has the model's figures" (
   stretches: List<(Job, List<Sample>)>,
   gaps: List<Slot>,
   house: House,
@@ -108,7 +108,7 @@ test "so has any day with gaps" (
   expect judge_with_gaps(day, house) == model.accounts(day, house)
 }
 
-test "and each day of six places, whatever the order of its jobs and gaps" {
+test "each day of six places has the model's figures, whatever the order of its jobs and gaps" {
   pump = Energy { heat: 300, electricity: 150 }
   for order in 0..4.pow(6) {
     day = List.filled_by(6, i => {

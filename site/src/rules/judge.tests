@@ -33,7 +33,7 @@ test "a run of room heating is split as it is by hand" {
   ]
 }
 
-test "the same readings for hot water are held to the hot water curve, which gives 2.30" {
+test "a run of hot water is held to the hot water curve, which gives 2.30" {
   expect named_amounts(Cycle { ..hot_run, job: :hot_water }, :modern) == [
     (:tank_boost, 1300 - 565),
     (:needless_defrost, 220 + 226),

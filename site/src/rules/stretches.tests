@@ -12,6 +12,6 @@ test "one missing reading ends a stretch" {
   expect split([(0, 72), (0, 73), (0, 75)]) == [(0, 72, 74), (0, 75, 76)]
 }
 
-test "so does midnight, and a gap of just a day" {
+test "midnight ends a stretch, and so does a gap of just a day" {
   expect split([(-1, 287), (0, 0), (0, 1), (1, 2)]) == [(-1, 287, 288), (0, 0, 2), (1, 2, 3)]
 }

@@ -173,12 +173,12 @@ test "wherever a dot shows, the pointer is on its home" {
   expect_pointer_on_each_dot("/", 1400)
 }
 
-test "and on a phone, in mild weather" {
+test "wherever a dot shows on a phone in mild weather, the pointer is on its home" {
   set_time_limit(120s)
   expect_pointer_on_each_dot("/?from=0&to=16", 390)
 }
 
-test "and under a narrow brush, where the homes' weather is much alike" {
+test "wherever a dot shows among homes whose weather is much alike, the pointer is on its home" {
   set_time_limit(120s)
   expect_pointer_on_each_dot("/?from=-4&to=0", 1400)
 }

@@ -24,7 +24,7 @@ test "a loss of more than the bill is in kWh in the headline, and has no share e
 }
 
 // Making the 100 Wh again takes 18 more, on top of the 80 that were metered.
-test "so is a loss to the weather" {
+test "a loss to the weather of more than the bill is in kWh, and has no share" {
   tab = file_sheet(home_file(["06:00,rooms,5,25,-100,80,0,iced_coil"]))
   expect sentences(tab) == [
     "In 1 home, bad settings wasted 0% of the electricity, or about 0 kr on the logged days. "
@@ -48,7 +48,7 @@ test "nothing is a share of a bill of nothing" {
   ]
 }
 
-test "nor of defrosts that used nothing" {
+test "the timer's reason gives no share of defrosts that used nothing" {
   tab = file_sheet(home_file(["06:00,rooms,5,25,-100,0,250,clear_coil"]))
   expect sentences(tab)[1].starts_with("The pump defrosted a coil with no ice. Switch")
 }

@@ -64,7 +64,7 @@ test "a cycle's account and its place in the day match its readings" {
   expect tab.count(css(".day span")) == 6 and tab.count(css(".day .hot-water")) == 2
 }
 
-test "the charts draw that cycle's readings, from midnight to a quarter of an hour after it" {
+test "the charts draw a cycle's readings, from midnight to a quarter of an hour after it" {
   tab = sample_sheet("Åkervägen 15")
   shown = fleet.readings_of(akervagen, 5)[0..78].list()
 

@@ -35,7 +35,7 @@ test "overheated water is shown against what the house needs" {
   ]
 }
 
-test "each of the other settings comes with its own evidence" {
+test "the heater, the timer, the gap and the boost each come with their own evidence" {
   expect verdict(sample_sheet("Ekstigen 4"))[1].starts_with(
     "The backup heater made 165 kWh of heat that the cold didn't call for, on the logged days."
   )
