@@ -1,7 +1,7 @@
 // Adding a file to the ones that are open.
 import test_tabs { BrowserTab, css, open_tab, wait }
 
-import ./helpers/cases { a_csv, b_csv, c_csv, file_of, fleet_file, lulea_heating }
+import ./helpers/cases { a_csv, b_csv, c_csv, file_of, fleet_file, lulea_heating, steady_rows }
 import ./helpers/screen { asks_for_file, heading, showing, sum_shown }
 import ./helpers/steps { add_readings, choose_file, open_file }
 
@@ -125,6 +125,25 @@ test "a file that disagrees with an earlier one changes nothing but the message"
     == "Line 2: time is the same as in b.csv, for the same home."
   tab.back()
   expect showing(tab) == "0.135 kWh" and has_mild_frost(tab)
+}
+
+test "a week's export is refused if it shares its first reading with the last one's" {
+  set_time_limit(120s)
+  tab = open_tab("/")
+  open_file(tab, "week1.csv", file_of(steady_rows(5, 2017)))
+  expect heading(tab) == "week1.csv has 1 home and 2,017 readings, from 5 Jan 2026 to 12 Jan 2026."
+  expect showing(tab) == "202 kWh"
+
+  second_week = steady_rows(12, 2016)
+  add_readings(tab, "week2.csv", file_of(second_week))
+  expect tab.texts(css(".refusal li"))
+    == ["Line 2: time is the same as in week1.csv, for the same home."]
+  expect showing(tab) == "202 kWh"
+
+  add_readings(tab, "week2.csv", file_of(second_week[1..]))
+  expect heading(tab)
+    == "week1.csv and week2.csv have 1 home and 4,032 readings, from 5 Jan 2026 to 18 Jan 2026."
+  expect showing(tab) == "403 kWh"
 }
 
 test "the limit on homes is for the files together" {

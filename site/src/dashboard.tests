@@ -1,8 +1,8 @@
 // Changing from one fleet to another.
-import test_tabs { css, open_tab, wait }
+import test_tabs { BrowserTab, css, open_tab, wait }
 
-import ./helpers/cases { lulea_heating, small_csv, small_with }
-import ./helpers/screen { asks_for_file, showing }
+import ./helpers/cases { file_of, fleet_file, lulea_heating, lund_heating, small_csv, small_with }
+import ./helpers/screen { asks_for_file, heading, showing }
 import ./helpers/steps { choose_file, open_file, tab_with }
 
 with test_tabs
@@ -135,4 +135,31 @@ test "the last choice wins over a file that's still being read" {
   expect tab.is_focused("Open readings")
   wait(1s)
   expect showing(tab) == "39,110 kWh" and tab.address() == "/"
+}
+
+// Opens this, a file of 500,000 readings and one of a single reading, and then goes Back twice.
+fn back_at_first_of_three(first: Str) -> BrowserTab {
+  tab = open_tab("/")
+  open_file(tab, "first.csv", first)
+  open_file(tab, "second.csv", fleet_file(0, 1000))
+  open_file(tab, "third.csv", file_of([lund_heating]))
+  expect heading(tab).starts_with("third.csv has 1 home and 1 reading,")
+  tab.back()
+  expect heading(tab).starts_with("second.csv has 500 homes and 500,000 readings,")
+  tab.back()
+  tab
+}
+
+test "the oldest file is forgotten when there would be 1,000,001 readings in memory" {
+  set_time_limit(600s)
+  tab = back_at_first_of_three(fleet_file(0, 1000))
+  expect showing(tab) == "39,110 kWh" and asks_for_file(tab)
+}
+
+test "no file is forgotten with 1,000,000 readings in memory" {
+  set_time_limit(600s)
+  without_last_row = fleet_file(0, 1000).trim().cut_last('\n').0
+  tab = back_at_first_of_three(without_last_row)
+  expect heading(tab).starts_with("first.csv has 500 homes and 499,999 readings,")
+  expect not asks_for_file(tab)
 }

@@ -3,7 +3,7 @@ import test_tabs { css, open_tab, wait }
 
 import ./helpers/cases {
   file_of, fleet_file, lund_standby, lund_standby_again, small_csv, small_from_a_spreadsheet,
-  small_with, small_with_four_faults,
+  small_with, small_with_four_faults, steady_rows,
 }
 import ./helpers/screen { heading, sum_shown }
 import ./helpers/steps { open_file, tab_with }
@@ -58,6 +58,21 @@ test "a refused file changes nothing but the message" {
   expect tab.screen() == screen and tab.address() == address
   tab.back()
   expect sum_shown(tab).ends_with("= 0.940 kWh")
+}
+
+test "a time that's given twice is found, though a week's readings come between" {
+  week = steady_rows(5, 2017)
+  expect tab_with(file_of(week + week[..1])).texts(css(".refusal li"))
+    == ["Line 2019: time is the same as on line 2, for the same home."]
+}
+
+test "a line that has a bad cell and passes two limits is told all three, in order" {
+  one_more = "500,Lund,50,Terraced,2026-01-10 00:00,cooling,0,40,1,1,0,off"
+  expect tab_with(fleet_file(0, 1) + one_more).texts(css(".refusal li")) == [
+    "Line 502: job is “cooling”, but must be rooms, hot_water or standby. "
+      + "installer makes 51 installers, but a file may have 50. "
+      + "address and town make 501 homes, but a file may have 500.",
+  ]
 }
 
 test "a file that's been mended can be chosen again, and its refusal goes" {

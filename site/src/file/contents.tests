@@ -102,6 +102,19 @@ test "only the first ten bad lines are listed" {
     == List.filled_by(10, i => "{i + 4}: time is the same as on line 2, for the same home.")
 }
 
+test "the line that passes the limit on readings is listed last, and may be the tenth" {
+  repeated = file_of(List.filled(30, lulea_heating))
+  for (limit, reason) in [
+    (9, "It has too many readings."),
+    (10, "These are its first ten bad lines."),
+  ] {
+    listed = refusal_of(repeated, limit: limit)
+    expect listed.size == limit + 1 and listed[0] == reason
+    expect listed.last()
+      == "{limit + 2}: It makes {limit + 1} readings, but a file may have {limit}."
+  }
+}
+
 fn many(homes: Int, installers: Int) -> Text {
   file_of(
     List.filled_by(

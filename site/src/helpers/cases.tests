@@ -106,3 +106,11 @@ pub fn fleet_file(from: Int, to: Int, backup: Int = 0) -> Text {
 
   text
 }
+
+// One home's steady heating, in this many readings from the start of a day in January.
+pub fn steady_rows(day: Int, count: Int) -> List<Text> {
+  List.filled_by(count, slot => {
+    start = "2026-01-{(day + slot / 288).zero_pad(2)} {format.clock(slot % 288)}"
+    "Storgatan 1,Lund,Syd Energi,1920s timber,{start},rooms,-5,35,320,100,0,off"
+  })
+}

@@ -3,7 +3,7 @@ import test_tabs { BrowserTab, becomes_true, css, open_blank_tab, open_tab, wait
 import ../helpers/cases { file_of, lulea_heating, lund_heating }
 import ../helpers/figures { cycles_where, heat_kwh, kwh_of, metered_kwh, setting_parts }
 import ../helpers/screen { read_across, read_off, style_of }
-import ../helpers/steps { tab_with }
+import ../helpers/steps { search, tab_with }
 
 with test_tabs
 
@@ -35,6 +35,29 @@ test "a dot has its setting's color, and opens its home" {
     == "Sjövägen 20, Uppsala: 2.16, and 3.18 with good settings"
   tab.click("Sjövägen 20 in the chart")
   expect tab.texts(css("dialog h2")) == ["Sjövägen 20, Uppsala"]
+}
+
+const style_sheet: [u8] = embed "../../style.css"
+
+// A test can't ask for an element's color, so this finds the classes that are given one with
+// Standby.
+fn classes_in_standby_gray() -> Text {
+  rule = style_sheet.utf8_lossy().lines().first_where(it => it.contains(".part-standby"))
+    else panic("Standby has a color")
+  rule.cut('{').0
+}
+
+test "just the homes where nothing stands out have the gray of the waterfall's Standby" {
+  tab = open_tab("/")
+  gray = ":is({classes_in_standby_gray()})"
+  expect tab.texts(css(".step{gray} .name")).has("Standby")
+  expect tab.count(css(".drop{gray}")) == 13
+
+  tab.type("Rows per page", "25")
+  search(tab, "Nothing stands out")
+  addresses = tab.texts(css(".ranking .address"))
+  expect addresses.size == 13 and addresses.has("Ringvägen 23")
+  expect addresses.all(it => tab.count(css(".drop{gray}[aria-label='{it} in the chart']")) == 1)
 }
 
 test "what has no efficiency isn't drawn as if it were zero" {

@@ -1,7 +1,7 @@
 import test_tabs { BrowserTab, css, open_tab }
 
 import ../helpers/cases {
-  file_of, lulea_heating, lulea_still_heating, lund_standby, small_csv, small_rows,
+  file_of, home_file, lulea_heating, lulea_still_heating, lund_standby, small_csv, small_rows,
 }
 import ../helpers/figures { heat_kwh, kwh_of, metered_kwh, setting_parts, watt_hours_of }
 import ../helpers/screen { heading, numbers, style_of }
@@ -159,6 +159,15 @@ test "a setting's name finds the homes that are advised to check it" {
   search(tab, "Defrost timer")
   expect tab.texts(css(".ranking .check")) == List.filled(9, Text("Defrost timer"))
   expect addresses(tab)[0] == "Granstigen 30"
+}
+
+test "a home that's far from the curve is found by its setting to check, and by that alone" {
+  tab = tab_with(home_file(["06:00,rooms,7,55,600,100,0,off"], house: "Low-energy"))
+  expect tab.has_text(css(".summary"), "Far from the curve")
+  search(tab, "Heating curve")
+  expect addresses(tab) == ["Storgatan 1"]
+  search(tab, "Far from the curve")
+  expect addresses(tab).is_empty()
 }
 
 test "homes that need no visit sort after every setting, in both directions" {

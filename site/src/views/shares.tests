@@ -34,6 +34,17 @@ test "a loss to the weather of more than the bill is in kWh, and has no share" {
   expect band_tip(tab, 4) == "4 to 6 °C: 0% lost to settings"
 }
 
+test "where both losses are more than the bill, the headline has kWh and the tooltip no share" {
+  tab = tab_with(home_file([
+    "06:00,rooms,5,25,-900,50,0,clear_coil", "06:05,rooms,5,25,-900,50,0,iced_coil",
+  ]))
+  expect sentences(tab) == [
+    "In 1 home, bad settings wasted 0.211 kWh, or under 10 kr on the logged days. "
+      + "Frost and cold took 0.211 kWh.",
+  ]
+  expect band_tip(tab, 4) == "4 to 6 °C"
+}
+
 test "a loss of the whole bill is 100%" {
   tab = tab_with(home_file(["06:00,rooms,5,25,0,80,0,clear_coil"]))
   expect sentences(tab)[0].contains("wasted 100% of the electricity")
