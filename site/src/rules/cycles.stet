@@ -1,10 +1,9 @@
 // Divides an unbroken stretch of readings into operating cycles, and sums up each one.
-import ./datasheet { rated_output }
+import ./backup { BackupHeat, backup_in_cold, backup_of_cycle, is_split_of, is_within_compressor }
 import ./energy { Energy, divide_rounded, is_nearest }
 import ./readings { Defrost, Job, Reading, Tenths, heater_energy, minutes_per_reading }
 
 pub const short_run_minutes = 20
-pub const real_cold_below: Tenths = 0
 
 // The readings from `start` up to `end`, which isn't included.
 pub data Span { start: Size, end: Size } where start < end
@@ -22,16 +21,13 @@ pub data Cycle {
   total: Energy,
 
   // These are parts of the total. The rest of it is the compressor's ordinary work.
-  spare_backup: Int = 0,     // The cold didn't call for this.
-  catch_up_backup: Int = 0,  // This made up for defrosting a clear coil.
-  needed_backup: Int = 0,
+  backup: BackupHeat = BackupHeat {},
   needless_defrost: Energy = Energy {},
   frost_defrost: Energy = Energy {},
 }
 
 pub fn Cycle.ordinary_work(self) -> Energy {
-  backup = heater_energy(@spare_backup + @catch_up_backup + @needed_backup)
-  extras = backup.plus(@needless_defrost).plus(@frost_defrost)
+  extras = heater_energy(@backup.total()).plus(@needless_defrost).plus(@frost_defrost)
   Energy { heat: @total.heat - extras.heat, electricity: @total.electricity - extras.electricity }
 }
 
@@ -62,7 +58,7 @@ pub fn divide(readings: [Reading]) -> List<Cycle> {
 
   // The cold is never blamed for a heater at 0 °C or warmer, unless ice was being melted.
   claim every cycle in result {
-    cycle.needed_backup <= backup_in_cold(readings[cycle.span.start..cycle.span.end])
+    cycle.backup.needed <= backup_in_cold(readings[cycle.span.start..cycle.span.end])
   }
 
   var cycles = List<Cycle>(), start: Size = 0
@@ -75,10 +71,6 @@ pub fn divide(readings: [Reading]) -> List<Cycle> {
   cycles
 }
 
-spec fn backup_in_cold(readings: [Reading]) -> Int {
-  readings.sum(it => if it.outdoor < 0 or it.defrost == :iced_coil { Int(it.backup) } else { 0 })
-}
-
 spec fn is_one_job(readings: [Reading], span: Span, job: Job) -> Bool {
   span.end <= readings.size and every i in span.start..span.end { readings[i].job == job }
 }
@@ -88,7 +80,7 @@ spec fn is_summary_of(stretch: [Reading], cycle: Cycle) -> Bool {
   own = stretch[cycle.span.start..cycle.span.end]
   has_energy_of(own, cycle)
     and has_temperatures_of(own, cycle)
-    and has_backup_of(own, cycle)
+    and is_split_of(own, cycle.backup)
     and is_pump_energy_of(own.filter(it => it.defrost == :clear_coil), cycle.needless_defrost)
     and is_pump_energy_of(own.filter(it => it.defrost == :iced_coil), cycle.frost_defrost)
     and cycle.is_short_run == is_brief_and_between_rests(stretch, cycle)
@@ -108,53 +100,6 @@ spec fn is_mean_water(readings: [Reading], water: Tenths) -> Bool {
   working = readings.filter(it => it.defrost == :off)
   counted = if working.is_empty() { readings } else { working }
   is_nearest(water, counted.sum(it => it.water), counted.size)
-}
-
-spec fn has_backup_of(readings: [Reading], cycle: Cycle) -> Bool {
-  cycle.spare_backup == readings.sum(it => uncalled_for(it, owed_by_each(readings)))
-    and cycle.catch_up_backup == readings.sum(it => made_up(it, owed_by_each(readings)))
-    and cycle.spare_backup + cycle.catch_up_backup + cycle.needed_backup
-      == readings.sum(it => Int(it.backup))
-}
-
-spec fn uncalled_for(reading: Reading, owed: Int) -> Int {
-  if reading.outdoor >= 0 and reading.defrost != :iced_coil {
-    reading.backup - made_up(reading, owed)
-  } else {
-    min(reading.backup, room_to_spare(reading))
-  }
-}
-
-spec fn room_to_spare(reading: Reading) -> Int {
-  if reading.defrost == :off {
-    max(0, rated_output(reading.outdoor) - reading.pump.heat)
-  } else {
-    0
-  }
-}
-
-spec fn made_up(reading: Reading, owed: Int) -> Int {
-  room = max(0, rated_output(reading.outdoor) - reading.pump.heat)
-  match reading.defrost {
-    :clear_coil => min(reading.backup, room)
-    :off => min(max(0, reading.backup - room), owed)
-    :iced_coil => 0
-  }
-}
-
-spec fn owed_by_each(readings: [Reading]) -> Int {
-  missed = readings.sum(it => if it.defrost == :clear_coil {
-    max(0, rated_output(it.outdoor) - it.pump.heat - it.backup)
-  } else {
-    0
-  })
-
-  missed / max(1, readings.count(it => it.defrost == :off))
-}
-
-spec fn is_within_compressor(reading: Reading) -> Bool {
-  reading.defrost != :iced_coil
-    and reading.pump.heat + reading.backup <= rated_output(reading.outdoor)
 }
 
 spec fn is_pump_energy_of(readings: [Reading], energy: Energy) -> Bool {
@@ -186,26 +131,30 @@ fn span_from(readings: [Reading], start: Size) -> Span {
 fn summarize(stretch: [Reading], span: Span) -> Cycle {
   require span.end <= stretch.size
   claim result.span == span and result.job == stretch[span.start].job
+
+  // The totals are given in the form that `divide` adds up over a whole stretch.
   claim result.total.electricity == stretch[span.start..span.end].sum(it => it.used())
   claim result.total.heat == stretch[span.start..span.end].sum(it => it.made())
+
+  // The first three are parts of the fourth, and are steps towards it. Without them, proving it
+  // takes a long search.
   claim has_energy_of(stretch[span.start..span.end], result)
   claim has_temperatures_of(stretch[span.start..span.end], result)
-  claim has_backup_of(stretch[span.start..span.end], result)
+  claim is_split_of(stretch[span.start..span.end], result.backup)
   claim is_summary_of(stretch, result)
 
   // With no ice, and no call for more than the compressor can make, the cold needed no heater.
-  claim if stretch[span.start..span.end].all(is_within_compressor) { result.needed_backup == 0 }
+  claim if stretch[span.start..span.end].all(is_within_compressor) { result.backup.needed == 0 }
 
   // Nor did it need any that ran in mild weather.
-  claim result.needed_backup <= backup_in_cold(stretch[span.start..span.end])
+  claim result.backup.needed <= backup_in_cold(stretch[span.start..span.end])
 
   // And a timer that never defrosted a clear coil answers for none.
   claim if stretch[span.start..span.end].all(it => it.defrost != :clear_coil) {
-    result.catch_up_backup == 0
+    result.backup.catch_up == 0
   }
 
   readings = stretch[span.start..span.end]
-  (spare_backup, catch_up_backup, needed_backup) = split_backup(readings)
   Cycle {
     job: stretch[span.start].job,
     span,
@@ -213,9 +162,7 @@ fn summarize(stretch: [Reading], span: Span) -> Cycle {
     water: working_water(readings),
     is_short_run: is_short_run(stretch, span),
     total: Energy { heat: readings.sum(heat_of), electricity: readings.sum(electricity_of) },
-    spare_backup,
-    catch_up_backup,
-    needed_backup,
+    backup: backup_of_cycle(readings),
     needless_defrost: spent_defrosting(readings, :clear_coil),
     frost_defrost: spent_defrosting(readings, :iced_coil),
   }
@@ -224,77 +171,6 @@ fn summarize(stretch: [Reading], span: Span) -> Cycle {
 fn electricity_of(reading: Reading) -> Int { reading.total().electricity }
 
 fn heat_of(reading: Reading) -> Int { reading.total().heat }
-
-// A cycle's backup heat that was spare, that made up for clear coils, and that the cold called for.
-fn split_backup(readings: [Reading]) -> (Int, Int, Int) {
-  claim result.0 == readings.sum(it => uncalled_for(it, owed_by_each(readings)))
-  claim result.1 == readings.sum(it => made_up(it, owed_by_each(readings)))
-  claim result.0 + result.1 + result.2 == readings.sum(it => Int(it.backup))
-  claim if readings.all(is_within_compressor) { result.2 == 0 }
-  claim result.2 <= backup_in_cold(readings)
-  claim if readings.all(it => it.defrost != :clear_coil) { result.1 == 0 }
-
-  owed = owed_per_reading(readings)
-  var spare = 0, catch_up = 0, needed = 0
-  for reading in readings {
-    spare += spare_backup_of(reading, owed)
-    catch_up += catch_up_backup_of(reading, owed)
-    needed += reading.backup - spare_backup_of(reading, owed) - catch_up_backup_of(reading, owed)
-  }
-
-  (spare, catch_up, needed)
-}
-
-// The backup heat that neither the cold nor a defrost called for. In mild weather the cold calls
-// for none, however busy the compressor is.
-pub fn spare_backup_of(reading: Reading, owed: Int) -> Int {
-  require owed >= 0
-  claim result == uncalled_for(reading, owed)
-  claim 0 <= result <= reading.backup - made_up(reading, owed)
-
-  is_cold = reading.outdoor < real_cold_below or reading.defrost == :iced_coil
-  if is_cold { return backup_with_room(reading) }
-  reading.backup - catch_up_backup_of(reading, owed)
-}
-
-// The backup heat that the compressor had room to make itself. It has none while it defrosts.
-fn backup_with_room(reading: Reading) -> Int {
-  claim 0 <= result <= reading.backup
-  claim result == min(reading.backup, room_to_spare(reading))
-  claim if reading.pump.heat >= rated_output(reading.outdoor) { result == 0 }
-
-  if reading.backup == 0 or reading.defrost != :off { return 0 }
-  (rated_output(reading.outdoor) - reading.pump.heat).clamp(0, reading.backup)
-}
-
-// While a clear coil is defrosted, the house misses the heat that the compressor could have made,
-// and loses some more. Each of the cycle's working readings has an equal share of that to make up.
-pub fn owed_per_reading(readings: [Reading]) -> Int {
-  claim result == owed_by_each(readings) and result >= 0
-
-  missed = readings.sum(reading => {
-    if reading.defrost == :clear_coil {
-      max(0, rated_output(reading.outdoor) - reading.total().heat)
-    } else {
-      0
-    }
-  })
-
-  missed / max(1, readings.count(reading => reading.defrost == :off))
-}
-
-// The backup heat that only stood in for defrosting a clear coil, at the time or to make up for it.
-pub fn catch_up_backup_of(reading: Reading, owed: Int) -> Int {
-  require owed >= 0
-  claim result == made_up(reading, owed)
-  claim 0 <= result <= reading.backup - backup_with_room(reading)
-
-  match reading.defrost {
-    :clear_coil => (rated_output(reading.outdoor) - reading.pump.heat).clamp(0, reading.backup)
-    :off => min(reading.backup - backup_with_room(reading), owed)
-    :iced_coil => 0
-  }
-}
 
 fn spent_defrosting(readings: [Reading], kind: Defrost) -> Energy {
   claim is_pump_energy_of(readings.filter(it => it.defrost == kind), result)

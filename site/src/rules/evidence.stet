@@ -21,7 +21,7 @@ pub data Evidence {
   has_cool_run: Bool,
   heating_runs: Int,
   short_runs: Int,
-  spare_backup: Int,
+  uncalled_for_backup: Int,
   tank_runs: Int,
   boosted_tank_runs: Int,
   defrost_electricity: Int,
@@ -41,9 +41,11 @@ pub fn Evidence.new(cycles: [Cycle], house: House) -> Evidence {
     has_cool_run: rooms.any(it => it.water < house.water_needed(it.outdoor) - cool_leeway),
     heating_runs: rooms.size,
     short_runs: rooms.count(it => it.is_short_run),
-    spare_backup: cycles.filter(it => it.job != :hot_water).sum(it => it.spare_backup),
+    uncalled_for_backup: cycles
+      .filter(it => it.job != :hot_water)
+      .sum(it => it.backup.uncalled_for),
     tank_runs: tank.size,
-    boosted_tank_runs: tank.count(it => it.spare_backup > 0),
+    boosted_tank_runs: tank.count(it => it.backup.uncalled_for > 0),
     defrost_electricity: needless + cycles.sum(it => it.frost_defrost.electricity),
     needless_defrost_electricity: needless,
   }

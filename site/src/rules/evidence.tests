@@ -1,3 +1,4 @@
+import ./backup { BackupHeat }
 import ./cycles { Span }
 import ./energy { Energy }
 
@@ -8,7 +9,7 @@ test "the tank's hot water and its heater aren't held against the radiators" {
     outdoor: -200,
     water: 500,
     total: Energy {},
-    spare_backup: 70,
+    backup: BackupHeat { uncalled_for: 70 },
     needless_defrost: Energy { electricity: 30 },
     frost_defrost: Energy { electricity: 10 },
   }
@@ -23,21 +24,33 @@ test "the tank's hot water and its heater aren't held against the radiators" {
 
   tank = Cycle { job: :hot_water, span: long.span, outdoor: 0, water: 600, total: Energy {} }
 
-  expect Evidence([long, brief, tank, Cycle { ..tank, spare_backup: 900 }], :terraced) == Evidence {
-    overheating: Overheating { outdoor: -112, water: 450, water_needed: 405 },
-    has_cool_run: false,
-    heating_runs: 2,
-    short_runs: 1,
-    spare_backup: 140,
-    tank_runs: 2,
-    boosted_tank_runs: 1,
-    defrost_electricity: 80,
-    needless_defrost_electricity: 60,
-  }
+  expect Evidence(
+    [long, brief, tank, Cycle { ..tank, backup: BackupHeat { uncalled_for: 900 } }],
+    :terraced,
+  )
+    == Evidence {
+      overheating: Overheating { outdoor: -112, water: 450, water_needed: 405 },
+      has_cool_run: false,
+      heating_runs: 2,
+      short_runs: 1,
+      uncalled_for_backup: 140,
+      tank_runs: 2,
+      boosted_tank_runs: 1,
+      defrost_electricity: 80,
+      needless_defrost_electricity: 60,
+    }
 }
 
 test "a heater that runs in a pause is evidence against its setting" {
   span = Span { start: 0, end: 1 }
-  pause = Cycle { job: :standby, span, outdoor: 0, water: 300, total: Energy {}, spare_backup: 250 }
-  expect Evidence([pause], :terraced).spare_backup == 250
+  pause = Cycle {
+    job: :standby,
+    span,
+    outdoor: 0,
+    water: 300,
+    total: Energy {},
+    backup: BackupHeat { uncalled_for: 250 },
+  }
+
+  expect Evidence([pause], :terraced).uncalled_for_backup == 250
 }

@@ -131,7 +131,7 @@ fn model_parts(day: [Reading?], at: Int, house: House) -> List<(Part, F64)> {
   heat = F64(reading.pump.heat + reading.backup)
   made = if reading.defrost == :off { F64(reading.pump.heat) } else { 0.0 }
   overheating = made / rating - made / fair
-  spare = F64(model.spare_backup(day, at))
+  uncalled_for = F64(model.uncalled_for_backup(day, at))
   catch_up = F64(model.catch_up_backup(day, at))
   pump_part: Part = match reading.defrost {
     :iced_coil => :frost_defrost
@@ -142,9 +142,9 @@ fn model_parts(day: [Reading?], at: Int, house: House) -> List<(Part, F64)> {
   [
     (if is_rooms { :expected_rooms } else { :expected_tank }, heat / fair),
     (:overheated_water, overheating),
-    (if is_rooms { :early_backup } else { :tank_boost }, spare - spare / fair),
+    (if is_rooms { :early_backup } else { :tank_boost }, uncalled_for - uncalled_for / fair),
     (:needless_defrost, catch_up - catch_up / fair),
-    (:cold_backup, (F64(reading.backup) - spare - catch_up) * (1.0 - 1.0 / fair)),
+    (:cold_backup, (F64(reading.backup) - uncalled_for - catch_up) * (1.0 - 1.0 / fair)),
     (pump_part, F64(reading.pump.electricity) - F64(reading.pump.heat) / fair - overheating),
   ]
 }

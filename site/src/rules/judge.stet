@@ -1,4 +1,5 @@
 // Compares a cycle with the maker's curve, and names the differences.
+import ./backup { BackupHeat }
 import ./cycles { Cycle }
 import ./datasheet {
   Curve, Datasheet, Rating, curve_needs, electricity_for, hotter_water_costs_more,
@@ -35,11 +36,11 @@ pub fn judge(cycle: Cycle, house: House, sheet: Datasheet) -> Ledger {
   }
 
   // Nor is a setting blamed for anything else that didn't happen.
-  claim if cycle.spare_backup == 0 {
+  claim if cycle.backup.uncalled_for == 0 {
     result.amount(:early_backup) == 0 and result.amount(:tank_boost) == 0
   }
 
-  claim if cycle.needless_defrost == Energy {} and cycle.catch_up_backup == 0 {
+  claim if cycle.needless_defrost == Energy {} and cycle.backup.catch_up == 0 {
     result.amount(:needless_defrost) == 0
   }
 
@@ -96,12 +97,12 @@ spec fn ratings_of(cycle: Cycle, house: House, sheet: Datasheet) -> Ratings {
 }
 
 spec fn ordinary_heat(cycle: Cycle) -> Int {
-  backup = cycle.spare_backup + cycle.catch_up_backup + cycle.needed_backup
+  backup = cycle.backup.uncalled_for + cycle.backup.catch_up + cycle.backup.needed
   cycle.total.heat - backup - cycle.needless_defrost.heat - cycle.frost_defrost.heat
 }
 
 spec fn ordinary_electricity(cycle: Cycle) -> Int {
-  backup = cycle.spare_backup + cycle.catch_up_backup + cycle.needed_backup
+  backup = cycle.backup.uncalled_for + cycle.backup.catch_up + cycle.backup.needed
   defrosts = cycle.needless_defrost.electricity + cycle.frost_defrost.electricity
   cycle.total.electricity - backup - defrosts
 }
@@ -112,10 +113,12 @@ spec fn ordinary_electricity(cycle: Cycle) -> Int {
 spec fn has_true_costs(ledger: Ledger, cycle: Cycle, ratings: Ratings) -> Bool {
   Ratings { fair, real } = ratings
   heat = ordinary_heat(cycle)
-  (spare, needed, needless, frost) = extras_beyond_curve(cycle, fair)
+  (uncalled_for, needed, needless, frost) = extras_beyond_curve(cycle, fair)
   ledger.amount(:overheated_water) == curve_needs(heat, real) - curve_needs(heat, fair)
-    and ledger.amount(:early_backup) == (if cycle.job != :hot_water { max(0, spare) } else { 0 })
-    and ledger.amount(:tank_boost) == (if cycle.job == :hot_water { max(0, spare) } else { 0 })
+    and ledger.amount(:early_backup)
+      == (if cycle.job != :hot_water { max(0, uncalled_for) } else { 0 })
+    and ledger.amount(:tank_boost)
+      == (if cycle.job == :hot_water { max(0, uncalled_for) } else { 0 })
     and ledger.amount(:cold_backup) == max(0, needed)
     and ledger.amount(:needless_defrost) == max(0, needless)
     and ledger.amount(:frost_defrost) == max(0, frost)
@@ -123,11 +126,11 @@ spec fn has_true_costs(ledger: Ledger, cycle: Cycle, ratings: Ratings) -> Bool {
 
 spec fn extras_beyond_curve(cycle: Cycle, fair: Rating) -> (Int, Int, Int, Int) {
   (
-    cycle.spare_backup - curve_needs(cycle.spare_backup, fair),
-    cycle.needed_backup - curve_needs(cycle.needed_backup, fair),
+    cycle.backup.uncalled_for - curve_needs(cycle.backup.uncalled_for, fair),
+    cycle.backup.needed - curve_needs(cycle.backup.needed, fair),
     cycle.needless_defrost.electricity
-      + cycle.catch_up_backup
-      - curve_needs(cycle.needless_defrost.heat + cycle.catch_up_backup, fair),
+      + cycle.backup.catch_up
+      - curve_needs(cycle.needless_defrost.heat + cycle.backup.catch_up, fair),
     cycle.frost_defrost.electricity - curve_needs(cycle.frost_defrost.heat, fair),
   )
 }
@@ -136,8 +139,8 @@ spec fn extras_beyond_curve(cycle: Cycle, fair: Rating) -> (Int, Int, Int, Int) 
 // work was from its curve, less what any defrost beat it by. Rounding the other lines leaves that
 // up to 2 Wh off.
 spec fn has_true_shortfall(ledger: Ledger, cycle: Cycle, ratings: Ratings) -> Bool {
-  (spare, needed, needless, frost) = extras_beyond_curve(cycle, ratings.fair)
-  gains = max(0, -spare) + max(0, -needed) + max(0, -needless) + max(0, -frost)
+  (uncalled_for, needed, needless, frost) = extras_beyond_curve(cycle, ratings.fair)
+  gains = max(0, -uncalled_for) + max(0, -needed) + max(0, -needless) + max(0, -frost)
   shortfall = ordinary_electricity(cycle) - curve_needs(ordinary_heat(cycle), ratings.real) - gains
   (ledger.amount(:unexplained) + ledger.amount(:short_runs) - shortfall).abs() <= 2
 }
@@ -181,12 +184,12 @@ pub proof fn overheating_ignores_weather(
   require harsh == Cycle {
     ..mild,
     total: harsh.total,
-    needed_backup: harsh.needed_backup,
+    backup: BackupHeat { ..mild.backup, needed: harsh.backup.needed },
     frost_defrost: harsh.frost_defrost,
   }
 
-  require harsh.total.heat - harsh.needed_backup - harsh.frost_defrost.heat
-    == mild.total.heat - mild.needed_backup - mild.frost_defrost.heat
+  require harsh.total.heat - harsh.backup.needed - harsh.frost_defrost.heat
+    == mild.total.heat - mild.backup.needed - mild.frost_defrost.heat
   claim if judge(mild, house, sheet) returns before and judge(harsh, house, sheet) returns after {
     after.amount(:overheated_water) == before.amount(:overheated_water)
   }
@@ -231,10 +234,10 @@ fn judge_pause(edit ledger: Ledger, cycle: Cycle, curve: Curve) {
 
 // These are priced at the rating that expected use has, so they cost the same however far the
 // radiators are overheated.
-fn judge_extras(edit ledger: Ledger, cycle: Cycle, rating: Rating, spare_backup_part: Part) {
-  ledger.explain(spare_backup_part, beyond_curve(heater_energy(cycle.spare_backup), rating))
-  ledger.explain(:cold_backup, beyond_curve(heater_energy(cycle.needed_backup), rating))
-  needless = cycle.needless_defrost.plus(heater_energy(cycle.catch_up_backup))
+fn judge_extras(edit ledger: Ledger, cycle: Cycle, rating: Rating, heater_setting: Part) {
+  ledger.explain(heater_setting, beyond_curve(heater_energy(cycle.backup.uncalled_for), rating))
+  ledger.explain(:cold_backup, beyond_curve(heater_energy(cycle.backup.needed), rating))
+  needless = cycle.needless_defrost.plus(heater_energy(cycle.backup.catch_up))
   ledger.explain(:needless_defrost, beyond_curve(needless, rating))
   ledger.explain(:frost_defrost, beyond_curve(cycle.frost_defrost, rating))
 }

@@ -9,8 +9,7 @@ const hot_run = Cycle {
   outdoor: -50,
   water: 450,
   total: Energy { heat: 13_000, electricity: 7000 },
-  spare_backup: 1300,
-  needed_backup: 650,
+  backup: BackupHeat { uncalled_for: 1300, needed: 650 },
   needless_defrost: Energy { heat: -520, electricity: 220 },
   frost_defrost: Energy { heat: -260, electricity: 110 },
 }
@@ -72,7 +71,7 @@ test "a heater that runs in real cold isn't charged to the heating curve" {
     outdoor: -50,
     water: 450,
     total,
-    needed_backup: 2600,
+    backup: BackupHeat { needed: 2600 },
   }
 
   expect named_amounts(heater_only, :modern) == [(:cold_backup, 2600 - 778), (:expected_rooms, 778)]
@@ -105,7 +104,15 @@ test "a reading with a defrost in it that beats the curve gives no credit to the
 test "a heater that runs in a pause is charged to the heater" {
   total = Energy { heat: 250, electricity: 252 }
   span = Span { start: 0, end: 1 }
-  pause = Cycle { job: :standby, span, outdoor: -50, water: 350, total, spare_backup: 250 }
+  pause = Cycle {
+    job: :standby,
+    span,
+    outdoor: -50,
+    water: 350,
+    total,
+    backup: BackupHeat { uncalled_for: 250 },
+  }
+
   expect named_amounts(pause, :timber)
     == [(:early_backup, 250 - 89), (:standby, 2), (:unexplained, 89)]
 }

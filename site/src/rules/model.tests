@@ -93,7 +93,7 @@ pub fn catch_up_backup(day: [Reading?], at: Int) -> Int {
 }
 
 // The part that's down to the heater's own setting.
-pub fn spare_backup(day: [Reading?], at: Int) -> Int {
+pub fn uncalled_for_backup(day: [Reading?], at: Int) -> Int {
   reading = day[at] else return 0
   rest = reading.backup - within_room(reading) - catch_up_backup(day, at)
   within_room(reading) + if reading.outdoor < 0 or reading.defrost == :iced_coil { 0 } else { rest }
@@ -153,11 +153,11 @@ fn account(day: [Reading?], start: Int, end: Int, house: House) -> Account {
       nearest(100 * made, rating(job, outdoor, water)) - nearest(100 * made, fair)
   }
 
-  spare = List.filled_by(end - start, i => spare_backup(day, start + i)).sum()
+  uncalled_for = List.filled_by(end - start, i => uncalled_for_backup(day, start + i)).sum()
   catch_up = List.filled_by(end - start, i => catch_up_backup(day, start + i)).sum()
-  needed = readings.sum(it => Int(it.backup)) - spare - catch_up
+  needed = readings.sum(it => Int(it.backup)) - uncalled_for - catch_up
   amounts[if job == :hot_water { :tank_boost } else { :early_backup }] =
-    spare - nearest(100 * spare, fair)
+    uncalled_for - nearest(100 * uncalled_for, fair)
   amounts[:cold_backup] = needed - nearest(100 * needed, fair)
   amounts[:needless_defrost] =
     defrost_cost(readings.filter(it => it.defrost == :clear_coil), catch_up, fair)

@@ -19,13 +19,13 @@ pub fn kind_of(cycle: Cycle) -> Kind? {
 
   // Any backup heat counts, whoever is to blame for it, unless the run is short or for hot water.
   claim (result == :short) == (cycle.job == :rooms and cycle.is_short_run)
-  spec backup = cycle.spare_backup + cycle.catch_up_backup + cycle.needed_backup
+  spec backup = cycle.backup.uncalled_for + cycle.backup.catch_up + cycle.backup.needed
   claim (result == :backed_up) == (cycle.job == :rooms and not cycle.is_short_run and backup > 0)
 
   if cycle.job == :standby { return none }
   if cycle.job == :hot_water { return :hot_water }
   if cycle.is_short_run { return :short }
-  if cycle.spare_backup + cycle.catch_up_backup + cycle.needed_backup > 0 { return :backed_up }
+  if cycle.backup.total() > 0 { return :backed_up }
   has_defrost = cycle.needless_defrost != Energy {} or cycle.frost_defrost != Energy {}
   if has_defrost { :defrosting } else { :steady }
 }

@@ -1,3 +1,4 @@
+import ./backup { BackupHeat }
 import ./cycles { Span }
 
 const span = Span { start: 0, end: 9 }
@@ -17,15 +18,17 @@ fn judged(cycle: Cycle) -> Judged { Judged(0, cycle, :timber) }
 test "a run with both backup heat and defrosts is counted once" {
   expect kind_of(steady) == :steady
   expect kind_of(Cycle { ..steady, needless_defrost: melt }) == :defrosting
-  expect kind_of(Cycle { ..steady, frost_defrost: melt, needed_backup: 1 }) == :backed_up
-  expect kind_of(Cycle { ..steady, job: :hot_water, spare_backup: 500 }) == :hot_water
+  expect kind_of(Cycle { ..steady, frost_defrost: melt, backup: BackupHeat { needed: 1 } })
+    == :backed_up
+  expect kind_of(Cycle { ..steady, job: :hot_water, backup: BackupHeat { uncalled_for: 500 } })
+    == :hot_water
 }
 
 test "each kind of backup heat is enough by itself, unless the run is short" {
   for cycle in [
-    Cycle { ..steady, spare_backup: 1 },
-    Cycle { ..steady, catch_up_backup: 1, needless_defrost: melt },
-    Cycle { ..steady, needed_backup: 1 },
+    Cycle { ..steady, backup: BackupHeat { uncalled_for: 1 } },
+    Cycle { ..steady, backup: BackupHeat { catch_up: 1 }, needless_defrost: melt },
+    Cycle { ..steady, backup: BackupHeat { needed: 1 } },
   ] {
     expect kind_of(cycle) == :backed_up
     expect kind_of(Cycle { ..cycle, is_short_run: true }) == :short

@@ -1,5 +1,6 @@
 // A cycle's readings, with a little of what came before and after it. A gap is left blank.
-import ../rules/cycles { Span, catch_up_backup_of, divide, owed_per_reading, spare_backup_of }
+import ../rules/backup { BackupHeat, backup_of_each }
+import ../rules/cycles { Span, divide }
 import ../rules/homes { Judged }
 import ../rules/houses { House }
 import ../rules/ledger { Part }
@@ -135,9 +136,8 @@ fn bars_of(day: [Stretch]) -> List<List<Block>> {
   for stretch in day {
     for cycle in divide(stretch.readings) {
       readings = stretch.readings[cycle.span.start..cycle.span.end]
-      owed = owed_per_reading(readings)
-      for i, reading in readings {
-        bars[stretch.start + cycle.span.start + i] = blocks_of(reading, owed)
+      for i, backup in backup_of_each(readings) {
+        bars[stretch.start + cycle.span.start + i] = blocks_of(readings[i], backup)
       }
     }
   }
@@ -145,25 +145,31 @@ fn bars_of(day: [Stretch]) -> List<List<Block>> {
   bars
 }
 
-fn blocks_of(reading: Reading, owed: Int) -> List<Block> {
+fn blocks_of(reading: Reading, backup: BackupHeat) -> List<Block> {
   pump_part: Part? = match reading.defrost {
     :off => none
     :iced_coil => :frost_defrost
     :clear_coil => :needless_defrost
   }
 
-  spare_part: Part = if reading.job == :hot_water { :tank_boost } else { :early_backup }
+  heater_setting: Part = if reading.job == :hot_water { :tank_boost } else { :early_backup }
+  stacked([
+    (pump_part, reading.pump.electricity),
+    (heater_setting, backup.uncalled_for),
+    (:needless_defrost, backup.catch_up),
+    (:cold_backup, backup.needed),
+  ])
+}
 
-  pump = reading.pump.electricity
-  spare = pump + spare_backup_of(reading, owed)
-  catch_up = spare + catch_up_backup_of(reading, owed)
-  blocks = [
-    Block { part: pump_part, bottom: 0, top: pump },
-    Block { part: spare_part, bottom: pump, top: spare },
-    Block { part: :needless_defrost, bottom: spare, top: catch_up },
-    Block { part: :cold_backup, bottom: catch_up, top: reading.total().electricity },
-  ]
-  blocks.filter(block => block.top > block.bottom)
+// Puts these watt-hours on each other, from the bottom up.
+fn stacked(layers: [(Part?, Int)]) -> List<Block> {
+  var blocks = List<Block>(), bottom = 0
+  for (part, height) in layers {
+    if height > 0 { blocks.push(Block { part, bottom, top: bottom + height }) }
+    bottom += height
+  }
+
+  blocks
 }
 
 fn clock_ticks(window: Scale) -> List<Tick> {

@@ -9,7 +9,7 @@ import ../sample/fleet
 test "each color in a cycle's bars adds up to what its account was made from" {
   day = fleet.readings_of(44, 14)
   (cycles, bars) = (divide(day), bars_of([Stretch { day: 0, start: 0, readings: day }]))
-  expect cycles.any(it => it.catch_up_backup > 0 and it.needed_backup > 0)
+  expect cycles.any(it => it.backup.catch_up > 0 and it.backup.needed > 0)
   for cycle in cycles {
     blocks = bars[cycle.span.start..cycle.span.end].flat_map(bar => bar)
     heights = [Part.cold_backup, :needless_defrost].map(part => {
@@ -17,7 +17,7 @@ test "each color in a cycle's bars adds up to what its account was made from" {
     })
 
     expect heights
-      == [cycle.needed_backup, cycle.needless_defrost.electricity + cycle.catch_up_backup]
+      == [cycle.backup.needed, cycle.needless_defrost.electricity + cycle.backup.catch_up]
   }
 }
 

@@ -1,6 +1,7 @@
 // How the figures are worked out, and the curves that they're held to.
 import ../fleets { Source }
-import ../rules/cycles { real_cold_below, short_run_minutes }
+import ../rules/backup { real_cold_below }
+import ../rules/cycles { short_run_minutes }
 import ../rules/datasheet { Curve, supplied }
 import ../rules/readings { minutes_per_reading }
 import ./format

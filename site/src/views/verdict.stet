@@ -60,7 +60,7 @@ fn reason_for(setting: Setting, evidence: Evidence, precision: Precision) -> Tex
         + "the radiator water averaged {water}, where {needed} would have kept this house warm."
     }
     :backup_start => {
-      heat = format.kwh(precision.round(evidence.spare_backup), precision)
+      heat = format.kwh(precision.round(evidence.uncalled_for_backup), precision)
       "The backup heater made {heat} kWh of heat that the cold didn't call for, on the logged days."
     }
     :tank_boost => {

@@ -11,9 +11,9 @@ proof fn shortfall_is_what_is_left(ledger: Ledger, cycle: Cycle, ratings: Rating
   (needless, frost) = (cycle.needless_defrost, cycle.frost_defrost)
   six_roundings(
     cycle.total.heat,
-    cycle.spare_backup,
-    cycle.needed_backup,
-    needless.heat + cycle.catch_up_backup,
+    cycle.backup.uncalled_for,
+    cycle.backup.needed,
+    needless.heat + cycle.backup.catch_up,
     frost.heat,
     ratings.fair,
   )
