@@ -3,7 +3,7 @@ import csv
 
 import ../rules/rows { Row }
 import ./cells { Cells, Column, Dialect }
-import ./clashes { EarlierFile, Register, may_have, quoted }
+import ./clashes { EarlierFile, Register, quoted }
 import ./lines { Line, Lines }
 
 pub const most_readings = 500_000
@@ -25,48 +25,53 @@ pub fn read_rows(
 ) -> List<Row> {
   claim if succeeds { 1 <= result.size <= limit - earlier.sum(it => it.rows.size) }
 
-  dialect = Dialect.all.max_by(it => columns_found(bytes, it)) else panic("there are two")
+  dialect = Dialect.all.max_by(it => header_fit(bytes, it)) else panic("there are two")
   var lines = Lines(bytes, dialect)
   header = read_header(edit lines, dialect)
 
   var register = Register(earlier), rows = List<Row>(), bad = List<BadLine>()
   var count = earlier.sum(it => it.rows.size)
-  while lines.next() is some(line) {
+  while bad.size < most_listed and lines.next() is some(line) {
     count += 1
     if count > limit {
-      allowed = may_have(limit, not earlier.is_empty())
-      fault = "It makes {count.with_commas()} readings, but {allowed}."
+      fault = "It makes {count.with_commas()} readings, but {register.may_have(limit)}."
       bad.push(BadLine { number: lines.number(), faults: [fault] })
-    } else {
-      match read_line(lines, line, header, edit register) {
-        :row(row) => rows.push(row)
-        :faults(faults) => bad.push(BadLine { number: lines.number(), faults })
-      }
+      fail listing(bad, "It has too many readings.")
     }
 
-    if bad.size == most_listed {
-      fail Refusal { reason: "These are its first ten bad lines.", lines: bad }
-    }
-
-    if count > limit {
-      fail Refusal { reason: "It has too many readings.", lines: bad }
+    match read_line(lines, line, header, edit register) {
+      :row(row) => rows.push(row)
+      :faults(faults) => bad.push(BadLine { number: lines.number(), faults })
     }
   }
 
   if not bad.is_empty() {
-    fail Refusal { reason: "It has {bad.size.with_noun("bad line", "bad lines")}.", lines: bad }
+    fail listing(bad, "It has {bad.size.with_noun("bad line", "bad lines")}.")
   }
 
   if rows.is_empty() { fail Refusal { reason: "It has a header, but no readings." } }
   rows
 }
 
-// Only the header shows the dialect, and its other columns may have either separator in them.
-fn columns_found(bytes: [u8], dialect: Dialect) -> Int {
+// Reading stops once the list is full, so a full one says that in place of any other reason.
+fn listing(bad: [BadLine], reason: Str) -> Refusal {
+  is_full = bad.size == most_listed
+  Refusal {
+    reason: if is_full { "These are its first ten bad lines." } else { reason },
+    lines: bad,
+  }
+}
+
+// How many of the header's cells make sense in this dialect. Only the header shows the dialect, and
+// counting separators won't do, since its other columns may have either in them.
+fn header_fit(bytes: [u8], dialect: Dialect) -> Int {
   var lines = Lines(bytes, dialect)
   match lines.next() {
     some(:whole) => Column.all.count(column => names_in(lines).any(it => it == column.name))
-    some(:broken(cell, _)) => cell
+
+    // A broken line has no names to look at, so the cells before the broken one are counted. The
+    // dialect that gets furthest then wins, and the refusal names the column that's really broken.
+    some(:broken(cells_before, _)) => cells_before
     none => 0
   }
 }
