@@ -4,16 +4,16 @@ import page
 import router
 import worker
 
-import ./file/contents { Refusal, most_readings }
-import ./fleets { Fleet, Kept, fleets_of, installers_in, join, make_room, read_file, tokens_at }
+import ./file/contents { Refusal }
+import ./fleets { Fleet }
+import ./joining { installers_in, join, read_file }
+import ./memory { Kept, fleets_of, keep, tokens_at }
 import ./place { Place }
 import ./rules/brush { Bands, Brush, toggle }
 import ./rules/homes { Installer }
 import ./rules/houses { House }
 import ./rules/totals
 
-// Earlier files stay in memory, so that Back can return to them. There's room for two of the
-// largest.
 var files = List<Kept>()
 
 pub var chosen_name = ""
@@ -97,8 +97,7 @@ pub action open_file(file: File, is_adding: Bool = false) {
     :accepted(opened) => {
       token = page.uuid()
       (showing, kept_brush) = (@file_token, if is_adding { @current.brush } else { Brush {} })
-      make_room(edit @files, showing, 2 * most_readings - opened.reading_count())
-      @files.push(Kept { token, added_to, fleet: Frozen.of(opened) })
+      keep(edit @files, Kept { token, added_to, fleet: Frozen.of(opened) }, showing)
       installers = installers_in(fleets_of(@files, added_to + [token]))
       router.step(address_of(Place { file: token, brush: kept_brush.among(installers) }))
     }

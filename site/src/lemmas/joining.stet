@@ -1,4 +1,4 @@
-part of fleets
+part of joining
 
 // Joined files come to the same as one file with all of their rows, in any order. A file is refused
 // if it would give a home the same time twice.
