@@ -56,6 +56,7 @@ view Results() {
   </div>
   <Ranking
     ranking={dashboard.ranking}
+    source={dashboard.source}
     minutes_logged={dashboard.minutes_logged}
     on.open={dashboard.open_home(value)}
   />

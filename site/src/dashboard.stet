@@ -47,14 +47,8 @@ task drop_drag {
   @dragged = none
 }
 
-pub live source = @fleet.source()
-
-// The sample's homes all have the same, so theirs aren't shown.
-pub live minutes_logged: List<Int>? = if @source == :file {
-  @fleet.logs.map(it => it.minutes_logged())
-} else {
-  none
-}
+pub live source = @fleet.source
+pub live minutes_logged = @fleet.logs.map(it => it.minutes_logged())
 
 pub live open_id = @current.home
 pub live is_brushed = @current.brush != Brush {}
@@ -99,7 +93,7 @@ pub action open_file(file: File, is_adding: Bool = false) {
       (showing, kept_brush) = (@file_token, if is_adding { @current.brush } else { Brush {} })
       keep(edit @files, Kept { token, added_to, fleet: Frozen.of(opened) }, showing)
       installers = installers_in(fleets_of(@files, added_to + [token]))
-      router.step(address_of(Place { file: token, brush: kept_brush.among(installers) }))
+      router.step(address_of(Place { token: token, brush: kept_brush.among(installers) }))
     }
   }
 }
@@ -119,7 +113,7 @@ pub fn brush_weather(bands: Bands) {
   @dragged = none
   if bands == @current.brush.weather { return }
   router.step(
-    address_of(Place { file: @file_token, brush: Brush { weather: bands, choice: @choice } }),
+    address_of(Place { token: @file_token, brush: Brush { weather: bands, choice: @choice } }),
     name: "weather",
   )
 }
@@ -136,7 +130,7 @@ pub fn toggle_house(house: House) {
   router.step(address_of(next))
 }
 
-pub fn clear_brush() { router.step(address_of(Place { file: @file_token })) }
+pub fn clear_brush() { router.step(address_of(Place { token: @file_token })) }
 
 pub fn open_home(id: Size) { router.step(address_of(Place { ..@current, home: id })) }
 

@@ -1,7 +1,7 @@
 // Reads each file into a fleet of its own, and joins those into one.
 import ./file/clashes { EarlierFile }
 import ./file/contents { Refusal, read_rows }
-import ./fleets { Fleet, Opened }
+import ./fleets { Fleet, Opened, Source }
 import ./rules/homes { Installer }
 import ./rules/rows { Row, installers_of, order_changes_nothing }
 

@@ -18,7 +18,8 @@ fn joined(files: [Text]) -> Frozen<Fleet>? {
 // All but the files' names.
 fn figures_of(files: [Text]) -> Fleet? {
   whole = try joined(files)
-  Fleet { ..whole.value, file: Opened { ..try whole.file, names: [] } }
+  :files(opened) = whole.source else panic("it isn't the sample")
+  Fleet { ..whole.value, source: :files(Opened { ..opened, names: [] }) }
 }
 
 // Three homes each log some of the eight readings round one midnight, in any of four files.

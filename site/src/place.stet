@@ -3,14 +3,14 @@ import ./rules/brush { Bands, Brush, Choice, all_weather }
 import ./rules/homes { Installer }
 import ./rules/houses { House }
 
-// `file` is the token of an opened file, and the rest only means anything for that one.
-pub data Place { file: Text? = none, brush: Brush = Brush {}, home: Size? = none }
+// `token` stands for the files that are showing, and the rest only means anything for those.
+pub data Place { token: Text? = none, brush: Brush = Brush {}, home: Size? = none }
 
 // Only what differs from the first screen is written, as in "?from=-6&to=4&houses=brick,timber".
 pub fn Place.query(self) -> Text {
   (weather, choice) = (@brush.weather, @brush.choice)
   var parts = List<Text>()
-  if @file is some(token) { parts.push("file={token}") }
+  if @token is some(token) { parts.push("file={token}") }
   if weather != all_weather {
     parts.push("from={weather.low_degrees()}&to={weather.high_degrees()}")
   }
@@ -40,7 +40,7 @@ pub fn Place.read(installers: [Installer], home_count: Size, parameter: fn(Str) 
 
   home = parameter("home")?.to_int() else -1
   Place {
-    file: parameter("file"),
+    token: parameter("file"),
     brush: Brush { weather: Bands.from_degrees(low, high), choice },
     home: if 0 <= home < home_count { home } else { none },
   }

@@ -50,8 +50,10 @@ proof fn same_fleet(rows: [Row], names: List<Text>, shuffled: [Row], other_names
 spec fn has_same_figures(a: Fleet, b: Fleet) -> Bool {
   identical(a.installers, b.installers)
     and identical(a.logs, b.logs)
-    and identical(
-      a.file.map(it => Opened { ..it, names: [] }),
-      b.file.map(it => Opened { ..it, names: [] }),
-    )
+    and identical(a.stretches, b.stretches)
+    and identical(without_names(a.source), without_names(b.source))
+}
+
+spec fn without_names(source: Source) -> Opened? {
+  if source is :files(opened) { Opened { ..opened, names: [] } } else { none }
 }

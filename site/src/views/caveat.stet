@@ -2,7 +2,7 @@
 import ../fleets { Source }
 
 pub view Caveat(source: Source) {
-  if source == :file {
+  if source is :files(_) {
     <p class="caveat">"Judged against example curves and house types."</p>
   }
 }

@@ -30,7 +30,7 @@ pub view HomeSheet(log: HomeLog, weather: Bands, source: Source, on.close) {
           <h2>"{home.address}, {home.town}"</h2>
           <p>
             "{home.house.label} house · Installed by {home.installer.label} · {format.weather(weather)}"
-            if source == :file {
+            if source is :files(_) {
               " · {format.hours(log.minutes_logged())} hours logged in all"
             }
           </p>

@@ -19,15 +19,15 @@ pub view Masthead() {
     <hgroup>
       <h1>"Why heat pumps underperform"</h1>
       <p class="source">
-        if dashboard.fleet.file is some(file) {
-          for i, name in file.names key i {
+        if dashboard.source is :files(opened) {
+          for i, name in opened.names key i {
             if i > 0 {
-              if i == file.names.size - 1 { " and " } else { ", " }
+              if i == opened.names.size - 1 { " and " } else { ", " }
             }
             <strong>{name}</strong>
           }
-          if file.names.size == 1 { " has" } else { " have" }
-          " {home_count.with_noun("home", "homes")} and {readings_in(file)}."
+          if opened.names.size == 1 { " has" } else { " have" }
+          " {home_count.with_noun("home", "homes")} and {readings_in(opened)}."
         } else {
           "{home_count} Swedish homes have the same heat pump and very different bills. "
           "These are made-up readings from {days_logged} days of one winter, a day in each week."
@@ -45,7 +45,7 @@ pub view Masthead() {
       >
         <Icon name={icons.folder_open}/>"Open readings"
       </uploads.FileButton>
-      if dashboard.fleet.file is not none {
+      if dashboard.source is :files(_) {
         <uploads.FileButton
           accept=".csv,text/csv"
           multiple={false}
@@ -90,10 +90,10 @@ action download_sample() {
   Files.download(Files.from_bytes("heat-pump-sample.csv", "text/csv", text))
 }
 
-fn readings_in(file: Opened) -> Text {
-  count = "{format.whole(file.reading_count)} {if file.reading_count == 1 { "reading" } else { "readings" }}"
-  if file.first_day == file.last_day { return "{count}, from {format.date(file.first_day)}" }
-  "{count}, from {format.date(file.first_day)} to {format.date(file.last_day)}"
+fn readings_in(opened: Opened) -> Text {
+  count = "{format.whole(opened.reading_count)} {if opened.reading_count == 1 { "reading" } else { "readings" }}"
+  if opened.first_day == opened.last_day { return "{count}, from {format.date(opened.first_day)}" }
+  "{count}, from {format.date(opened.first_day)} to {format.date(opened.last_day)}"
 }
 
 view Refused(name: Str, refusal: Refusal) {

@@ -19,7 +19,7 @@ pub view Method(source: Source) {
         <Note title="Cycles">
           "Each pump logs a reading every {minutes_per_reading} minutes. An unbroken stretch of room heating "
           "or of hot water is one cycle, and the weather brush goes by its mean outdoor temperature."
-          if source == :file {
+          if source is :files(_) {
             " A gap in the readings is never filled in. It ends a cycle, and a run beside it isn't short."
           }
         </Note>
@@ -43,7 +43,7 @@ pub view Method(source: Source) {
           "more than was metered, or where nothing was, is never given as a share."
         </Note>
         <Note title="Kronor">
-          if source == :sample {
+          if source is :sample {
             "The kWh are for the logged days. A season's cost takes each of them for a week, at "
             "{format.kronor_per_kwh} kr a kWh."
           } else {

@@ -3,6 +3,7 @@ import fields
 import unicode
 import extra/data_table { Query, column }
 
+import ../fleets { Source }
 import ../rules/advice { setting_to_check }
 import ../rules/ledger { Ledger }
 import ../rules/precision { Precision, loss_to_settings }
@@ -34,7 +35,7 @@ data Row {
 
 Row is fields.Fields
 
-fn row_for(total: HomeTotal, rank: Int, minutes_logged: List<Int>?) -> Row {
+fn row_for(total: HomeTotal, rank: Int, minutes_logged: [Int]) -> Row {
   advice = setting_to_check(total.ledger)
   Row {
     id: total.home.id,
@@ -43,7 +44,7 @@ fn row_for(total: HomeTotal, rank: Int, minutes_logged: List<Int>?) -> Row {
     town: total.home.town,
     installer: total.home.installer.label,
     house: total.home.house.label,
-    minutes: if minutes_logged is some(all) { all[total.home.id] } else { 0 },
+    minutes: minutes_logged[total.home.id],
     efficiency: total.ledger.metered.efficiency(),
     lost: total.ledger.subtotal(:settings),
     check: advice.map(setting => Text(setting.label)),
@@ -51,9 +52,17 @@ fn row_for(total: HomeTotal, rank: Int, minutes_logged: List<Int>?) -> Row {
   }
 }
 
-// `minutes_logged` goes by the homes' ids. Without it there's no column of hours.
-pub view Ranking(ranking: List<HomeTotal>, minutes_logged: List<Int>?, on.open: Size) {
+// `minutes_logged` goes by the homes' ids.
+pub view Ranking(
+  ranking: List<HomeTotal>,
+  source: Source,
+  minutes_logged: List<Int>,
+  on.open: Size,
+) {
   var query = Query { page_size: 10 }
+
+  // The sample's homes all logged the same hours, so theirs aren't shown.
+  live has_hours = source is :files(_)
   live columns = [
     column("rank", "Rank", cell_class: "card-top", searchable: false),
     column("address", "Home", cell_class: "card-top", also_shows: ["town", "house"]),
@@ -62,7 +71,7 @@ pub view Ranking(ranking: List<HomeTotal>, minutes_logged: List<Int>?, on.open: 
     column("efficiency", "Efficiency", searchable: false),
     column("lost", "kWh lost to settings", searchable: false),
     column("check", "Check first", also_shows: ["no_check"]),
-  ].filter(it => it.field != "minutes" or minutes_logged is not none)
+  ].filter(it => it.field != "minutes" or @has_hours)
   live rows = List.filled_by(ranking.size, i => row_for(ranking[i], i + 1, minutes_logged))
   live table = data_table.table(
     @rows,
@@ -84,7 +93,7 @@ pub view Ranking(ranking: List<HomeTotal>, minutes_logged: List<Int>?, on.open: 
     @query.page = 1
   }
 
-  <section class="panel ranking" class.with-hours={minutes_logged is not none}>
+  <section class="panel ranking" class.with-hours={@has_hours}>
     <header>
       <hgroup>
         <h2>"Homes to visit first"</h2>
