@@ -6,7 +6,7 @@ import worker
 
 import ./file/contents { Refusal }
 import ./fleets { Fleet }
-import ./joining { installers_in, join, read_file }
+import ./joining { Outcome, installers_in, join, read_file }
 import ./memory { Kept, fleets_of, keep, tokens_at }
 import ./place { Place }
 import ./rules/brush { Bands, Brush, toggle }
@@ -67,39 +67,58 @@ pub live installer_ledgers =
 
 pub live house_ledgers = House.all.map(it => totals.of_house(@home_totals, @choice, it))
 
-pub action open_file(file: File, is_adding: Bool = false) {
+pub type Purpose = open | add
+
+// Opening and adding are one action, so that choosing a file calls off any that is being read.
+pub action load_file(file: File, purpose: Purpose) {
   restart if running
 
-  name = Files.name(file)
-  added_to = if is_adding { @shown_tokens } else { [] }
-  earlier = fleets_of(@files, added_to)
-  (@chosen_name, @refusal) = (name, none)
-  bytes = await Files.read_bytes(file) else {
-    @refusal = Refusal { reason: "The browser couldn't read it." }
-    return
-  }
-
-  outcome =
-    await worker.run(() => read_file(name, bytes, earlier)) else read_file(name, bytes, earlier)
-  if is_adding and added_to.last() != @file_token {
-    @refusal = Refusal { reason: "The readings that it was being added to are no longer showing." }
-    return
-  }
-
-  match take outcome {
-    :refused(why) => @refusal = why
-    :accepted(opened) => {
-      token = page.uuid()
-      (showing, kept_brush) = (@file_token, if is_adding { @current.brush } else { Brush {} })
-      keep(edit @files, Kept { token, added_to, fleet: Frozen.of(opened) }, showing)
-      installers = installers_in(fleets_of(@files, added_to + [token]))
-      router.step(address_of(Place { token: token, brush: kept_brush.among(installers) }))
+  (@chosen_name, @refusal) = (Files.name(file), none)
+  {
+    match purpose {
+      :open => await open_alone(file)
+      :add => await add_to_shown(file)
     }
+  } catch why {
+    @refusal = why
   }
 }
 
+fn open_alone(file: File) {
+  outcome = await read_after(file, [])
+  token = remember(outcome.accepted_fleet(), [])
+  router.step(address_of(Place { token }))
+}
+
+fn add_to_shown(file: File) {
+  added_to = @shown_tokens
+  outcome = await read_after(file, added_to)
+  if added_to.last() != @file_token {
+    fail Refusal { reason: "The readings that it was being added to are no longer showing." }
+  }
+
+  kept_brush = @current.brush
+  token = remember(outcome.accepted_fleet(), added_to)
+  installers = installers_in(fleets_of(@files, added_to + [token]))
+  router.step(address_of(Place { token, brush: kept_brush.among(installers) }))
+}
+
+// The file has to fit in with those that have these tokens.
+fn read_after(file: File, tokens: [Text]) -> Outcome {
+  (name, earlier) = (Files.name(file), fleets_of(@files, tokens))
+  bytes = await Files.read_bytes(file) else fail Refusal { reason: "The browser couldn't read it." }
+  await worker.run(() => read_file(name, bytes, earlier)) else read_file(name, bytes, earlier)
+}
+
+// Returns the file's new token.
+fn remember(take own: Fleet, added_to: [Text]) -> Text {
+  (token, showing) = (page.uuid(), @file_token)
+  keep(edit @files, Kept { token, added_to, fleet: Frozen.of(own) }, showing)
+  token
+}
+
 pub fn show_sample() {
-  open_file.stop()
+  load_file.stop()
   @refusal = none
   router.step(address_of(Place {}))
 }

@@ -9,6 +9,13 @@ part lemmas/joining
 
 pub type Outcome = accepted(Fleet) | refused(Refusal)
 
+pub fn Outcome.accepted_fleet(take self) -> Fleet {
+  match take self {
+    :accepted(own) => own
+    :refused(why) => fail why
+  }
+}
+
 // It gives the fleet of this file alone, if that can be joined to the `earlier` files'.
 pub fn read_file(name: Str, bytes: [u8], earlier: [Frozen<Fleet>]) -> Outcome {
   files = earlier.map(it => EarlierFile { name: it.names()[0], rows: it.rows() })

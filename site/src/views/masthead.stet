@@ -41,7 +41,7 @@ pub view Masthead() {
         class="primary"
         accept=".csv,text/csv"
         multiple={false}
-        on.files={if value.first() is some(file) { dashboard.open_file(file) }}
+        on.files={if value.first() is some(file) { dashboard.load_file(file, :open) }}
       >
         <Icon name={icons.folder_open}/>"Open readings"
       </uploads.FileButton>
@@ -49,8 +49,8 @@ pub view Masthead() {
         <uploads.FileButton
           accept=".csv,text/csv"
           multiple={false}
-          disabled={dashboard.open_file.running}
-          on.files={if value.first() is some(file) { dashboard.open_file(file, is_adding: true) }}
+          disabled={dashboard.load_file.running}
+          on.files={if value.first() is some(file) { dashboard.load_file(file, :add) }}
         >
           <Icon name={icons.file_plus}/>"Add readings"
         </uploads.FileButton>
@@ -69,7 +69,7 @@ pub view Masthead() {
     </div>
     <FileHelp/>
     <div class="news" role="status">
-      if dashboard.open_file.running {
+      if dashboard.load_file.running {
         <p class="alert"><span class="spinner"></span>"Reading {dashboard.chosen_name}…"</p>
       } else if dashboard.is_file_gone {
         <p class="alert warning">
