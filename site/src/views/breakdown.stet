@@ -2,7 +2,7 @@
 import ../rules/ledger { Group, Ledger, Part }
 import ../rules/statement { Statement }
 import ./format
-import ./scale { Scale, share }
+import ./scale { Scale, drawn_length }
 
 table title_of(group: Group) -> Str {
   :expected => "Expected"
@@ -35,7 +35,7 @@ pub view Equation(ledger: Ledger) {
       for group in order_of_sum {
         <span
           class="group-{group.name}"
-          style.width="{share(max(0, ledger.subtotal(group)), ledger.metered.electricity)}%"
+          style.width="{drawn_length(max(0, ledger.subtotal(group)), ledger.metered.electricity)}%"
         ></span>
       }
     </div>
@@ -84,7 +84,7 @@ view Bar(scale: Scale, from: Int, to: Int) {
       class="bar"
       class.negative={to < from}
       style.left="{scale.at(min(from, to))}%"
-      style.width="{share((to - from).abs(), scale.high - scale.low)}%"
+      style.width="{drawn_length((to - from).abs(), scale.high - scale.low)}%"
     ></span>
   </span>
 }

@@ -4,16 +4,22 @@ import unicode
 import extra/data_table { Query, column }
 
 import ../fleets { Source }
-import ../rules/advice { setting_to_check }
+import ../rules/advice { Setting, setting_to_check }
 import ../rules/ledger { Ledger }
 import ../rules/precision { Precision, loss_to_settings }
 import ../rules/totals { HomeTotal }
 import ./format
 import ./stack { Stack }
 
-// What's said of a home that has no setting to check.
-fn no_advice(ledger: Ledger) -> Text {
-  if ledger.is_far_from_curve() { "Far from the curve" } else { "Nothing stands out" }
+// What "Check first" says of a home, and the setting that it names, if any.
+data Check { words: Text, setting: Setting? = none }
+
+fn check_for(ledger: Ledger) -> Check {
+  match setting_to_check(ledger) {
+    some(setting) => Check { words: setting.label, setting }
+    none if ledger.is_far_from_curve() => Check { words: "Far from the curve" }
+    none => Check { words: "Nothing stands out" }
+  }
 }
 
 // What the table sorts and searches by. Its cells are drawn from the HomeTotal at `rank`.
@@ -36,7 +42,7 @@ data Row {
 Row is fields.Fields
 
 fn row_for(total: HomeTotal, rank: Int, minutes_logged: [Int]) -> Row {
-  advice = setting_to_check(total.ledger)
+  check = check_for(total.ledger)
   Row {
     id: total.home.id,
     rank,
@@ -47,8 +53,8 @@ fn row_for(total: HomeTotal, rank: Int, minutes_logged: [Int]) -> Row {
     minutes: minutes_logged[total.home.id],
     efficiency: total.ledger.metered.efficiency(),
     lost: total.ledger.subtotal(:settings),
-    check: advice.map(setting => Text(setting.label)),
-    no_check: if advice is none { no_advice(total.ledger) } else { none },
+    check: if check.setting is not none { check.words } else { none },
+    no_check: if check.setting is none { check.words } else { none },
   }
 }
 
@@ -109,7 +115,7 @@ pub view Ranking(
           "minutes" => <span class="hours">{format.hours(row.minutes)}</span>
           "efficiency" => <span class="efficiency">{format.efficiency(total.ledger.metered)}</span>
           "lost" => <LostCell total={total} precision={@precision} longest_bar={@longest_bar}/>
-          "check" => <CheckCell total={total}/>
+          "check" => <CheckCell check={check_for(total.ledger)}/>
           else => "{@table.cell_text(row, field)}"
         }
       }
@@ -132,10 +138,10 @@ view LostCell(total: HomeTotal, precision: Precision, longest_bar: Int) {
   </span>
 }
 
-view CheckCell(total: HomeTotal) {
-  if setting_to_check(total.ledger) is some(setting) {
-    <span class="check swatch part-{setting.part.name}">{setting.label}</span>
+view CheckCell(check: Check) {
+  if check.setting is some(setting) {
+    <span class="check swatch part-{setting.part.name}">{check.words}</span>
   } else {
-    <span class="check muted">{no_advice(total.ledger)}</span>
+    <span class="check muted">{check.words}</span>
   }
 }

@@ -27,13 +27,14 @@ pub fn Scale.ticks(self) -> List<Int> {
 }
 
 // How far along the scale a value is, in percent.
-pub fn Scale.at(self, value: Int) -> F64 { share(value - @low, @high - @low) }
+pub fn Scale.at(self, value: Int) -> F64 { drawn_length(value - @low, @high - @low) }
 
 // The same from the other end, since a drawing counts down from its top.
-pub fn Scale.down(self, value: Int) -> F64 { share(@high - value, @high - @low) }
+pub fn Scale.down(self, value: Int) -> F64 { drawn_length(@high - value, @high - @low) }
 
-// A length in percent. Nothing has any share of nothing.
-pub fn share(part: Int, whole: Int) -> F64 {
+// How long to draw a part, in percent of its whole's length. A bar of nothing is just empty. This
+// is never written out as a share, which is the job of `format.percent`.
+pub fn drawn_length(part: Int, whole: Int) -> F64 {
   if whole <= 0 { return 0.0 }
   (100.0 * F64(part) / F64(whole)).round_to(2)
 }

@@ -1,6 +1,6 @@
 // A bar that's made of the losses to settings and to weather.
 import ../rules/ledger { Ledger, Part }
-import ./scale { share }
+import ./scale { drawn_length }
 
 pub fn losses() -> List<Part> { Part.all.filter(part => part.group is :settings | :weather) }
 
@@ -16,7 +16,10 @@ pub fn loss_per_mille(ledger: Ledger) -> Int {
 pub view Stack(ledger: Ledger, full: Int, is_upright: Bool = false) {
   <span class="stacked" class.upright={is_upright} aria-hidden="true">
     for part in losses() {
-      <span class="part-{part.name}" style.flex-basis="{share(ledger.amount(part), full)}%"></span>
+      <span
+        class="part-{part.name}"
+        style.flex-basis="{drawn_length(ledger.amount(part), full)}%"
+      ></span>
     }
   </span>
 }

@@ -8,17 +8,13 @@ import ./breakdown { Equation }
 import ./format
 
 pub view Summary(ledger: Ledger, home_count: Int, source: Source) {
-  lost = ledger.subtotal(:settings)
-  is_share = format.percent(lost, ledger.metered.electricity) is not none
-
   <section class="panel summary" aria-label="Summary">
     <header>
       <p class="finding">
         "In {home_count.with_noun("home", "homes")}, bad settings wasted "
-        <strong class="group-settings">{share_or_kwh(ledger, :settings)}</strong>
-        if is_share { " of the electricity" }
-        ", or {format.cost(lost, source)}. Frost and cold took "
-        <strong class="group-weather">{share_or_kwh(ledger, :weather)}</strong>
+        <ShareOrKwh ledger={ledger} group={:settings} after_share=" of the electricity"/>
+        ", or {format.cost(ledger.subtotal(:settings), source)}. Frost and cold took "
+        <ShareOrKwh ledger={ledger} group={:weather}/>
         "."
       </p>
       <Efficiencies ledger={ledger}/>
@@ -28,11 +24,17 @@ pub view Summary(ledger: Ledger, home_count: Int, source: Source) {
   </section>
 }
 
-// The kWh are rounded as they are in the sum below.
-fn share_or_kwh(ledger: Ledger, group: Group) -> Text {
-  statement = Statement(ledger)
-  format.percent(ledger.subtotal(group), ledger.metered.electricity)
-    else "{format.kwh(statement.subtotal(group), statement.precision)} kWh"
+// A loss that has no share is given in kWh, which are rounded as they are in the sum below.
+view ShareOrKwh(ledger: Ledger, group: Group, after_share: Str = "") {
+  if format.percent(ledger.subtotal(group), ledger.metered.electricity) is some(share) {
+    <strong class="group-{group.name}">{share}</strong>
+    {after_share}
+  } else {
+    statement = Statement(ledger)
+    <strong class="group-{group.name}">
+      "{format.kwh(statement.subtotal(group), statement.precision)} kWh"
+    </strong>
+  }
 }
 
 pub view FarFromCurve(ledger: Ledger) {

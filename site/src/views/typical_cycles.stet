@@ -10,7 +10,7 @@ import ../rules/stretches { Stretch }
 import ../rules/typical { Kind, kind_of, of_kind, typical }
 import ./cycle_chart { CycleChart }
 import ./format
-import ./scale { share }
+import ./scale { drawn_length }
 
 // `cycles` are the ones in the brushed weather.
 pub view TypicalCycles(log: HomeLog, cycles: List<Judged>, kind: Kind, on.select: Kind) {
@@ -59,8 +59,8 @@ view DayStrip(log: HomeLog, judged: Judged, day: List<Stretch>) {
     for stretch in day key stretch.start {
       <div
         class="logged"
-        style.left="{share(stretch.start, readings_per_day)}%"
-        style.width="{share(stretch.readings.size, readings_per_day)}%"
+        style.left="{drawn_length(stretch.start, readings_per_day)}%"
+        style.width="{drawn_length(stretch.readings.size, readings_per_day)}%"
       ></div>
     }
     for run in runs key run.cycle.span.start {
@@ -69,8 +69,8 @@ view DayStrip(log: HomeLog, judged: Judged, day: List<Stretch>) {
         class="compressor"
         class.hot-water={run.cycle.job == :hot_water}
         class.this={span == judged.cycle.span}
-        style.left="{share(span.start, readings_per_day)}%"
-        style.width="{share(span.end - span.start, readings_per_day)}%"
+        style.left="{drawn_length(span.start, readings_per_day)}%"
+        style.width="{drawn_length(span.end - span.start, readings_per_day)}%"
       ></span>
     }
   </div>

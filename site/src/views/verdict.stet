@@ -23,7 +23,7 @@ pub view Verdict(ledger: Ledger, evidence: Evidence, weather: Bands, source: Sou
       <div>
         <h3>"Check first: {setting.label}"</h3>
         <p class="reason">
-          "{reason_for(setting, evidence, statement.precision)} {remedy_for(setting, evidence.has_cool_run)}"
+          "{reason_for(setting, evidence, statement.precision)} {remedy_for(setting, evidence)}"
         </p>
       </div>
       <p class="cost">
@@ -79,11 +79,14 @@ fn reason_for(setting: Setting, evidence: Evidence, precision: Precision) -> Tex
   }
 }
 
-table remedy_for(setting: Setting, has_cool_run: Bool) -> Str {
-  :heating_curve | false => "Lower the curve a step at a time, with the radiator valves open."
-  :heating_curve | true  => "Other runs were too cool, so lower it only where it's too hot."
-  :backup_start  | _     => "Lower the outdoor temperature at which it may start."
-  :tank_boost    | _     => "Turn the boost off, apart from the weekly disinfection."
-  :defrost_timer | _     => "Switch from the timer to defrosting on demand."
-  :start_gap     | _     => "Widen the gap between starting and stopping."
+fn remedy_for(setting: Setting, evidence: Evidence) -> Str {
+  match setting {
+    :heating_curve if evidence.has_cool_run =>
+      "Other runs were too cool, so lower it only where it's too hot."
+    :heating_curve => "Lower the curve a step at a time, with the radiator valves open."
+    :backup_start => "Lower the outdoor temperature at which it may start."
+    :tank_boost => "Turn the boost off, apart from the weekly disinfection."
+    :defrost_timer => "Switch from the timer to defrosting on demand."
+    :start_gap => "Widen the gap between starting and stopping."
+  }
 }
