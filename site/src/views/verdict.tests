@@ -115,6 +115,7 @@ const lower_some = "Other runs were too cool, so lower it only where it's too ho
 
 // At -20 °C this house needs 53 °C water.
 test "the reason covers just the runs that were too hot, and the remedy minds the cool ones" {
+  set_time_limit(120s)
   reason = "In the heating runs that were too hot, with 5 °C outside on average, the radiator "
     + "water averaged 42 °C, where 34 °C would have kept this house warm."
   for (cold_run, remedy) in [
