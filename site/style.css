@@ -27,7 +27,7 @@ html, body { background: var(--page); }
 .part-short_runs { --fill: #ec92a5; }
 .part-cold_backup { --fill: light-dark(#285a96, #4c83c8); }
 .part-frost_defrost { --fill: #88bde2; }
-.part-standby, .part-unexplained, .group-other { --fill: #948d84; }
+.part-standby, .part-unexplained, .group-other, .no-setting { --fill: #948d84; }
 .group-expected { --fill: light-dark(#dcd5c8, #4a453e); }
 .group-settings { --fill: light-dark(#cf5233, #e8714f); --ink: light-dark(#b23f22, #f38f70); }
 .group-weather { --fill: light-dark(#3f7cbb, #5b9bdb); --ink: light-dark(#28629f, #86b9ec); }

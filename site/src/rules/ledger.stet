@@ -3,6 +3,10 @@ import ./energy { Energy }
 
 pub type Group = settings | weather | other | expected
 
+// The order of these rows matters. A ledger's amounts are in it, and the waterfall steps down it,
+// so each bar starts at the sum of the rows above (`excess_before` in views/breakdown.stet).
+// `Statement.new` rounds a running total down it too, which keeps a subtotal true only if its
+// group's rows are together.
 pub table Part     | group: Group | label: Str {
   overheated_water | :settings    | "Overheated radiator water"
   early_backup     | :settings    | "Backup heater, started early"
@@ -15,6 +19,13 @@ pub table Part     | group: Group | label: Str {
   unexplained      | :other       | "Unexplained"
   expected_rooms   | :expected    | "Room heating"
   expected_tank    | :expected    | "Hot water"
+}
+
+// So the parts go group by group, in the groups' own order, which has expected use last.
+claim every earlier: Part {
+  every later: Part {
+    Int(earlier) > Int(later) or Int(earlier.group) <= Int(later.group)
+  }
 }
 
 pub const part_count = 11
@@ -98,14 +109,16 @@ pub fn Ledger.excess(self) -> Int {
   @metered.electricity - @subtotal(:expected)
 }
 
-// The curves then say too little about these readings to vouch for the pump.
+// Whether over a quarter of the bill is unexplained, in either direction. If so, the curves say too
+// little about these readings to vouch for the pump.
 pub fn Ledger.is_far_from_curve(self) -> Bool {
   claim result == (100 * @amount(:unexplained).abs() > 25 * @metered.electricity)
 
   4 * @amount(:unexplained).abs() > @metered.electricity
 }
 
-// The same heat, without the electricity that was lost to settings.
+// The same heat, without the electricity that was lost to settings. It's none for readings that are
+// far from the curve, since their losses are priced by a curve that they don't follow.
 pub fn Ledger.with_good_settings(self) -> Energy? {
   claim if result is some(possible) {
     possible.heat == @metered.heat

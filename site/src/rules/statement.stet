@@ -16,7 +16,8 @@ pub type Statement {
   claim @amounts.sum() == @metered
 
 // Rounding each line by itself could leave the sum a few off. So this rounds the running total, and
-// gives each line the difference between two of those.
+// gives each line the difference between two of those. `Part` has each group's lines together, and
+// the excess's first, so their sums are such differences too.
 pub fn Statement.new(ledger: Ledger) -> Statement {
   claim result.precision == Precision.for_breakdown(ledger.metered.electricity)
   claim is_nearest(result.metered, ledger.metered.electricity, result.precision.step)

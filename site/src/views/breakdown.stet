@@ -89,6 +89,7 @@ view Bar(scale: Scale, from: Int, to: Int) {
   </span>
 }
 
+// `Part` lists the excess in the waterfall's order, and expected use only after it.
 fn excess_before(ledger: Ledger, part: Part) -> Int { ledger.amounts[..Int(part)].sum() }
 
 // A unit can beat its curve, so the running total may step back, and even go below zero.

@@ -23,9 +23,12 @@ pub view FleetChart(totals: List<HomeTotal>, on.open: Size) {
     up={ticks_of(@efficiency, format.rating)}
   >
     for total in @running key total.home.id {
+      setting = setting_to_check(total.ledger)
+
       // The ranking opens the same homes, so these stay out of the Tab key's way.
       <button
-        class="plain drop part-{setting_to_check(total.ledger)?.part.name else "standby"}"
+        class="plain drop part-{setting?.part.name else "none"}"
+        class.no-setting={setting is none}
         tabindex="-1"
         aria-label="{total.home.address} in the chart"
         data-tip={describe(total)}
