@@ -13,12 +13,10 @@ pub data BackupHeat {
 
 pub fn BackupHeat.total(self) -> Int { @uncalled_for + @catch_up + @needed }
 
-fn BackupHeat.plus(self, other: BackupHeat) -> BackupHeat {
-  BackupHeat {
-    uncalled_for: @uncalled_for + other.uncalled_for,
-    catch_up: @catch_up + other.catch_up,
-    needed: @needed + other.needed,
-  }
+fn BackupHeat.add(edit self, other: BackupHeat) {
+  @uncalled_for += other.uncalled_for
+  @catch_up += other.catch_up
+  @needed += other.needed
 }
 
 // `readings` are those of one cycle.
@@ -37,7 +35,7 @@ pub fn backup_of_cycle(readings: [Reading]) -> BackupHeat {
   owed = owed_per_reading(readings)
   var sum = BackupHeat {}
   for reading in readings {
-    if reading.backup > 0 { sum = sum.plus(split(reading, owed)) }
+    if reading.backup > 0 { sum.add(split(reading, owed)) }
   }
 
   sum
