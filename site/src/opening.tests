@@ -5,8 +5,8 @@ import ./helpers/cases {
   file_of, fleet_file, lund_standby, lund_standby_again, small_csv, small_from_a_spreadsheet,
   small_with, small_with_four_faults, steady_rows,
 }
-import ./helpers/screen { heading, sum_shown }
-import ./helpers/steps { open_file, tab_with }
+import ./helpers/screen { heading, plain_texts, sum_shown }
+import ./helpers/steps { file_sheet, open_file, tab_with }
 
 with test_tabs
 
@@ -29,6 +29,19 @@ test "a file's readings take the sample's place, however it's written" {
     tab.type("Warmest", "-10")
     expect sum_shown(tab).ends_with("= 0.670 kWh")
   }
+}
+
+test "the small file in README.md reads as it says there" {
+  tab = file_sheet(small_csv)
+  expect plain_texts(tab, ".finding") == [
+    "In 2 homes, bad settings wasted 15% of the electricity, or under 10 kr on the logged days. "
+      + "Frost and cold took 0%.",
+  ]
+  expect tab.texts(css(".ranking .amount")) == ["0.085", "0.060"]
+  expect tab.texts(css("dialog h2, .verdict h3"))
+    == ["Storgatan 1, Luleå", "Check first: Heating curve"]
+  expect plain_texts(tab, ".verdict .reason")[0]
+    .contains("averaged 55 °C, where 45 °C would have kept")
 }
 
 test "a run beside a gap isn't short" {
